@@ -1,0 +1,17 @@
+// Plain tires and trucks for the tests of the rules.
+import time
+import ./tire { Depth, Diameter, Repair, Tire, TireType }
+import ./truck { Truck }
+
+pub fn march(day: Int) -> time.Date { time.Date.of(2027, 3, day) else panic("March has that day") }
+
+pub fn a_tire(
+  diameter: Diameter = 3500,
+  tread: Depth = 80,
+  kind: TireType = :standard,
+  repairs: List<Repair> = [],
+) -> Tire {
+  Tire { size: :r57_40, kind, diameter, measured_on: march(1), tread: tread * 1000, repairs }
+}
+
+pub fn a_truck(name: Str = "T1") -> Truck { Truck { name, size: :r57_40, daily_hours: 20 } }
