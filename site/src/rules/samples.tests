@@ -1,7 +1,8 @@
 // Plain tires and trucks for the tests of the rules.
 import time
+import ./layout { Place }
 import ./tire { Depth, Diameter, Repair, Tire, TireType }
-import ./truck { Truck }
+import ./truck { Position, Truck, Wheel }
 
 pub fn march(day: Int) -> time.Date { time.Date.of(2027, 3, day) else panic("March has that day") }
 
@@ -15,3 +16,10 @@ pub fn a_tire(
 }
 
 pub fn a_truck(name: Str = "T1") -> Truck { Truck { name, size: :r57_40, daily_hours: 20 } }
+
+// A wheel, by its truck and the number that fitters give its position.
+pub fn wheel(truck: Int, number: Int) -> Wheel {
+  Wheel { truck, position: Position.all[number - 1] }
+}
+
+pub fn on(truck: Int, number: Int) -> Place { :wheel(wheel(truck, number)) }

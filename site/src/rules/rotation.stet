@@ -1,0 +1,96 @@
+// A round of tire changes: where the tires are, where the planner wants them, and how far the
+// fitters have got.
+import ./job_card { Step, job_card }
+import ./layout { Layout, Place }
+import ./tire { Serial }
+
+pub type Rotation {
+  pub readonly current: Layout,
+  pub readonly planned: Layout,
+  // Where the tires were when the plan last changed. The card starts from here, so its steps keep
+  // their numbers while they're being signed off.
+  pub readonly issued: Layout,
+}
+  claim has_same_tires(@current, @planned) and has_same_tires(@current, @issued)
+
+fn has_same_tires(one: Layout, other: Layout) -> Bool {
+  one.places.all((serial, _) => other.places.has(serial))
+    and other.places.all((serial, _) => one.places.has(serial))
+}
+
+pub fn Rotation.new() -> Rotation {
+  Rotation { current: Layout(), planned: Layout(), issued: Layout() }
+}
+
+pub fn Rotation.has(self, serial: Serial) -> Bool { @current.places.has(serial) }
+
+// Whether there's room here now, and nothing is planned to take it.
+pub fn Rotation.has_room(self, place: Place) -> Bool {
+  @current.occupant(place) is none and @planned.occupant(place) is none
+}
+
+pub fn Rotation.add(edit self, serial: Serial, place: Place) {
+  proved require not @has(serial) and @has_room(place)
+
+  if @issued.occupant(place) is not none { @issued = @current }
+  @current.put(serial, place)
+  @planned.put(serial, place)
+  @issued.put(serial, place)
+}
+
+pub fn Rotation.forget(edit self, serial: Serial) {
+  @current.forget(serial)
+  @planned.forget(serial)
+  @issued.forget(serial)
+}
+
+// Any change to the plan starts a new card, from where the tires are now.
+pub fn Rotation.plan(edit self, serial: Serial, place: Place) {
+  proved require @has(serial) and @planned.occupant(place) is none
+
+  @planned.put(serial, place)
+  @issued = @current
+}
+
+pub fn Rotation.clear_plan(edit self) {
+  @planned = @current
+  @issued = @current
+}
+
+pub fn Rotation.card(self) -> List<Step> { job_card(@issued, @planned) }
+
+pub type Progress = done | ready | waiting
+
+pub fn Rotation.progress(self, step: Step) -> Progress {
+  place = @current.places.get(step.serial)
+  if place == step.from {
+    return if @current.occupant(step.to) is none { :ready } else { :waiting }
+  }
+
+  if step.is_removal() or place == step.to { :done } else { :waiting }
+}
+
+// Records that a step has been done. Fitters may take the trucks in another order, so any step will
+// do that isn't waiting for a removal. Returns false for one that is, or that isn't on the card.
+pub fn Rotation.sign_off(edit self, step: Step) -> Bool {
+  spec was_at = old @current.places.get(step.serial)
+  spec is_free = was_at == step.from and old @current.occupant(step.to) is none
+  claim result == (is_free and old @card().has(step))
+  claim if result { @current.places.get(step.serial) == step.to } else { identical(self, old self) }
+  claim every serial, place in old @current.places {
+    serial == step.serial or @current.places.get(serial) == place
+  }
+
+  claim identical(@planned, old @planned)
+
+  // A tire that's still on a wheel is never recorded as fitted to another.
+  claim if result and step.is_fitting() {
+    was_at is some(:rack | :scrap) and @planned.places.get(step.serial) == step.to
+  }
+
+  if @progress(step) != :ready or not @card().has(step) { return false }
+  @current.put(step.serial, step.to)
+  true
+}
+
+pub fn Rotation.sign_off_all(edit self) { @current = @planned }

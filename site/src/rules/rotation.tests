@@ -1,0 +1,42 @@
+import ./samples { on }
+
+// A and B trade wheels, so the card is: remove A, remove B, fit B, fit A.
+fn a_trade() -> Rotation {
+  var rotation = Rotation()
+  rotation.add("A", on(1, 1))
+  rotation.add("B", on(1, 2))
+  rotation.plan("A", :rack)
+  rotation.plan("B", on(1, 1))
+  rotation.plan("A", on(1, 2))
+  rotation
+}
+
+test "a fitting waits for its own tire and for the wheel's old one" (removed_first: Bool) {
+  var rotation = a_trade()
+  card = rotation.card()
+  expect rotation.sign_off(card[Int(removed_first)])
+  expect not rotation.sign_off(card[2]) and not rotation.sign_off(card[3])
+  expect rotation.sign_off(card[1 - Int(removed_first)])
+  expect rotation.sign_off(card[3])
+  expect card.map(step => rotation.progress(step)) == [:done, :done, :ready, :done]
+}
+
+test "the card keeps its steps while they're signed off, and none is done twice" {
+  var rotation = a_trade()
+  card = rotation.card()
+  for step in card {
+    expect rotation.sign_off(step) and not rotation.sign_off(step)
+    expect rotation.card() == card
+  }
+
+  expect rotation.current == rotation.planned
+}
+
+test "a change of plan keeps the work that's done, and retires the old card's steps" {
+  var rotation = a_trade()
+  card = rotation.card()
+  expect rotation.sign_off(card[0]) and rotation.sign_off(card[1])
+  rotation.plan("A", :rack)
+  expect rotation.card() == [Step { serial: "B", from: :rack, to: on(1, 1) }]
+  expect not rotation.sign_off(card[3])
+}
