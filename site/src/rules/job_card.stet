@@ -27,7 +27,7 @@ fn steps_for(serial: Serial, from: Place, to: Place) -> List<Step> {
 }
 
 // Each tire that moves leaves its old place and reaches its new one. Nothing is taken off a wheel
-// that it isn't on, or put on one that it isn't meant for.
+// that it isn't on, put on one that it isn't meant for, or taken from where it's wanted.
 spec fn is_complete(steps: [Step], before: Layout, after: Layout) -> Bool {
   has_every_move = every serial, place in before.places {
     if after.places.get(serial) is some(wanted) and wanted != place {
@@ -40,6 +40,7 @@ spec fn is_complete(steps: [Step], before: Layout, after: Layout) -> Bool {
     (not step.is_removal() or before.places.get(step.serial) == step.from)
       and (not step.is_fitting() or after.places.get(step.serial) == step.to)
       and not (step.is_removal() and step.is_fitting())
+      and after.places.get(step.serial) != step.from
   }
 }
 

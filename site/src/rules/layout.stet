@@ -1,6 +1,6 @@
 // Where every tire is, either today or in a plan.
 import ./tire { Serial }
-import ./truck { Wheel }
+import ./truck { TruckId, Wheel }
 
 pub type Place = rack | scrap | wheel(Wheel)
 
@@ -47,3 +47,10 @@ pub fn Layout.put(edit self, serial: Serial, place: Place) {
 }
 
 pub fn Layout.forget(edit self, serial: Serial) { @places.swap_remove(serial) }
+
+// Sends all of a truck's tires to the rack.
+pub fn Layout.strip(edit self, truck: TruckId) {
+  for _, edit place in @places {
+    if place.as_wheel()?.truck == truck { place = :rack }
+  }
+}

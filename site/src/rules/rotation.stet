@@ -3,6 +3,7 @@
 import ./job_card { Step, job_card }
 import ./layout { Layout, Place }
 import ./tire { Serial }
+import ./truck { TruckId }
 
 pub type Rotation {
   pub readonly current: Layout,
@@ -42,6 +43,12 @@ pub fn Rotation.forget(edit self, serial: Serial) {
   @current.forget(serial)
   @planned.forget(serial)
   @issued.forget(serial)
+}
+
+pub fn Rotation.strip(edit self, truck: TruckId) {
+  @current.strip(truck)
+  @planned.strip(truck)
+  @issued = @current
 }
 
 // Any change to the plan starts a new card, from where the tires are now.

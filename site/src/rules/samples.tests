@@ -3,6 +3,7 @@ import time
 import ./layout { Place }
 import ./tire { Depth, Diameter, Repair, Tire, TireType }
 import ./truck { Position, Truck, Wheel }
+import ./workshop { Workshop }
 
 pub fn march(day: Int) -> time.Date { time.Date.of(2027, 3, day) else panic("March has that day") }
 
@@ -23,3 +24,11 @@ pub fn wheel(truck: Int, number: Int) -> Wheel {
 }
 
 pub fn on(truck: Int, number: Int) -> Place { :wheel(wheel(truck, number)) }
+
+// Two trucks, T1 and T2, and these tires.
+pub fn a_workshop(tires: [(Str, Place, Tire)]) -> Workshop {
+  var shop = Workshop(march(1))
+  for name in ["T1", "T2"] { _ = shop.add_truck(a_truck(name: name)) }
+  for (serial, place, tire) in tires { shop.add_tire(serial, tire, place) }
+  shop
+}

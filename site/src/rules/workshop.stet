@@ -1,0 +1,177 @@
+// Everything that the board knows, and every way in which it can change.
+import time
+import unicode
+import ./job_card { Step }
+import ./layout { Place }
+import ./rotation { Rotation }
+import ./site_rules { Ban, SiteRules }
+import ./tire { Serial, Tire }
+import ./truck { Truck, TruckId }
+
+pub type Workshop {
+  pub readonly day: time.Date,  // Every tire's tread is as it was on this day.
+  pub readonly rules: SiteRules,
+  pub readonly trucks: Map<TruckId, Truck>,
+  pub readonly tires: Map<Serial, Tire>,
+  pub readonly rotation: Rotation,
+}
+  // Every tire has a place, and every place that's recorded is a real tire's, on a real truck.
+  claim every serial, _ in @tires { @rotation.has(serial) }
+  claim every serial, place in @rotation.current.places {
+    @tires.has(serial) and exists(place, @trucks)
+  }
+  claim every _, place in @rotation.planned.places { exists(place, @trucks) }
+  // A tire may turn out to be where it's banned, and is then flagged. But no plan moves one there.
+  claim every serial, place in @rotation.planned.places {
+    place == @rotation.current.places[serial]
+      or ban_at(place, @tires[serial], @trucks, @rules) is none
+  }
+
+// `gone` is for a tire or a truck that another tab has deleted.
+pub type Refusal = gone | serial_taken | name_taken | wheel_taken | banned(Ban)
+
+fn exists(place: Place, trucks: Map<TruckId, Truck>) -> Bool {
+  if place is :wheel(wheel) { trucks.has(wheel.truck) } else { true }
+}
+
+fn ban_at(place: Place, tire: Tire, trucks: Map<TruckId, Truck>, rules: SiteRules) -> Ban? {
+  wheel = try place.as_wheel()
+  rules.ban(tire, try trucks.get(wheel.truck), wheel.position)
+}
+
+pub fn Workshop.new(day: time.Date) -> Workshop {
+  Workshop { day, rules: SiteRules {}, trucks: Map(), tires: Map(), rotation: Rotation() }
+}
+
+pub fn Workshop.ban(self, serial: Serial, place: Place) -> Ban? {
+  ban_at(place, @tires[serial], @trucks, @rules)
+}
+
+pub fn Workshop.current_place(self, serial: Serial) -> Place { @rotation.current.places[serial] }
+pub fn Workshop.planned_place(self, serial: Serial) -> Place { @rotation.planned.places[serial] }
+
+pub fn Workshop.add_tire(edit self, serial: Serial, tire: Tire, place: Place) {
+  claim if old @tires.has(serial) { fails }
+  claim if fails {
+    identical(self, old self)
+  } else {
+    @rotation.current.places.get(serial) == place
+  }
+
+  if @tires.has(serial) { fail Refusal.serial_taken }
+  if not exists(place, @trucks) { fail Refusal.gone }
+  if not @rotation.has_room(place) { fail Refusal.wheel_taken }
+  @tires[serial] = tire
+  @rotation.add(serial, place)
+}
+
+pub fn Workshop.update_tire(edit self, serial: Serial, tire: Tire) {
+  if not @tires.has(serial) { fail Refusal.gone }
+  @tires[serial] = tire
+  call_off_banned_moves(edit @rotation, @tires, @trucks, @rules)
+}
+
+pub fn Workshop.delete_tire(edit self, serial: Serial) {
+  @tires.swap_remove(serial)
+  @rotation.forget(serial)
+}
+
+pub fn Workshop.add_truck(edit self, truck: Truck) -> TruckId {
+  if @truck_named(truck.name) is not none { fail Refusal.name_taken }
+  id = (@trucks.keys().max() else 0) + 1
+  @trucks[id] = truck
+  id
+}
+
+pub fn Workshop.update_truck(edit self, id: TruckId, truck: Truck) {
+  if not @trucks.has(id) { fail Refusal.gone }
+  if (@truck_named(truck.name) else id) != id { fail Refusal.name_taken }
+  @trucks[id] = truck
+  call_off_banned_moves(edit @rotation, @tires, @trucks, @rules)
+}
+
+// The truck's tires go to the rack.
+pub fn Workshop.delete_truck(edit self, id: TruckId) {
+  @rotation.strip(id)
+  @trucks.swap_remove(id)
+}
+
+pub fn Workshop.truck_named(self, name: Str) -> TruckId? {
+  @trucks.keys().first_where(id => unicode.lower(@trucks[id].name) == unicode.lower(name))
+}
+
+pub fn Workshop.set_rules(edit self, rules: SiteRules) {
+  @rules = rules
+  call_off_banned_moves(edit @rotation, @tires, @trucks, @rules)
+}
+
+// A new repair or a stricter rule can ban a move that's already planned. The tire then stays where
+// it is, or goes to the rack if the plan has given its wheel to another.
+fn call_off_banned_moves(
+  edit rotation: Rotation,
+  tires: Map<Serial, Tire>,
+  trucks: Map<TruckId, Truck>,
+  rules: SiteRules,
+) {
+  proved require every serial, _ in rotation.current.places { tires.has(serial) }
+  claim identical(rotation.current, old rotation.current)
+  claim every serial, place in rotation.planned.places {
+    is_settled = place == rotation.current.places[serial] or place == :rack
+    is_allowed = ban_at(place, tires[serial], trucks, rules) is none
+    is_settled or (old rotation.planned.places.get(serial) == place and is_allowed)
+  }
+
+  for serial, tire in tires {
+    invariant identical(rotation.current, old rotation.current)
+    invariant every other, place in rotation.planned.places {
+      is_settled = place == rotation.current.places[other] or place == :rack
+      is_allowed = _rest.has(other) or ban_at(place, tires[other], trucks, rules) is none
+      is_settled or (old rotation.planned.places.get(other) == place and is_allowed)
+    }
+
+    (now, wanted) = (rotation.current.places[serial], rotation.planned.places[serial])
+    if wanted != now and ban_at(wanted, tire, trucks, rules) is not none {
+      rotation.plan(serial, if rotation.planned.occupant(now) is none { now } else { :rack })
+    }
+  }
+}
+
+// Why a tire can't be planned for this place. It can always be left where it really is.
+pub fn Workshop.refusal(self, serial: Serial, to: Place) -> Refusal? {
+  if not @tires.has(serial) or not exists(to, @trucks) { return :gone }
+  if @current_place(serial) == to { return none }
+  :banned(try @ban(serial, to))
+}
+
+// Plans a tire for a place. If another tire is planned for that wheel, it makes way.
+pub fn Workshop.plan_move(edit self, serial: Serial, to: Place) {
+  claim fails == (old @refusal(serial, to) is not none)
+  claim if fails { identical(self, old self) } else { @rotation.planned.places.get(serial) == to }
+  claim identical(@rotation.current, old @rotation.current)
+  claim every other, place in old @rotation.planned.places {
+    other == serial
+      or (place == to and to is :wheel(_))
+      or @rotation.planned.places.get(other) == place
+  }
+
+  if @refusal(serial, to) is some(refusal) { fail refusal }
+  from = @planned_place(serial)
+  if from == to { return }
+
+  displaced = @rotation.planned.occupant(to) else return @rotation.plan(serial, to)
+  landing = @landing(displaced, from)
+  @rotation.plan(serial, :rack)
+  @rotation.plan(displaced, landing)
+  @rotation.plan(serial, to)
+}
+
+// A tire that makes way takes the wheel that was vacated, if it's fit to run there.
+pub fn Workshop.landing(self, displaced: Serial, vacated: Place) -> Place {
+  wheel = vacated.as_wheel() else return :rack
+  has_tread = @tires[displaced].tread_mm() > @rules.limit(wheel.position.axle)
+  if has_tread and @ban(displaced, vacated) is none { vacated } else { :rack }
+}
+
+pub fn Workshop.clear_plan(edit self) { @rotation.clear_plan() }
+pub fn Workshop.sign_off(edit self, step: Step) -> Bool { @rotation.sign_off(step) }
+pub fn Workshop.sign_off_all(edit self) { @rotation.sign_off_all() }

@@ -1,0 +1,58 @@
+import ./samples { a_tire, a_truck, a_workshop, on }
+
+fn a_small_fleet() -> Workshop {
+  a_workshop([
+    ("FRONT", on(1, 1), a_tire()),
+    ("REAR", on(1, 3), a_tire()),
+    ("PATCHED", on(2, 3), a_tire(repairs: [:sidewall])),
+    ("WORN", on(2, 4), a_tire(tread: 60)),
+    ("SPARE", :rack, a_tire()),
+  ])
+}
+
+test "a serial, a wheel and a truck's name can each be taken only once" {
+  var shop = a_small_fleet()
+  expect shop.add_tire("SPARE", a_tire(), on(2, 1)) fails :serial_taken
+  expect shop.add_tire("NEW", a_tire(), on(1, 1)) fails :wheel_taken
+  shop.plan_move("SPARE", on(2, 1))
+  expect shop.add_tire("NEW", a_tire(), on(2, 1)) fails :wheel_taken
+  expect shop.add_truck(a_truck(name: "t2")) fails :name_taken
+  expect shop.update_truck(1, a_truck(name: "T2")) fails :name_taken
+}
+
+test "two tires swap wheels" {
+  var shop = a_small_fleet()
+  shop.plan_move("FRONT", on(1, 3))
+  expect shop.planned_place("REAR") == on(1, 1)
+}
+
+test "a swap never pushes a repaired or worn tire to the front" {
+  var shop = a_small_fleet()
+  serial = each("PATCHED", "WORN")
+  shop.plan_move("FRONT", shop.current_place(serial))
+  expect shop.planned_place(serial) == :rack
+}
+
+test "a new repair calls off a move to the front" {
+  var shop = a_small_fleet()
+  shop.plan_move("REAR", on(1, 2))
+  shop.update_tire("REAR", a_tire(repairs: [:tread]))
+  expect shop.planned_place("REAR") == on(1, 3)
+  expect shop.plan_move("REAR", on(1, 2)) fails :banned(:repaired_on_front)
+}
+
+test "a stricter rule calls off a move to the front, even if the old wheel is taken" {
+  var shop = a_small_fleet()
+  shop.set_rules(SiteRules { bans_repaired_fronts: false })
+  shop.plan_move("PATCHED", on(1, 1))
+  shop.set_rules(SiteRules {})
+  expect shop.planned_place("PATCHED") == :rack and shop.planned_place("FRONT") == on(2, 3)
+}
+
+test "a deleted truck's tires go to the rack, and so do those planned for it" {
+  var shop = a_small_fleet()
+  shop.plan_move("WORN", on(1, 5))
+  shop.delete_truck(1)
+  expect shop.rotation.current.tires_at(:rack) == ["FRONT", "REAR", "SPARE"]
+  expect shop.planned_place("WORN") == :rack
+}
