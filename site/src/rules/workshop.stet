@@ -7,6 +7,7 @@ import ./rotation { Rotation }
 import ./site_rules { Ban, SiteRules }
 import ./tire { Serial, Tire }
 import ./truck { Truck, TruckId }
+import ./wear
 
 pub type Workshop {
   pub readonly day: time.Date,  // Every tire's tread is as it was on this day.
@@ -175,3 +176,18 @@ pub fn Workshop.landing(self, displaced: Serial, vacated: Place) -> Place {
 pub fn Workshop.clear_plan(edit self) { @rotation.clear_plan() }
 pub fn Workshop.sign_off(edit self, step: Step) -> Bool { @rotation.sign_off(step) }
 pub fn Workshop.sign_off_all(edit self) { @rotation.sign_off_all() }
+
+// Wears down the fitted tires for the days that have passed.
+pub fn Workshop.catch_up(edit self, today: time.Date) {
+  days = time.days_between(@day, today)
+  if days <= 0 { return }
+
+  for serial, edit tire in @tires {
+    if @rotation.current.places[serial] is :wheel(wheel) {
+      tire.tread =
+        wear.tread_after(days, tire.tread, @rules, @trucks[wheel.truck], wheel.position.axle)
+    }
+  }
+
+  @day = today
+}
