@@ -1,0 +1,91 @@
+// What's wrong with a truck, as it will be once the plan has been carried out.
+import ./layout { Place }
+import ./site_rules { Ban, Pairing }
+import ./tire { Serial }
+import ./truck { Position, Side, TruckId, Wheel }
+import ./wear { Outlook }
+import ./workshop { Workshop }
+
+// `due` is only a warning: the tire reaches its axle's limit in that many days.
+pub type Condition = sound | due(days: Int) | past_front_limit | worn_out | banned(Ban) | empty
+
+pub fn Condition.is_fault(self) -> Bool { self is not :sound | :due(_) }
+
+pub type Finding = wheel(Position, Condition) | mismatch(Side, Pairing)
+
+pub fn Finding.is_fault(self) -> Bool { self is not :wheel(_, :due(_)) }
+
+pub fn outlook_on(shop: Workshop, serial: Serial, wheel: Wheel) -> Outlook {
+  wear.outlook(shop.tires[serial], shop.rules, shop.trucks[wheel.truck], wheel.position.axle)
+}
+
+// How a tire would do on this wheel, leaving its mate aside.
+pub fn condition_on(shop: Workshop, serial: Serial, wheel: Wheel) -> Condition {
+  outlook = outlook_on(shop, serial, wheel)
+  if shop.ban(serial, :wheel(wheel)) is some(ban) { return :banned(ban) }
+  if outlook.days_left == 0 { return :worn_out }
+  if outlook.days_here == 0 { return :past_front_limit }
+  if outlook.days_here <= shop.rules.notice_days { :due(outlook.days_here) } else { :sound }
+}
+
+pub fn condition_of(shop: Workshop, wheel: Wheel) -> Condition {
+  condition_on(shop, shop.rotation.planned.tire_on(wheel) else return :empty, wheel)
+}
+
+// It's none unless both of the pair's wheels have tires.
+pub fn pairing(shop: Workshop, truck: TruckId, side: Side) -> Pairing? {
+  first = try shop.rotation.planned.tire_on(Wheel { truck, position: side.first })
+  second = try shop.rotation.planned.tire_on(Wheel { truck, position: side.second })
+  shop.rules.judge_pair(shop.tires[first], shop.tires[second])
+}
+
+// Any two tires that are planned side by side are judged, and by this workshop's own tolerance.
+pub proof fn pairs_are_judged(
+  shop: Workshop,
+  truck: TruckId,
+  side: Side,
+  one: Serial,
+  other: Serial,
+) {
+  require shop.rotation.planned.places.get(one)
+    == Place.wheel(Wheel { truck, position: side.first })
+  require shop.rotation.planned.places.get(other)
+    == Place.wheel(Wheel { truck, position: side.second })
+
+  spec gap = (shop.tires[one].diameter - shop.tires[other].diameter).abs()
+  claim pairing(shop, truck, side) is some(verdict)
+    and verdict.gap == gap
+    and verdict.is_over_tolerance == (gap > shop.rules.tolerance)
+}
+
+pub fn findings_for(shop: Workshop, truck: TruckId) -> List<Finding> {
+  var found = List<Finding>()
+  for side in Side.all {
+    if pairing(shop, truck, side) is some(pair) and not pair.is_matched() {
+      found.push(:mismatch(side, pair))
+    }
+  }
+
+  for position in Position.all {
+    condition = condition_of(shop, Wheel { truck, position })
+    if condition != :sound { found.push(:wheel(position, condition)) }
+  }
+
+  found
+}
+
+// Counts for the whole fleet. `faults` doesn't include the mismatches.
+pub data Tally { mismatches: Int = 0, faults: Int = 0, due: Int = 0 }
+
+pub fn tally(shop: Workshop) -> Tally {
+  var total = Tally {}
+  for finding in shop.trucks.keys().flat_map(truck => findings_for(shop, truck)) {
+    match finding {
+      :mismatch(_, _) => total.mismatches += 1
+      :wheel(_, :due(_)) => total.due += 1
+      :wheel(_, _) => total.faults += 1
+    }
+  }
+
+  total
+}
