@@ -191,3 +191,9 @@ pub fn Workshop.catch_up(edit self, today: time.Date) {
 
   @day = today
 }
+
+pub fn Workshop.as_of(self, today: time.Date) -> Workshop {
+  var later = self
+  later.catch_up(today)
+  later
+}

@@ -1,0 +1,40 @@
+// The whole fleet beside the spare rack, as the plan has them.
+import locale
+import ../rules/findings { tally }
+import ../store
+import ./rack { Racks }
+import ./truck_card { TruckCard }
+
+pub view Board() {
+  live trucks = {
+    var ids = store.shop.trucks.keys()
+    locale.sort_by(edit ids, id => store.shop.trucks[id].name)
+    ids
+  }
+
+  <div class="board">
+    <section class="fleet" aria-label="Fleet">
+      <header><Summary/></header>
+      <div class="trucks">
+        for id in @trucks key id { <TruckCard id={id}/> }
+      </div>
+    </section>
+    <Racks/>
+  </div>
+}
+
+view Summary() {
+  live counts = tally(store.shop)
+
+  <ul class="summary">
+    <li class.is-bad={@counts.mismatches > 0}>
+      <b>"{@counts.mismatches}"</b>
+      if @counts.mismatches == 1 { " mismatched pair" } else { " mismatched pairs" }
+    </li>
+    <li class.is-bad={@counts.faults > 0}>
+      <b>"{@counts.faults}"</b>
+      if @counts.faults == 1 { " wheel fault" } else { " wheel faults" }
+    </li>
+    <li class.is-due={@counts.due > 0}><b>"{@counts.due}"</b>" due soon"</li>
+  </ul>
+}

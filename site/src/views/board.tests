@@ -1,0 +1,30 @@
+import test_tabs { css, open_tab }
+
+with test_tabs
+
+test "the example's troubles are flagged and counted" {
+  tab = open_tab("/")
+  expect tab.texts(css(".summary li")) == ["4 mismatched pairs", "3 wheel faults", "2 due soon"]
+  expect tab.texts(css("#truck-1 .gauge")) == ["4 mm apart", "48 mm apart"]
+  expect tab.texts(css(".gauge.is-bad"))
+    == ["48 mm apart", "42 mm apart", "47 mm apart", "Mixed types"]
+  expect tab.texts(css(".findings li")) == [
+    "Right pair: 48 mm apart, limit 20 mm",
+    "Position 1: has reached the 60 mm front limit",
+    "Left pair: 42 mm apart, limit 20 mm",
+    "Left pair: 47 mm apart, limit 20 mm",
+    "Position 2: repaired tire on the front",
+    "Position 1: due off in 17 days",
+    "Position 5: due off in 15 days",
+    "Nothing to flag",
+    "Right pair: mixed types, 2 mm apart",
+    "Position 3: worn out",
+  ]
+}
+
+test "a tire shows its own figures, and spares stand in order of size" {
+  tab = open_tab("/")
+  expect tab.texts(css("#wheel-1-4 .tire")) == ["K6C1752 Ø3918 42 mm STD"]
+  expect tab.count(css("#truck-1 .patch")) == 1 and tab.is_visible(css("#wheel-1-4 .patch"))
+  expect tab.texts(css("#rack .diameter")) == ["Ø4025", "Ø4024", "Ø4003", "Ø3570", "Ø3481", "Ø3430"]
+}

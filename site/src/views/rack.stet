@@ -1,0 +1,31 @@
+// The tires that the plan has on no truck.
+import ../rules/layout { Place }
+import ../rules/tire { TireSize }
+import ../store
+import ./tire_tile { TireTile }
+
+pub view Racks() {
+  <aside class="racks" aria-label="Tires off the trucks">
+    <Rack place={:rack} id="rack" title="Spare rack" empty="No spares."/>
+    <Rack place={:scrap} id="scrap" title="Scrap bay" empty="Drop a finished tire here."/>
+  </aside>
+}
+
+// Each size has a shelf, with the largest diameter first, so that likely pairs stand together.
+view Rack(place: Place, id: HtmlName, title: Str, empty: Str) {
+  live serials = store.shop.rotation.planned.tires_at(place)
+    .sorted_by(serial => -store.shop.tires[serial].diameter)
+
+  <section class="rack" id={id} aria-label={title}>
+    <header><h2>{title}</h2><span class="badge">"{@serials.size}"</span></header>
+    if @serials.is_empty() { <p class="muted">{empty}</p> }
+    for size in TireSize.all.reversed() {
+      shelf = @serials.filter(serial => store.shop.tires[serial].size == size)
+      if shelf.is_empty() { continue }
+      <h3>{size.label}</h3>
+      <div class="shelf">
+        for serial in shelf key serial { <TireTile serial={serial}/> }
+      </div>
+    }
+  </section>
+}

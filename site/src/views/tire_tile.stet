@@ -1,0 +1,26 @@
+// A tire as it looks from above, with its figures written on the tread.
+import icons { Icon }
+import ../rules/tire { Serial, Tire }
+import ../store
+
+// The tread bar is full at about the depth of a new tire.
+const full_tread = 100
+
+pub view TireTile(serial: Serial) {
+  tire = store.shop.tires.get(serial) else return
+
+  <div class="tire"><TireFace serial={serial} tire={tire}/></div>
+}
+
+view TireFace(serial: Serial, tire: Tire) {
+  <span class="serial">{serial}</span>
+  <span class="diameter"><small>"Ø"</small>"{tire.diameter}"</span>
+  <span class="tread-bar">
+    <span style.width="{min(100, tire.tread_mm() * 100 / full_tread)}%"></span>
+  </span>
+  <span>"{tire.tread_mm()} mm"</span>
+  <span class="marks">
+    {tire.kind.code}
+    if tire.is_repaired() { <span class="patch"><Icon name={icons.wrench}/></span> }
+  </span>
+}

@@ -1,0 +1,42 @@
+// The words that the page uses for places, findings and refusals.
+import ./rules/findings { Condition, Finding }
+import ./rules/layout { Place }
+import ./rules/site_rules { Ban, Pairing, SiteRules }
+import ./rules/workshop { Refusal, Workshop }
+
+pub fn mm(length: Int) -> Text { "{length.with_commas()} mm" }
+
+pub fn days(count: Int) -> Text { count.with_noun("day", "days") }
+
+pub fn place_name(shop: Workshop, place: Place) -> Text {
+  match place {
+    :rack => "the spare rack"
+    :scrap => "the scrap bay"
+    :wheel(wheel) => "{shop.trucks[wheel.truck].name} position {wheel.position.number}"
+  }
+}
+
+pub fn condition_text(condition: Condition, rules: SiteRules) -> Text {
+  match condition {
+    :sound => "in good order"
+    :due(count) => "due off in {days(count)}"
+    :past_front_limit => "has reached the {mm(rules.front_limit)} front limit"
+    :worn_out => "worn out"
+    :banned(:wrong_size) => "wrong size for this truck"
+    :banned(:repaired_on_front) => "repaired tire on the front"
+    :empty => "no tire"
+  }
+}
+
+pub fn pairing_text(pair: Pairing, rules: SiteRules) -> Text {
+  apart = "{mm(pair.gap)} apart"
+  size = if pair.is_over_tolerance { "{apart}, limit {mm(rules.tolerance)}" } else { apart }
+  if pair.has_mixed_types { "mixed types, {size}" } else { size }
+}
+
+pub fn finding_text(finding: Finding, rules: SiteRules) -> Text {
+  match finding {
+    :wheel(position, condition) => "Position {position.number}: {condition_text(condition, rules)}"
+    :mismatch(side, pair) => "{side.label}: {pairing_text(pair, rules)}"
+  }
+}
