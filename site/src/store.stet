@@ -1,10 +1,15 @@
-// The workshop that the page shows.
+// The workshop that the page shows. Every change to it goes through `change`.
 import locale
 import time
 import ./rules/example { example_workshop }
+import ./rules/workshop { Workshop }
 
-var today = local_day()
-
-pub live shop = example_workshop(@today)
+pub var shop = example_workshop(local_day())
 
 fn local_day() -> time.Date { locale.local_date(Clock.now()) else time.date(Clock.now()) }
+
+pub fn change<E>(make_change: fn(edit Workshop) fails E) fails E {
+  var next = @shop
+  make_change(edit next)
+  @shop = next
+}

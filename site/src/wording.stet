@@ -1,7 +1,7 @@
 // The words that the page uses for places, findings and refusals.
 import ./rules/findings { Condition, Finding }
 import ./rules/layout { Place }
-import ./rules/site_rules { Ban, Pairing, SiteRules }
+import ./rules/site_rules { Pairing, SiteRules }
 import ./rules/workshop { Refusal, Workshop }
 
 pub fn mm(length: Int) -> Text { "{length.with_commas()} mm" }
@@ -39,4 +39,13 @@ pub fn finding_text(finding: Finding, rules: SiteRules) -> Text {
     :wheel(position, condition) => "Position {position.number}: {condition_text(condition, rules)}"
     :mismatch(side, pair) => "{side.label}: {pairing_text(pair, rules)}"
   }
+}
+
+pub table refusal_text(refusal: Refusal) -> Str {
+  :gone                       => "That tire or truck has been deleted."
+  :serial_taken               => "There's already a tire with that serial number."
+  :name_taken                 => "There's already a truck with that name."
+  :wheel_taken                => "That position already has a tire, or one is planned for it."
+  :banned(:wrong_size)        => "That tire is the wrong size for this truck."
+  :banned(:repaired_on_front) => "Site rules keep repaired tires off the front."
 }

@@ -2,7 +2,7 @@
 import ./layout { Place }
 import ./site_rules { Ban, Pairing }
 import ./tire { Serial }
-import ./truck { Position, Side, TruckId, Wheel }
+import ./truck { Position, Side, TruckId, Wheel, mate }
 import ./wear { Outlook }
 import ./workshop { Workshop }
 
@@ -56,6 +56,28 @@ pub proof fn pairs_are_judged(
   claim pairing(shop, truck, side) is some(verdict)
     and verdict.gap == gap
     and verdict.is_over_tolerance == (gap > shop.rules.tolerance)
+}
+
+// A tire that's fit for a rear wheel is `paired` if it would have a mate there.
+pub type Prospect = alone(Condition) | paired(Pairing)
+
+// How a tire would do if it were moved to this wheel.
+pub fn prospect(shop: Workshop, serial: Serial, wheel: Wheel) -> Prospect {
+  condition = condition_on(shop, serial, wheel)
+  if condition.is_fault() { return :alone(condition) }
+  other = mate_after_move(shop, serial, wheel) else return :alone(condition)
+  :paired(shop.rules.judge_pair(shop.tires[serial], shop.tires[other]))
+}
+
+fn mate_after_move(shop: Workshop, serial: Serial, wheel: Wheel) -> Serial? {
+  beside = Wheel { ..wheel, position: try mate(wheel.position) }
+  neighbor = try shop.rotation.planned.tire_on(beside)
+  if neighbor != serial { return neighbor }
+
+  // The tire is moving across its own pair, so its mate is the one that it displaces, if that
+  // stays.
+  displaced = try shop.rotation.planned.tire_on(wheel)
+  if shop.landing(displaced, :wheel(beside)) == :rack { none } else { displaced }
 }
 
 pub fn findings_for(shop: Workshop, truck: TruckId) -> List<Finding> {

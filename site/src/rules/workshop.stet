@@ -6,7 +6,7 @@ import ./layout { Place }
 import ./rotation { Rotation }
 import ./site_rules { Ban, SiteRules }
 import ./tire { Serial, Tire }
-import ./truck { Truck, TruckId }
+import ./truck { Position, Truck, TruckId, Wheel }
 import ./wear
 
 pub type Workshop {
@@ -50,6 +50,14 @@ pub fn Workshop.ban(self, serial: Serial, place: Place) -> Ban? {
 
 pub fn Workshop.current_place(self, serial: Serial) -> Place { @rotation.current.places[serial] }
 pub fn Workshop.planned_place(self, serial: Serial) -> Place { @rotation.planned.places[serial] }
+
+pub fn Workshop.wheels(self) -> List<Wheel> {
+  @trucks.keys().flat_map(truck => Position.all.map(position => Wheel { truck, position }))
+}
+
+pub fn Workshop.all_places(self) -> List<Place> {
+  @wheels().map(wheel => Place.wheel(wheel)) + [Place.rack, Place.scrap]
+}
 
 pub fn Workshop.add_tire(edit self, serial: Serial, tire: Tire, place: Place) {
   claim if old @tires.has(serial) { fails }

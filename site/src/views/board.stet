@@ -1,8 +1,10 @@
 // The whole fleet beside the spare rack, as the plan has them.
 import locale
+import ../carrying
 import ../rules/findings { tally }
 import ../store
 import ./rack { Racks }
+import ./tire_tile { DraggedTire }
 import ./truck_card { TruckCard }
 
 pub view Board() {
@@ -12,7 +14,7 @@ pub view Board() {
     ids
   }
 
-  <div class="board">
+  <div class="board" on.touchmove={if carrying.is_dragging { event.prevent_default() }}>
     <section class="fleet" aria-label="Fleet">
       <header><Summary/></header>
       <div class="trucks">
@@ -20,6 +22,7 @@ pub view Board() {
       </div>
     </section>
     <Racks/>
+    if carrying.is_dragging { <DraggedTire/> }
   </div>
 }
 

@@ -1,4 +1,5 @@
 // The tires that the plan has on no truck.
+import ../carrying
 import ../rules/layout { Place }
 import ../rules/tire { TireSize }
 import ../store
@@ -6,17 +7,22 @@ import ./tire_tile { TireTile }
 
 pub view Racks() {
   <aside class="racks" aria-label="Tires off the trucks">
-    <Rack place={:rack} id="rack" title="Spare rack" empty="No spares."/>
-    <Rack place={:scrap} id="scrap" title="Scrap bay" empty="Drop a finished tire here."/>
+    <Rack place={:rack} title="Spare rack" empty="No spares."/>
+    <Rack place={:scrap} title="Scrap bay" empty="Drop a finished tire here."/>
   </aside>
 }
 
 // Each size has a shelf, with the largest diameter first, so that likely pairs stand together.
-view Rack(place: Place, id: HtmlName, title: Str, empty: Str) {
+view Rack(place: Place, title: Str, empty: Str) {
   live serials = store.shop.rotation.planned.tires_at(place)
     .sorted_by(serial => -store.shop.tires[serial].diameter)
 
-  <section class="rack" id={id} aria-label={title}>
+  <section
+    class="place rack"
+    id={carrying.place_id(place)}
+    class.is-target={carrying.target == place}
+    aria-label={title}
+  >
     <header><h2>{title}</h2><span class="badge">"{@serials.size}"</span></header>
     if @serials.is_empty() { <p class="muted">{empty}</p> }
     for size in TireSize.all.reversed() {

@@ -24,6 +24,23 @@
   line-height: 1.1;
   text-align: center;
   white-space: normal;
+  cursor: grab;
+  user-select: none;
+  -webkit-touch-callout: none;
+}
+
+.is-moving { --rubber: #1a55a8 }
+.is-held { opacity: 0.35 }
+
+/* It hangs beside the pointer, so that it doesn't hide the wheel that it's over. */
+.dragged {
+  position: fixed;
+  z-index: 20;
+  width: 64px;
+  height: 96px;
+  transform: translate(10px, -85%) rotate(7deg);
+  box-shadow: 0 0 0 2px var(--yellow), 0 14px 28px #0007;
+  pointer-events: none;
 }
 
 .serial { color: #ffd559; font-size: 10.5px; font-weight: 700; line-height: 1; overflow-wrap: anywhere }

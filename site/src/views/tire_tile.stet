@@ -1,5 +1,6 @@
 // A tire as it looks from above, with its figures written on the tread.
 import icons { Icon }
+import ../carrying
 import ../rules/tire { Serial, Tire }
 import ../store
 
@@ -9,7 +10,29 @@ const full_tread = 100
 pub view TireTile(serial: Serial) {
   tire = store.shop.tires.get(serial) else return
 
-  <div class="tire"><TireFace serial={serial} tire={tire}/></div>
+  <div
+    class="tire"
+    class.is-moving={store.shop.current_place(serial) != store.shop.planned_place(serial)}
+    class.is-held={carrying.held == serial}
+    on.pointerdown={carrying.press(serial, event)}
+  >
+    <TireFace serial={serial} tire={tire}/>
+  </div>
+}
+
+// The copy of a tire that follows the pointer.
+pub view DraggedTire() {
+  serial = carrying.held else return
+  tire = store.shop.tires.get(serial) else return
+
+  <div
+    class="tire dragged"
+    aria-hidden="true"
+    style.left="{carrying.pointer.x}px"
+    style.top="{carrying.pointer.y}px"
+  >
+    <TireFace serial={serial} tire={tire}/>
+  </div>
 }
 
 view TireFace(serial: Serial, tire: Tire) {

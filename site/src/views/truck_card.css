@@ -72,3 +72,16 @@ h2 { margin: 0; font-size: 1.05rem; font-weight: 800; overflow-wrap: anywhere }
 }
 
 .findings li { display: flex; align-items: center; gap: 0.4rem; margin: 0 }
+
+.bare {
+  display: grid;
+  place-content: center;
+  place-items: center;
+  height: auto;
+  padding: 0;
+  color: var(--muted-foreground);
+  background: var(--floor);
+  border: 2px dashed var(--input);
+  border-radius: 13px;
+  font-size: 11px;
+}

@@ -1,9 +1,11 @@
 // One truck from above, with its six wheels and what's wrong with them.
 import icons { Icon }
+import ../carrying
 import ../rules/findings { condition_of, findings_for, pairing }
 import ../rules/truck { Position, Side, TruckId, Wheel }
 import ../store
 import ../wording { finding_text, mm }
+import ./drop_hint { DropHint }
 import ./tire_tile { TireTile }
 
 pub view TruckCard(id: TruckId) {
@@ -42,15 +44,18 @@ view WheelSlot(wheel: Wheel) {
   condition = condition_of(store.shop, wheel)
 
   <div
-    class="slot at-{wheel.position.number}"
-    id="wheel-{wheel.truck}-{wheel.position.number}"
+    class="place slot at-{wheel.position.number}"
+    id={carrying.place_id(:wheel(wheel))}
     class.has-fault={condition.is_fault()}
     class.has-warning={condition is :due(_)}
   >
     <span class="position" aria-hidden="true">"{wheel.position.number}"</span>
     if store.shop.rotation.planned.tire_on(wheel) is some(serial) {
-      <TireTile serial={serial}/>
+      <TireTile key={serial} serial={serial}/>
+    } else {
+      <span class="bare">"No tire"</span>
     }
+    if carrying.held is some(serial) { <DropHint serial={serial} wheel={wheel}/> }
   </div>
 }
 

@@ -1,0 +1,92 @@
+// The tire that the planner has picked up. Nothing changes until it's put down, so a drag that's
+// interrupted leaves nothing to undo.
+import browser
+import extra/sortable/dragging
+import widgets/toasts
+import ./rules/layout { Place }
+import ./rules/tire { Serial }
+import ./store
+import ./wording { place_name, refusal_text }
+
+pub var held: Serial? = none
+
+// The place that's under the pointer during a drag.
+pub var target: Place? = none
+
+live drag = dragging.drag<Serial>(
+  on.lift: lift(value),
+  on.follow: aim(),
+  on.drop: drop(),
+  on.cancel: let_go(),
+)
+
+pub live is_dragging = @drag.is_lifted
+pub live pointer = @drag.pointer
+
+pub fn press(serial: Serial, event: PointerEvent) { @drag.begin(serial, event.handle) }
+
+// The element that stands for a place has this id, and the class "place".
+pub fn place_id(place: Place) -> HtmlName {
+  match place {
+    :rack => "rack"
+    :scrap => "scrap"
+    :wheel(wheel) => "wheel-{wheel.truck}-{wheel.position.number}"
+  }
+}
+
+fn lift(serial: Serial) {
+  @held = serial
+  @drag.capture_in(document.body)
+}
+
+fn under_pointer(selector: Str) -> HTMLElement? {
+  document.element_from_point(@pointer.x, @pointer.y)?.closest(selector)?.as<HTMLElement>()
+}
+
+fn aim() {
+  id = under_pointer(".place")?.id else ""
+  @target = store.shop.all_places().first_where(place => "{place_id(place)}" == id)
+}
+
+fn drop() {
+  aim()
+  if @target is some(place) { put_down(place) } else { let_go() }
+}
+
+pub fn let_go() {
+  @drag.stop()
+  (@held, @target) = (none, none)
+}
+
+pub fn put_down(place: Place) {
+  serial = @held else return
+  let_go()
+  plan_move(serial, place)
+}
+
+pub fn plan_move(serial: Serial, to: Place) {
+  displaced = store.shop.rotation.planned.occupant(to)
+  store.change(shop => shop.plan_move(serial, to)) catch refusal {
+    toasts.show(refusal_text(refusal), kind: :warning)
+    return
+  }
+
+  // The planner was watching the tire in hand, and may not have seen where the other one went.
+  if displaced is some(other) and other != serial {
+    toasts.show(
+      "{other} makes way, and goes to {place_name(store.shop, store.shop.planned_place(other))}."
+    )
+  }
+}
+
+task scroll_while_dragging {
+  run while @is_dragging
+
+  var last_frame = await Window.next_frame()
+  loop {
+    now = await Window.next_frame()
+    if under_pointer(".racks, body") is some(box) { @drag.scroll_near_edges(box, now - last_frame) }
+    last_frame = now
+    aim()
+  }
+}

@@ -1,0 +1,13 @@
+// What the page tests share.
+import test_tabs { BrowserTab, css }
+
+pub fn tire(serial: Str) -> Text { css(".place .tire", showing: serial) }
+
+// The example's trucks are numbered from 1, in the order of their names.
+pub fn wheel(truck: Int, number: Int) -> Text { css("#wheel-{truck}-{number}") }
+
+pub fn serial_on(tab: BrowserTab, truck: Int, number: Int) -> Text {
+  tab.texts(css("#wheel-{truck}-{number} .serial")).join(" ")
+}
+
+pub fn moving_serials(tab: BrowserTab) -> List<Text> { tab.texts(css(".is-moving .serial")) }
