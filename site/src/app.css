@@ -21,3 +21,6 @@ h1 {
   letter-spacing: 0.06em;
   text-transform: uppercase;
 }
+
+.tools { display: flex; gap: 0.25rem; margin-left: auto }
+.alert { margin-bottom: 1rem }

@@ -1,15 +1,73 @@
 // A board on which a mine's tire planner matches tires to haul trucks.
 import icons { Icon }
+import widgets/shortcuts { Command }
 import widgets/toasts
+import widgets/tooltips
 import ./carrying
+import ./store
 import ./views/board { Board }
 
+type Shortcut = undo | redo | let_go
+
 view Page() {
-  <div class="app" on.keydown.escape={carrying.let_go()}>
+  var listener = shortcuts.Listener()
+  live commands: List<Command<Shortcut>> = if carrying.held is none {
+    [
+      Command { id: :undo, label: "Undo", keys: "mod+z" },
+      Command { id: :redo, label: "Redo", keys: "mod+shift+z" },
+    ]
+  } else {
+    [Command { id: :let_go, label: "Put the tire back", keys: "escape" }]
+  }
+
+  <div
+    class="app"
+    on.keydown={if @listener.press(event, @commands) is some(shortcut) { run(shortcut) }}
+  >
     <header class="top-bar dark">
       <h1><Icon name={icons.disc_3}/>"Tire Bay"</h1>
+      <Tools/>
     </header>
-    <main><Board/></main>
+    <main>
+      if store.is_unreadable {
+        <p class="alert danger" role="alert">
+          "The board that was saved in this browser couldn't be read, so this is the example."
+        </p>
+      }
+      <Board/>
+    </main>
     <toasts.ToastList/>
+    <tooltips.Tooltips/>
+  </div>
+}
+
+fn run(shortcut: Shortcut) {
+  match shortcut {
+    :undo => store.undo()
+    :redo => store.redo()
+    :let_go => carrying.let_go()
+  }
+}
+
+view Tools() {
+  <div class="tools">
+    <button
+      class="ghost icon"
+      aria-label="Undo"
+      data-tip="Undo"
+      disabled={not store.can_undo}
+      on.click={store.undo()}
+    >
+      <Icon name={icons.undo_2}/>
+    </button>
+    <button
+      class="ghost icon"
+      aria-label="Redo"
+      data-tip="Redo"
+      disabled={not store.can_redo}
+      on.click={store.redo()}
+    >
+      <Icon name={icons.redo_2}/>
+    </button>
   </div>
 }

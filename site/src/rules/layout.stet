@@ -1,4 +1,5 @@
 // Where every tire is, either today or in a plan.
+import json { Json }
 import ./tire { Serial }
 import ./truck { TruckId, Wheel }
 
@@ -16,6 +17,8 @@ pub type Layout { pub readonly places: Map<Serial, Place> }
       one == other or place != other_place or place is not :wheel(_)
     }
   }
+
+pub Layout is Json
 
 pub fn Layout.new() -> Layout { Layout { places: Map() } }
 

@@ -1,5 +1,6 @@
 // A round of tire changes: where the tires are, where the planner wants them, and how far the
 // fitters have got.
+import json { Json }
 import ./job_card { Step, job_card }
 import ./layout { Layout, Place }
 import ./tire { Serial }
@@ -13,6 +14,8 @@ pub type Rotation {
   pub readonly issued: Layout,
 }
   claim has_same_tires(@current, @planned) and has_same_tires(@current, @issued)
+
+pub Rotation is Json
 
 fn has_same_tires(one: Layout, other: Layout) -> Bool {
   one.places.all((serial, _) => other.places.has(serial))

@@ -1,4 +1,5 @@
 // Everything that the board knows, and every way in which it can change.
+import json { Json }
 import time
 import unicode
 import ./job_card { Step }
@@ -22,11 +23,15 @@ pub type Workshop {
     @tires.has(serial) and exists(place, @trucks)
   }
   claim every _, place in @rotation.planned.places { exists(place, @trucks) }
+  claim every _, place in @rotation.issued.places { exists(place, @trucks) }
   // A tire may turn out to be where it's banned, and is then flagged. But no plan moves one there.
   claim every serial, place in @rotation.planned.places {
     place == @rotation.current.places[serial]
       or ban_at(place, @tires[serial], @trucks, @rules) is none
   }
+
+// A saved workshop that breaks any of these claims isn't loaded.
+pub Workshop is Json
 
 // `gone` is for a tire or a truck that another tab has deleted.
 pub type Refusal = gone | serial_taken | name_taken | wheel_taken | banned(Ban)

@@ -1,0 +1,54 @@
+import json
+import test_tabs { css, open_tab, role, wait }
+import ./driving { moving_serials, serial_on, tire, wheel }
+import ./rules/samples { march }
+
+with test_tabs
+
+test "a plan outlasts a reload" {
+  tab = open_tab("/")
+  tab.drag(tire("K7G2603"), wheel(1, 1))
+  tab.reload()
+  expect moving_serials(tab) == ["K7G2603", "K7A2041"]
+}
+
+test "a move is one step for Undo, and a refused one is no step" {
+  tab = open_tab("/")
+  tab.drag(tire("K7C2290"), wheel(1, 1))
+  expect tab.is_disabled("Undo")
+  tab.drag(tire("K7G2603"), wheel(1, 1))
+  tab.press("ctrl+z")
+  expect serial_on(tab, 1, 1) == "K7A2041" and tab.is_disabled("Undo")
+  tab.click("Redo")
+  expect serial_on(tab, 1, 1) == "K7G2603"
+}
+
+test "two tabs that reach for one spare leave it in one place" {
+  (first, second) = (open_tab("/"), open_tab("/"))
+  first.hover(tire("K7G2603"))
+  first.pointer_down()
+  first.point_at(wheel(1, 1), 30.0, 40.0)
+  second.drag(tire("K7G2603"), wheel(2, 1))
+  first.pointer_up()
+  for tab in [first, second] {
+    expect serial_on(tab, 1, 1) == "K7G2603" and serial_on(tab, 2, 1) == ""
+  }
+
+  expect second.is_disabled("Undo")
+}
+
+test "a page that's left open counts the days down" {
+  tab = open_tab("/")
+  tab.store(:unsent, "workshop", json.encode(example_workshop(march(1))))
+  expect tab.is_visible("Position 1: due off in 17 days")
+  wait(72h)
+  expect tab.is_visible("Position 1: due off in 14 days")
+  expect tab.texts(tire("K7A2096")) == ["K7A2096 Ø3968 65 mm STD"]
+}
+
+test "a saved board with two tires on one wheel isn't loaded" {
+  tab = open_tab("/")
+  text = json.encode(example_workshop(march(1)))
+  tab.store(:unsent, "workshop", text.replace("right_front", "left_front"))
+  expect tab.has_text(role(:alert), "couldn't be read")
+}
