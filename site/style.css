@@ -18,8 +18,14 @@ main { max-width: 110rem; margin-inline: auto; padding: 1rem 1.25rem 2rem }
 
 .is-good { color: var(--good) }
 .is-due { color: var(--due) }
+.is-planned { color: var(--planned) }
 .is-bad { color: var(--bad) }
 
 @media (max-width: 44rem) {
   main { padding-inline: 0.75rem }
+}
+
+@media print {
+  body { background: none }
+  .screen-only { display: none !important }
 }

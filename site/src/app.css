@@ -24,3 +24,11 @@ h1 {
 
 .tools { display: flex; gap: 0.25rem; margin-left: auto }
 .alert { margin-bottom: 1rem }
+
+.screens { border: 0; box-shadow: none }
+.steps-left { padding: 0 0.45rem; color: #fff; background: #1763d1; border-radius: 1rem; font-size: 0.78rem; font-weight: 700 }
+
+@media (max-width: 52rem) {
+  .top-bar { column-gap: 0.5rem; padding-inline: 0.75rem }
+  .screens { order: 1; width: 100% }
+}

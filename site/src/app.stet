@@ -1,11 +1,14 @@
 // A board on which a mine's tire planner matches tires to haul trucks.
 import icons { Icon }
 import widgets/shortcuts { Command }
+import widgets/tabs
 import widgets/toasts
 import widgets/tooltips
 import ./carrying
+import ./screens { Screen }
 import ./store
 import ./views/board { Board }
+import ./views/job_sheet { JobSheet }
 
 type Shortcut = undo | redo | let_go
 
@@ -24,8 +27,9 @@ view Page() {
     class="app"
     on.keydown={if @listener.press(event, @commands) is some(shortcut) { run(shortcut) }}
   >
-    <header class="top-bar dark">
+    <header class="top-bar dark screen-only">
       <h1><Icon name={icons.disc_3}/>"Tire Bay"</h1>
+      <Navigation/>
       <Tools/>
     </header>
     <main>
@@ -34,7 +38,12 @@ view Page() {
           "The board that was saved in this browser couldn't be read, so this is the example."
         </p>
       }
-      <Board/>
+      <tabs.Panel id="screens">
+        match screens.screen {
+          :board => <Board/>
+          :job_card => <JobSheet/>
+        }
+      </tabs.Panel>
     </main>
     <toasts.ToastList/>
     <tooltips.Tooltips/>
@@ -47,6 +56,24 @@ fn run(shortcut: Shortcut) {
     :redo => store.redo()
     :let_go => carrying.let_go()
   }
+}
+
+view Navigation() {
+  <tabs.Tabs
+    id="screens"
+    class="screens"
+    aria-label="Screens"
+    items={Screen.all}
+    selected={screens.screen}
+    on.select={screens.show(value)}
+  >
+    view label(screen) {
+      {screen.label}
+      if screen == :job_card and store.steps_left > 0 {
+        <span class="steps-left">"{store.steps_left}"</span>
+      }
+    }
+  </tabs.Tabs>
 }
 
 view Tools() {

@@ -11,3 +11,5 @@ pub fn serial_on(tab: BrowserTab, truck: Int, number: Int) -> Text {
 }
 
 pub fn moving_serials(tab: BrowserTab) -> List<Text> { tab.texts(css(".is-moving .serial")) }
+
+pub fn go_to(tab: BrowserTab, screen: Str) { tab.click(css("[role=tab]", showing: screen)) }

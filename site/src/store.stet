@@ -19,6 +19,8 @@ live saved = storage.slot(
 )
 
 pub live shop = @saved.value.as_of(@today)
+pub live card = @shop.rotation.card()
+pub live steps_left = @card.count(step => @shop.rotation.progress(step) != :done)
 pub live is_unreadable = @saved.is_unreadable
 pub live can_undo = @history.can_undo()
 pub live can_redo = @history.can_redo()

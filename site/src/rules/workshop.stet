@@ -56,6 +56,10 @@ pub fn Workshop.ban(self, serial: Serial, place: Place) -> Ban? {
 pub fn Workshop.current_place(self, serial: Serial) -> Place { @rotation.current.places[serial] }
 pub fn Workshop.planned_place(self, serial: Serial) -> Place { @rotation.planned.places[serial] }
 
+pub fn Workshop.is_moving(self, serial: Serial) -> Bool {
+  @current_place(serial) != @planned_place(serial)
+}
+
 pub fn Workshop.wheels(self) -> List<Wheel> {
   @trucks.keys().flat_map(truck => Position.all.map(position => Wheel { truck, position }))
 }

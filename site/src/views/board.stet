@@ -16,7 +16,17 @@ pub view Board() {
 
   <div class="board" on.touchmove={if carrying.is_dragging { event.prevent_default() }}>
     <section class="fleet" aria-label="Fleet">
-      <header><Summary/></header>
+      <header>
+        <Summary/>
+        <div class="row">
+          <button
+            disabled={store.steps_left == 0}
+            on.click={store.change(shop => shop.clear_plan())}
+          >
+            "Clear plan"
+          </button>
+        </div>
+      </header>
       <div class="trucks">
         for id in @trucks key id { <TruckCard id={id}/> }
       </div>
@@ -28,6 +38,7 @@ pub view Board() {
 
 view Summary() {
   live counts = tally(store.shop)
+  live moving = store.shop.tires.count((serial, _) => store.shop.is_moving(serial))
 
   <ul class="summary">
     <li class.is-bad={@counts.mismatches > 0}>
@@ -39,5 +50,6 @@ view Summary() {
       if @counts.faults == 1 { " wheel fault" } else { " wheel faults" }
     </li>
     <li class.is-due={@counts.due > 0}><b>"{@counts.due}"</b>" due soon"</li>
+    <li class.is-planned={@moving > 0}><b>"{@moving}"</b>" to move"</li>
   </ul>
 }

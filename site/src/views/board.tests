@@ -4,7 +4,8 @@ with test_tabs
 
 test "the example's troubles are flagged and counted" {
   tab = open_tab("/")
-  expect tab.texts(css(".summary li")) == ["4 mismatched pairs", "3 wheel faults", "2 due soon"]
+  expect tab.texts(css(".summary li"))
+    == ["4 mismatched pairs", "3 wheel faults", "2 due soon", "0 to move"]
   expect tab.texts(css("#truck-1 .gauge")) == ["4 mm apart", "48 mm apart"]
   expect tab.texts(css(".gauge.is-bad"))
     == ["48 mm apart", "42 mm apart", "47 mm apart", "Mixed types"]

@@ -12,7 +12,7 @@ pub view TireTile(serial: Serial) {
 
   <div
     class="tire"
-    class.is-moving={store.shop.current_place(serial) != store.shop.planned_place(serial)}
+    class.is-moving={store.shop.is_moving(serial)}
     class.is-held={carrying.held == serial}
     on.pointerdown={carrying.press(serial, event)}
   >

@@ -1,0 +1,73 @@
+// A job card's steps in a fitter's words, grouped by the truck that's in the bay.
+import ./rules/job_card { Step }
+import ./rules/truck { TruckId, Wheel, mate }
+import ./rules/workshop { Workshop }
+import ./wording { place_name }
+
+pub data Instruction { key number: Int, step: Step, verb: Text, target: Text, note: Text }
+
+// Steps that follow each other on one truck, or in the yard if `truck` is none. `resumes_at` is the
+// number of the truck's next step, if it has to wait for another truck's tire.
+pub data Visit { truck: TruckId?, instructions: List<Instruction> = [], resumes_at: Int? = none }
+
+pub fn visits(shop: Workshop, card: [Step]) -> List<Visit> {
+  var found = List<Visit>()
+  for index, step in card {
+    truck = step.wheel()?.truck
+    if index == 0 or card[index - 1].wheel()?.truck != truck {
+      if found.find_last_where(visit => visit.truck == truck) is some(earlier) {
+        found[earlier].resumes_at = index + 1
+      }
+
+      found.push(Visit { truck })
+    }
+
+    found[found.size - 1].instructions.push(instruction(shop, card, index))
+  }
+
+  found
+}
+
+fn instruction(shop: Workshop, card: [Step], index: Size) -> Instruction {
+  step = card[index]
+  (verb, target, note): (Text, Text, Text) = match (step.from, step.to) {
+    (:wheel(wheel), _) => (
+      "Remove",
+      "from {position_name(wheel)}",
+      where_next(shop, card, step) + access_note(shop, card, wheel),
+    )
+    (_, :wheel(wheel)) => (
+      "Fit",
+      "to {position_name(wheel)}",
+      where_from(shop, card, step) + access_note(shop, card, wheel),
+    )
+    else => ("Carry", "to {place_name(shop, step.to)}", where_from(shop, card, step))
+  }
+
+  Instruction { number: index + 1, step, verb, target, note }
+}
+
+fn position_name(wheel: Wheel) -> Text {
+  "position {wheel.position.number}, {wheel.position.label}"
+}
+
+fn where_next(shop: Workshop, card: [Step], removal: Step) -> Text {
+  index = card.find_where(step => step.serial == removal.serial and step.is_fitting())
+    else return "Take it to {place_name(shop, removal.to)}."
+  "Keep it for {place_name(shop, card[index].to)}, in step {index + 1}."
+}
+
+fn where_from(shop: Workshop, card: [Step], wanted: Step) -> Text {
+  index = card.find_where(step => step.serial == wanted.serial and step.is_removal())
+    else return "Fetch it from {place_name(shop, wanted.from)}."
+  "It comes off {place_name(shop, card[index].from)}, in step {index + 1}."
+}
+
+// An inner wheel can't be reached past the outer tire, even one that the plan leaves where it is.
+fn access_note(shop: Workshop, card: [Step], wheel: Wheel) -> Text {
+  if wheel.position is not :left_inner | :right_inner { return "" }
+  outer = Wheel { ..wheel, position: mate(wheel.position) else panic("a rear wheel has a mate") }
+  if card.any(step => step.wheel() == outer) { return "" }
+  serial = shop.rotation.planned.tire_on(outer) else return ""
+  " The outer tire {serial} comes off for access, and goes back on."
+}
