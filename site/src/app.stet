@@ -5,10 +5,11 @@ import widgets/tabs
 import widgets/toasts
 import widgets/tooltips
 import ./carrying
-import ./screens { Screen }
+import ./screens { Overlay, Screen }
 import ./store
 import ./views/board { Board }
 import ./views/job_sheet { JobSheet }
+import ./views/tire_details { TireDetails }
 
 type Shortcut = undo | redo | let_go
 
@@ -45,6 +46,7 @@ view Page() {
         }
       </tabs.Panel>
     </main>
+    if screens.overlay is some(overlay) { <OpenOverlay overlay={overlay}/> }
     <toasts.ToastList/>
     <tooltips.Tooltips/>
   </div>
@@ -55,6 +57,12 @@ fn run(shortcut: Shortcut) {
     :undo => store.undo()
     :redo => store.redo()
     :let_go => carrying.let_go()
+  }
+}
+
+view OpenOverlay(overlay: Overlay) {
+  match overlay {
+    :details(serial) => <TireDetails serial={serial}/>
   }
 }
 

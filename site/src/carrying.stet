@@ -21,6 +21,7 @@ live drag = dragging.drag<Serial>(
 )
 
 pub live is_dragging = @drag.is_lifted
+pub live is_choosing = @held is not none and not @is_dragging
 pub live pointer = @drag.pointer
 
 pub fn press(serial: Serial, event: PointerEvent) { @drag.begin(serial, event.handle) }
@@ -32,6 +33,12 @@ pub fn place_id(place: Place) -> HtmlName {
     :scrap => "scrap"
     :wheel(wheel) => "wheel-{wheel.truck}-{wheel.position.number}"
   }
+}
+
+// Picks a tire up without a drag, so that a click or a key can choose its place.
+pub fn pick_up(serial: Serial) {
+  @held = serial
+  Window.focus("cancel-move")
 }
 
 fn lift(serial: Serial) {
@@ -60,6 +67,9 @@ pub fn let_go() {
 
 pub fn put_down(place: Place) {
   serial = @held else return
+
+  // The button that was pressed is about to go, so the focus follows the tire.
+  if not @is_dragging { Window.focus_match(".tire[aria-label^='{serial},']", 0) }
   let_go()
   plan_move(serial, place)
 }

@@ -13,3 +13,10 @@ pub fn serial_on(tab: BrowserTab, truck: Int, number: Int) -> Text {
 pub fn moving_serials(tab: BrowserTab) -> List<Text> { tab.texts(css(".is-moving .serial")) }
 
 pub fn go_to(tab: BrowserTab, screen: Str) { tab.click(css("[role=tab]", showing: screen)) }
+
+// Moves a tire by clicks, which need no real browser.
+pub fn move(tab: BrowserTab, serial: Str, truck: Int, number: Int) {
+  tab.click(tire(serial))
+  tab.click("Move…")
+  tab.click(css("#wheel-{truck}-{number} .hint"))
+}

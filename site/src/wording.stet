@@ -1,12 +1,26 @@
 // The words that the page uses for places, findings and refusals.
+import locale
 import ./rules/findings { Condition, Finding }
 import ./rules/layout { Place }
 import ./rules/site_rules { Pairing, SiteRules }
+import ./rules/tire { Tire }
 import ./rules/workshop { Refusal, Workshop }
 
 pub fn mm(length: Int) -> Text { "{length.with_commas()} mm" }
 
 pub fn days(count: Int) -> Text { count.with_noun("day", "days") }
+
+pub fn date_in(shop: Workshop, day_count: Int) -> Text {
+  if day_count == 0 { "Now" } else { locale.date(shop.date_in(day_count)) }
+}
+
+pub fn repairs_text(tire: Tire) -> Text {
+  if tire.is_repaired() {
+    tire.repairs.map(repair => Text(repair.label)).join(", ")
+  } else {
+    "None"
+  }
+}
 
 pub fn place_name(shop: Workshop, place: Place) -> Text {
   match place {

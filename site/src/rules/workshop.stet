@@ -214,3 +214,7 @@ pub fn Workshop.as_of(self, today: time.Date) -> Workshop {
   later.catch_up(today)
   later
 }
+
+pub fn Workshop.date_in(self, days: Int) -> time.Date {
+  @day.plus_days(days) else panic("no tire outlasts the calendar")
+}

@@ -11,8 +11,9 @@
   align-items: center;
   justify-content: space-between;
   gap: 0.5rem 1rem;
-  margin-bottom: 0.75rem;
 }
+
+.how-to { margin: 0.15rem 0 0.6rem; font-size: 0.85rem }
 
 .trucks {
   display: grid;
@@ -23,6 +24,22 @@
 .summary { display: flex; flex-wrap: wrap; gap: 0 1.25rem; margin: 0; padding: 0; list-style: none }
 .summary li { margin: 0 }
 .summary b { font-size: 1.5rem; font-weight: 800 }
+
+.prompt {
+  position: fixed;
+  z-index: 10;
+  inset: auto 0 1rem;
+  display: flex;
+  align-items: center;
+  gap: 1rem;
+  width: fit-content;
+  margin-inline: auto;
+  padding: 0.6rem 0.75rem 0.6rem 1.1rem;
+  color: #fff;
+  background: #1e1d1b;
+  border-radius: 12px;
+  box-shadow: 0 0 0 2px var(--yellow), 0 10px 30px #0006;
+}
 
 @media (max-width: 44rem) {
   .board { grid-template-columns: minmax(0, 1fr) }

@@ -27,12 +27,23 @@ pub view Board() {
           </button>
         </div>
       </header>
+      <p class="how-to muted">
+        "Drag a tire to plan a move, or click it for details. Blue tires are waiting for the fitters."
+      </p>
       <div class="trucks">
         for id in @trucks key id { <TruckCard id={id}/> }
       </div>
     </section>
     <Racks/>
     if carrying.is_dragging { <DraggedTire/> }
+    if carrying.is_choosing { <MovePrompt/> }
+  </div>
+}
+
+view MovePrompt() {
+  <div class="prompt dark" role="status">
+    <span>"Choose a place for {carrying.held else ""}."</span>
+    <button id="cancel-move" class="small" on.click={carrying.let_go()}>"Cancel"</button>
   </div>
 }
 

@@ -5,7 +5,7 @@ import ../rules/layout { Place }
 import ../rules/tire { Serial }
 import ../rules/truck { Wheel }
 import ../store
-import ../wording { mm }
+import ../wording { mm, place_name }
 
 type Tone = good | poor | barred
 
@@ -26,7 +26,12 @@ pub view DropHint(serial: Serial, wheel: Wheel) {
 
   (tone, words) = hint_for(prospect(store.shop, serial, wheel))
 
-  <div class="hint hint-{tone.name}" class.is-target={carrying.target == Place.wheel(wheel)}>
+  <button
+    aria-label="Put on {place_name(store.shop, :wheel(wheel))}: {words}"
+    on.click={carrying.put_down(:wheel(wheel))}
+    class="hint hint-{tone.name}"
+    class.is-target={carrying.target == Place.wheel(wheel)}
+  >
     <span>{words}</span>
-  </div>
+  </button>
 }

@@ -23,7 +23,19 @@ view Rack(place: Place, title: Str, empty: Str) {
     class.is-target={carrying.target == place}
     aria-label={title}
   >
-    <header><h2>{title}</h2><span class="badge">"{@serials.size}"</span></header>
+    <header>
+      <h2>{title}</h2>
+      <span class="badge">"{@serials.size}"</span>
+      if carrying.is_choosing {
+        <button
+          class="small end"
+          aria-label="Put here: {title}"
+          on.click={carrying.put_down(place)}
+        >
+          "Put here"
+        </button>
+      }
+    </header>
     if @serials.is_empty() { <p class="muted">{empty}</p> }
     for size in TireSize.all.reversed() {
       shelf = @serials.filter(serial => store.shop.tires[serial].size == size)

@@ -2,7 +2,9 @@
 import icons { Icon }
 import ../carrying
 import ../rules/tire { Serial, Tire }
+import ../screens
 import ../store
+import ../wording { mm, place_name, repairs_text }
 
 // The tread bar is full at about the depth of a new tire.
 const full_tread = 100
@@ -10,14 +12,23 @@ const full_tread = 100
 pub view TireTile(serial: Serial) {
   tire = store.shop.tires.get(serial) else return
 
-  <div
+  <button
     class="tire"
+    aria-label={description(serial, tire)}
+    tabindex={if carrying.held is none { 0 } else { -1 }}
+    on.click={screens.open(:details(serial))}
     class.is-moving={store.shop.is_moving(serial)}
     class.is-held={carrying.held == serial}
     on.pointerdown={carrying.press(serial, event)}
   >
     <TireFace serial={serial} tire={tire}/>
-  </div>
+  </button>
+}
+
+fn description(serial: Serial, tire: Tire) -> Text {
+  place = place_name(store.shop, store.shop.planned_place(serial))
+  figures = "diameter {mm(tire.diameter)}, tread {mm(tire.tread_mm())}"
+  "{serial}, {place}, {figures}, {tire.kind.label}, repairs: {repairs_text(tire)}"
 }
 
 // The copy of a tire that follows the pointer.

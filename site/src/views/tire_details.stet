@@ -1,0 +1,92 @@
+// All that's known about one tire, and what can be done with it.
+import icons { Icon }
+import locale
+import widgets/dialog
+import ../carrying
+import ../rules/findings { condition_on, outlook_on }
+import ../rules/layout { Place }
+import ../rules/tire { Serial, Tire }
+import ../rules/truck { Wheel }
+import ../rules/wear { hours_left }
+import ../screens
+import ../store
+import ../wording { condition_text, date_in, mm, place_name, repairs_text }
+
+pub view TireDetails(serial: Serial) {
+  tire = store.shop.tires.get(serial) else return
+
+  <dialog.Sheet side={:right} aria-label="Tire {serial}" on.close={screens.close()}>
+    <div class="details">
+      <header>
+        <hgroup><h2>{serial}</h2><p>"{tire.size.label} · {tire.kind.label}"</p></hgroup>
+        <button class="ghost icon" aria-label="Close" on.click={screens.close()}>
+          <Icon name={icons.x}/>
+        </button>
+      </header>
+      <Facts serial={serial} tire={tire}/>
+      <Actions serial={serial}/>
+    </div>
+  </dialog.Sheet>
+}
+
+view Facts(serial: Serial, tire: Tire) {
+  planned = store.shop.planned_place(serial)
+
+  <dl>
+    <Fact name="Now at" text={place_name(store.shop, store.shop.current_place(serial))}/>
+    if store.shop.is_moving(serial) {
+      <Fact name="Planned for" class="is-planned" text={place_name(store.shop, planned)}/>
+    }
+    <Fact name="Diameter" text="{mm(tire.diameter)} on {locale.date(tire.measured_on)}"/>
+    <Fact name="Tread today" text={mm(tire.tread_mm())}/>
+    <Fact name="Repairs" text={repairs_text(tire)}/>
+    match planned {
+      :wheel(wheel) => <Projection serial={serial} wheel={wheel}/>
+      :rack => <Fact
+        name="Life at the rear"
+        text="{hours_left(tire, store.shop.rules).with_commas()} hours"
+      />
+      :scrap => {}
+    }
+  </dl>
+}
+
+view Projection(serial: Serial, wheel: Wheel) {
+  outlook = outlook_on(store.shop, serial, wheel)
+  condition = condition_on(store.shop, serial, wheel)
+
+  if wheel.position.axle == :front {
+    <Fact name="Front limit" text={date_in(store.shop, outlook.days_here)}/>
+  }
+  <Fact name="Wears out" text={date_in(store.shop, outlook.days_left)}/>
+  if condition != :sound {
+    <Fact
+      name="Flag"
+      class={if condition.is_fault() { "is-bad" } else { "is-due" }}
+      text={condition_text(condition, store.shop.rules)}
+    />
+  }
+}
+
+view Fact(name: Str, text: Str, ...dd) {<div class="fact"><dt>{name}</dt><dd ...>{text}</dd></div>}
+
+view Actions(serial: Serial) {
+  fn pick_up() {
+    screens.close()
+    screens.show(:board)
+    carrying.pick_up(serial)
+  }
+
+  fn send(place: Place) {
+    screens.close()
+    carrying.plan_move(serial, place)
+  }
+
+  planned = store.shop.planned_place(serial)
+
+  <div class="row">
+    <button class="primary" on.click={pick_up()}>"Move…"</button>
+    if planned != :rack { <button on.click={send(:rack)}>"To rack"</button> }
+    if planned != :scrap { <button on.click={send(:scrap)}>"Scrap"</button> }
+  </div>
+}
