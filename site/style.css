@@ -16,6 +16,9 @@
 body { background: var(--floor) }
 main { max-width: 110rem; margin-inline: auto; padding: 1rem 1.25rem 2rem }
 
+.fields { display: grid; grid-template-columns: repeat(auto-fit, minmax(10rem, 1fr)); align-items: start; gap: 0.75rem 1.25rem }
+.whole-row { grid-column: 1 / -1 }
+
 .is-good { color: var(--good) }
 .is-due { color: var(--due) }
 .is-planned { color: var(--planned) }

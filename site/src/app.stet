@@ -1,5 +1,6 @@
 // A board on which a mine's tire planner matches tires to haul trucks.
 import icons { Icon }
+import widgets/dialog
 import widgets/shortcuts { Command }
 import widgets/tabs
 import widgets/toasts
@@ -10,6 +11,7 @@ import ./store
 import ./views/board { Board }
 import ./views/job_sheet { JobSheet }
 import ./views/tire_details { TireDetails }
+import ./views/tire_form { EditTireForm, NewTireForm }
 
 type Shortcut = undo | redo | let_go
 
@@ -47,6 +49,7 @@ view Page() {
       </tabs.Panel>
     </main>
     if screens.overlay is some(overlay) { <OpenOverlay overlay={overlay}/> }
+    <dialog.ConfirmDialog/>
     <toasts.ToastList/>
     <tooltips.Tooltips/>
   </div>
@@ -63,6 +66,8 @@ fn run(shortcut: Shortcut) {
 view OpenOverlay(overlay: Overlay) {
   match overlay {
     :details(serial) => <TireDetails serial={serial}/>
+    :new_tire(place) => <NewTireForm place={place}/>
+    :edit_tire(serial) => <EditTireForm serial={serial}/>
   }
 }
 

@@ -1,6 +1,12 @@
-// Which part of the page is showing.
+// Which part of the page is showing, and what happens when a form is sent.
+import widgets/dialog
+import widgets/toasts
 import ./carrying
+import ./rules/layout { Place }
 import ./rules/tire { Serial }
+import ./rules/workshop { Refusal, Workshop }
+import ./store
+import ./wording { refusal_text }
 
 pub table Screen | label: Str {
   board          | "Board"
@@ -8,10 +14,24 @@ pub table Screen | label: Str {
 }
 
 // What can be open over a screen.
-pub type Overlay = details(Serial)
+pub type Overlay = details(Serial) | new_tire(Place) | edit_tire(Serial)
 
 pub var screen = Screen.board
-pub var overlay: Overlay? = none
+var opened: Overlay? = none
+
+// Another tab may delete the tire or the truck that an overlay is about.
+pub live overlay = if @opened is some(wanted) and has_subject(wanted, store.shop) {
+  @opened
+} else {
+  none
+}
+
+fn has_subject(wanted: Overlay, shop: Workshop) -> Bool {
+  match wanted {
+    :details(serial) | :edit_tire(serial) => shop.tires.has(serial)
+    :new_tire(place) => shop.all_places().has(place)
+  }
+}
 
 pub fn show(next: Screen) {
   carrying.let_go()
@@ -20,7 +40,39 @@ pub fn show(next: Screen) {
 
 pub fn open(next: Overlay) {
   carrying.let_go()
-  @overlay = next
+  @opened = next
 }
 
-pub fn close() { @overlay = none }
+pub fn close() { @opened = none }
+
+// Makes a form's change and closes the form, or else returns why the change was refused.
+pub fn save_and_close(make_change: fn(edit Workshop) fails Refusal) -> Text? {
+  plan = copy store.shop.rotation.planned.places
+  store.change(make_change) catch refusal { return refusal_text(refusal) }
+  close()
+
+  called_off = plan.filter((serial, place) => store.shop.planned_place(serial) != place).keys()
+  if not called_off.is_empty() {
+    toasts.show(
+      "Called off, since the rules now forbid it: moving {called_off.join(", ")}.",
+      kind: :warning,
+    )
+  }
+
+  none
+}
+
+pub action delete_tire(serial: Serial) {
+  skip if running
+
+  detail = "Its record is erased. To have fitters take it off a truck, scrap it instead."
+  if await dialog.confirm(
+    "Delete {serial}?",
+    detail: detail,
+    accept: "Delete",
+    is_destructive: true,
+  ) {
+    close()
+    store.change(shop => shop.delete_tire(serial))
+  }
+}

@@ -39,9 +39,10 @@ test "two tabs that reach for one spare leave it in one place" {
 
 test "a page that's left open counts the days down" {
   tab = open_tab("/")
-  tab.store(:unsent, "workshop", json.encode(example_workshop(march(1))))
-  expect tab.is_visible("Position 1: due off in 17 days")
-  wait(72h)
+  two_days_ago = Workshop(march(1)).date_in(-2)
+  tab.store(:unsent, "workshop", json.encode(example_workshop(two_days_ago)))
+  expect tab.is_visible("Position 1: due off in 15 days")
+  wait(16h)
   expect tab.is_visible("Position 1: due off in 14 days")
   expect tab.texts(tire("K7A2096")) == ["K7A2096 Ø3968 65 mm STD"]
 }

@@ -1,7 +1,9 @@
 // The tires that the plan has on no truck.
+import icons { Icon }
 import ../carrying
 import ../rules/layout { Place }
 import ../rules/tire { TireSize }
+import ../screens
 import ../store
 import ./tire_tile { TireTile }
 
@@ -33,6 +35,10 @@ view Rack(place: Place, title: Str, empty: Str) {
           on.click={carrying.put_down(place)}
         >
           "Put here"
+        </button>
+      } else if place == :rack {
+        <button class="small end" on.click={screens.open(:new_tire(:rack))}>
+          <Icon name={icons.plus}/>"Add tire"
         </button>
       }
     </header>

@@ -88,5 +88,6 @@ view Actions(serial: Serial) {
     <button class="primary" on.click={pick_up()}>"Move…"</button>
     if planned != :rack { <button on.click={send(:rack)}>"To rack"</button> }
     if planned != :scrap { <button on.click={send(:scrap)}>"Scrap"</button> }
+    <button on.click={screens.open(:edit_tire(serial))}>"Edit"</button>
   </div>
 }

@@ -3,8 +3,9 @@ import icons { Icon }
 import ../carrying
 import ../rules/findings { condition_of, findings_for, pairing }
 import ../rules/truck { Position, Side, TruckId, Wheel }
+import ../screens
 import ../store
-import ../wording { finding_text, mm }
+import ../wording { finding_text, mm, place_name }
 import ./drop_hint { DropHint }
 import ./tire_tile { TireTile }
 
@@ -53,10 +54,26 @@ view WheelSlot(wheel: Wheel) {
     if store.shop.rotation.planned.tire_on(wheel) is some(serial) {
       <TireTile key={serial} serial={serial}/>
     } else {
-      <span class="bare">"No tire"</span>
+      <BareWheel wheel={wheel}/>
     }
     if carrying.held is some(serial) { <DropHint serial={serial} wheel={wheel}/> }
   </div>
+}
+
+// A tire can be entered straight onto a wheel that's really bare, which is how a fleet is first
+// entered.
+view BareWheel(wheel: Wheel) {
+  if store.shop.rotation.has_room(:wheel(wheel)) and carrying.held is none {
+    <button
+      class="bare"
+      aria-label="Add a tire to {place_name(store.shop, :wheel(wheel))}"
+      on.click={screens.open(:new_tire(:wheel(wheel)))}
+    >
+      <Icon name={icons.plus}/>"Add"
+    </button>
+  } else {
+    <span class="bare">"No tire"</span>
+  }
 }
 
 // A bracket under a rear pair, with the difference between their diameters.

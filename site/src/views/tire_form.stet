@@ -1,0 +1,156 @@
+// The forms for entering a tire, and for correcting one.
+import icons { Icon }
+import time
+import ../rules/layout { Place }
+import ../rules/tire {
+  Depth, Diameter, Repair, Serial, Tire, TireSize, TireType, microns_per_mm, read_serial,
+}
+import ../screens
+import ../store
+import ../wording { place_name }
+import ./form_parts { FormDialog, SizeField }
+
+data Entry {
+  size: TireSize,
+  kind: TireType = :standard,
+  diameter: Diameter? = none,
+  tread: Depth? = none,
+  repairs: List<Repair> = [],
+}
+
+fn entry_for(tire: Tire) -> Entry {
+  Entry {
+    size: tire.size,
+    kind: tire.kind,
+    diameter: tire.diameter,
+    tread: tire.tread_mm(),
+    repairs: tire.repairs,
+  }
+}
+
+// Only the fields that the planner changed are stored. That keeps the fraction of a millimeter that
+// the form doesn't show, and whatever another tab has saved since it opened.
+fn with_changes(take tire: Tire, opened: Entry, entry: Entry, today: time.Date) -> Tire {
+  if entry.size != opened.size { tire.size = entry.size }
+  if entry.kind != opened.kind { tire.kind = entry.kind }
+  if entry.repairs != opened.repairs { tire.repairs = entry.repairs }
+  if entry.tread != opened.tread and entry.tread is some(depth) {
+    tire.tread = depth * microns_per_mm
+  }
+
+  if entry.diameter != opened.diameter and entry.diameter is some(diameter) {
+    (tire.diameter, tire.measured_on) = (diameter, today)
+  }
+
+  tire
+}
+
+// A spare is most likely the size of the last tire that was entered.
+fn likely_size(place: Place) -> TireSize {
+  if place is :wheel(wheel) {
+    store.shop.trucks[wheel.truck].size
+  } else {
+    store.shop.tires.values().last()?.size else :r57_40
+  }
+}
+
+pub view NewTireForm(place: Place) {
+  var typed_serial = ""
+  var entry = Entry { size: likely_size(place) }
+  var problem: Text? = none
+
+  fn save() {
+    (some(diameter), some(depth)) = (@entry.diameter, @entry.tread) else return
+    serial = read_serial(@typed_serial) else {
+      @problem = "A serial number has 1 to 20 letters, digits or hyphens."
+      return
+    }
+
+    tire = Tire {
+      size: @entry.size,
+      kind: @entry.kind,
+      diameter,
+      measured_on: store.shop.day,
+      tread: depth * microns_per_mm,
+      repairs: @entry.repairs,
+    }
+
+    @problem = screens.save_and_close(shop => shop.add_tire(serial, tire, place))
+  }
+
+  <FormDialog
+    title="Add a tire to {place_name(store.shop, place)}"
+    problem={@problem}
+    on.save={save()}
+  >
+    <label class="whole-row">
+      "Serial number"
+      <input required autocomplete="off" autocapitalize="characters" value={edit @typed_serial}/>
+    </label>
+    <EntryFields entry={edit @entry}/>
+  </FormDialog>
+}
+
+pub view EditTireForm(serial: Serial) {
+  var opened = entry_for(store.shop.tires[serial])
+  var entry = @opened
+  var problem: Text? = none
+
+  fn save() {
+    tire = with_changes(store.shop.tires[serial], @opened, @entry, store.shop.day)
+    @problem = screens.save_and_close(shop => shop.update_tire(serial, tire))
+  }
+
+  <FormDialog title="Edit {serial}" problem={@problem} on.save={save()}>
+    view extra() {
+      <button type="button" class="ghost danger" on.click={screens.delete_tire(serial)}>
+        "Delete tire"
+      </button>
+    }
+    <EntryFields entry={edit @entry}/>
+  </FormDialog>
+}
+
+view EntryFields(edit entry: Entry) {
+  <label>"Diameter (mm)" <input required inputmode="numeric" value={edit @entry.diameter}/></label>
+  <label>"Tread depth (mm)" <input required inputmode="numeric" value={edit @entry.tread}/></label>
+  <SizeField size={edit @entry.size}/>
+  <label>
+    "Type"
+    <select value={edit @entry.kind}>
+      for kind in TireType.all { <option value={kind.name}>{kind.label}</option> }
+    </select>
+  </label>
+  <RepairsField repairs={edit @entry.repairs}/>
+}
+
+view RepairsField(edit repairs: List<Repair>) {
+  <fieldset class="whole-row">
+    <legend>"Repairs"</legend>
+    <div class="fields">
+      for part in Repair.all {
+        <div class="row">
+          {part.label}
+          <button
+            type="button"
+            class="icon small end"
+            aria-label="Remove a {part.name} repair"
+            disabled={not @repairs.has(part)}
+            on.click={if @repairs.find(part) is some(index) { _ = @repairs.remove(index) }}
+          >
+            <Icon name={icons.minus}/>
+          </button>
+          <output class="number">"{@repairs.count(repair => repair == part)}"</output>
+          <button
+            type="button"
+            class="icon small"
+            aria-label="Add a {part.name} repair"
+            on.click={@repairs.push(part)}
+          >
+            <Icon name={icons.plus}/>
+          </button>
+        </div>
+      }
+    </div>
+  </fieldset>
+}

@@ -1,0 +1,94 @@
+import test_tabs { BrowserTab, css, open_tab }
+import ../driving { move, serial_on, tire }
+
+with test_tabs
+
+fn fill_new_tire(tab: BrowserTab, serial: Str, diameter: Str) {
+  tab.click("Add tire")
+  tab.type("Serial number", serial)
+  tab.type("Diameter (mm)", diameter)
+  tab.type("Tread depth (mm)", "70")
+}
+
+fn open_editor(tab: BrowserTab, serial: Str) {
+  tab.click(tire(serial))
+  tab.click("Edit")
+}
+
+test "a tire is entered with its type and repairs" {
+  tab = open_tab("/")
+  fill_new_tire(tab, " zx 9 ", "3510")
+  tab.type("Type", "Heat-resistant")
+  for button in [
+    "Add a bead repair",
+    "Add a tread repair",
+    "Add a bead repair",
+    "Remove a bead repair",
+  ] {
+    tab.click(button)
+  }
+
+  tab.click("Save")
+  expect tab.texts(css("#rack .tire", showing: "ZX9")) == ["ZX9 Ø3510 70 mm HEAT"]
+  tab.click(tire("ZX9"))
+  expect tab.is_visible("Tread, Bead") and tab.is_visible("46/90R57 · Heat-resistant")
+}
+
+test "a serial that's already on a truck is refused, in any spelling" {
+  tab = open_tab("/")
+  fill_new_tire(tab, "k7a 2041", "3510")
+  tab.click("Save")
+  expect tab.is_visible("There's already a tire with that serial number.")
+  expect tab.value("Diameter (mm)") == "3510"
+}
+
+test "a form with a missing or impossible entry isn't saved" {
+  tab = open_tab("/")
+  (serial, diameter) = each(("A1", ""), ("A1", "351"), ("A1", "wide"), ("A/1", "3510"))
+  fill_new_tire(tab, serial, diameter)
+  tab.click("Save")
+  tab.click("Cancel")
+  expect tab.is_disabled("Undo")
+  tab.click("Add tire")
+  expect tab.value("Serial number") == ""
+}
+
+test "new measurements are judged at once" {
+  tab = open_tab("/")
+  open_editor(tab, "K6B1517")
+  tab.type("Diameter (mm)", "3930")
+  tab.type("Tread depth (mm)", "15")
+  tab.click("Save")
+  expect tab.texts(css("#truck-1 .gauge-right.is-good")) == ["20 mm apart"]
+  expect tab.is_visible("Position 6: worn out")
+}
+
+test "recording a repair calls off the tire's move to the front, and says so" {
+  tab = open_tab("/")
+  move(tab, "K7G2603", 1, 1)
+  open_editor(tab, "K7G2603")
+  tab.click("Add a sidewall repair")
+  tab.click("Save")
+  expect tab.is_visible("Called off, since the rules now forbid it: moving K7G2603.")
+  expect serial_on(tab, 1, 1) == ""
+}
+
+test "an open form doesn't erase a repair that another tab records" {
+  (first, second) = (open_tab("/"), open_tab("/"))
+  for tab in [first, second] { open_editor(tab, "K7G2603") }
+  first.type("Tread depth (mm)", "90")
+  second.click("Add a bead repair")
+  for tab in [second, first] { tab.click("Save") }
+  first.click(tire("K7G2603"))
+  expect first.is_visible(css("dd", text: "Bead")) and first.is_visible(css("dd", text: "90 mm"))
+}
+
+test "a deleted tire leaves its wheel bare, and closes its form in other tabs" {
+  (first, second) = (open_tab("/"), open_tab("/"))
+  for tab in [first, second] { open_editor(tab, "K7A2041") }
+  second.click("Delete tire")
+  second.click("Delete")
+  for tab in [first, second] {
+    expect tab.count(css("dialog")) == 0 and serial_on(tab, 1, 1) == ""
+  }
+}
