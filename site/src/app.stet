@@ -10,8 +10,10 @@ import ./screens { Overlay, Screen }
 import ./store
 import ./views/board { Board }
 import ./views/job_sheet { JobSheet }
+import ./views/rules_form { RulesForm }
 import ./views/tire_details { TireDetails }
 import ./views/tire_form { EditTireForm, NewTireForm }
+import ./views/truck_form { TruckForm }
 
 type Shortcut = undo | redo | let_go
 
@@ -68,6 +70,10 @@ view OpenOverlay(overlay: Overlay) {
     :details(serial) => <TireDetails serial={serial}/>
     :new_tire(place) => <NewTireForm place={place}/>
     :edit_tire(serial) => <EditTireForm serial={serial}/>
+    :new_truck => <TruckForm id={none}/>
+    // These two start over if another tab changes what they show, so they can't save stale values.
+    :edit_truck(id) => <TruckForm key={store.shop.trucks.get(id)} id={id}/>
+    :site_rules => <RulesForm key={store.shop.rules}/>
   }
 }
 
@@ -108,6 +114,9 @@ view Tools() {
       on.click={store.redo()}
     >
       <Icon name={icons.redo_2}/>
+    </button>
+    <button class="ghost" aria-label="Site rules" on.click={screens.open(:site_rules)}>
+      <Icon name={icons.sliders_horizontal}/><span class="wide-only">"Site rules"</span>
     </button>
   </div>
 }

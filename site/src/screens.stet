@@ -4,6 +4,7 @@ import widgets/toasts
 import ./carrying
 import ./rules/layout { Place }
 import ./rules/tire { Serial }
+import ./rules/truck { TruckId }
 import ./rules/workshop { Refusal, Workshop }
 import ./store
 import ./wording { refusal_text }
@@ -14,7 +15,13 @@ pub table Screen | label: Str {
 }
 
 // What can be open over a screen.
-pub type Overlay = details(Serial) | new_tire(Place) | edit_tire(Serial)
+pub type Overlay =
+  | details(Serial)
+  | new_tire(Place)
+  | edit_tire(Serial)
+  | new_truck
+  | edit_truck(TruckId)
+  | site_rules
 
 pub var screen = Screen.board
 var opened: Overlay? = none
@@ -30,6 +37,8 @@ fn has_subject(wanted: Overlay, shop: Workshop) -> Bool {
   match wanted {
     :details(serial) | :edit_tire(serial) => shop.tires.has(serial)
     :new_tire(place) => shop.all_places().has(place)
+    :edit_truck(id) => shop.trucks.has(id)
+    :new_truck | :site_rules => true
   }
 }
 
@@ -74,5 +83,20 @@ pub action delete_tire(serial: Serial) {
   ) {
     close()
     store.change(shop => shop.delete_tire(serial))
+  }
+}
+
+pub action delete_truck(id: TruckId) {
+  skip if running
+
+  detail = "Its tires are recorded as being on the spare rack."
+  if await dialog.confirm(
+    "Delete {store.shop.trucks[id].name}?",
+    detail: detail,
+    accept: "Delete",
+    is_destructive: true,
+  ) {
+    close()
+    store.change(shop => shop.delete_truck(id))
   }
 }

@@ -21,6 +21,8 @@
   gap: 0.75rem;
 }
 
+.add-truck { height: auto; min-height: 5rem; background: none; border: 2px dashed var(--input); border-radius: 12px; box-shadow: none }
+
 .summary { display: flex; flex-wrap: wrap; gap: 0 1.25rem; margin: 0; padding: 0; list-style: none }
 .summary li { margin: 0 }
 .summary b { font-size: 1.5rem; font-weight: 800 }

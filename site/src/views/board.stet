@@ -1,7 +1,9 @@
 // The whole fleet beside the spare rack, as the plan has them.
+import icons { Icon }
 import locale
 import ../carrying
 import ../rules/findings { tally }
+import ../screens
 import ../store
 import ./rack { Racks }
 import ./tire_tile { DraggedTire }
@@ -32,6 +34,9 @@ pub view Board() {
       </p>
       <div class="trucks">
         for id in @trucks key id { <TruckCard id={id}/> }
+        <button class="add-truck" on.click={screens.open(:new_truck)}>
+          <Icon name={icons.plus}/>"Add truck"
+        </button>
       </div>
     </section>
     <Racks/>

@@ -17,6 +17,13 @@ pub view TruckCard(id: TruckId) {
     <header>
       <h2>{truck.name}</h2>
       <small class="muted">"{truck.size.label} · {truck.daily_hours} h a day"</small>
+      <button
+        class="ghost icon small end"
+        aria-label="Edit {truck.name}"
+        on.click={screens.open(:edit_truck(id))}
+      >
+        <Icon name={icons.pencil}/>
+      </button>
     </header>
     <div class="rig">
       <Chassis/>

@@ -1,0 +1,40 @@
+import test_tabs { css, open_tab }
+import ../driving { moving_serials, serial_on }
+
+with test_tabs
+
+test "a new truck's tires are entered on its wheels, with no work for the fitters" {
+  tab = open_tab("/")
+  tab.click("Add truck")
+  tab.type("Name or fleet number", "ht-101 ")
+  tab.click("Save")
+  expect tab.is_visible("There's already a truck with that name.")
+  tab.type("Name or fleet number", "HT-300")
+  tab.type("Tire size", "27.00R49")
+  tab.click("Save")
+
+  tab.click("Add a tire to HT-300 position 2")
+  tab.type("Serial number", "N1")
+  tab.type("Diameter (mm)", "2700")
+  tab.type("Tread depth (mm)", "80")
+  tab.click("Save")
+  expect serial_on(tab, 7, 2) == "N1" and moving_serials(tab).is_empty()
+  expect tab.count(css("#truck-7 .findings li")) == 5
+}
+
+test "shorter shifts put a tire's date back" {
+  tab = open_tab("/")
+  tab.click("Edit HT-104")
+  tab.type("Hours worked a day", "16")
+  tab.click("Save")
+  expect tab.texts(css("#truck-4 .findings li"))
+    == ["Position 1: due off in 21 days", "Position 5: due off in 18 days"]
+}
+
+test "a deleted truck's tires go to the rack" {
+  tab = open_tab("/")
+  tab.click("Edit HT-104")
+  tab.click("Delete truck")
+  tab.click("Delete")
+  expect tab.count(css(".truck")) == 5 and tab.count(css("#rack .tire")) == 12
+}
