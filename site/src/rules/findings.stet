@@ -99,6 +99,8 @@ pub fn findings_for(shop: Workshop, truck: TruckId) -> List<Finding> {
 // Counts for the whole fleet. `faults` doesn't include the mismatches.
 pub data Tally { mismatches: Int = 0, faults: Int = 0, due: Int = 0 }
 
+pub fn Tally.problems(self) -> Int { @mismatches + @faults }
+
 pub fn tally(shop: Workshop) -> Tally {
   var total = Tally {}
   for finding in shop.trucks.keys().flat_map(truck => findings_for(shop, truck)) {

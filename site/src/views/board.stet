@@ -1,8 +1,10 @@
 // The whole fleet beside the spare rack, as the plan has them.
 import icons { Icon }
 import locale
+import widgets/toasts
 import ../carrying
 import ../rules/findings { tally }
+import ../rules/suggest { suggest }
 import ../screens
 import ../store
 import ./rack { Racks }
@@ -27,6 +29,9 @@ pub view Board() {
           >
             "Clear plan"
           </button>
+          <button class="primary" on.click={suggest_swaps()}>
+            <Icon name={icons.arrow_left_right}/>"Suggest swaps"
+          </button>
         </div>
       </header>
       <p class="how-to muted">
@@ -43,6 +48,24 @@ pub view Board() {
     if carrying.is_dragging { <DraggedTire/> }
     if carrying.is_choosing { <MovePrompt/> }
   </div>
+}
+
+fn suggest_swaps() {
+  before = tally(store.shop).problems()
+  store.change(shop => suggest(edit shop))
+  left = tally(store.shop).problems()
+  toasts.show(outcome_text(before - left, left), kind: if left == 0 { :success } else { :warning })
+}
+
+fn outcome_text(mended: Int, left: Int) -> Text {
+  done = "The plan now mends {mended.with_noun("more problem", "more problems")}."
+  stuck = "No suitable tire was found for {left.with_noun("problem", "problems")}."
+  match (mended, left) {
+    (0, 0) => "There's nothing to mend."
+    (0, _) => stuck
+    (_, 0) => "{done} The job card has the steps."
+    else => "{done} {stuck}"
+  }
 }
 
 view MovePrompt() {

@@ -1,4 +1,5 @@
 import test_tabs { css, open_tab }
+import ../driving { serial_on, tire }
 
 with test_tabs
 
@@ -28,4 +29,29 @@ test "a tire shows its own figures, and spares stand in order of size" {
   expect tab.texts(css("#wheel-1-4 .tire")) == ["K6C1752 Ø3918 42 mm STD"]
   expect tab.count(css("#truck-1 .patch")) == 1 and tab.is_visible(css("#wheel-1-4 .patch"))
   expect tab.texts(css("#rack .diameter")) == ["Ø4025", "Ø4024", "Ø4003", "Ø3570", "Ø3481", "Ø3430"]
+}
+
+test "a suggestion mends the example, and is one step for Undo however often it's asked for" {
+  tab = open_tab("/")
+  tab.click("Suggest swaps")
+  expect tab.is_visible("The plan now mends 7 more problems. The job card has the steps.")
+  expect tab.texts(css(".summary b")) == ["0", "0", "2", "11"]
+  tab.click("Suggest swaps")
+  expect tab.is_visible("There's nothing to mend.")
+  tab.click("Undo")
+  expect tab.texts(css(".summary b")) == ["4", "3", "2", "0"]
+}
+
+test "a front wheel stays flagged if the only spare is repaired" {
+  tab = open_tab("/")
+  for serial in ["K7G2603", "M7G3580"] {
+    tab.click(tire(serial))
+    tab.click("Scrap")
+  }
+
+  tab.click("Suggest swaps")
+  expect tab.is_visible(
+    "The plan now mends 4 more problems. No suitable tire was found for 3 problems."
+  )
+  expect serial_on(tab, 1, 1) == "K7A2041"
 }

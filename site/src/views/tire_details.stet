@@ -3,8 +3,9 @@ import icons { Icon }
 import locale
 import widgets/dialog
 import ../carrying
-import ../rules/findings { condition_on, outlook_on }
+import ../rules/findings { condition_on, outlook_on, prospect }
 import ../rules/layout { Place }
+import ../rules/suggest { spares_for }
 import ../rules/tire { Serial, Tire }
 import ../rules/truck { Wheel }
 import ../rules/wear { hours_left }
@@ -25,6 +26,7 @@ pub view TireDetails(serial: Serial) {
       </header>
       <Facts serial={serial} tire={tire}/>
       <Actions serial={serial}/>
+      if store.shop.planned_place(serial) is :wheel(wheel) { <Spares wheel={wheel}/> }
     </div>
   </dialog.Sheet>
 }
@@ -90,4 +92,38 @@ view Actions(serial: Serial) {
     if planned != :scrap { <button on.click={send(:scrap)}>"Scrap"</button> }
     <button on.click={screens.open(:edit_tire(serial))}>"Edit"</button>
   </div>
+}
+
+view Spares(wheel: Wheel) {
+  live spares = spares_for(store.shop, wheel)
+
+  fn swap_in(serial: Serial) {
+    screens.close()
+    carrying.plan_move(serial, :wheel(wheel))
+  }
+
+  <section>
+    <h3>"Spares that suit this position"</h3>
+    if @spares.is_empty() { <p class="muted">"There are none on the rack."</p> }
+    <ul class="list spares">
+      for serial in @spares key serial {
+        tire = store.shop.tires[serial]
+        <li>
+          <div>
+            <b>{serial}</b>
+            <small>
+              "{mm(tire.tread_mm())} of tread"
+              if prospect(store.shop, serial, wheel) is :paired(pair) {
+                ", {mm(pair.gap)} from its mate"
+              }
+              if tire.is_repaired() { ", repaired" }
+            </small>
+          </div>
+          <button class="small" aria-label="Swap in {serial}" on.click={swap_in(serial)}>
+            "Swap in"
+          </button>
+        </li>
+      }
+    </ul>
+  </section>
 }

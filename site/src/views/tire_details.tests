@@ -69,3 +69,12 @@ test "scrapping a spare is a step in the yard" {
   expect tab.texts(css(".job-card :is(h3, .order)"))
     == ["In the yard", "Carry R5M4590 to the scrap bay"]
 }
+
+test "a front wheel isn't offered the repaired spare" {
+  tab = open_tab("/")
+  tab.click(tire("K7A2041"))
+  expect tab.texts(css(".spares b")) == ["K7G2603", "M7G3580"]
+  tab.click("Swap in K7G2603")
+  tab.click(tire("K6B1517"))
+  expect tab.texts(css(".spares div")) == ["K7A2041 58 mm of tread, 2 mm from its mate"]
+}

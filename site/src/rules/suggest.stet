@@ -1,0 +1,167 @@
+// Proposes moves that mend what's flagged. It takes the best move for one wheel or pair at a time,
+// so a planner may be able to do better.
+import ./findings { condition_of, condition_on, pairing, prospect }
+import ./layout { Place }
+import ./tire { Serial }
+import ./truck { Side, TruckId, Wheel }
+import ./workshop { Workshop }
+
+// The harm that a suggestion must never do, written without the code's own `ban`.
+spec fn is_repaired_on_front(shop: Workshop, serial: Serial, place: Place) -> Bool {
+  is_front = place is :wheel(wheel) and wheel.position is :left_front | :right_front
+  is_front and shop.rules.bans_repaired_fronts and shop.tires[serial].repairs.size > 0
+}
+
+// The spares that could go on a wheel without being flagged there, with the best first.
+pub fn spares_for(shop: Workshop, wheel: Wheel) -> List<Serial> {
+  claim every serial in result { not is_repaired_on_front(shop, serial, :wheel(wheel)) }
+
+  matching = sound_spares(shop, wheel).filter(serial => {
+    if prospect(shop, serial, wheel) is :paired(pair) { pair.is_matched() } else { true }
+  })
+
+  matching.sorted_by(serial => preference(shop, serial, wheel))
+}
+
+fn sound_spares(shop: Workshop, wheel: Wheel) -> List<Serial> {
+  shop.rotation.planned.tires_at(:rack)
+    .filter(serial => condition_on(shop, serial, wheel) == :sound)
+}
+
+// The front gets the deepest tread. The rear gets the closest match, but uses a tire that's still
+// good for the front only if it has to.
+fn preference(shop: Workshop, serial: Serial, wheel: Wheel) -> (Bool, Int) {
+  depth: Int = shop.tires[serial].tread
+  closeness = if prospect(shop, serial, wheel) is :paired(pair) { pair.gap } else { -depth }
+  (suits_front(shop, serial, wheel.truck), closeness)
+}
+
+fn suits_front(shop: Workshop, serial: Serial, truck: TruckId) -> Bool {
+  condition_on(shop, serial, Wheel { truck, position: :left_front }) == :sound
+}
+
+data Move { serial: Serial, wheel: Wheel }
+
+spec fn is_safe_change(before: Workshop, after: Workshop) -> Bool {
+  is_only_the_plan = identical(after.tires, before.tires) and after.rules == before.rules
+  is_only_the_plan and every serial, place in after.rotation.planned.places {
+    before.rotation.planned.places.get(serial) == place
+      or not is_repaired_on_front(after, serial, place)
+  }
+}
+
+// Adds moves to the plan. A tire that one move frees may mend another truck, so it goes round until
+// nothing changes. That ends, since each mend clears a fault and causes none.
+pub fn suggest(edit shop: Workshop) {
+  claim is_safe_change(old shop, shop)
+
+  var has_changed = true
+  while has_changed {
+    invariant is_safe_change(old shop, shop)
+
+    has_changed = false
+    for wheel in shop.wheels().sorted_by(wheel => wheel.position.axle != :front) {
+      invariant is_safe_change(old shop, shop)
+
+      for move in mend(shop, wheel) {
+        invariant is_safe_change(old shop, shop)
+
+        if accept(edit shop, move) { has_changed = true }
+      }
+    }
+  }
+}
+
+// Whatever the search proposes, only this changes the plan, and it passes over a banned move.
+fn accept(edit shop: Workshop, move: Move) -> Bool {
+  claim is_safe_change(old shop, shop)
+
+  if shop.ban(move.serial, :wheel(move.wheel)) is not none { return false }
+  displaced = shop.rotation.planned.tire_on(move.wheel)
+  {
+    if displaced is some(old_tire) and shop.tires[old_tire].tread_mm() <= shop.rules.scrap_limit {
+      shop.plan_move(old_tire, :scrap)
+    }
+
+    shop.plan_move(move.serial, :wheel(move.wheel))
+  } catch _ {
+    panic("the tire and the wheel came from this workshop")
+  }
+
+  true
+}
+
+// The moves that would mend this wheel, or its pair. There are none if it's sound, or if nothing
+// will do.
+fn mend(shop: Workshop, wheel: Wheel) -> List<Move> {
+  side = Side.all.first_where(side => wheel.position == side.first or wheel.position == side.second)
+  if side is some(found) and mend_pair(shop, wheel.truck, found) is some(moves) { return moves }
+  if condition_of(shop, wheel).is_fault() { one_spare(shop, [wheel]) else [] } else { [] }
+}
+
+fn wheels_of(truck: TruckId, side: Side) -> List<Wheel> {
+  [Wheel { truck, position: side.first }, Wheel { truck, position: side.second }]
+}
+
+fn is_mismatched(shop: Workshop, truck: TruckId, side: Side) -> Bool {
+  pairing(shop, truck, side) is some(pair) and not pair.is_matched()
+}
+
+// Tries the ways that take the least work first.
+fn mend_pair(shop: Workshop, truck: TruckId, side: Side) -> List<Move>? {
+  wheels = wheels_of(truck, side)
+  faulty = wheels.filter(wheel => condition_of(shop, wheel).is_fault())
+  match faulty.size {
+    0 if is_mismatched(shop, truck, side) =>
+      one_spare(shop, wheels) else trade(shop, wheels) else two_spares(shop, wheels)
+    0 => none
+    1 => one_spare(shop, faulty) else two_spares(shop, wheels)
+    else => two_spares(shop, wheels)
+  }
+}
+
+// The best spare for any one of these wheels.
+fn one_spare(shop: Workshop, wheels: [Wheel]) -> List<Move>? {
+  moves = wheels.flat_map(wheel => spares_for(shop, wheel).map(serial => Move { serial, wheel }))
+  [try moves.min_by(move => preference(shop, move.serial, move.wheel))]
+}
+
+fn two_spares(shop: Workshop, wheels: [Wheel]) -> List<Move>? {
+  spares =
+    sound_spares(shop, wheels[0]).sorted_by(serial => suits_front(shop, serial, wheels[0].truck))
+  for index, serial in spares {
+    partner = spares[..index].first_where(
+      other => shop.rules.judge_pair(shop.tires[serial], shop.tires[other]).is_matched()
+    )
+    return [
+      Move { serial: partner else continue, wheel: wheels[0] },
+      Move { serial, wheel: wheels[1] },
+    ]
+  }
+
+  none
+}
+
+// A swap with another mismatched pair that leaves both of them matched.
+fn trade(shop: Workshop, wheels: [Wheel]) -> List<Move>? {
+  others = shop.trucks.keys().flat_map(truck => {
+    Side.all
+      .filter(side => is_mismatched(shop, truck, side))
+      .flat_map(side => wheels_of(truck, side))
+  })
+
+  for theirs in others.filter(wheel => not wheels.has(wheel)) {
+    for ours in wheels {
+      if would_match(shop, theirs, ours) and would_match(shop, ours, theirs) {
+        return [Move { serial: try shop.rotation.planned.tire_on(theirs), wheel: ours }]
+      }
+    }
+  }
+
+  none
+}
+
+fn would_match(shop: Workshop, from: Wheel, to: Wheel) -> Bool {
+  serial = shop.rotation.planned.tire_on(from) else return false
+  prospect(shop, serial, to) is :paired(pair) and pair.is_matched()
+}
