@@ -16,6 +16,15 @@
 body { background: var(--floor) }
 main { max-width: 110rem; margin-inline: auto; padding: 1rem 1.25rem 2rem }
 
+.panel {
+  padding: 0.6rem 0.75rem 0.75rem;
+  background: var(--panel);
+  border: 1px solid var(--border);
+  border-radius: 12px;
+}
+
+.panel h2 { margin: 0; font-size: 1.05rem; font-weight: 800; overflow-wrap: anywhere }
+
 .fields { display: grid; grid-template-columns: repeat(auto-fit, minmax(10rem, 1fr)); align-items: start; gap: 0.75rem 1.25rem }
 .whole-row { grid-column: 1 / -1 }
 

@@ -13,6 +13,7 @@ import ./views/job_sheet { JobSheet }
 import ./views/rules_form { RulesForm }
 import ./views/tire_details { TireDetails }
 import ./views/tire_form { EditTireForm, NewTireForm }
+import ./views/tire_life { TireLife }
 import ./views/truck_form { TruckForm }
 
 type Shortcut = undo | redo | let_go
@@ -46,6 +47,7 @@ view Page() {
       <tabs.Panel id="screens">
         match screens.screen {
           :board => <Board/>
+          :tire_life => <TireLife/>
           :job_card => <JobSheet/>
         }
       </tabs.Panel>

@@ -11,6 +11,7 @@ import ./wording { refusal_text }
 
 pub table Screen | label: Str {
   board          | "Board"
+  tire_life      | "Tire life"
   job_card       | "Job card"
 }
 

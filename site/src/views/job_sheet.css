@@ -2,9 +2,6 @@
   max-width: 52rem;
   margin-inline: auto;
   padding: clamp(1rem, 3vw, 2rem);
-  background: var(--panel);
-  border: 1px solid var(--border);
-  border-radius: 12px;
 }
 
 header { display: flex; flex-wrap: wrap; align-items: center; justify-content: space-between; gap: 0.75rem }

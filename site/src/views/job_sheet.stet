@@ -18,7 +18,7 @@ pub view JobSheet() {
     return
   }
 
-  <article class="job-card">
+  <article class="panel job-card">
     <Heading/>
     <RemainingFaults/>
     for index, visit in visits(store.shop, store.card) key index { <VisitSection visit={visit}/> }

@@ -1,16 +1,8 @@
 .racks { display: grid; gap: 0.75rem }
 
-.rack {
-  padding: 0.6rem 0.75rem 0.75rem;
-  background: var(--panel);
-  border: 1px solid var(--border);
-  border-radius: 12px;
-}
-
 .is-target { outline: 3px solid var(--foreground); outline-offset: -3px }
 
 header { display: flex; align-items: center; gap: 0.5rem; min-height: 2rem }
-h2 { margin: 0; font-size: 1.05rem; font-weight: 800 }
 h3 { margin: 0.6rem 0 0.3rem; color: var(--muted-foreground); font-size: 0.78rem }
 p { margin: 0.25rem 0 0; font-size: 0.85rem }
 

@@ -20,7 +20,7 @@ view Rack(place: Place, title: Str, empty: Str) {
     .sorted_by(serial => -store.shop.tires[serial].diameter)
 
   <section
-    class="place rack"
+    class="panel place"
     id={carrying.place_id(place)}
     class.is-target={carrying.target == place}
     aria-label={title}

@@ -1,12 +1,4 @@
-.truck {
-  padding: 0.6rem 0.75rem 0.75rem;
-  background: var(--panel);
-  border: 1px solid var(--border);
-  border-radius: 12px;
-}
-
 header { display: flex; align-items: center; gap: 0.6rem; margin-bottom: 0.5rem }
-h2 { margin: 0; font-size: 1.05rem; font-weight: 800; overflow-wrap: anywhere }
 
 /* The wheels are placed over the drawing of the chassis, in shares of its size. */
 .rig { position: relative; max-width: 22rem; margin-inline: auto }

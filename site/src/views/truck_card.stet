@@ -13,7 +13,7 @@ pub view TruckCard(id: TruckId) {
   truck = store.shop.trucks.get(id) else return
   findings = findings_for(store.shop, id)
 
-  <article class="truck" id="truck-{id}" aria-label={truck.name}>
+  <article class="panel truck" id="truck-{id}" aria-label={truck.name}>
     <header>
       <h2>{truck.name}</h2>
       <small class="muted">"{truck.size.label} · {truck.daily_hours} h a day"</small>

@@ -1,0 +1,9 @@
+.panel { padding: 1rem 1.25rem }
+p { margin: 0 }
+
+.life { display: flex; min-width: 8rem; height: 10px }
+.on-front { background: var(--yellow) }
+.on-rear { background: light-dark(#45433f, #a39f97) }
+
+.legend { display: flex; align-items: center; gap: 0.35rem; font-size: 0.85rem }
+.legend span { width: 1rem; height: 10px; margin-left: 0.5rem }
