@@ -9,6 +9,7 @@ import ./carrying
 import ./screens { Overlay, Screen }
 import ./store
 import ./views/board { Board }
+import ./views/files_dialog { FilesDialog }
 import ./views/job_sheet { JobSheet }
 import ./views/rules_form { RulesForm }
 import ./views/tire_details { TireDetails }
@@ -72,6 +73,7 @@ view OpenOverlay(overlay: Overlay) {
     :details(serial) => <TireDetails serial={serial}/>
     :new_tire(place) => <NewTireForm place={place}/>
     :edit_tire(serial) => <EditTireForm serial={serial}/>
+    :files => <FilesDialog/>
     :new_truck => <TruckForm id={none}/>
     // These two start over if another tab changes what they show, so they can't save stale values.
     :edit_truck(id) => <TruckForm key={store.shop.trucks.get(id)} id={id}/>
@@ -119,6 +121,9 @@ view Tools() {
     </button>
     <button class="ghost" aria-label="Site rules" on.click={screens.open(:site_rules)}>
       <Icon name={icons.sliders_horizontal}/><span class="wide-only">"Site rules"</span>
+    </button>
+    <button class="ghost" aria-label="Files" on.click={screens.open(:files)}>
+      <Icon name={icons.folder}/><span class="wide-only">"Files"</span>
     </button>
   </div>
 }

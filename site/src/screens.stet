@@ -23,6 +23,7 @@ pub type Overlay =
   | new_truck
   | edit_truck(TruckId)
   | site_rules
+  | files
 
 pub var screen = Screen.board
 var opened: Overlay? = none
@@ -39,7 +40,7 @@ fn has_subject(wanted: Overlay, shop: Workshop) -> Bool {
     :details(serial) | :edit_tire(serial) => shop.tires.has(serial)
     :new_tire(place) => shop.all_places().has(place)
     :edit_truck(id) => shop.trucks.has(id)
-    :new_truck | :site_rules => true
+    :new_truck | :site_rules | :files => true
   }
 }
 

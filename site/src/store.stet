@@ -7,7 +7,7 @@ import extra/undo { History }
 import ./rules/example { example_workshop }
 import ./rules/workshop { Workshop }
 
-var today = local_day()
+pub var today = local_day()
 var history = History<Workshop>.new(max_steps: 100)
 
 // Undo would erase another tab's work, so the history goes when that saves.
@@ -21,6 +21,7 @@ live saved = storage.slot(
 pub live shop = @saved.value.as_of(@today)
 pub live card = @shop.rotation.card()
 pub live steps_left = @card.count(step => @shop.rotation.progress(step) != :done)
+pub live is_untouched = @saved.found is none
 pub live is_unreadable = @saved.is_unreadable
 pub live can_undo = @history.can_undo()
 pub live can_redo = @history.can_redo()

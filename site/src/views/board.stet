@@ -3,6 +3,7 @@ import icons { Icon }
 import locale
 import widgets/toasts
 import ../carrying
+import ../files
 import ../rules/findings { tally }
 import ../rules/suggest { suggest }
 import ../screens
@@ -34,9 +35,7 @@ pub view Board() {
           </button>
         </div>
       </header>
-      <p class="how-to muted">
-        "Drag a tire to plan a move, or click it for details. Blue tires are waiting for the fitters."
-      </p>
+      <HowTo/>
       <div class="trucks">
         for id in @trucks key id { <TruckCard id={id}/> }
         <button class="add-truck" on.click={screens.open(:new_truck)}>
@@ -66,6 +65,19 @@ fn outcome_text(mended: Int, left: Int) -> Text {
     (_, 0) => "{done} The job card has the steps."
     else => "{done} {stuck}"
   }
+}
+
+view HowTo() {
+  <p class="how-to muted">
+    if store.shop.trucks.is_empty() {
+      "Add a truck, and then click each of its wheels to enter the tire that's on it."
+    } else if store.is_untouched {
+      "Drag a tire to plan a move, or click it for details. This fleet is an example. "
+      <button class="link" on.click={files.start_empty()}>"Start your own"</button>
+    } else {
+      "Drag a tire to plan a move, or click it for details. Blue tires are waiting for the fitters."
+    }
+  </p>
 }
 
 view MovePrompt() {

@@ -1,0 +1,39 @@
+// The buttons for backups, and for starting over.
+import uploads { FileButton }
+import widgets/dialog
+import ../files
+import ../screens
+
+pub view FilesDialog() {
+  <dialog.Dialog aria-label="Files" on.close={screens.close()}>
+    <div class="stack">
+      <h2>"Files"</h2>
+      <Group
+        title="Backup"
+        hint="The board is saved only in this browser. A backup has all of it, with the plan and the rules."
+      >
+        <button on.click={files.save_backup()}>"Save a backup"</button>
+        <FileButton
+          accept=".json"
+          multiple={false}
+          on.files={for file in value { files.open_backup(file) }}
+        >
+          "Open a backup"
+        </FileButton>
+      </Group>
+      <Group title="Start over" hint="Either of these replaces the whole board.">
+        <button on.click={files.start_empty()}>"Empty board"</button>
+        <button on.click={files.load_example()}>"Example fleet"</button>
+      </Group>
+      <div class="row"><button class="end" on.click={screens.close()}>"Close"</button></div>
+    </div>
+  </dialog.Dialog>
+}
+
+view Group(title: Str, hint: Str, children: view()) {
+  <section aria-label={title}>
+    <h3>{title}</h3>
+    <p class="muted">{hint}</p>
+    <div class="row">children()</div>
+  </section>
+}
