@@ -4,6 +4,7 @@ import json
 import widgets/dialog
 import widgets/toasts
 import ./rules/example { example_workshop }
+import ./rules/spreadsheet { export_tires, with_imported }
 import ./rules/workshop { Workshop }
 import ./screens
 import ./store
@@ -22,6 +23,31 @@ pub action open_backup(file: File) {
   }
 
   await replace_board("Open this backup?", shop)
+}
+
+// Excel needs the mark at the start to read the file as UTF-8.
+pub fn export_sheet() {
+  Files.download(File(["\u{feff}{export_tires(store.shop)}"], "tires-{store.shop.day}.csv"))
+}
+
+pub action import_sheet(file: File) {
+  skip if running
+
+  text = await Files.read_text(file) else {
+    toasts.show("Nothing was imported. Save the sheet as CSV in UTF-8 first.", kind: :error)
+    return
+  }
+
+  before = copy store.shop.tires
+  imported = with_imported(store.shop, text) catch error {
+    toasts.show("Nothing was imported. {error.message}", kind: :error, duration: 0s)
+    return
+  }
+
+  _ = screens.save_and_close(shop => shop = copy imported)
+  added = imported.tires.size - before.size
+  updated = before.count((serial, tire) => imported.tires[serial] != tire)
+  toasts.show("Added {added.with_noun("tire", "tires")}, and updated {updated}.", kind: :success)
 }
 
 pub action start_empty() {

@@ -43,3 +43,22 @@ test "an empty board says what to do on each screen, and the example can come ba
   for button in ["Files", "Example fleet", "Replace"] { tab.click(button) }
   expect tab.count(css(".truck")) == 6
 }
+
+test "a sheet that was exported and then edited is imported as one step" {
+  tab = open_tab("/")
+  for button in ["Files", "Export CSV", "Close"] { tab.click(button) }
+  edited = tab.downloads()[0].body.utf8_lossy().replace("3902,33", "3940,52")
+  choose_file(tab, "Spreadsheet", "{edited}N1,27.00R49,Standard,2700,80,,HT-300,1")
+  expect tab.is_visible("Added 1 tire, and updated 1.") and tab.is_visible("HT-300")
+  expect tab.texts(css("#truck-1 .gauge-right")) == ["10 mm apart"]
+  tab.click("Undo")
+  expect tab.count(css(".truck")) == 6
+}
+
+test "a sheet with one bad row imports nothing" {
+  tab = open_tab("/")
+  good = "Serial,Size,Type,Diameter,Tread,Repairs,Truck,Position\nN1,59/80R63,Standard,4000,80,,,"
+  choose_file(tab, "Spreadsheet", "{good}\nN2,59/80R63,Standard,4000,80,,HT-101,1")
+  expect tab.is_visible("Nothing was imported. Line 3: that position is taken.")
+  expect tab.count(css("#rack .tire")) == 6
+}

@@ -38,6 +38,8 @@ pub type TruckId = Int
 pub type TruckName = Text where 1 <= it.char_count() <= 20, "must be 1 to 20 characters"
 pub type DailyHours = Int where 1 <= it <= 24, "must be from 1 to 24"
 
+pub const usual_daily_hours = 18
+
 pub data Truck { name: TruckName, size: TireSize, daily_hours: DailyHours }
 
 pub data Wheel { truck: TruckId, position: Position }

@@ -1,4 +1,4 @@
-// The buttons for backups, and for starting over.
+// The buttons for spreadsheets and backups, and for starting over.
 import uploads { FileButton }
 import widgets/dialog
 import ../files
@@ -8,6 +8,19 @@ pub view FilesDialog() {
   <dialog.Dialog aria-label="Files" on.close={screens.close()}>
     <div class="stack">
       <h2>"Files"</h2>
+      <Group
+        title="Spreadsheet"
+        hint="Export one to see the columns. An import adds new tires and their trucks. A tire that's already here takes the sheet's diameter, tread and new repairs, and stays where it is."
+      >
+        <button on.click={files.export_sheet()}>"Export CSV"</button>
+        <FileButton
+          accept=".csv"
+          multiple={false}
+          on.files={for file in value { files.import_sheet(file) }}
+        >
+          "Import CSV"
+        </FileButton>
+      </Group>
       <Group
         title="Backup"
         hint="The board is saved only in this browser. A backup has all of it, with the plan and the rules."

@@ -1,6 +1,6 @@
 // The form for adding a truck, or for changing the one that has this id.
 import unicode
-import ../rules/truck { DailyHours, Truck, TruckId, TruckName }
+import ../rules/truck { DailyHours, Truck, TruckId, TruckName, usual_daily_hours }
 import ../screens
 import ../store
 import ./form_parts { FormDialog, SizeField }
@@ -8,7 +8,8 @@ import ./form_parts { FormDialog, SizeField }
 // A new truck is most likely the same model as the last one that was entered.
 fn starting_point(id: TruckId?) -> Truck {
   if id is some(known) { return store.shop.trucks[known] }
-  store.shop.trucks.values().last() else Truck { name: "Truck", size: :r57_40, daily_hours: 18 }
+  store.shop.trucks.values().last()
+    else Truck { name: "Truck", size: :r57_40, daily_hours: usual_daily_hours }
 }
 
 pub view TruckForm(id: TruckId?) {

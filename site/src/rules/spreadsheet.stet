@@ -1,0 +1,147 @@
+// The tires as a CSV file, for entering a whole fleet, or a round of measurements, from a
+// spreadsheet.
+import csv
+import ./layout { Place }
+import ./tire {
+  Depth, Diameter, Repair, Serial, Tire, TireSize, TireType, microns_per_mm, read_serial,
+}
+import ./truck { Position, Truck, TruckName, Wheel, usual_daily_hours }
+import ./workshop { Workshop }
+
+const headings: List<Text> = [
+  "Serial", "Size", "Type", "Diameter", "Tread", "Repairs", "Truck", "Position",
+]
+
+// Tires are listed where they really are, and not where they're planned to be.
+pub fn export_tires(shop: Workshop) -> Text {
+  var sheet =
+    csv.Writer.for_people(',', columns: List.filled(headings.size, csv.ColumnFormat.words))
+  sheet.write_row(headings)
+  for serial, tire in shop.tires {
+    (truck, position): (Text, Text) = match shop.current_place(serial) {
+      :wheel(wheel) => (shop.trucks[wheel.truck].name, "{wheel.position.number}")
+      :rack => ("", "rack")
+      :scrap => ("", "scrap")
+    }
+
+    repairs = tire.repairs.map(repair => Text(repair.name)).join(" ")
+    sheet.write_row([
+      serial,
+      tire.size.label,
+      tire.kind.label,
+      "{tire.diameter}",
+      "{tire.tread_mm()}",
+      repairs,
+      truck,
+      position,
+    ])
+  }
+
+  sheet.take_text()
+}
+
+pub data BadSheet { message: Text }
+
+// Returns the workshop with every row taken in, or fails at the first row that can't be.
+pub fn with_imported(take shop: Workshop, text: Str) -> Workshop fails BadSheet {
+  {
+    var row = csv.named_reader(text, csv.guess_separator(text))
+    row.rename_columns(name => name.trim().lower_ascii())
+    for heading in headings {
+      if not row.names.has(heading.lower_ascii()) {
+        fail BadSheet { message: "There's no {heading} column." }
+      }
+    }
+
+    import_rows(edit shop, edit row)
+  } catch csv.ParseError(error) {
+    fail BadSheet { message: "Line {error.line} isn't valid CSV." }
+  }
+
+  shop
+}
+
+fn import_rows(edit shop: Workshop, edit row: csv.Reader) {
+  var seen = Set<Serial>()
+  while row.next() {
+    if row.row.all(text => text.is_blank()) { continue }
+    serial = read_serial(cell(row, "serial"))
+      else fail bad(row, "a serial has 1 to 20 letters, digits or hyphens")
+    if seen.has(serial) { fail bad(row, "{serial} is listed twice") }
+    seen.add(serial)
+
+    tire = read_tire(row, shop)
+    if shop.tires.get(serial) is some(known) {
+      shop.update_tire(serial, remeasured(known, tire)) catch _ { panic("the tire was just found") }
+    } else {
+      place = read_place(row, edit shop, tire.size)
+      shop.add_tire(serial, tire, place) catch _ { fail bad(row, "that position is taken") }
+    }
+  }
+}
+
+// A sheet can add repairs, but never erases one, since an old sheet could then clear a tire for the
+// front.
+fn remeasured(take tire: Tire, listed: Tire) -> Tire {
+  if listed.diameter != tire.diameter {
+    (tire.diameter, tire.measured_on) = (listed.diameter, listed.measured_on)
+  }
+
+  if listed.tread_mm() != tire.tread_mm() { tire.tread = listed.tread }
+  for part in listed.repairs {
+    if tire.repairs.count(it => it == part) < listed.repairs.count(it => it == part) {
+      tire.repairs.push(part)
+    }
+  }
+
+  tire
+}
+
+fn cell(row: csv.Reader, column: Str) -> Text {
+  csv.unescape_formula(row.get(column) else panic("the columns were checked")).trim()
+}
+
+fn bad(row: csv.Reader, reason: Str) -> BadSheet {
+  BadSheet { message: "Line {row.line}: {reason}." }
+}
+
+fn read_tire(row: csv.Reader, shop: Workshop) -> Tire {
+  size = TireSize.all.first_where(it => it.label.equals_no_case_ascii(cell(row, "size")))
+    else fail bad(row, "the size must be one that the board lists, such as 40.00R57")
+  kind = TireType.all.first_where(it => it.label.equals_no_case_ascii(cell(row, "type")))
+    else fail bad(row, "the type must be Standard, Cut-resistant or Heat-resistant")
+  diameter = Diameter.of(whole_number(row, "diameter"))
+    else fail bad(row, "the diameter must be from 1,000 to 5,000 mm")
+  depth =
+    Depth.of(whole_number(row, "tread")) else fail bad(row, "the tread must be from 0 to 200 mm")
+  repairs = cell(row, "repairs").lower_ascii().replace(",", " ").words().list().map(word => {
+    Repair.from_name(word) else fail bad(row, "a repair must be tread, shoulder, sidewall or bead")
+  })
+
+  Tire { size, kind, diameter, measured_on: shop.day, tread: depth * microns_per_mm, repairs }
+}
+
+fn whole_number(row: csv.Reader, column: Str) -> Int {
+  cell(row, column).to_int() else fail bad(row, "the {column} must be a whole number")
+}
+
+// A truck that the board doesn't have yet is added, and takes the size of its first tire.
+fn read_place(row: csv.Reader, edit shop: Workshop, size: TireSize) -> Place {
+  match (cell(row, "truck")[..], cell(row, "position").lower_ascii()[..]) {
+    ("", "" | "rack") => return :rack
+    ("", "scrap") => return :scrap
+    else => {}
+  }
+
+  name =
+    TruckName.of(cell(row, "truck")) else fail bad(row, "a truck's name has 1 to 20 characters")
+  number = whole_number(row, "position")
+  position = Position.all.first_where(it => it.number == number)
+    else fail bad(row, "the position must be from 1 to 6")
+  truck = shop.truck_named(name)
+    else (shop.add_truck(Truck { name, size, daily_hours: usual_daily_hours }) catch _ {
+      panic("the name is free")
+    })
+
+  :wheel(Wheel { truck, position })
+}

@@ -1,0 +1,43 @@
+import ./example { example_workshop }
+import ./samples { a_tire, a_workshop, march, on }
+
+fn sheet(rows: Str) -> Text {
+  "serial,size,type,diameter,tread,repairs,truck,position\n{rows}"
+}
+
+test "an exported fleet reads back into an empty board" {
+  shop = example_workshop(march(1))
+  copied = with_imported(Workshop(march(1)), export_tires(shop))
+  expect copied.tires == shop.tires and copied.rotation == shop.rotation
+}
+
+test "a serial that a spreadsheet would take for a number reads back" {
+  shop = a_workshop([(each("007", "-5", "1E5", "3-4"), :scrap, a_tire())])
+  expect with_imported(Workshop(march(1)), export_tires(shop)).rotation == shop.rotation
+}
+
+test "a known tire takes new measurements, but keeps its place and its repairs" {
+  shop = a_workshop([("A", on(1, 3), a_tire(repairs: [:bead, :tread]))])
+  updated = with_imported(shop, sheet("a,40.00r57,standard,3470,66,tread tread,T2,1\n,,,,,,,"))
+  expect updated.tires["A"] == a_tire(diameter: 3470, tread: 66, repairs: [:bead, :tread, :tread])
+  expect updated.current_place("A") == on(1, 3)
+}
+
+test "a bad row is named by its line" {
+  (row, reason) = each(
+    ("a,40.00R57,Standard,3500,80,,,", "A is listed twice"),
+    ("B,40.00R57,Standard,3500,80,,t1,1", "that position is taken"),
+    ("B,40.00R57,Standard,3500,80,,T1,7", "the position must be from 1 to 6"),
+    ("B,40.00R57,Standard,3500,,,,", "the tread must be a whole number"),
+    ("B,40.00R57,Standard,350,80,,,", "the diameter must be from 1,000 to 5,000 mm"),
+    ("B,40.00R57,Standard,3500,80,yes,,", "a repair must be tread, shoulder, sidewall or bead"),
+  )
+  text = sheet("A,40.00R57,Standard,3500,80,,T1,1\n{row}")
+  shop = a_workshop([])
+  _ = with_imported(shop, text) catch error {
+    expect error.message == "Line 3: {reason}."
+    return
+  }
+
+  panic("the sheet was accepted")
+}
