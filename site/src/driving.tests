@@ -20,3 +20,9 @@ pub fn move(tab: BrowserTab, serial: Str, truck: Int, number: Int) {
   tab.click("Move…")
   tab.click(css("#wheel-{truck}-{number} .hint"))
 }
+
+pub fn choose_file(tab: BrowserTab, section: Str, contents: [u8]) {
+  tab.click("Files")
+  tab.add_file("chosen", "text/plain", contents)
+  tab.type(css("[aria-label={section}] input[type=file]"), "chosen")
+}

@@ -1,13 +1,7 @@
-import test_tabs { BrowserTab, css, open_tab }
-import ./driving { go_to, move, moving_serials }
+import test_tabs { css, open_tab }
+import ./driving { choose_file, go_to, move, moving_serials }
 
 with test_tabs
-
-fn choose_file(tab: BrowserTab, section: Str, contents: [u8]) {
-  tab.click("Files")
-  tab.add_file("chosen", "text/plain", contents)
-  tab.type(css("[aria-label={section}] input[type=file]"), "chosen")
-}
 
 test "a backup carries the board and its plan to another browser" {
   tab = open_tab("/")

@@ -12,9 +12,10 @@ pub fn Place.as_wheel(self) -> Wheel? {
 // Each serial is a key with one place, so there's no way to write a tire in two places, or in none.
 pub type Layout { pub readonly places: Map<Serial, Place> }
   // No wheel carries two tires.
+  // allow(slow-guard): a large mine has only some hundreds of wheels.
   claim every one, place in @places {
-    every other, other_place in @places {
-      one == other or place != other_place or place is not :wheel(_)
+    if place is :wheel(_) {
+      every other, other_place in @places { one == other or place != other_place }
     }
   }
 

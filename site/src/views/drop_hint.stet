@@ -22,6 +22,8 @@ fn hint_for(outcome: Prospect) -> (Tone, Text) {
 }
 
 pub view DropHint(serial: Serial, wheel: Wheel) {
+  live is_target = carrying.target == Place.wheel(wheel)
+
   if store.shop.refusal(serial, :wheel(wheel)) == :gone { return }
 
   (tone, words) = hint_for(prospect(store.shop, serial, wheel))
@@ -30,7 +32,7 @@ pub view DropHint(serial: Serial, wheel: Wheel) {
     aria-label="Put on {place_name(store.shop, :wheel(wheel))}: {words}"
     on.click={carrying.put_down(:wheel(wheel))}
     class="hint hint-{tone.name}"
-    class.is-target={carrying.target == Place.wheel(wheel)}
+    class.is-target={@is_target}
   >
     <span>{words}</span>
   </button>

@@ -1,0 +1,31 @@
+// Tests of the page as a whole.
+import test_tabs { css, open_tab }
+import ./driving { choose_file, go_to, serial_on, tire, wheel }
+
+with test_tabs
+
+// Each truck has a mismatched left pair and a worn front tire, and there's a new spare for each.
+fn large_sheet(trucks: Int) -> Text {
+  var text = "Serial,Size,Type,Diameter,Tread,Repairs,Truck,Position\n"
+  tires = [(3500, 55), (3560, 90), (3400, 30), (3450, 45), (3470, 50), (3470, 50)]
+  for truck in 1..=trucks {
+    text.add("NEW{truck},40.00R57,Standard,3570,95,,,\n")
+    for index, (diameter, tread) in tires {
+      text.add("S{truck}-{index + 1},40.00R57,Standard,{diameter},{tread},,T{truck},{index + 1}\n")
+    }
+  }
+
+  text
+}
+
+test "a fleet of a hundred trucks can be planned" {
+  set_time_limit(120s)
+  tab = open_tab("/")
+  for button in ["Start your own", "Replace"] { tab.click(button) }
+  choose_file(tab, "Spreadsheet", large_sheet(100))
+  expect tab.texts(css(".summary b")) == ["100", "100", "0", "0"]
+  tab.click("Suggest swaps")
+  expect tab.texts(css(".summary b")) == ["0", "0", "0", "300"]
+  tab.drag(tire("S1-5"), wheel(2, 5))
+  expect serial_on(tab, 1, 5) == "S2-5" and tab.texts(css(".steps-left")) == ["404"]
+}
