@@ -56,6 +56,7 @@ pub proof fn pairs_are_judged(
   claim pairing(shop, truck, side) is some(verdict)
     and verdict.gap == gap
     and verdict.is_over_tolerance == (gap > shop.rules.tolerance)
+    and findings_for(shop, truck).has(:mismatch(side, verdict)) == not verdict.is_matched()
 }
 
 // A tire that's fit for a rear wheel is `paired` if it would have a mate there.
@@ -81,13 +82,18 @@ fn mate_after_move(shop: Workshop, serial: Serial, wheel: Wheel) -> Serial? {
 }
 
 pub fn findings_for(shop: Workshop, truck: TruckId) -> List<Finding> {
-  var found = List<Finding>()
-  for side in Side.all {
-    if pairing(shop, truck, side) is some(pair) and not pair.is_matched() {
-      found.push(:mismatch(side, pair))
-    }
-  }
+  mismatch(shop, truck, :left) + mismatch(shop, truck, :right) + wheel_findings(shop, truck)
+}
 
+fn mismatch(shop: Workshop, truck: TruckId, side: Side) -> List<Finding> {
+  pair = pairing(shop, truck, side) else return []
+  if pair.is_matched() { [] } else { [:mismatch(side, pair)] }
+}
+
+fn wheel_findings(shop: Workshop, truck: TruckId) -> List<Finding> {
+  claim every finding in result { finding is :wheel(_, _) }
+
+  var found = List<Finding>()
   for position in Position.all {
     condition = condition_of(shop, Wheel { truck, position })
     if condition != :sound { found.push(:wheel(position, condition)) }

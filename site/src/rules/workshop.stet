@@ -133,6 +133,8 @@ fn call_off_banned_moves(
 ) {
   proved require every serial, _ in rotation.current.places { tires.has(serial) }
   claim identical(rotation.current, old rotation.current)
+  claim identical(rotation.issued, old rotation.issued)
+    or identical(rotation.issued, rotation.current)
   claim every serial, place in rotation.planned.places {
     is_settled = place == rotation.current.places[serial] or place == :rack
     is_allowed = ban_at(place, tires[serial], trucks, rules) is none
@@ -141,6 +143,8 @@ fn call_off_banned_moves(
 
   for serial, tire in tires {
     invariant identical(rotation.current, old rotation.current)
+    invariant identical(rotation.issued, old rotation.issued)
+      or identical(rotation.issued, rotation.current)
     invariant every other, place in rotation.planned.places {
       is_settled = place == rotation.current.places[other] or place == :rack
       is_allowed = _rest.has(other) or ban_at(place, tires[other], trucks, rules) is none
@@ -193,6 +197,14 @@ pub fn Workshop.landing(self, displaced: Serial, vacated: Place) -> Place {
 pub fn Workshop.clear_plan(edit self) { @rotation.clear_plan() }
 pub fn Workshop.sign_off(edit self, step: Step) -> Bool { @rotation.sign_off(step) }
 pub fn Workshop.sign_off_all(edit self) { @rotation.sign_off_all() }
+
+// However a plan was made, no step that's left to do puts a repaired tire on the front against the
+// rules.
+pub proof fn cards_keep_repairs_off_the_front(shop: Workshop, step: Step, wheel: Wheel) {
+  require shop.rotation.card().has(step) and shop.rotation.progress(step) != :done
+  require step.to == :wheel(wheel) and wheel.position is :left_front | :right_front
+  claim if shop.rules.bans_repaired_fronts { shop.tires[step.serial].repairs.size == 0 }
+}
 
 // Wears down the fitted tires for the days that have passed.
 pub fn Workshop.catch_up(edit self, today: time.Date) {
