@@ -29,3 +29,13 @@ test "a fleet of a hundred trucks can be planned" {
   tab.drag(tire("S1-5"), wheel(2, 5))
   expect serial_on(tab, 1, 5) == "S2-5" and tab.texts(css(".steps-left")) == ["404"]
 }
+
+test "every screen fits a phone" {
+  tab = open_tab("/")
+  tab.resize(360, 740)
+  tab.click("Suggest swaps")
+  for screen in ["Board", "Tire life", "Job card"] {
+    go_to(tab, screen)
+    expect not tab.overflows_horizontally(css("html"))
+  }
+}

@@ -13,6 +13,7 @@
   gap: 0.5rem 1rem;
 }
 
+.on-floor { background: var(--panel); box-shadow: 0 0 0 1px var(--border) }
 .how-to { margin: 0.15rem 0 0.6rem; font-size: 0.85rem }
 
 .trucks {
@@ -45,4 +46,6 @@
 
 @media (max-width: 44rem) {
   .board { grid-template-columns: minmax(0, 1fr) }
+  .summary { display: grid; grid-template-columns: 1fr 1fr; width: 100% }
+  .how-to { margin-top: 0.6rem }
 }

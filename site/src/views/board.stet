@@ -25,6 +25,7 @@ pub view Board() {
         <Summary/>
         <div class="row">
           <button
+            class="on-floor"
             disabled={store.steps_left == 0}
             on.click={store.change(shop => shop.clear_plan())}
           >

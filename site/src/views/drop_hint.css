@@ -13,10 +13,11 @@
 
 span {
   flex: 1;
-  padding: 5px 0;
+  align-content: center;
+  height: 30%;
   color: #fff;
   background: var(--tone);
-  font-size: 10.5px;
+  font-size: 10px;
   font-weight: 700;
   line-height: 1.1;
   text-align: center;

@@ -5,7 +5,7 @@
 }
 
 header { display: flex; flex-wrap: wrap; align-items: center; justify-content: space-between; gap: 0.75rem }
-header h2 { font-size: 1.6rem; font-weight: 800 }
+.job-card header h2 { font-size: 1.6rem }
 h3 { margin: 1.5rem 0 0; padding-bottom: 0.3rem; border-bottom: 2px solid; font-size: 1.1rem; font-weight: 800 }
 ol { margin: 0; padding: 0 }
 p { margin: 0 }
@@ -31,6 +31,7 @@ p { margin: 0 }
 .is-done .order { opacity: 0.6; text-decoration: line-through }
 .stands { display: flex; align-items: center; gap: 0.5rem; margin-top: 0.6rem; font-weight: 600 }
 
+.reminder { margin-top: 1.5rem; font-weight: 600 }
 .tick-box, footer { display: none }
 
 @media print {

@@ -5,7 +5,7 @@ import ../instructions { Instruction, Visit, visits }
 import ../rules/findings { findings_for }
 import ../screens
 import ../store
-import ../wording { finding_text }
+import ../wording { finding_text, mm }
 
 pub view JobSheet() {
   if store.card.is_empty() {
@@ -13,7 +13,7 @@ pub view JobSheet() {
       <Icon name={icons.clipboard_list}/>
       <h2>"No work is planned"</h2>
       <p>"Move tires on the board, and the fitters' steps appear here in order."</p>
-      <button on.click={screens.show(:board)}>"Go to the board"</button>
+      <button class="primary" on.click={screens.show(:board)}>"Go to the board"</button>
     </div>
     return
   }
@@ -22,6 +22,9 @@ pub view JobSheet() {
     <Heading/>
     <RemainingFaults/>
     for index, visit in visits(store.shop, store.card) key index { <VisitSection visit={visit}/> }
+    <p class="reminder">
+      "Diameters are as last measured. Check that each new pair is within {mm(store.shop.rules.tolerance)} before the truck leaves."
+    </p>
     <footer><span>"Fitter"</span><span>"Supervisor"</span><span>"Date"</span></footer>
   </article>
 }

@@ -112,7 +112,7 @@ view Spares(wheel: Wheel) {
           <div>
             <b>{serial}</b>
             <small>
-              "{mm(tire.tread_mm())} of tread"
+              "{tire.kind.label}, {mm(tire.tread_mm())} of tread"
               if prospect(store.shop, serial, wheel) is :paired(pair) {
                 ", {mm(pair.gap)} from its mate"
               }

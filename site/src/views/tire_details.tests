@@ -76,5 +76,5 @@ test "a front wheel isn't offered the repaired spare" {
   expect tab.texts(css(".spares b")) == ["K7G2603", "M7G3580"]
   tab.click("Swap in K7G2603")
   tab.click(tire("K6B1517"))
-  expect tab.texts(css(".spares div")) == ["K7A2041 58 mm of tread, 2 mm from its mate"]
+  expect tab.texts(css(".spares div")) == ["K7A2041 Standard, 58 mm of tread, 2 mm from its mate"]
 }

@@ -1,4 +1,5 @@
-.panel { padding: 1rem 1.25rem }
+.panel { --background: var(--panel); padding: 1rem 1.25rem }
+.link { color: inherit; font-weight: 600 }
 p { margin: 0 }
 
 .life { display: flex; min-width: 8rem; height: 10px }
@@ -7,3 +8,7 @@ p { margin: 0 }
 
 .legend { display: flex; align-items: center; gap: 0.35rem; font-size: 0.85rem }
 .legend span { width: 1rem; height: 10px; margin-left: 0.5rem }
+
+@media (max-width: 44rem) {
+  .legend { display: none }
+}

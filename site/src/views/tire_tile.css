@@ -17,7 +17,7 @@
     var(--rubber, #333230);
   border: 0;
   border-radius: 13px;
-  box-shadow: inset 0 0 0 1px #ffffff20;
+  box-shadow: inset 0 0 0 1px light-dark(#ffffff20, #ffffff50);
   font-size: 11px;
   font-weight: 400;
   font-variant-numeric: tabular-nums;

@@ -4,9 +4,9 @@ li { display: flex; flex-direction: column; align-items: center; justify-content
 .pile { display: grid; grid-auto-rows: minmax(0, 1fr); width: min(3.25rem, 76%) }
 
 .pile div {
+  height: 92%;
   background: repeating-linear-gradient(100deg, light-dark(#2a2927, #8d8982) 0 5px, #5c5a56 5px 7px);
   border-radius: 5px;
-  box-shadow: inset 0 -1px var(--panel);
 }
 
 small {
