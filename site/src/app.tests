@@ -39,3 +39,14 @@ test "every screen fits a phone" {
     expect not tab.overflows_horizontally(css("html"))
   }
 }
+
+test "random use never breaks the page" {
+  set_time_limit(120s)
+  tab = open_tab("/")
+  if each(true, false) {
+    tab.click("Suggest swaps")
+    go_to(tab, "Job card")
+  }
+
+  tab.run_random_steps(80)
+}

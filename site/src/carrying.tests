@@ -53,6 +53,16 @@ test "Escape, or a drop on nothing, leaves the plan alone" {
   expect moving_serials(tab).is_empty() and tab.count(css(".hint, .dragged, dialog")) == 0
 }
 
+test "a press that doesn't move is a click, and the end of a drag isn't" {
+  tab = open_tab("/")
+  hold_over(tab, "K7A2041", wheel(1, 6))
+  tab.point_at(wheel(1, 1), 30.0, 40.0)
+  tab.pointer_up()
+  expect tab.count(css("dialog")) == 0 and tab.is_disabled("Undo")
+  tab.click(tire("K7A2041"))
+  expect tab.is_visible("Move…")
+}
+
 test "a finger rests on a tire to lift it, and an interrupted touch moves nothing" {
   tab = open_tab("/")
   is_interrupted = each(true, false)

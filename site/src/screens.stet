@@ -35,6 +35,13 @@ pub live overlay = if @opened is some(wanted) and has_subject(wanted, store.shop
   none
 }
 
+// Without this, it would open again by itself if the other tab undid the deletion.
+task close_when_subject_goes {
+  run while @opened is not none and @overlay is none
+
+  close()
+}
+
 fn has_subject(wanted: Overlay, shop: Workshop) -> Bool {
   match wanted {
     :details(serial) | :edit_tire(serial) => shop.tires.has(serial)

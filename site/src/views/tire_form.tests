@@ -91,4 +91,7 @@ test "a deleted tire leaves its wheel bare, and closes its form in other tabs" {
   for tab in [first, second] {
     expect tab.count(css("dialog")) == 0 and serial_on(tab, 1, 1) == ""
   }
+
+  second.click("Undo")
+  expect serial_on(first, 1, 1) == "K7A2041" and first.count(css("dialog")) == 0
 }
