@@ -10,6 +10,8 @@ test "the example's troubles are flagged and counted" {
   expect tab.texts(css("#truck-1 .gauge")) == ["4 mm apart", "48 mm apart"]
   expect tab.texts(css(".gauge.is-bad"))
     == ["48 mm apart", "42 mm apart", "47 mm apart", "Mixed types"]
+  expect tab.texts(css(".has-fault .serial")) == ["K7A2041", "M7B3167", "R5K4306"]
+  expect tab.texts(css(".has-warning .serial")) == ["K7A2096", "K5M1260"]
   expect tab.texts(css(".findings li")) == [
     "Right pair: 48 mm apart, limit 20 mm",
     "Position 1: has reached the 60 mm front limit",
@@ -27,6 +29,7 @@ test "the example's troubles are flagged and counted" {
 test "a tire shows its own figures, and spares stand in order of size" {
   tab = open_tab("/")
   expect tab.texts(css("#wheel-1-4 .tire")) == ["K6C1752 Ø3918 42 mm STD"]
+  expect tab.attribute(css("#wheel-1-4 .tread-bar span"), "style") == "width: 42%;"
   expect tab.count(css("#truck-1 .patch")) == 1 and tab.is_visible(css("#wheel-1-4 .patch"))
   expect tab.texts(css("#rack .diameter")) == ["Ø4025", "Ø4024", "Ø4003", "Ø3570", "Ø3481", "Ø3430"]
 }

@@ -78,3 +78,15 @@ test "a front wheel isn't offered the repaired spare" {
   tab.click(tire("K6B1517"))
   expect tab.texts(css(".spares div")) == ["K7A2041 Standard, 58 mm of tread, 2 mm from its mate"]
 }
+
+test "a tire goes to the rack by either of its buttons" {
+  tab = open_tab("/")
+  tab.click(tire("K7A2041"))
+  if each(true, false) {
+    tab.click("To rack")
+  } else {
+    for button in ["Move…", "Put here: Spare rack"] { tab.click(button) }
+  }
+
+  expect tab.texts(css("#rack .is-moving .serial")) == ["K7A2041"]
+}

@@ -1,5 +1,6 @@
 import test_tabs { BrowserTab, css, open_tab }
 import ../driving { move, serial_on, tire }
+import ../rules/samples { a_tire, march }
 
 with test_tabs
 
@@ -94,4 +95,11 @@ test "a deleted tire leaves its wheel bare, and closes its form in other tabs" {
 
   second.click("Undo")
   expect serial_on(first, 1, 1) == "K7A2041" and first.count(css("dialog")) == 0
+}
+
+test "a new diameter is dated, and a tread that wasn't touched keeps its fraction" {
+  worn = Tire { ..a_tire(), tread: 65_640 }
+  changed =
+    with_changes(worn, entry_for(worn), Entry { ..entry_for(worn), diameter: 3470 }, march(9))
+  expect changed == Tire { ..worn, diameter: 3470, measured_on: march(9) }
 }
