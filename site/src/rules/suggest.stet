@@ -16,16 +16,20 @@ spec fn is_repaired_on_front(shop: Workshop, serial: Serial, place: Place) -> Bo
 pub fn spares_for(shop: Workshop, wheel: Wheel) -> List<Serial> {
   claim every serial in result { not is_repaired_on_front(shop, serial, :wheel(wheel)) }
 
-  matching = sound_spares(shop, wheel).filter(serial => {
+  matching = sound_spares(shop, [wheel]).filter(serial => {
     if prospect(shop, serial, wheel) is :paired(pair) { pair.is_matched() } else { true }
   })
 
   matching.sorted_by(serial => preference(shop, serial, wheel))
 }
 
-fn sound_spares(shop: Workshop, wheel: Wheel) -> List<Serial> {
-  shop.rotation.planned.tires_at(:rack)
-    .filter(serial => condition_on(shop, serial, wheel) == :sound)
+// A tire that the plan takes off one of these wheels isn't offered back, since that would undo the
+// planner's own move.
+fn sound_spares(shop: Workshop, wheels: [Wheel]) -> List<Serial> {
+  shop.rotation.planned.tires_at(:rack).filter(serial => {
+    is_coming_off = wheels.any(wheel => shop.current_place(serial) == :wheel(wheel))
+    not is_coming_off and condition_on(shop, serial, wheels[0]) == :sound
+  })
 }
 
 // The front gets the deepest tread. The rear gets the closest match, but uses a tire that's still
@@ -43,8 +47,8 @@ fn suits_front(shop: Workshop, serial: Serial, truck: TruckId) -> Bool {
 data Move { serial: Serial, wheel: Wheel }
 
 spec fn is_safe_change(before: Workshop, after: Workshop) -> Bool {
-  is_only_the_plan = identical(after.tires, before.tires) and after.rules == before.rules
-  is_only_the_plan and every serial, place in after.rotation.planned.places {
+  has_same_facts = identical(after.tires, before.tires) and after.rules == before.rules
+  has_same_facts and every serial, place in after.rotation.planned.places {
     before.rotation.planned.places.get(serial) == place
       or not is_repaired_on_front(after, serial, place)
   }
@@ -96,7 +100,8 @@ fn accept(edit shop: Workshop, move: Move) -> Bool {
 fn mend(shop: Workshop, wheel: Wheel) -> List<Move> {
   side = Side.all.first_where(side => wheel.position == side.first or wheel.position == side.second)
   if side is some(found) and mend_pair(shop, wheel.truck, found) is some(moves) { return moves }
-  if condition_of(shop, wheel).is_fault() { one_spare(shop, [wheel]) else [] } else { [] }
+  if not condition_of(shop, wheel).is_fault() { return [] }
+  one_spare(shop, [wheel]) else []
 }
 
 fn wheels_of(truck: TruckId, side: Side) -> List<Wheel> {
@@ -128,7 +133,7 @@ fn one_spare(shop: Workshop, wheels: [Wheel]) -> List<Move>? {
 
 fn two_spares(shop: Workshop, wheels: [Wheel]) -> List<Move>? {
   spares =
-    sound_spares(shop, wheels[0]).sorted_by(serial => suits_front(shop, serial, wheels[0].truck))
+    sound_spares(shop, wheels).sorted_by(serial => suits_front(shop, serial, wheels[0].truck))
   for index, serial in spares {
     partner = spares[..index].first_where(
       other => shop.rules.judge_pair(shop.tires[serial], shop.tires[other]).is_matched()

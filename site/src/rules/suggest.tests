@@ -46,6 +46,13 @@ test "a pair that no one spare can mend gets two" {
   expect ["A", "C", "D"].map(serial => shop.planned_place(serial)) == [:scrap, on(1, 3), on(1, 4)]
 }
 
+test "a tire that the planner took off isn't put back" {
+  var shop = example_workshop(march(1))
+  shop.plan_move("R6D4847", :rack)
+  suggest(edit shop)
+  expect shop.planned_place("R6D4847") != shop.current_place("R6D4847")
+}
+
 fn a_random_workshop(seed: u32) -> Workshop {
   var dice = random.new(seed), shop = a_workshop([])
   for index in 0..12 + dice.below(8) {
