@@ -1,5 +1,6 @@
 import test_tabs { css, open_tab }
 import ./driving { choose_file, go_to, move, moving_serials }
+import ./rules/samples { a_tire, a_workshop, on }
 
 with test_tabs
 
@@ -20,6 +21,26 @@ test "a file that isn't a backup changes nothing" {
   choose_file(tab, "Backup", `{"tires": 3}`)
   expect tab.is_visible("That file isn't a backup of this board, so nothing has changed.")
   expect tab.count(css(".truck")) == 6
+}
+
+test "a backup whose card would fetch a fitted tire from the rack isn't opened" {
+  var shop = a_workshop([("A", on(1, 1), a_tire())])
+  shop.plan_move("A", on(1, 3))
+  sound = json.encode(shop)
+  issued = `"issued":` + json.encode(shop.rotation.issued)
+  edited = sound.replace(issued, `"issued":{"places":{"A":"rack"}}`)
+
+  tab = open_tab("/")
+  choose_file(tab, "Backup", edited)
+  expect tab.is_visible("That file isn't a backup of this board, so nothing has changed.")
+  expect tab.count(css(".truck")) == 6
+
+  tab.click("Close")
+  choose_file(tab, "Backup", sound)
+  tab.click("Replace")
+  go_to(tab, "Job card")
+  expect tab.texts(css(".order"))
+    == ["Remove A from position 1, left front", "Fit A to position 3, left rear outer"]
 }
 
 test "an empty board says what to do on each screen, and the example can come back" {

@@ -44,6 +44,19 @@ spec fn is_complete(steps: [Step], before: Layout, after: Layout) -> Bool {
   }
 }
 
+// Whether this step belongs on the card. A tire that changes wheels has two, and any other that
+// moves has one.
+pub spec fn is_needed(step: Step, before: Layout, after: Layout) -> Bool {
+  start = before.places.get(step.serial) else return false
+  end = after.places.get(step.serial) else return false
+  if start == end { return false }
+  if start is :wheel(_) and end is :wheel(_) {
+    (step.from == start and step.to == :rack) or (step.from == :rack and step.to == end)
+  } else {
+    step.from == start and step.to == end
+  }
+}
+
 // A tire can't be fitted until it has been removed, and until the wheel's old tire has been too.
 spec fn must_wait_for(fitting: Step, removal: Step) -> Bool {
   fitting.is_fitting()
@@ -53,6 +66,7 @@ spec fn must_wait_for(fitting: Step, removal: Step) -> Bool {
 
 pub fn job_card(before: Layout, after: Layout) -> List<Step> {
   claim is_complete(result, before, after)
+  claim every step in result { is_needed(step, before, after) }
   claim every fitted_at, fitting in result {
     every removed_at, removal in result {
       if must_wait_for(fitting, removal) { removed_at < fitted_at }
@@ -67,6 +81,7 @@ pub fn job_card(before: Layout, after: Layout) -> List<Step> {
 
 fn needed_steps(before: Layout, after: Layout) -> List<Step> {
   claim is_complete(result, before, after)
+  claim every step in result { is_needed(step, before, after) }
 
   var steps = List<Step>()
   for serial, place in before.places {

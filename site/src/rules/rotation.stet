@@ -14,8 +14,18 @@ pub type Rotation {
   pub readonly issued: Layout,
 }
   claim has_same_tires(@current, @planned) and has_same_tires(@current, @issued)
+  // Every tire is really at one of the places that the card takes it through.
+  claim every serial, place in @current.places {
+    is_on_route(place, @issued.places[serial], @planned.places[serial])
+  }
 
 pub Rotation is Json
+
+// A tire that goes from one wheel to another waits on the rack in between.
+fn is_on_route(place: Place, start: Place, end: Place) -> Bool {
+  changes_wheels = start is :wheel(_) and end is :wheel(_) and start != end
+  place == start or place == end or (changes_wheels and place == :rack)
+}
 
 fn has_same_tires(one: Layout, other: Layout) -> Bool {
   one.places.all((serial, _) => other.places.has(serial))

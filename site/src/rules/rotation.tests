@@ -40,3 +40,31 @@ test "a change of plan keeps the work that's done, and retires the old card's st
   expect rotation.card() == [Step { serial: "B", from: :rack, to: on(1, 1) }]
   expect not rotation.sign_off(card[3])
 }
+
+fn saved_layout(place: Place) -> Text {
+  var layout = Layout()
+  layout.put("A", place)
+  json.encode(layout)
+}
+
+// Whether a saved rotation can be read, if its one tire has these three places.
+fn is_readable(issued: Place, current: Place, planned: Place) -> Bool {
+  text = `{"issued":ISSUED,"current":CURRENT,"planned":PLANNED}`
+    .replace("ISSUED", saved_layout(issued))
+    .replace("CURRENT", saved_layout(current))
+    .replace("PLANNED", saved_layout(planned))
+  json.try_decode<Rotation>(text) is not none
+}
+
+test is_readable {
+  on(1, 1), on(1, 1), on(1, 3) => true
+  on(1, 1), :rack, on(1, 3)    => true
+  on(1, 1), on(1, 3), on(1, 3) => true
+  on(1, 1), :scrap, :scrap     => true
+  :rack, on(1, 1), on(1, 3)    => false
+  on(1, 1), on(1, 2), on(1, 3) => false
+  on(1, 1), :scrap, on(1, 3)   => false
+  on(1, 1), :rack, on(1, 1)    => false
+  on(1, 1), :rack, :scrap      => false
+  :scrap, :rack, on(1, 3)      => false
+}
