@@ -4,7 +4,7 @@ import json { Json }
 import ./job_card { Step, job_card }
 import ./layout { Layout, Place }
 import ./tire { Serial }
-import ./truck { TruckId }
+import ./truck { TruckId, Wheel }
 
 pub type Rotation {
   pub readonly current: Layout,
@@ -101,7 +101,13 @@ pub fn Rotation.sign_off(edit self, step: Step) -> Bool {
     serial == step.serial or @current.places.get(serial) == place
   }
 
-  claim identical(@planned, old @planned)
+  claim identical(@planned, old @planned) and identical(@issued, old @issued)
+
+  // It ticks off this step, and neither ticks nor clears another.
+  claim every other in old @card() {
+    was_done = (old self).progress(other) == :done
+    (@progress(other) == :done) == (was_done or (result and other == step))
+  }
 
   // A tire that's still on a wheel is never recorded as fitted to another.
   claim if result and step.is_fitting() {
@@ -114,3 +120,54 @@ pub fn Rotation.sign_off(edit self, step: Step) -> Bool {
 }
 
 pub fn Rotation.sign_off_all(edit self) { @current = @planned }
+
+// The next three are about where the tires really are, whatever has been signed off or replanned.
+
+// If a tire is on a wheel, and a step that's left fits it elsewhere or fits another in its place,
+// then an earlier step that's left takes it off.
+pub proof fn removals_come_first(
+  rotation: Rotation,
+  fitted_at: Size,
+  serial: Serial,
+  wheel: Wheel,
+) {
+  spec card = rotation.card()
+
+  require fitted_at < card.size and rotation.progress(card[fitted_at]) != :done
+  require rotation.current.places.get(serial) == Place.wheel(wheel)
+  require card[fitted_at].to is :wheel(target)
+    and (card[fitted_at].serial == serial or target == wheel)
+
+  claim any removed_at, removal in card {
+    removed_at < fitted_at
+      and removal.serial == serial
+      and removal.from == :wheel(wheel)
+      and removal.to is :rack | :scrap
+      and rotation.progress(removal) == :ready
+  }
+}
+
+// The first step that's left finds its tire where it says, and its wheel bare.
+pub proof fn fitters_are_never_stuck(rotation: Rotation, next: Size) {
+  spec card = rotation.card()
+
+  require next < card.size and rotation.progress(card[next]) != :done
+  require every earlier in 0..next { rotation.progress(card[earlier]) == :done }
+
+  claim rotation.progress(card[next]) == :ready
+  claim rotation.current.places.get(card[next].serial) == card[next].from
+  claim if card[next].to is :wheel(_) {
+    every _, place in rotation.current.places { place != card[next].to }
+  }
+}
+
+// No step is left exactly when every tire is where the plan wants it.
+pub proof fn cards_end_at_the_plan(rotation: Rotation) {
+  spec is_at_plan = every serial, place in rotation.current.places {
+    rotation.planned.places.get(serial) == place
+  }
+
+  claim if rotation.card() returns card {
+    is_at_plan == every step in card { rotation.progress(step) == :done }
+  }
+}
