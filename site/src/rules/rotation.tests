@@ -41,6 +41,18 @@ test "a change of plan keeps the work that's done, and retires the old card's st
   expect not rotation.sign_off(card[3])
 }
 
+test "a tire that's entered on a wheel that the fitters have just cleared starts a new card" {
+  var rotation = Rotation()
+  rotation.add("A", on(1, 1))
+  rotation.plan("A", on(1, 3))
+  card = rotation.card()
+  expect rotation.sign_off(card[0])
+  rotation.add("B", on(1, 2))
+  expect rotation.card() == card
+  rotation.add("C", on(1, 1))
+  expect rotation.card() == [card[1]]
+}
+
 fn saved_layout(place: Place) -> Text {
   var layout = Layout()
   layout.put("A", place)
