@@ -29,6 +29,15 @@ pub type Workshop {
     place == @rotation.current.places[serial]
       or ban_at(place, @tires[serial], @trucks, @rules) is none
   }
+  // The site's rules stay as they were set, and planning never changes where a tire really is.
+  claim every method except [set_rules] { @rules == old @rules }
+  claim every method except [add_tire, delete_tire, delete_truck, sign_off, sign_off_all] {
+    identical(@rotation.current, old @rotation.current)
+  }
+  // No tire appears or goes missing along the way.
+  claim every method except [add_tire, delete_tire] {
+    every serial: Serial { @tires.has(serial) == (old @tires).has(serial) }
+  }
 
 // A saved workshop that breaks any of these claims isn't loaded.
 pub Workshop is Json
@@ -68,13 +77,25 @@ pub fn Workshop.all_places(self) -> List<Place> {
   @wheels().map(wheel => Place.wheel(wheel)) + [Place.rack, Place.scrap]
 }
 
+spec fn leaves_other_tires(before: Workshop, after: Workshop, serial: Serial) -> Bool {
+  every other: Serial {
+    if other != serial {
+      after.tires.get(other) == before.tires.get(other)
+        and after.rotation.current.places.get(other) == before.rotation.current.places.get(other)
+        and after.rotation.planned.places.get(other) == before.rotation.planned.places.get(other)
+    }
+  }
+}
+
 pub fn Workshop.add_tire(edit self, serial: Serial, tire: Tire, place: Place) {
   claim if old @tires.has(serial) { fails }
   claim if fails {
     identical(self, old self)
   } else {
-    @rotation.current.places.get(serial) == place
+    @rotation.current.places.get(serial) == place and @tires.get(serial) == tire
   }
+
+  claim leaves_other_tires(old self, self, serial)
 
   if @tires.has(serial) { fail Refusal.serial_taken }
   if not exists(place, @trucks) { fail Refusal.gone }
@@ -84,12 +105,17 @@ pub fn Workshop.add_tire(edit self, serial: Serial, tire: Tire, place: Place) {
 }
 
 pub fn Workshop.update_tire(edit self, serial: Serial, tire: Tire) {
+  claim succeeds == old @tires.has(serial)
+  claim if succeeds { @tires.get(serial) == tire }
+
   if not @tires.has(serial) { fail Refusal.gone }
   @tires[serial] = tire
   call_off_banned_moves(edit @rotation, @tires, @trucks, @rules)
 }
 
 pub fn Workshop.delete_tire(edit self, serial: Serial) {
+  claim not @tires.has(serial) and leaves_other_tires(old self, self, serial)
+
   @tires.swap_remove(serial)
   @rotation.forget(serial)
 }
@@ -119,6 +145,8 @@ pub fn Workshop.truck_named(self, name: Str) -> TruckId? {
 }
 
 pub fn Workshop.set_rules(edit self, rules: SiteRules) {
+  claim @rules == rules
+
   @rules = rules
   call_off_banned_moves(edit @rotation, @tires, @trucks, @rules)
 }
@@ -141,6 +169,13 @@ fn call_off_banned_moves(
     is_settled or (old rotation.planned.places.get(serial) == place and is_allowed)
   }
 
+  // A move that's still allowed is never called off.
+  claim every serial, place in old rotation.planned.places {
+    if ban_at(place, tires[serial], trucks, rules) is none {
+      rotation.planned.places.get(serial) == place
+    }
+  }
+
   for serial, tire in tires {
     invariant identical(rotation.current, old rotation.current)
     invariant identical(rotation.issued, old rotation.issued)
@@ -149,6 +184,12 @@ fn call_off_banned_moves(
       is_settled = place == rotation.current.places[other] or place == :rack
       is_allowed = _rest.has(other) or ban_at(place, tires[other], trucks, rules) is none
       is_settled or (old rotation.planned.places.get(other) == place and is_allowed)
+    }
+
+    invariant every other, place in old rotation.planned.places {
+      if ban_at(place, tires[other], trucks, rules) is none {
+        rotation.planned.places.get(other) == place
+      }
     }
 
     (now, wanted) = (rotation.current.places[serial], rotation.planned.places[serial])
