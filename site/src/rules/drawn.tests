@@ -130,3 +130,14 @@ pub fn make_change(edit shop: Workshop, change: Change) -> Bool {
 
   true
 }
+
+// A workshop that may have a plan under way, with some of its steps signed off.
+pub fn Dice.busy_workshop(edit self) -> Workshop {
+  var shop = @workshop()
+  for _ in 0..@below(12) { _ = make_change(edit shop, @change(shop)) }
+  for step in shop.rotation.card() {
+    if @one_in(3) { _ = shop.sign_off(step) }
+  }
+
+  shop
+}

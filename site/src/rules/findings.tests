@@ -1,3 +1,4 @@
+import ./drawn { Dice }
 import ./samples { a_tire, a_workshop, on, wheel }
 
 test "each kind of trouble is found and counted" {
@@ -25,4 +26,28 @@ test "it's the plan that is judged" {
   var shop = a_workshop([("OLD", on(1, 1), a_tire(tread: 40)), ("NEW", :rack, a_tire())])
   shop.plan_move("NEW", on(1, 1))
   expect condition_of(shop, wheel(1, 1)) == :sound
+}
+
+test "the hint under a tire is what the truck shows once it's dropped there" (seed: u32) {
+  var dice = Dice(seed)
+  shop = dice.busy_workshop()
+  for serial, _ in shop.tires {
+    for spot in shop.wheels() {
+      if shop.refusal(serial, :wheel(spot)) is some(:banned(ban)) {
+        expect prospect(shop, serial, spot) == :alone(:banned(ban))
+        continue
+      }
+
+      var after = copy shop
+      after.plan_move(serial, :wheel(spot))
+      expect prospect(shop, serial, spot) == shown_on(after, spot)
+    }
+  }
+}
+
+fn shown_on(shop: Workshop, spot: Wheel) -> Prospect {
+  condition = condition_of(shop, spot)
+  if condition.is_fault() or spot.position.number <= 2 { return :alone(condition) }
+  side: Side = if spot.position.number <= 4 { :left } else { :right }
+  :paired(pairing(shop, spot.truck, side) else return :alone(condition))
 }
