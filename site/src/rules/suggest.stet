@@ -1,6 +1,6 @@
 // Proposes moves that mend what's flagged. It takes the best move for one wheel or pair at a time,
 // so a planner may be able to do better.
-import ./findings { condition_of, condition_on, pairing, prospect }
+import ./findings { can_run, condition_of, condition_on, pairing, prospect, tire_beside }
 import ./layout { Place }
 import ./tire { Serial }
 import ./truck { Side, TruckId, Wheel }
@@ -12,9 +12,36 @@ spec fn is_repaired_on_front(shop: Workshop, serial: Serial, place: Place) -> Bo
   is_front and shop.rules.bans_repaired_fronts and shop.tires[serial].repairs.size > 0
 }
 
+// The tire is fit for the wheel, and matches any tire that's beside it.
+spec fn suits(shop: Workshop, serial: Serial, wheel: Wheel) -> Bool {
+  can_run(shop, serial, wheel)
+    and if tire_beside(shop, wheel) is some(other) {
+      shop.rules.allows_pair(shop.tires[serial], shop.tires[other])
+    } else {
+      true
+    }
+}
+
+spec fn is_spare_for(shop: Workshop, serial: Serial, wheels: [Wheel]) -> Bool {
+  shop.rotation.planned.places.get(serial) == Place.rack
+    and condition_on(shop, serial, wheels[0]) == :sound
+    and every wheel in wheels {
+      shop.rotation.current.places.get(serial) != Place.wheel(wheel)
+    }
+}
+
 // The spares that could go on a wheel without being flagged there, with the best first.
 pub fn spares_for(shop: Workshop, wheel: Wheel) -> List<Serial> {
   claim every serial in result { not is_repaired_on_front(shop, serial, :wheel(wheel)) }
+
+  // It has just the spares that would match the wheel's mate, by this workshop's own rules.
+  claim every serial in result {
+    is_spare_for(shop, serial, [wheel]) and suits(shop, serial, wheel)
+  }
+
+  claim every serial, _ in shop.tires {
+    if is_spare_for(shop, serial, [wheel]) and suits(shop, serial, wheel) { result.has(serial) }
+  }
 
   matching = sound_spares(shop, [wheel]).filter(serial => {
     if prospect(shop, serial, wheel) is :paired(pair) { pair.is_matched() } else { true }
@@ -26,6 +53,16 @@ pub fn spares_for(shop: Workshop, wheel: Wheel) -> List<Serial> {
 // A tire that the plan takes off one of these wheels isn't offered back, since that would undo the
 // planner's own move.
 fn sound_spares(shop: Workshop, wheels: [Wheel]) -> List<Serial> {
+  proved require wheels.size > 0
+  claim every later, serial in result {
+    every earlier in 0..later { result[earlier] != serial }
+  }
+
+  claim every serial in result { is_spare_for(shop, serial, wheels) }
+  claim every serial, _ in shop.tires {
+    if is_spare_for(shop, serial, wheels) { result.has(serial) }
+  }
+
   shop.rotation.planned.tires_at(:rack).filter(serial => {
     is_coming_off = wheels.any(wheel => shop.current_place(serial) == :wheel(wheel))
     not is_coming_off and condition_on(shop, serial, wheels[0]) == :sound
@@ -131,10 +168,37 @@ fn one_spare(shop: Workshop, wheels: [Wheel]) -> List<Move>? {
   [try moves.min_by(move => preference(shop, move.serial, move.wheel))]
 }
 
+spec fn are_spare_pair(shop: Workshop, one: Serial, other: Serial, wheels: [Wheel]) -> Bool {
+  one != other
+    and is_spare_for(shop, one, wheels)
+    and is_spare_for(shop, other, wheels)
+    and shop.rules.allows_pair(shop.tires[one], shop.tires[other])
+}
+
 fn two_spares(shop: Workshop, wheels: [Wheel]) -> List<Move>? {
+  proved require wheels.size == 2
+
+  // It finds two that match by this workshop's own rules, if there are any.
+  claim if result is some(moves) {
+    moves is [one, other]
+      and are_spare_pair(shop, one.serial, other.serial, wheels)
+      and one.wheel == wheels[0]
+      and other.wheel == wheels[1]
+  } else {
+    every one, _ in shop.tires {
+      every other, _ in shop.tires { not are_spare_pair(shop, one, other, wheels) }
+    }
+  }
+
   spares =
     sound_spares(shop, wheels).sorted_by(serial => suits_front(shop, serial, wheels[0].truck))
   for index, serial in spares {
+    invariant every later in 0..index {
+      every earlier in 0..later {
+        not shop.rules.allows_pair(shop.tires[spares[earlier]], shop.tires[spares[later]])
+      }
+    }
+
     partner = spares[..index].first_where(
       other => shop.rules.judge_pair(shop.tires[serial], shop.tires[other]).is_matched()
     )

@@ -3,6 +3,7 @@ import ./example { example_workshop }
 import ./findings { Tally, findings_for, tally }
 import ./samples { a_tire, a_workshop, march, on, wheel }
 import ./site_rules { SiteRules }
+import ./tire { Tire }
 
 test "the example can be mended completely, and its old front tire goes to the rear" {
   var shop = example_workshop(march(1))
@@ -44,6 +45,40 @@ test "a pair that no one spare can mend gets two" {
   ])
   suggest(edit shop)
   expect ["A", "C", "D"].map(serial => shop.planned_place(serial)) == [:scrap, on(1, 3), on(1, 4)]
+}
+
+// Each row has a site's rules, a tire, and whether that site would run it beside a plain one. The
+// default rules would say the opposite.
+fn unusual_site() -> (SiteRules, Tire, Bool) {
+  each(
+    (SiteRules { tolerance: 5 }, a_tire(diameter: 3506), false),
+    (SiteRules { tolerance: 30 }, a_tire(diameter: 3530), true),
+    (SiteRules { pairs_share_type: false }, a_tire(kind: :cut_resistant), true),
+  )
+}
+
+test "one spare or two are matched by the site's own rules" {
+  (rules, tire, is_match) = unusual_site()
+  var shop = a_workshop([("PLAIN", each(on(1, 3), :rack), a_tire()), ("ODD", :rack, tire)])
+
+  // With this limit, neither can go to the front.
+  shop.set_rules(SiteRules { ..rules, front_limit: 90 })
+  suggest(edit shop)
+  expect shop.planned_place("PLAIN") == on(1, 3)
+  expect (shop.planned_place("ODD") == on(1, 4)) == is_match
+}
+
+test "a trade between two pairs is matched by the site's own rules" {
+  (rules, tire, is_match) = unusual_site()
+  var shop = a_workshop([
+    ("SMALL1", on(1, 3), a_tire(diameter: 3300)),
+    ("PLAIN", on(1, 4), a_tire()),
+    ("ODD", on(2, 3), tire),
+    ("SMALL2", on(2, 4), a_tire(diameter: 3300)),
+  ])
+  shop.set_rules(rules)
+  suggest(edit shop)
+  expect shop.planned_place("ODD") == if is_match { on(1, 3) } else { on(2, 3) }
 }
 
 test "a tire that the planner took off isn't put back" {
