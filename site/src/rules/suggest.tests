@@ -1,9 +1,11 @@
 import random
+import ./drawn { Dice }
 import ./example { example_workshop }
 import ./findings { Tally, findings_for, tally }
 import ./samples { a_tire, a_workshop, march, on, wheel }
 import ./site_rules { SiteRules }
 import ./tire { Tire }
+import ./truck { mate }
 
 test "the example can be mended completely, and its old front tire goes to the rear" {
   var shop = example_workshop(march(1))
@@ -118,4 +120,142 @@ test "a suggestion never bares a wheel, makes a truck worse or touches a sound o
 
 fn fault_count(shop: Workshop, truck: TruckId) -> Int {
   findings_for(shop, truck).count(finding => finding.is_fault())
+}
+
+// The rest is a plain model, which judges a plan without any of the code in findings.
+type Plan = Map<Serial, Place>
+
+fn planned_on(plan: Plan, spot: Wheel) -> Serial? {
+  plan.keys().first_where(serial => plan[serial] == :wheel(spot))
+}
+
+// Whether the tire is allowed on this wheel, and would still be over its limit after so many days.
+fn would_last(shop: Workshop, serial: Serial, spot: Wheel, days: Int) -> Bool {
+  (tire, truck, rules) = (shop.tires[serial], shop.trucks[spot.truck], shop.rules)
+  hours = days * truck.daily_hours
+  if tire.size != truck.size { return false }
+  if spot.position.number > 2 {
+    return tire.tread - hours * rules.rear_wear > rules.scrap_limit * 1000
+  }
+
+  if rules.bans_repaired_fronts and tire.repairs.size > 0 { return false }
+  tire.tread - hours * rules.front_wear > rules.front_limit * 1000
+}
+
+type Trouble = wheel(Wheel) | pair(Wheel, Wheel)
+
+fn troubles(shop: Workshop, plan: Plan) -> List<Trouble> {
+  var found = List<Trouble>()
+  for spot in shop.wheels() {
+    is_fit = planned_on(plan, spot) is some(serial) and would_last(shop, serial, spot, 0)
+    if not is_fit { found.push(:wheel(spot)) }
+  }
+
+  for (left, right) in pairs(shop) {
+    one = shop.tires[planned_on(plan, left) else continue]
+    other = shop.tires[planned_on(plan, right) else continue]
+    is_far = (one.diameter - other.diameter).abs() > shop.rules.tolerance
+    is_mixed = shop.rules.pairs_share_type and one.kind != other.kind
+    if is_far or is_mixed { found.push(:pair(left, right)) }
+  }
+
+  found
+}
+
+fn pairs(shop: Workshop) -> List<(Wheel, Wheel)> {
+  shop.trucks.keys().flat_map(id => [(wheel(id, 3), wheel(id, 4)), (wheel(id, 5), wheel(id, 6))])
+}
+
+// Whether the trouble is on this wheel or in its pair.
+fn is_about(trouble: Trouble, spot: Wheel) -> Bool {
+  match trouble {
+    :wheel(faulty) =>
+      faulty.truck == spot.truck and (faulty == spot or mate(faulty.position) == spot.position)
+    :pair(left, right) => spot == left or spot == right
+  }
+}
+
+test "under any rules and plan, a suggestion changes only what it mends" (seed: u32) {
+  var dice = Dice(seed)
+  before = dice.busy_workshop()
+  var after = copy before
+  suggest(edit after)
+
+  (old_plan, new_plan) = (before.rotation.planned.places, after.rotation.planned.places)
+  (found, left) = (troubles(before, old_plan), troubles(before, new_plan))
+  expect after.rotation.current == before.rotation.current
+  expect left.all(trouble => found.has(trouble))
+  expect tally(before).problems() == found.size and tally(after).problems() == left.size
+
+  for spot in before.wheels() {
+    if planned_on(new_plan, spot) == planned_on(old_plan, spot) { continue }
+    expect not left.has(:wheel(spot))
+    expect found.any(trouble => is_about(trouble, spot) and not left.has(trouble))
+  }
+
+  // It scraps just the worn-out tires that it takes off, and takes none from the scrap bay.
+  for serial, place in new_plan {
+    if place == old_plan[serial] { continue }
+    expect old_plan[serial] != :scrap
+    expect (place == :scrap) == (before.tires[serial].tread <= before.rules.scrap_limit * 1000)
+  }
+}
+
+// Whether these moves, each of which swaps two tires, would clear some trouble, and leave the
+// wheels that they change fit and matched.
+fn would_mend(shop: Workshop, moves: [(Serial, Wheel)]) -> Bool {
+  var plan = copy shop.rotation.planned.places, changed = List<Place>()
+  found = troubles(shop, plan)
+  for (serial, spot) in moves {
+    changed.extend([plan[serial], :wheel(spot)])
+    if planned_on(plan, spot) is some(displaced) { plan[displaced] = plan[serial] }
+    plan[serial] = :wheel(spot)
+  }
+
+  left = troubles(shop, plan)
+  left.size < found.size and not left.any(trouble => match trouble {
+    :wheel(spot) => changed.has(:wheel(spot))
+    :pair(one, other) => changed.has(:wheel(one)) or changed.has(:wheel(other))
+  })
+}
+
+// The tires on the rack that wouldn't soon be due off these wheels, and aren't coming off them.
+fn usable_spares(shop: Workshop, spots: [Wheel]) -> List<Serial> {
+  shop.tires.keys().filter(serial => {
+    shop.planned_place(serial) == :rack and spots.all(spot => {
+      shop.current_place(serial) != :wheel(spot)
+        and would_last(shop, serial, spot, shop.rules.notice_days)
+    })
+  })
+}
+
+test "a suggestion leaves nothing that a spare, two spares or a trade would mend" (seed: u32) {
+  var dice = Dice(seed)
+  var shop = dice.busy_workshop()
+  suggest(edit shop)
+  plan = shop.rotation.planned.places
+  found = troubles(shop, plan)
+
+  for spot in shop.wheels() {
+    // A good tire isn't replaced just to match a mate that has to come off.
+    has_bad_tire = found.any(it => it is :wheel(_) and is_about(it, spot))
+    if has_bad_tire and not found.has(:wheel(spot)) { continue }
+    for spare in usable_spares(shop, [spot]) { expect not would_mend(shop, [(spare, spot)]) }
+  }
+
+  for (left, right) in pairs(shop) {
+    spares = usable_spares(shop, [left, right])
+    for index, one in spares {
+      for other in spares[..index] { expect not would_mend(shop, [(one, left), (other, right)]) }
+    }
+  }
+
+  // A trade is only tried between two mismatched pairs, one of which has no other trouble.
+  mismatched =
+    shop.wheels().filter(spot => found.any(it => it is :pair(_, _) and is_about(it, spot)))
+  for ours in mismatched.filter(spot => found.count(it => is_about(it, spot)) == 1) {
+    for serial in mismatched.filter_map(theirs => planned_on(plan, theirs)) {
+      expect not would_mend(shop, [(serial, ours)])
+    }
+  }
 }
