@@ -1,10 +1,14 @@
 // Proposes moves that mend what's flagged. It takes the best move for one wheel or pair at a time,
 // so a planner may be able to do better.
-import ./findings { can_run, condition_of, condition_on, pairing, prospect, tire_beside }
-import ./layout { Place }
+import ./findings {
+  can_run, condition_of, condition_on, has_fit_tire, pairing, prospect, tire_beside,
+}
+import ./layout { Layout, Place }
 import ./tire { Serial }
-import ./truck { Side, TruckId, Wheel }
+import ./truck { Position, Side, Truck, TruckId, Wheel, mate }
 import ./workshop { Workshop }
+
+part suggest_proof
 
 // The harm that a suggestion must never do, written without the code's own `ban`.
 spec fn is_repaired_on_front(shop: Workshop, serial: Serial, place: Place) -> Bool {
@@ -83,11 +87,43 @@ fn suits_front(shop: Workshop, serial: Serial, truck: TruckId) -> Bool {
 
 data Move { serial: Serial, wheel: Wheel }
 
+spec fn has_same_facts(before: Workshop, after: Workshop) -> Bool {
+  identical(after.tires, before.tires)
+    and identical(after.trucks, before.trucks)
+    and identical(after.rotation.current, before.rotation.current)
+    and after.rules == before.rules
+}
+
 spec fn is_safe_change(before: Workshop, after: Workshop) -> Bool {
-  has_same_facts = identical(after.tires, before.tires) and after.rules == before.rules
-  has_same_facts and every serial, place in after.rotation.planned.places {
+  has_same_facts(before, after) and every serial, place in after.rotation.planned.places {
     before.rotation.planned.places.get(serial) == place
       or not is_repaired_on_front(after, serial, place)
+  }
+}
+
+spec fn matches_mate(shop: Workshop, wheel: Wheel) -> Bool {
+  one = shop.rotation.planned.tire_on(wheel) else return true
+  other = tire_beside(shop, wheel) else return true
+  shop.rules.allows_pair(shop.tires[one], shop.tires[other])
+}
+
+spec fn is_in_order(shop: Workshop, wheel: Wheel) -> Bool {
+  has_fit_tire(shop, wheel) and matches_mate(shop, wheel)
+}
+
+// Each wheel that has changed has a tire that's fit for it, and that matches its mate.
+spec fn are_changes_in_order(before: Workshop, after: Workshop) -> Bool {
+  every wheel: Wheel {
+    after.rotation.planned.tire_on(wheel) == before.rotation.planned.tire_on(wheel)
+      or is_in_order(after, wheel)
+  }
+}
+
+// No wheel has gained a fault, and no pair has become mismatched.
+spec fn is_no_worse(before: Workshop, after: Workshop) -> Bool {
+  every wheel: Wheel {
+    (has_fit_tire(after, wheel) or not has_fit_tire(before, wheel))
+      and (matches_mate(after, wheel) or not matches_mate(before, wheel))
   }
 }
 
@@ -95,27 +131,68 @@ spec fn is_safe_change(before: Workshop, after: Workshop) -> Bool {
 // nothing changes. That ends, since each mend clears a fault and causes none.
 pub fn suggest(edit shop: Workshop) {
   claim is_safe_change(old shop, shop)
+  claim are_changes_in_order(old shop, shop)
+  claim is_no_worse(old shop, shop)
+  claim terminates
 
   var has_changed = true
   while has_changed {
-    invariant is_safe_change(old shop, shop)
+    invariant is_safe_change(old shop, shop) and are_changes_in_order(old shop, shop)
+    decreases work_left(shop) + Int(has_changed)
 
+    spec work_at_start = work_left(shop)
     has_changed = false
     for wheel in shop.wheels().sorted_by(wheel => wheel.position.axle != :front) {
-      invariant is_safe_change(old shop, shop)
+      invariant is_safe_change(old shop, shop) and are_changes_in_order(old shop, shop)
+      invariant work_left(shop) + Int(has_changed) <= work_at_start
 
-      for move in mend(shop, wheel) {
-        invariant is_safe_change(old shop, shop)
-
-        if accept(edit shop, move) { has_changed = true }
-      }
+      spec before = shop
+      if accept_all(edit shop, mend(shop, wheel)) { has_changed = true }
+      proof changes_add_up(old shop, before, shop)
     }
   }
+
+  proof changes_do_no_harm(old shop, shop)
+}
+
+fn accept_all(edit shop: Workshop, moves: [Move]) -> Bool {
+  proved require moves.is_empty() or is_mend(shop, moves)
+  claim is_safe_change(old shop, shop)
+  claim are_changes_in_order(old shop, shop)
+  claim work_left(shop) + Int(result) <= work_left(old shop)
+
+  var has_changed = false
+  spec var after_first = shop.rotation.planned
+  for index, move in moves {
+    invariant is_safe_change(old shop, shop)
+    invariant if index == 0 { identical(shop, old shop) and not has_changed }
+    invariant if index > 0 {
+      has_swapped((old shop).rotation.planned, after_first, moves[0])
+    }
+
+    invariant if index == 1 { identical(after_first, shop.rotation.planned) }
+    invariant if index == 2 { has_swapped(after_first, shop.rotation.planned, moves[1]) }
+
+    if accept(edit shop, move) { has_changed = true }
+    spec after_first = if index == 0 { shop.rotation.planned } else { after_first }
+  }
+
+  proof if moves.size == 1 { single_mends_help(old shop, shop, moves[0]) }
+  proof if moves.size == 2 {
+    double_mends_help(old shop, after_first, shop, moves[0], moves[1])
+  }
+
+  proof changes_do_no_harm(old shop, shop)
+  proof mends_lower_the_count(old shop, shop, fleet_wheels(shop.trucks))
+  has_changed
 }
 
 // Whatever the search proposes, only this changes the plan, and it passes over a banned move.
 fn accept(edit shop: Workshop, move: Move) -> Bool {
   claim is_safe_change(old shop, shop)
+  claim if can_swap(old shop, move) {
+    has_swapped((old shop).rotation.planned, shop.rotation.planned, move)
+  }
 
   if shop.ban(move.serial, :wheel(move.wheel)) is not none { return false }
   displaced = shop.rotation.planned.tire_on(move.wheel)
@@ -135,6 +212,8 @@ fn accept(edit shop: Workshop, move: Move) -> Bool {
 // The moves that would mend this wheel, or its pair. There are none if it's sound, or if nothing
 // will do.
 fn mend(shop: Workshop, wheel: Wheel) -> List<Move> {
+  claim result.is_empty() or is_mend(shop, result)
+
   side = Side.all.first_where(side => wheel.position == side.first or wheel.position == side.second)
   if side is some(found) and mend_pair(shop, wheel.truck, found) is some(moves) { return moves }
   if not condition_of(shop, wheel).is_fault() { return [] }
@@ -146,11 +225,16 @@ fn wheels_of(truck: TruckId, side: Side) -> List<Wheel> {
 }
 
 fn is_mismatched(shop: Workshop, truck: TruckId, side: Side) -> Bool {
+  claim result == not matches_mate(shop, Wheel { truck, position: side.first })
+  claim result == not matches_mate(shop, Wheel { truck, position: side.second })
+
   pairing(shop, truck, side) is some(pair) and not pair.is_matched()
 }
 
 // Tries the ways that take the least work first.
 fn mend_pair(shop: Workshop, truck: TruckId, side: Side) -> List<Move>? {
+  claim if result is some(moves) { is_mend(shop, moves) }
+
   wheels = wheels_of(truck, side)
   faulty = wheels.filter(wheel => condition_of(shop, wheel).is_fault())
   match faulty.size {
@@ -164,6 +248,13 @@ fn mend_pair(shop: Workshop, truck: TruckId, side: Side) -> List<Move>? {
 
 // The best spare for any one of these wheels.
 fn one_spare(shop: Workshop, wheels: [Wheel]) -> List<Move>? {
+  claim if result is some(found) {
+    found is [move]
+      and wheels.has(move.wheel)
+      and suits(shop, move.serial, move.wheel)
+      and is_on_rack(shop, move.serial)
+  }
+
   moves = wheels.flat_map(wheel => spares_for(shop, wheel).map(serial => Move { serial, wheel }))
   [try moves.min_by(move => preference(shop, move.serial, move.wheel))]
 }
@@ -213,6 +304,14 @@ fn two_spares(shop: Workshop, wheels: [Wheel]) -> List<Move>? {
 
 // A swap with another mismatched pair that leaves both of them matched.
 fn trade(shop: Workshop, wheels: [Wheel]) -> List<Move>? {
+  proved require wheels.size == 2 and are_mates(wheels[0], wheels[1])
+  claim if result is some(found) {
+    found is [move]
+      and wheels.has(move.wheel)
+      and suits(shop, move.serial, move.wheel)
+      and is_trade(shop, move)
+  }
+
   others = shop.trucks.keys().flat_map(truck => {
     Side.all
       .filter(side => is_mismatched(shop, truck, side))
@@ -231,6 +330,13 @@ fn trade(shop: Workshop, wheels: [Wheel]) -> List<Move>? {
 }
 
 fn would_match(shop: Workshop, from: Wheel, to: Wheel) -> Bool {
+  claim if not are_mates(from, to) {
+    result
+      == (shop.rotation.planned.tire_on(from) is some(moved)
+        and suits(shop, moved, to)
+        and tire_beside(shop, to) is not none)
+  }
+
   serial = shop.rotation.planned.tire_on(from) else return false
   prospect(shop, serial, to) is :paired(pair) and pair.is_matched()
 }
