@@ -10,9 +10,18 @@ pub data Instruction { key number: Int, step: Step, verb: Text, target: Text, no
 // number of the truck's next step, if it has to wait for another truck's tire.
 pub data Visit { truck: TruckId?, instructions: List<Instruction> = [], resumes_at: Int? = none }
 
+spec fn steps_in(found: [Visit]) -> [Step] {
+  found.flat_map(visit => visit.instructions.map(line => line.step))
+}
+
 pub fn visits(shop: Workshop, card: [Step]) -> List<Visit> {
+  // Grouping the steps loses none of them, and keeps their order.
+  claim steps_in(result) == card
+
   var found = List<Visit>()
   for index, step in card {
+    invariant steps_in(found) == card[..index]
+
     truck = step.wheel()?.truck
     if index == 0 or card[index - 1].wheel()?.truck != truck {
       if found.find_last_where(visit => visit.truck == truck) is some(earlier) {
@@ -22,13 +31,19 @@ pub fn visits(shop: Workshop, card: [Step]) -> List<Visit> {
       found.push(Visit { truck })
     }
 
+    prove steps_in(found) == card[..index]
+    spec earlier_visits = found[..found.size - 1]
+    prove found == earlier_visits + [found[found.size - 1]]
     found[found.size - 1].instructions.push(instruction(shop, card, index))
+    prove found == earlier_visits + [found[found.size - 1]]
   }
 
   found
 }
 
 fn instruction(shop: Workshop, card: [Step], index: Size) -> Instruction {
+  claim result.step == card[index]
+
   step = card[index]
   (verb, target, note): (Text, Text, Text) = match (step.from, step.to) {
     (:wheel(wheel), _) => (
