@@ -33,7 +33,10 @@ fn entry_for(tire: Tire) -> Entry {
 fn with_changes(take tire: Tire, opened: Entry, entry: Entry, today: time.Date) -> Tire {
   if entry.size != opened.size { tire.size = entry.size }
   if entry.kind != opened.kind { tire.kind = entry.kind }
-  if entry.repairs != opened.repairs { tire.repairs = entry.repairs }
+  if entry.repairs != opened.repairs {
+    tire.repairs = entry.repairs + repairs_since(opened, tire.repairs)
+  }
+
   if entry.tread != opened.tread and entry.tread is some(depth) {
     tire.tread = depth * microns_per_mm
   }
@@ -43,6 +46,15 @@ fn with_changes(take tire: Tire, opened: Entry, entry: Entry, today: time.Date) 
   }
 
   tire
+}
+
+// The repairs that another tab has recorded since the form opened.
+fn repairs_since(opened: Entry, take repairs: List<Repair>) -> List<Repair> {
+  for part in opened.repairs {
+    if repairs.find(part) is some(index) { _ = repairs.remove(index) }
+  }
+
+  repairs
 }
 
 // A spare is most likely the size of the last tire that was entered.

@@ -84,6 +84,18 @@ test "an open form doesn't erase a repair that another tab records" {
   expect first.is_visible(css("dd", text: "Bead")) and first.is_visible(css("dd", text: "90 mm"))
 }
 
+test "striking out one repair keeps another tab's new one, so the tire stays off the front" {
+  (first, second) = (open_tab("/"), open_tab("/"))
+  for tab in [first, second] { open_editor(tab, "K7C2290") }
+  first.click("Remove a shoulder repair")
+  second.click("Add a bead repair")
+  for tab in [second, first] { tab.click("Save") }
+  first.click(tire("K7A2041"))
+  expect first.texts(css(".spares b")) == ["K7G2603", "M7G3580"]
+  second.click(tire("K7C2290"))
+  expect second.is_visible(css("dd", text: "Bead"))
+}
+
 test "a deleted tire leaves its wheel bare, and closes its form in other tabs" {
   (first, second) = (open_tab("/"), open_tab("/"))
   for tab in [first, second] { open_editor(tab, "K7A2041") }
