@@ -83,6 +83,11 @@ fn import_rows(edit shop: Workshop, edit row: csv.Reader) {
 // A sheet can add repairs, but never erases one, since an old sheet could then clear a tire for the
 // front.
 fn remeasured(take tire: Tire, listed: Tire) -> Tire {
+  claim result.diameter == listed.diameter
+  claim every part: Repair {
+    result.repairs.has(part) == ((old tire).repairs.has(part) or listed.repairs.has(part))
+  }
+
   if listed.diameter != tire.diameter {
     (tire.diameter, tire.measured_on) = (listed.diameter, listed.measured_on)
   }

@@ -1,3 +1,4 @@
+import ./drawn { Dice }
 import ./example { example_workshop }
 import ./samples { a_tire, a_workshop, march, on }
 
@@ -21,6 +22,19 @@ test "a known tire takes new measurements, but keeps its place and its repairs" 
   updated = with_imported(shop, sheet("a,40.00r57,standard,3470,66,tread tread,T2,1\n,,,,,,,"))
   expect updated.tires["A"] == a_tire(diameter: 3470, tread: 66, repairs: [:bead, :tread, :tread])
   expect updated.current_place("A") == on(1, 3)
+}
+
+test "a sheet's new repair calls off the tire's move to the front" {
+  var shop = a_workshop([("A", :rack, a_tire())])
+  shop.plan_move("A", on(1, 1))
+  expect with_imported(shop, sheet("A,40.00R57,Standard,3500,80,Bead,,")).planned_place("A")
+    == :rack
+}
+
+test "importing a board's own export keeps its rules, its plan and its card" (seed: u32) {
+  var dice = Dice(seed)
+  shop = dice.busy_workshop()
+  expect with_imported(shop, export_tires(shop)) == shop
 }
 
 test "a bad row is named by its line" {
