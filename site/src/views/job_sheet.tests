@@ -1,5 +1,5 @@
 import test_tabs { BrowserTab, css, open_tab }
-import ../driving { go_to, moving_serials, serial_on, tire, wheel }
+import ../driving { go_to, move, moving_serials, serial_on, tire, wheel }
 
 with test_tabs
 
@@ -58,4 +58,13 @@ test "clearing a plan doesn't put back a tire that has really come off" {
   tab.click("Clear plan")
   expect serial_on(tab, 3, 3) == "" and serial_on(tab, 2, 4) == "M6A2402"
   expect tab.has_text(css("#rack"), "M6E2890")
+}
+
+test "a card that's partly signed off starts over when another tab changes the plan" {
+  bay = card_for_a_trade()
+  bay.click("Sign off step 1")
+  move(open_tab("/"), "M6E2890", 3, 3)
+  expect bay.texts(css(".job-card :is(h3, .order, .note)"))
+    == ["HT-103", "Fit M6E2890 to position 3, left rear outer", "Fetch it from the spare rack."]
+  expect bay.texts(css(".line button")) == ["Sign off"]
 }
