@@ -37,6 +37,17 @@ test "the rear is offered close matches, and new tires last" {
   expect spares_for(shop, wheel(1, 3)) == ["NEAREST", "NEAR", "NEW"]
 }
 
+test "a pair that one spare can mend keeps its good tire" {
+  var shop = a_workshop([
+    ("WORN", on(1, 3), a_tire(tread: 10)),
+    ("GOOD", on(1, 4), a_tire(tread: 50)),
+    ("C", :rack, a_tire(tread: 50)),
+    ("D", :rack, a_tire(tread: 50)),
+  ])
+  suggest(edit shop)
+  expect shop.planned_place("C") == on(1, 3) and shop.planned_place("GOOD") == on(1, 4)
+}
+
 test "a pair that no one spare can mend gets two" {
   var shop = a_workshop([
     ("A", on(1, 3), a_tire(diameter: 3400, tread: 10)),

@@ -230,6 +230,11 @@ pub fn Workshop.plan_move(edit self, serial: Serial, to: Place) {
 
 // A tire that makes way takes the wheel that was vacated, if it's fit to run there.
 pub fn Workshop.landing(self, displaced: Serial, vacated: Place) -> Place {
+  spec is_fit = vacated is :wheel(spot)
+    and @tires[displaced].tread > @rules.limit(spot.position.axle) * 1000
+    and @ban(displaced, vacated) is none
+  claim result == if is_fit { vacated } else { :rack }
+
   wheel = vacated.as_wheel() else return :rack
   has_tread = @tires[displaced].tread_mm() > @rules.limit(wheel.position.axle)
   if has_tread and @ban(displaced, vacated) is none { vacated } else { :rack }
