@@ -137,13 +137,12 @@ pub fn suggest(edit shop: Workshop) {
 
   var has_changed = true
   while has_changed {
-    invariant is_safe_change(old shop, shop) and are_changes_in_order(old shop, shop)
     decreases work_left(shop) + Int(has_changed)
 
     spec work_at_start = work_left(shop)
     has_changed = false
     for wheel in shop.wheels().sorted_by(wheel => wheel.position.axle != :front) {
-      invariant is_safe_change(old shop, shop) and are_changes_in_order(old shop, shop)
+      // A round that changes anything leaves fewer wheels out of order than it found.
       invariant work_left(shop) + Int(has_changed) <= work_at_start
 
       spec before = shop
@@ -201,9 +200,14 @@ fn accept(edit shop: Workshop, move: Move) -> Bool {
       shop.plan_move(old_tire, :scrap)
     }
 
+    prove is_safe_change(old shop, shop)
     shop.plan_move(move.serial, :wheel(move.wheel))
   } catch _ {
     panic("the tire and the wheel came from this workshop")
+  }
+
+  proof if can_swap(old shop, move) {
+    places_make_a_swap((old shop).rotation.planned, shop.rotation.planned, move)
   }
 
   true

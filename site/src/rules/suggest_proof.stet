@@ -68,6 +68,23 @@ spec fn has_swapped(before: Layout, after: Layout, move: Move) -> Bool {
   }
 }
 
+proof fn places_make_a_swap(before: Layout, after: Layout, move: Move) {
+  require before.places.has(move.serial)
+  require after.places.get(move.serial) == Place.wheel(move.wheel)
+  require every other: Serial {
+    if other != move.serial {
+      if before.places.get(other) == Place.wheel(move.wheel) {
+        after.places.get(other) is some(place)
+          and place.as_wheel() == before.places[move.serial].as_wheel()
+      } else {
+        after.places.get(other) == before.places.get(other)
+      }
+    }
+  }
+
+  claim has_swapped(before, after, move)
+}
+
 proof fn single_mends_help(before: Workshop, after: Workshop, move: Move) {
   require has_same_facts(before, after) and is_single_mend(before, move)
   require has_swapped(before.rotation.planned, after.rotation.planned, move)

@@ -211,10 +211,23 @@ pub fn Workshop.plan_move(edit self, serial: Serial, to: Place) {
   claim fails == (old @refusal(serial, to) is not none)
   claim if fails { identical(self, old self) } else { @rotation.planned.places.get(serial) == to }
   claim identical(@rotation.current, old @rotation.current)
+  claim identical(@tires, old @tires) and identical(@trucks, old @trucks)
   claim every other, place in old @rotation.planned.places {
     other == serial
       or (place == to and to is :wheel(_))
       or @rotation.planned.places.get(other) == place
+  }
+
+  claim if succeeds and old @rotation.planned.occupant(to) is some(other) and other != serial {
+    @rotation.planned.places.get(other)
+      == (old self).landing(other, (old self).planned_place(serial))
+  }
+
+  // A tire that makes way is never sent where it's banned.
+  claim every other, place in @rotation.planned.places {
+    other == serial
+      or old @rotation.planned.places.get(other) == place
+      or ban_at(place, @tires[other], @trucks, @rules) is none
   }
 
   if @refusal(serial, to) is some(refusal) { fail refusal }
