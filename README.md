@@ -20,21 +20,31 @@ Every change can be undone until you leave the page or another tab saves. The bo
 
 ## The rules that it keeps
 
-These are proved, in site/src/rules/:
+These are proved, in the files that are named:
 
-- **Each serial number is in exactly one place,** both today and in the plan, and no wheel has two tires. A serial that's already there can't be added again. (layout, workshop)
-- **A job card removes a tire before fitting it elsewhere,** and clears a wheel before fitting another tire to it. Every tire that moves has a step that takes it from its old place and one that brings it to its new place. A single fitting can't be signed off while its tire is on a wheel, or its wheel is taken. (job_card, rotation)
-- **A repaired tire is never suggested for the front when site rules forbid it,** by Suggest swaps or in a wheel's list of spares. Suggest swaps keeps this by checking each move that its search proposes. However a plan was made, no step that's left on its card fits such a tire to the front. (suggest, workshop)
-- **Pairs are judged against the workshop's own tolerance.** Two tires that are planned side by side are listed as mismatched exactly when their diameters differ by more than it, or their types differ and the site forbids that. (site_rules, findings)
+- **Each serial number is in exactly one place,** both today and in the plan, and no wheel has two tires. A serial that's already there can't be added again. Adding or deleting a tire leaves the others alone, no other edit gains or loses one, and planning never changes where a tire really is. (layout, workshop)
+- **A job card removes a tire before fitting it elsewhere,** and clears a wheel before fitting another tire to it. That holds for the steps that are left, from where the tires really are, whatever has been signed off or changed. The first step that's left can always be done, and none is left exactly when every tire is at its planned place. A single fitting can't be signed off while its tire is on a wheel, or its wheel is taken. Grouping the steps by truck keeps them all, in order. (job_card, rotation, instructions)
+- **A repaired tire is never suggested for the front when site rules forbid it,** by Suggest swaps or in a wheel's list of spares. However a plan was made, no step that's left on its card fits such a tire to the front. (suggest, workshop)
+- **Pairs are judged against the workshop's own tolerance.** Two tires that are planned side by side are listed as mismatched exactly when their diameters differ by more than it, or their types differ and the site forbids that. The same judgment is behind the hint under a held tire, a wheel's list of spares, and each pair that Suggest swaps makes. No other edit changes the rules that the site has set. (site_rules, findings, suggest, workshop)
+- A wheel is listed as a fault exactly when it's bare, or its tire is the wrong size, down to the site's limit for that axle, or a repaired one on a forbidden front. (findings)
+- Suggest swaps comes to an end, and gives no wheel a new fault and no pair a new mismatch. Each wheel that it changes gets a tire that's fit for it and matches its mate. (suggest)
 - The count of days to a tread limit ends on the first day that steady wear reaches it. (wear)
+
+The proofs are about those files' functions, for calls that don't panic. They stop short of the views and forms, so they don't say that the page passes the right values, or shows the answers.
+
+A saved board or a backup is **checked as it's read.** It's refused if a tire has no place, a wheel has two tires, a planned move is forbidden, or a tire isn't at one of the places that its card takes it through. Suggest swaps also checks each move for a ban as it makes it.
 
 These are only tested:
 
-- All that the page draws and does, including dragging, forms, undo, saving, two tabs at once, and a fleet of a hundred trucks. The printed layout was only looked at.
-- That following a card from top to bottom never gets stuck and ends at the plan, its order of trucks and of inner and outer tires, and its wording.
-- That suggestions mend anything, make no truck worse, and come to an end. The search is greedy, so a planner may do better.
+- All that the page draws and does, including dragging, forms, undo, saving, two tabs at once, and a fleet of a hundred trucks. The hints, the spares, the job card's reminder and the other screens are read back under rules that aren't the defaults. The printed layout was only looked at.
+- That working out a card or a suggestion never panics.
+- A card's order of trucks and of inner and outer tires, its wording, and that it repeats no step.
+- That Suggest swaps mends anything, and leaves sound wheels and pairs alone. A plain model checks that it misses no mend of the kinds that it tries: one spare, two spares, or a trade between mismatched pairs. The search is greedy, so a planner may do better.
+- That a hint is what the truck shows after the drop, and which tires are due soon, and so aren't offered as spares.
 - The wear for each day, adding a front tire's rear life to its front life, and the dates and monthly counts.
-- Reading spreadsheets and backups, and treating "ab 1" and "AB1" as one serial.
+- Reading spreadsheets and backups, recording repairs, and treating "ab 1" and "AB1" as one serial.
+
+The tests of cards, hints and suggestions draw workshops from rules/drawn.tests, with varied rules, two tire sizes, and a plan that's partly signed off.
 
 ## What the brief left open
 
@@ -44,6 +54,7 @@ These are only tested:
 - A tire that's dropped on another swaps with it. The other goes to the rack instead if it's banned from the vacated wheel, or too worn for it.
 - Fitted tires lose tread each day, by the axle's rate and the truck's hours, until a new depth is entered. Diameters stay as they were entered, so measure them again before matching.
 - Suggest swaps mends faults. It doesn't replace a tire just because it's due soon.
+- If two tabs edit one tire's repairs, the new repairs from both are kept.
 - A serial can't be edited. Delete the tire and enter it again.
 
 ## The code
