@@ -66,6 +66,19 @@ test "a deleted truck's tires go to the rack, and so do those planned for it" {
   expect shop.planned_place("WORN") == :rack
 }
 
+test "saved text that has been edited to break a rule isn't read" {
+  var shop = a_small_fleet()
+  shop.plan_move("REAR", on(1, 2))
+  text = json.encode(shop)
+  (sound, edited) = each(
+    (`,"SPARE":"rack"`, ""),
+    (`"SPARE":"rack"`, `"SPARE":"rack","SPARE":"scrap"`),
+    (`"repairs":[]`, `"repairs":["bead"]`),
+  )
+  expect json.try_decode<Workshop>(text) == shop
+  expect json.try_decode<Workshop>(text.replace(sound, edited)) is none
+}
+
 // Where the tires really are, which these tests keep track of apart from the workshop.
 type Floor = Map<Serial, Place>
 
