@@ -53,3 +53,16 @@ test "a saved board with two tires on one wheel isn't loaded" {
   tab.store(:unsent, "workshop", text.replace("right_front", "left_front"))
   expect tab.has_text(role(:alert), "couldn't be read")
 }
+
+test "a tab that missed another's save doesn't erase the repair that it recorded" {
+  tab = open_tab("/")
+  var theirs = example_workshop(march(1))
+  var repaired = copy theirs.tires["K7G2603"]
+  repaired.repairs.push(:sidewall)
+  theirs.update_tire("K7G2603", repaired)
+  tab.store(:unsent, "workshop", json.encode(theirs), is_heard: false)
+  tab.click("Suggest swaps")
+  tab.reload()
+  expect serial_on(tab, 1, 1) != "K7G2603"
+  expect tab.count(css("[aria-label^=K7G2603] .patch")) == 1
+}
