@@ -1,7 +1,8 @@
 import json
 import test_tabs { css, open_tab, role, wait }
 import ./driving { moving_serials, serial_on, tire, wheel }
-import ./rules/samples { march }
+import ./edits { Edit, begin, finish, saved_board }
+import ./rules/samples { on, march }
 
 with test_tabs
 
@@ -65,4 +66,21 @@ test "a tab that missed another's save doesn't erase the repair that it recorded
   tab.reload()
   expect serial_on(tab, 1, 1) != "K7G2603"
   expect tab.count(css("[aria-label^=K7G2603] .patch")) == 1
+}
+
+// To merge the two would be wrong too, as when Sign off all took in steps that nobody had seen.
+test "no edit is made to a board that the tab hasn't shown, and the tab then catches up" {
+  set_time_limit(120s)
+  kind = Edit.all[each(0..Edit.all.size)]
+  tab = open_tab("/")
+  begin(tab, kind)
+  var theirs = saved_board(tab)
+  theirs.plan_move("R7F5701", on(5, 1))
+  tab.store(:unsent, "workshop", json.encode(theirs), is_heard: false)
+  finish(tab, kind)
+
+  expect saved_board(tab) == theirs
+  expect tab.texts(css(".steps-left")) == ["{theirs.rotation.card().size}"]
+  expect tab.is_disabled("Undo") and tab.is_disabled("Redo")
+  expect tab.has_text(css("body"), "Another tab has changed the board")
 }

@@ -1,0 +1,85 @@
+// Each way in which a person can change the board, for tests that have to hold of them all.
+import json
+import test_tabs { BrowserTab, css }
+import ./driving { go_to, move, tire }
+import ./rules/workshop { Workshop }
+
+pub type Edit =
+  | move
+  | suggest
+  | clear_plan
+  | sign_off
+  | sign_off_all
+  | add_tire
+  | edit_tire
+  | delete_tire
+  | add_truck
+  | edit_truck
+  | delete_truck
+  | set_rules
+  | import_sheet
+  | empty_board
+  | undo
+  | redo
+
+const sheet = """
+  Serial,Size,Type,Diameter,Tread,Repairs,Truck,Position
+  K6C1730,59/80R63,Standard,3910,38,,,
+  """
+
+// Plans a move on the example, and then takes every step of the edit but its last.
+pub fn begin(tab: BrowserTab, kind: Edit) {
+  move(tab, "K7G2603", 1, 1)
+  match kind {
+    :move => tab.click(tire("K6C1730"))
+    :sign_off | :sign_off_all => go_to(tab, "Job card")
+    :add_tire => {
+      tab.click("Add tire")
+      tab.type("Serial number", "N1")
+      tab.type("Diameter (mm)", "3500")
+      tab.type("Tread depth (mm)", "70")
+    }
+    :edit_tire => {
+      for target in [tire("K6C1730"), "Edit", "Add a bead repair"] { tab.click(target) }
+      tab.type("Diameter (mm)", "3910")
+    }
+    :delete_tire => for target in [tire("K6C1730"), "Edit", "Delete tire"] { tab.click(target) }
+    :add_truck | :edit_truck => {
+      tab.click(if kind == :add_truck { "Add truck" } else { "Edit HT-104" })
+      tab.type("Name or fleet number", "HT-300")
+      tab.type("Hours worked a day", "10")
+    }
+    :delete_truck => for target in ["Edit HT-104", "Delete truck"] { tab.click(target) }
+    :set_rules => {
+      tab.click("Site rules")
+      tab.type(css("[name=rear_wear]"), "30")
+    }
+    :import_sheet => {
+      tab.click("Files")
+      tab.add_file("sheet", "text/csv", sheet)
+    }
+    :empty_board => for target in ["Files", "Empty board"] { tab.click(target) }
+    :redo => tab.click("Undo")
+    :suggest | :clear_plan | :undo => {}
+  }
+}
+
+pub fn finish(tab: BrowserTab, kind: Edit) {
+  match kind {
+    :move => tab.click("Scrap")
+    :suggest => tab.click("Suggest swaps")
+    :clear_plan => tab.click("Clear plan")
+    :sign_off => tab.click("Sign off step 1")
+    :sign_off_all => tab.click("Sign off all")
+    :add_tire | :edit_tire | :add_truck | :edit_truck | :set_rules => tab.click("Save")
+    :delete_tire | :delete_truck => tab.click("Delete")
+    :import_sheet => tab.type(css("[aria-label=Spreadsheet] input[type=file]"), "sheet")
+    :empty_board => tab.click("Replace")
+    :undo => tab.click("Undo")
+    :redo => tab.click("Redo")
+  }
+}
+
+pub fn saved_board(tab: BrowserTab) -> Workshop {
+  json.decode<Workshop>(tab.stored(:unsent, "workshop") else panic("nothing is saved"))
+}
