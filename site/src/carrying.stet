@@ -76,13 +76,13 @@ pub fn put_down(place: Place) {
 
 pub fn plan_move(serial: Serial, to: Place) {
   displaced = store.shop.rotation.planned.occupant(to)
-  store.change(shop => shop.plan_move(serial, to)) catch refusal {
+  is_saved = store.change(shop => shop.plan_move(serial, to)) catch refusal {
     toasts.show(refusal_text(refusal), kind: :warning)
     return
   }
 
   // The planner was watching the tire in hand, and may not have seen where the other one went.
-  if displaced is some(other) and other != serial {
+  if is_saved and displaced is some(other) and other != serial {
     toasts.show(
       "{other} makes way, and goes to {place_name(store.shop, store.shop.planned_place(other))}."
     )

@@ -44,7 +44,7 @@ pub action import_sheet(file: File) {
     return
   }
 
-  _ = screens.save_and_close(shop => shop = copy imported)
+  if screens.save_and_close(shop => shop = copy imported) is not none { return }
   added = imported.tires.size - before.size
   updated = before.count((serial, tire) => imported.tires[serial] != tire)
   toasts.show("Added {added.with_noun("tire", "tires")}, and updated {updated}.", kind: :success)

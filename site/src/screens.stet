@@ -66,7 +66,8 @@ pub fn close() { @opened = none }
 // Makes a form's change and closes the form, or else returns why the change was refused.
 pub fn save_and_close(make_change: fn(edit Workshop) fails Refusal) -> Text? {
   plan = copy store.shop.rotation.planned.places
-  store.change(make_change) catch refusal { return refusal_text(refusal) }
+  is_saved = store.change(make_change) catch refusal { return refusal_text(refusal) }
+  if not is_saved { return "Nothing was saved, since the board had changed." }
   close()
 
   called_off = plan.filter((serial, place) => store.shop.planned_place(serial) != place).keys()

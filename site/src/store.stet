@@ -4,6 +4,7 @@ import locale
 import storage
 import time
 import extra/undo { History }
+import widgets/toasts
 import ./rules/example { example_workshop }
 import ./rules/workshop { Workshop }
 
@@ -36,23 +37,43 @@ task follow_the_calendar {
   }
 }
 
-// If the change fails, none of it is kept.
-pub fn change<E>(make_change: fn(edit Workshop) fails E) fails E {
+// Returns false, and says why, if another tab has got in first. Nothing is changed then, or if the
+// change fails.
+pub fn change<E>(make_change: fn(edit Workshop) fails E) -> ignorable Bool fails E {
   @today = local_day()
-  var next = copy @shop
+  before = copy @shop
+  var next = copy before
   make_change(edit next)
-  if next == @shop { return }
-
-  @history.record(@shop)
-  @saved.set(next)
+  if next == before { return true }
+  if not save(next) { return false }
+  @history.record(before)
+  true
 }
 
 pub fn undo() {
   var earlier = copy @shop
-  if @history.undo(edit earlier) { @saved.set(earlier) }
+  if @history.undo(edit earlier) { _ = save(earlier) }
 }
 
 pub fn redo() {
   var later = copy @shop
-  if @history.redo(edit later) { @saved.set(later) }
+  if @history.redo(edit later) { _ = save(later) }
+}
+
+// A tab that was frozen can have missed another's save. It mustn't write over that, nor apply an
+// edit such as Sign off all to a plan that nobody here has seen.
+fn save(next: Workshop) -> Bool {
+  shown = copy @saved.value
+  is_saved = @saved.change(newest => {
+    if newest != shown { return false }
+    newest = copy next
+    true
+  })
+
+  if not is_saved {
+    @history.clear()
+    toasts.show("Another tab has changed the board. Check it, and try again.", kind: :warning)
+  }
+
+  is_saved
 }

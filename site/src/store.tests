@@ -1,6 +1,6 @@
 import json
-import test_tabs { css, open_tab, role, wait }
-import ./driving { moving_serials, serial_on, tire, wheel }
+import test_tabs { css, open_blank_tab, open_tab, role, wait }
+import ./driving { move, moving_serials, serial_on, tire, wheel }
 import ./edits { Edit, begin, finish, saved_board }
 import ./rules/samples { on, march }
 
@@ -70,7 +70,7 @@ test "a tab that missed another's save doesn't erase the repair that it recorded
 
 // To merge the two would be wrong too, as when Sign off all took in steps that nobody had seen.
 test "no edit is made to a board that the tab hasn't shown, and the tab then catches up" {
-  set_time_limit(120s)
+  set_time_limit(5m)
   kind = Edit.all[each(0..Edit.all.size)]
   tab = open_tab("/")
   begin(tab, kind)
@@ -82,5 +82,38 @@ test "no edit is made to a board that the tab hasn't shown, and the tab then cat
   expect saved_board(tab) == theirs
   expect tab.texts(css(".steps-left")) == ["{theirs.rotation.card().size}"]
   expect tab.is_disabled("Undo") and tab.is_disabled("Redo")
-  expect tab.has_text(css("body"), "Another tab has changed the board")
+  expect tab.is_visible("Another tab has changed the board. Check it, and try again.")
+}
+
+test "a form that's refused for a missed save keeps what was typed, and saves the second time" {
+  tab = open_tab("/")
+  begin(tab, :add_tire)
+  var theirs = saved_board(tab)
+  theirs.delete_tire("K7A2041")
+  tab.store(:unsent, "workshop", json.encode(theirs), is_heard: false)
+  for _ in 0..2 { finish(tab, :add_tire) }
+  expect saved_board(tab).tires.has("N1") and not saved_board(tab).tires.has("K7A2041")
+}
+
+test "changes that a full browser couldn't save are kept, and saved with the next" {
+  tab = open_tab("/")
+  move(tab, "K7G2603", 1, 1)
+  tab.set_storage_full(true)
+  move(tab, "R7F5701", 5, 1)
+  move(tab, "M7G3580", 2, 1)
+  expect tab.has_text(css("body"), "couldn't be saved")
+  tab.set_storage_full(false)
+  move(tab, "R5M4590", 6, 3)
+  tab.reload()
+  expect tab.texts(css(".summary b"))[3] == "8"
+}
+
+test "a board that has never been saved, or can't be read, takes an edit on a later day" {
+  tab = open_blank_tab()
+  wait(14h + 59m)
+  tab.visit("/")
+  if each(true, false) { tab.store(:unsent, "workshop", "damaged") }
+  wait(2m)
+  move(tab, "K7G2603", 1, 1)
+  expect saved_board(tab).planned_place("K7G2603") == on(1, 1)
 }

@@ -52,7 +52,7 @@ pub view Board() {
 
 fn suggest_swaps() {
   before = tally(store.shop).problems()
-  store.change(shop => suggest(edit shop))
+  if not store.change(shop => suggest(edit shop)) { return }
   left = tally(store.shop).problems()
   toasts.show(outcome_text(before - left, left), kind: if left == 0 { :success } else { :warning })
 }
