@@ -1,5 +1,5 @@
 import json
-import test_tabs { css, open_blank_tab, open_tab, role, wait }
+import test_tabs { BrowserTab, css, open_blank_tab, open_tab, role, wait }
 import ./driving { move, moving_serials, serial_on, tire, wheel }
 import ./edits { Edit, begin, finish, saved_board }
 import ./rules/samples { on, march }
@@ -109,11 +109,26 @@ test "changes that a full browser couldn't save are kept, and saved with the nex
 }
 
 test "a board that has never been saved, or can't be read, takes an edit on a later day" {
-  tab = open_blank_tab()
-  wait(14h + 59m)
-  tab.visit("/")
+  tab = open_just_before_midnight()
   if each(true, false) { tab.store(:unsent, "workshop", "damaged") }
   wait(2m)
   move(tab, "K7G2603", 1, 1)
   expect saved_board(tab).planned_place("K7G2603") == on(1, 1)
+}
+
+// The page looks at the calendar once a minute, so for a while it's a day behind. After a laptop
+// has slept, it can be many days behind.
+fn open_just_before_midnight() -> BrowserTab {
+  tab = open_blank_tab()
+  wait(14h + 59m + 30s)
+  tab.visit("/")
+  tab
+}
+
+test "a tire that's edited before the page has seen the date change keeps the day's wear" {
+  tab = open_just_before_midnight()
+  begin(tab, :edit_tire)
+  wait(40s)
+  finish(tab, :edit_tire)
+  expect saved_board(tab).as_of(march(2)).tires["K6C1730"].tread == 44_000 - 14 * 20
 }
