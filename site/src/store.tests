@@ -132,3 +132,23 @@ test "a tire that's edited before the page has seen the date change keeps the da
   finish(tab, :edit_tire)
   expect saved_board(tab).as_of(march(2)).tires["K6C1730"].tread == 44_000 - 14 * 20
 }
+
+test "every edit is made on the day that it's saved, even if the page hasn't seen that day yet" {
+  set_time_limit(5m)
+  kind = Edit.all[each(0..Edit.all.size)]
+  tab = open_just_before_midnight()
+  begin(tab, kind)
+  before = saved_board(tab).as_of(march(2))
+  wait(40s)
+  finish(tab, kind)
+
+  for serial, after in saved_board(tab).as_of(march(2)).tires {
+    known = before.tires.get(serial)
+    expect after.measured_on == march(if known?.diameter == after.diameter { 1 } else { 2 })
+    expect after.tread == match (kind, serial[..]) {
+      (:add_tire, "N1") => 70_000
+      (:import_sheet, "K6C1730") => 38_000
+      else => before.tires[serial].tread
+    }
+  }
+}
