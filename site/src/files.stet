@@ -38,16 +38,23 @@ pub action import_sheet(file: File) {
     return
   }
 
-  before = copy store.shop.tires
-  imported = with_imported(store.shop, text) catch error {
+  var outcome = ""
+  problem = screens.save_and_close(shop => {
+    imported = with_imported(shop, text)
+    outcome = import_summary(shop, imported)
+    shop = imported
+  }) catch error {
     toasts.show("Nothing was imported. {error.message}", kind: :error, duration: 0s)
     return
   }
 
-  if screens.save_and_close(shop => shop = copy imported) is not none { return }
-  added = imported.tires.size - before.size
-  updated = before.count((serial, tire) => imported.tires[serial] != tire)
-  toasts.show("Added {added.with_noun("tire", "tires")}, and updated {updated}.", kind: :success)
+  if problem is none { toasts.show(outcome, kind: :success) }
+}
+
+fn import_summary(before: Workshop, after: Workshop) -> Text {
+  added = after.tires.size - before.tires.size
+  updated = before.tires.count((serial, tire) => after.tires[serial] != tire)
+  "Added {added.with_noun("tire", "tires")}, and updated {updated}."
 }
 
 pub action start_empty() {

@@ -64,9 +64,9 @@ pub fn open(next: Overlay) {
 pub fn close() { @opened = none }
 
 // Makes a form's change and closes the form, or else returns why the change was refused.
-pub fn save_and_close(make_change: fn(edit Workshop) fails Refusal) -> Text? {
+pub fn save_and_close<E>(make_change: fn(edit Workshop) fails Refusal | E) -> Text? fails E {
   plan = copy store.shop.rotation.planned.places
-  is_saved = store.change(make_change) catch refusal { return refusal_text(refusal) }
+  is_saved = store.change(make_change) catch Refusal(refusal) { return refusal_text(refusal) }
   if not is_saved { return "Nothing was saved, since the board had changed." }
   close()
 

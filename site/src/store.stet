@@ -37,8 +37,9 @@ task follow_the_calendar {
   }
 }
 
-// Returns false, and says why, if another tab has got in first. Nothing is changed then, or if the
-// change fails.
+// Work the change out from the workshop that `make_change` is given, since `shop` may still be on
+// an earlier day. Returns false, and says why, if another tab has got in first. Nothing is changed
+// then, or if the change fails.
 pub fn change<E>(make_change: fn(edit Workshop) fails E) -> ignorable Bool fails E {
   @today = local_day()
   before = copy @shop

@@ -78,16 +78,18 @@ pub view NewTireForm(place: Place) {
       return
     }
 
-    tire = Tire {
-      size: @entry.size,
-      kind: @entry.kind,
-      diameter,
-      measured_on: store.shop.day,
-      tread: depth * microns_per_mm,
-      repairs: @entry.repairs,
-    }
+    @problem = screens.save_and_close(shop => {
+      tire = Tire {
+        size: @entry.size,
+        kind: @entry.kind,
+        diameter,
+        measured_on: shop.day,
+        tread: depth * microns_per_mm,
+        repairs: @entry.repairs,
+      }
 
-    @problem = screens.save_and_close(shop => shop.add_tire(serial, tire, place))
+      shop.add_tire(serial, tire, place)
+    })
   }
 
   <FormDialog
@@ -109,8 +111,10 @@ pub view EditTireForm(serial: Serial) {
   var problem: Text? = none
 
   fn save() {
-    tire = with_changes(store.shop.tires[serial], @opened, @entry, store.shop.day)
-    @problem = screens.save_and_close(shop => shop.update_tire(serial, tire))
+    @problem = screens.save_and_close(shop => {
+      tire = with_changes(shop.tires[serial], @opened, @entry, shop.day)
+      shop.update_tire(serial, tire)
+    })
   }
 
   <FormDialog title="Edit {serial}" problem={@problem} on.save={save()}>
