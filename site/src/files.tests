@@ -1,5 +1,5 @@
 import test_tabs { css, open_tab }
-import ./driving { choose_file, go_to, move, moving_serials }
+import ./driving { choose_file, go_to, move, moving_serials, tire }
 import ./rules/samples { a_tire, a_workshop, on }
 
 with test_tabs
@@ -76,4 +76,17 @@ test "a sheet with one bad row imports nothing" {
   choose_file(tab, "Spreadsheet", "{good}\nN2,59/80R63,Standard,4000,80,,HT-101,1")
   expect tab.is_visible("Nothing was imported. Line 3: that position is taken.")
   expect tab.count(css("#rack .tire")) == 6
+}
+
+test "importing an earlier export doesn't clear a tire that has since been measured as worn out" {
+  tab = open_tab("/")
+  for target in ["Files", "Export CSV", "Close", tire("K6C1730"), "Edit"] { tab.click(target) }
+  tab.type("Diameter (mm)", "3862")
+  tab.type("Tread depth (mm)", "14")
+  tab.click("Save")
+  edited = tab.downloads()[0].body.utf8_lossy().replace("Standard,3902,33", "Standard,3900,32")
+  choose_file(tab, "Spreadsheet", edited)
+  expect tab.texts(tire("K6C1730")) == ["K6C1730 Ø3862 14 mm STD"]
+  expect tab.texts(tire("K6B1517")) == ["K6B1517 Ø3900 32 mm STD"]
+  expect tab.is_visible("Added 0 tires, and updated 1.")
 }
