@@ -1,4 +1,4 @@
-import ./drawn { Dice }
+import ./drawn { Dice, make_change }
 import ./example { example_workshop }
 import ./samples { a_tire, a_workshop, march, on }
 
@@ -60,4 +60,32 @@ test "an export lists a tire where it really is" {
   var shop = a_workshop([("A", on(1, 3), a_tire())])
   shop.plan_move("A", on(2, 1))
   expect export_tires(shop).lines()[1] == "A,40.00R57,Standard,3500,80,,T1,3"
+}
+
+test "an export that comes back later changes just the figures that were edited in it" (seed: u32) {
+  var dice = Dice(seed)
+  var shop = dice.busy_workshop()
+  var rows = csv.rows(export_tires(shop), ',')
+  for _ in 0..20 { _ = make_change(edit shop, dice.change(shop)) }
+  shop.catch_up(shop.date_in(dice.below(60)))
+
+  var wanted = copy shop.tires
+  for edit row in rows[1..] {
+    edit tire = wanted.get(row[0]) else continue
+    if dice.one_in(3) {
+      (tire.diameter, tire.measured_on) = (3000 + dice.below(100), shop.day)
+      row[3] = "{tire.diameter}"
+    }
+
+    if dice.one_in(3) {
+      tire.tread = 1000 * (150 + dice.below(50))
+      row[4] = "{tire.tread_mm()}"
+    }
+  }
+
+  // A deleted tire's row would add it again.
+  rows.retain(row => row[0] == "Serial" or shop.tires.has(row[0]))
+  for serial, tire in with_imported(shop, rows.map(row => row.join(",")).join("\n")).tires {
+    expect tire == Tire { ..wanted[serial], repairs: tire.repairs }
+  }
 }
