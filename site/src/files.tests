@@ -62,8 +62,8 @@ test "an empty board says what to do on each screen, and the example can come ba
 test "a sheet that was exported and then edited is imported as one step" {
   tab = open_tab("/")
   for button in ["Files", "Export CSV", "Close"] { tab.click(button) }
-  edited = tab.downloads()[0].body.utf8_lossy().replace("3902,33", "3940,52")
-  choose_file(tab, "Spreadsheet", "{edited}N1,27.00R49,Standard,2700,80,,HT-300,1")
+  edited = tab.downloads()[0].body.utf8_lossy().replace("Standard,3902,33", "Standard,3940,52")
+  choose_file(tab, "Spreadsheet", "{edited}N1,27.00R49,Standard,2700,80,,HT-300,1,,")
   expect tab.is_visible("Added 1 tire, and updated 1.") and tab.is_visible("HT-300")
   expect tab.texts(css("#truck-1 .gauge-right")) == ["10 mm apart"]
   tab.click("Undo")

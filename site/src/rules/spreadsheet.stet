@@ -12,11 +12,14 @@ const headings: List<Text> = [
   "Serial", "Size", "Type", "Diameter", "Tread", "Repairs", "Truck", "Position",
 ]
 
+// An export repeats its figures in these, which tell an import which ones have been edited.
+const export_headings: List<Text> = ["Diameter when exported", "Tread when exported"]
+
 // Tires are listed where they really are, and not where they're planned to be.
 pub fn export_tires(shop: Workshop) -> Text {
   var sheet =
     csv.Writer.for_people(',', columns: List.filled(headings.size, csv.ColumnFormat.words))
-  sheet.write_row(headings)
+  sheet.write_row(headings + export_headings)
   for serial, tire in shop.tires {
     (truck, position): (Text, Text) = match shop.current_place(serial) {
       :wheel(wheel) => (shop.trucks[wheel.truck].name, "{wheel.position.number}")
@@ -34,6 +37,8 @@ pub fn export_tires(shop: Workshop) -> Text {
       repairs,
       truck,
       position,
+      "{tire.diameter}",
+      "{tire.tread_mm()}",
     ])
   }
 
@@ -70,14 +75,21 @@ fn import_rows(edit shop: Workshop, edit row: csv.Reader) {
     if seen.has(serial) { fail bad(row, "{serial} is listed twice") }
     seen.add(serial)
 
-    tire = read_tire(row, shop)
+    var tire = read_tire(row, shop)
     if shop.tires.get(serial) is some(known) {
+      if is_as_exported(row, "diameter") { tire.diameter = known.diameter }
+      if is_as_exported(row, "tread") { tire.tread = known.tread }
       shop.update_tire(serial, remeasured(known, tire)) catch _ { panic("the tire was just found") }
     } else {
       place = read_place(row, edit shop, tire.size)
       shop.add_tire(serial, tire, place) catch _ { fail bad(row, "that position is taken") }
     }
   }
+}
+
+// Such a figure isn't a new measurement, and the tire may have worn or been measured since.
+fn is_as_exported(row: csv.Reader, column: Str) -> Bool {
+  row.get("{column} when exported") is some(exported) and exported == row.get(column)
 }
 
 // A sheet can add repairs, but never erases one, since an old sheet could then clear a tire for the

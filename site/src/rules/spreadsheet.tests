@@ -59,7 +59,7 @@ test "a bad row is named by its line" {
 test "an export lists a tire where it really is" {
   var shop = a_workshop([("A", on(1, 3), a_tire())])
   shop.plan_move("A", on(2, 1))
-  expect export_tires(shop).lines()[1] == "A,40.00R57,Standard,3500,80,,T1,3"
+  expect export_tires(shop).lines()[1] == "A,40.00R57,Standard,3500,80,,T1,3,3500,80"
 }
 
 test "an export that comes back later changes just the figures that were edited in it" (seed: u32) {
