@@ -68,3 +68,14 @@ test "a card that's partly signed off starts over when another tab changes the p
     == ["HT-103", "Fit M6E2890 to position 3, left rear outer", "Fetch it from the spare rack."]
   expect bay.texts(css(".line button")) == ["Sign off"]
 }
+
+test "an outer tire that was signed off early is named as being in the inner one's way" {
+  tab = open_tab("/")
+  move(tab, "K6C1730", 1, 4)
+  go_to(tab, "Job card")
+  for number in [1, 2, 4] { tab.click("Sign off step {number}") }
+  expect tab.texts(css(".line:not(.is-done) :is(.order, .note)")) == [
+    "Fit K6C1730 to position 4, left rear inner",
+    "It comes off HT-101 position 3, in step 1. The outer tire K6C1752 comes off for access, and goes back on.",
+  ]
+}
