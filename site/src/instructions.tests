@@ -1,4 +1,4 @@
-import ./rules/drawn { Dice }
+import ./rules/drawn { Dice, make_change }
 import ./rules/layout { Place }
 import ./rules/tire { Serial }
 
@@ -34,17 +34,30 @@ fn wanted_note(shop: Workshop, card: [Step], index: Size, floor: Map<Serial, Pla
   note
 }
 
+// Many tires move, and the fitters have signed off some of the steps, in any order.
+fn with_work_under_way(edit dice: Dice) -> Workshop {
+  var shop = dice.busy_workshop()
+  for _ in 0..dice.below(30) { _ = make_change(edit shop, dice.change(shop)) }
+  card = shop.rotation.card()
+  for _ in 0..dice.below(3 * card.size + 1) { _ = shop.sign_off(dice.pick(card)) }
+  shop
+}
+
 test "each line says where its tire is or goes, and names any tire that's in the way" (seed: u32) {
   var dice = Dice(seed)
-  shop = dice.busy_workshop()
+  shop = with_work_under_way(edit dice)
   card = shop.rotation.card()
   lines = visits(shop, card).flat_map(visit => visit.instructions)
   expect lines.map(line => line.step) == card
 
-  var floor = copy shop.rotation.issued.places
+  // A line that's done reads as it was issued. One that's left goes by where the tires really are.
+  var as_issued = copy shop.rotation.issued.places, floor = copy shop.rotation.current.places
   for index, line in lines {
-    expect line.number == index + 1 and line.note == wanted_note(shop, card, index, floor)
-    floor[line.step.serial] = line.step.to
+    is_done = shop.rotation.progress(line.step) == :done
+    expect line.number == index + 1
+    expect line.note == wanted_note(shop, card, index, if is_done { as_issued } else { floor })
+    as_issued[line.step.serial] = line.step.to
+    if not is_done { floor[line.step.serial] = line.step.to }
   }
 }
 
