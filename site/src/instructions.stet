@@ -49,12 +49,12 @@ fn instruction(shop: Workshop, card: [Step], index: Size) -> Instruction {
     (:wheel(wheel), _) => (
       "Remove",
       "from {position_name(wheel)}",
-      where_next(shop, card, step) + access_note(shop, card, wheel),
+      where_next(shop, card, step) + access_note(shop, step, wheel),
     )
     (_, :wheel(wheel)) => (
       "Fit",
       "to {position_name(wheel)}",
-      where_from(shop, card, step) + access_note(shop, card, wheel),
+      where_from(shop, card, step) + access_note(shop, step, wheel),
     )
     else => ("Carry", "to {place_name(shop, step.to)}", where_from(shop, card, step))
   }
@@ -78,11 +78,16 @@ fn where_from(shop: Workshop, card: [Step], wanted: Step) -> Text {
   "It comes off {place_name(shop, card[index].from)}, in step {index + 1}."
 }
 
-// An inner wheel can't be reached past the outer tire, even one that the plan leaves where it is.
-fn access_note(shop: Workshop, card: [Step], wheel: Wheel) -> Text {
+// An inner wheel can't be reached past the outer tire. The card takes an old one off first, but the
+// plan's own may be there already: either it's staying, or its fitting was signed off early.
+fn access_note(shop: Workshop, step: Step, wheel: Wheel) -> Text {
   if wheel.position is not :left_inner | :right_inner { return "" }
   outer = Wheel { ..wheel, position: mate(wheel.position) else panic("a rear wheel has a mate") }
-  if card.any(step => step.wheel() == outer) { return "" }
   serial = shop.rotation.planned.tire_on(outer) else return ""
+
+  // A line that's done goes on reading as it was issued.
+  is_done = shop.rotation.progress(step) == :done
+  layout = if is_done { shop.rotation.issued } else { shop.rotation.current }
+  if layout.tire_on(outer) != serial { return "" }
   " The outer tire {serial} comes off for access, and goes back on."
 }
