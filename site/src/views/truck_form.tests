@@ -38,3 +38,17 @@ test "a deleted truck's tires go to the rack" {
   tab.click("Delete")
   expect tab.count(css(".truck")) == 5 and tab.count(css("#rack .tire")) == 12
 }
+
+test "a yes to deleting a truck doesn't delete the one that another tab has added in its place" {
+  (first, second) = (open_tab("/"), open_tab("/"))
+  for tab in [first, second] {
+    tab.click("Edit HT-202")
+    tab.click("Delete truck")
+  }
+
+  for button in ["Delete", "Add truck"] { second.click(button) }
+  second.type("Name or fleet number", "HT-300")
+  second.click("Save")
+  first.click("Delete")
+  expect second.is_visible("HT-300")
+}
