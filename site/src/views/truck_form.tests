@@ -1,5 +1,8 @@
+import json
 import test_tabs { css, open_tab }
 import ../driving { moving_serials, serial_on }
+import ../rules/samples { a_truck, march }
+import ../rules/workshop { Workshop }
 
 with test_tabs
 
@@ -51,4 +54,20 @@ test "a yes to deleting a truck doesn't delete the one that another tab has adde
   second.click("Save")
   first.click("Delete")
   expect second.is_visible("HT-300")
+}
+
+test "whatever the board has become, a yes deletes just the truck that the question named" {
+  tab = open_tab("/")
+  for button in ["Edit HT-102", "Delete truck"] { tab.click(button) }
+
+  // Another tab starts over, and adds these one at a time. HT-102 was the second truck.
+  names = each("A HT-102 C", "A B C", "A").words().list()
+  var theirs = Workshop(march(1))
+  for name in names {
+    _ = theirs.add_truck(a_truck(name: name))
+    tab.store(:unsent, "workshop", json.encode(theirs))
+  }
+
+  tab.click("Delete")
+  expect tab.texts(css(".truck h2")).join(" ") == names.filter(name => name != "HT-102").join(" ")
 }
