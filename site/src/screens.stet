@@ -99,14 +99,12 @@ pub action delete_tire(serial: Serial) {
 pub action delete_truck(id: TruckId) {
   skip if running
 
+  name = copy store.shop.trucks[id].name
   detail = "Its tires are recorded as being on the spare rack."
-  if await dialog.confirm(
-    "Delete {store.shop.trucks[id].name}?",
-    detail: detail,
-    accept: "Delete",
-    is_destructive: true,
-  ) {
+  if await dialog.confirm("Delete {name}?", detail: detail, accept: "Delete", is_destructive: true) {
     close()
-    store.change(shop => shop.delete_truck(id))
+
+    // While the question was open, another tab may have given this id to another truck.
+    store.change(shop => if shop.trucks.get(id)?.name == name { shop.delete_truck(id) })
   }
 }
