@@ -90,3 +90,19 @@ test "importing an earlier export doesn't clear a tire that has since been measu
   expect tab.texts(tire("K6B1517")) == ["K6B1517 Ø3900 32 mm STD"]
   expect tab.is_visible("Added 0 tires, and updated 1.")
 }
+
+test "a backup that's dated too late to project from isn't opened" {
+  tab = open_tab("/")
+  text = json.encode(a_workshop([("A", on(1, 1), a_tire())]))
+  choose_file(tab, "Backup", text.replace(`"day":"2027-03-01"`, `"day":"9999-12-30"`))
+  expect tab.is_visible("That file isn't a backup of this board, so nothing has changed.")
+}
+
+test "a truck can be added to a backup that has the highest id" {
+  tab = open_tab("/")
+  choose_file(tab, "Backup", json.encode(a_workshop([])).replace("[2,", "[{Int.max_value()},"))
+  for button in ["Replace", "Add truck"] { tab.click(button) }
+  tab.type("Name or fleet number", "T3")
+  tab.click("Save")
+  expect tab.texts(css(".truck h2")) == ["T1", "T2", "T3"]
+}
