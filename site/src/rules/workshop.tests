@@ -1,5 +1,6 @@
 import ./drawn { Change, Dice, make_change }
-import ./samples { a_tire, a_truck, a_workshop, on }
+import ./findings { outlook_on }
+import ./samples { a_tire, a_truck, a_workshop, on, wheel }
 
 fn a_small_fleet() -> Workshop {
   a_workshop([
@@ -149,4 +150,23 @@ test "the steps that are left lead to the plan, whatever is signed off or change
   }
 
   expect json.decode<Workshop>(json.encode(shop)) == shop
+}
+
+test "any board that can be read can be projected from, and added to" (day: time.Date, id: Int) {
+  // No tire lasts longer than this one.
+  var shop = a_workshop([("A", on(1, 1), a_tire(tread: 200))])
+  shop.set_rules(SiteRules { scrap_limit: 0, front_wear: 1, rear_wear: 1 })
+  shop.update_truck(1, Truck { ..a_truck(), daily_hours: 1 })
+  text =
+    json.encode(shop).replace(`"day":"2027-03-01"`, "\"day\":\"{day}\"").replace("[2,", "[{id},")
+
+  var loaded = json.try_decode<Workshop>(text) else {
+    expect day.year > 9000 or id == 1
+    return
+  }
+
+  life = outlook_on(loaded, "A", wheel(1, 1)).days_left
+  expect time.days_between(day, loaded.date_in(life)) == 200_000
+  _ = loaded.add_truck(a_truck(name: "T3"))
+  expect loaded.trucks.size == 3
 }
