@@ -5,7 +5,7 @@ import widgets/dialog
 import widgets/toasts
 import ./rules/example { example_workshop }
 import ./rules/spreadsheet { export_tires, with_imported }
-import ./rules/workshop { Workshop }
+import ./rules/workshop { Workshop, read_backup }
 import ./screens
 import ./store
 
@@ -17,7 +17,7 @@ pub action open_backup(file: File) {
   skip if running
 
   text = await Files.read_text(file) else ""
-  shop = json.try_decode<Workshop>(text) else {
+  shop = read_backup(text) else {
     toasts.show("That file isn't a backup of this board, so nothing has changed.", kind: :error)
     return
   }

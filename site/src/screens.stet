@@ -101,7 +101,12 @@ pub action delete_truck(id: TruckId) {
 
   name = copy store.shop.trucks[id].name
   detail = "Its tires are recorded as being on the spare rack."
-  if await dialog.confirm("Delete {name}?", detail: detail, accept: "Delete", is_destructive: true) {
+  if await dialog.confirm(
+    "Delete {name}?",
+    detail: detail,
+    accept: "Delete",
+    is_destructive: true,
+  ) {
     close()
 
     // While the question was open, another tab may have given this id to another truck.

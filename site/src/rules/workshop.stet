@@ -42,6 +42,14 @@ pub type Workshop {
 // A saved workshop that breaks any of these claims isn't loaded.
 pub Workshop is Json
 
+// The calendar ends with 9999, and at the slowest wear a tire is projected to last 548 years.
+const last_year = 9000
+
+pub fn read_backup(text: Str) -> Workshop? {
+  shop = try json.try_decode<Workshop>(text)
+  if shop.day.year <= last_year { shop } else { none }
+}
+
 // `gone` is for a tire or a truck that another tab has deleted.
 pub type Refusal = gone | serial_taken | name_taken | wheel_taken | banned(Ban)
 
@@ -122,7 +130,8 @@ pub fn Workshop.delete_tire(edit self, serial: Serial) {
 
 pub fn Workshop.add_truck(edit self, truck: Truck) -> TruckId {
   if @truck_named(truck.name) is not none { fail Refusal.name_taken }
-  id = (@trucks.keys().max() else 0) + 1
+  var id = 1
+  while @trucks.has(id) { id += 1 }
   @trucks[id] = truck
   id
 }

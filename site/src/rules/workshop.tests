@@ -152,7 +152,7 @@ test "the steps that are left lead to the plan, whatever is signed off or change
   expect json.decode<Workshop>(json.encode(shop)) == shop
 }
 
-test "any board that can be read can be projected from, and added to" (day: time.Date, id: Int) {
+test "any backup that is opened can be projected from, and added to" (day: time.Date, id: Int) {
   // No tire lasts longer than this one.
   var shop = a_workshop([("A", on(1, 1), a_tire(tread: 200))])
   shop.set_rules(SiteRules { scrap_limit: 0, front_wear: 1, rear_wear: 1 })
@@ -160,7 +160,7 @@ test "any board that can be read can be projected from, and added to" (day: time
   text =
     json.encode(shop).replace(`"day":"2027-03-01"`, "\"day\":\"{day}\"").replace("[2,", "[{id},")
 
-  var loaded = json.try_decode<Workshop>(text) else {
+  var loaded = read_backup(text) else {
     expect day.year > 9000 or id == 1
     return
   }
