@@ -152,3 +152,13 @@ test "every edit is made on the day that it's saved, even if the page hasn't see
     }
   }
 }
+
+test "a board that was saved while the clock said 2037 can be brought back to today" {
+  tab = open_tab("/")
+  later = march(1).plus_months(120) else panic("2037 is on the calendar")
+  tab.store(:unsent, "workshop", json.encode(example_workshop(later)))
+  expect tab.has_text(role(:alert), "This board is dated Mar 1, 2037")
+  tab.click("Use today's date")
+  tab.click(tire("K5M1260"))
+  expect tab.is_visible(css("dd", text: "Mar 16, 2027")) and tab.count(role(:alert)) == 0
+}
