@@ -162,3 +162,14 @@ test "a board that was saved while the clock said 2037 can be brought back to to
   tab.click(tire("K5M1260"))
   expect tab.is_visible(css("dd", text: "Mar 16, 2027")) and tab.count(role(:alert)) == 0
 }
+
+test "whatever day a board was saved on, it counts from today or says that it doesn't" {
+  days_ahead = each(-400, -1, 0, 1, 400, 2_900_000)
+  found = example_workshop(Workshop(march(1)).date_in(days_ahead))
+  tab = open_tab("/")
+  tab.store(:unsent, "workshop", json.encode(found))
+  expect tab.is_visible("Use today's date") == (days_ahead > 0)
+  if days_ahead > 0 { tab.click("Use today's date") }
+  move(tab, "K7G2603", 1, 1)
+  expect saved_board(tab).day == march(1) and saved_board(tab).tires == found.as_of(march(1)).tires
+}
