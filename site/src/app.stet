@@ -1,5 +1,6 @@
 // A board on which a mine's tire planner matches tires to haul trucks.
 import icons { Icon }
+import locale
 import widgets/dialog
 import widgets/shortcuts { Command }
 import widgets/tabs
@@ -45,6 +46,7 @@ view Page() {
           "The board that was saved in this browser couldn't be read, so this is the example."
         </p>
       }
+      if store.is_dated_ahead { <DateWarning/> }
       <tabs.Panel id="screens">
         match screens.screen {
           :board => <Board/>
@@ -66,6 +68,22 @@ fn run(shortcut: Shortcut) {
     :redo => store.redo()
     :let_go => carrying.let_go()
   }
+}
+
+// The page can't tell whether the clock is wrong now or was wrong before, so the planner decides.
+view DateWarning() {
+  <p class="alert danger" role="alert">
+    <span>
+      "This board is dated {locale.date(store.shop.day)}, which is later than this computer's date, so no wear is being counted. "
+      "If the computer is right, measure the fitted tires' treads again. "
+      <button
+        class="link screen-only"
+        on.click={store.change(shop => shop.turn_back_to(store.today))}
+      >
+        "Use today's date"
+      </button>
+    </span>
+  </p>
 }
 
 view OpenOverlay(overlay: Overlay) {

@@ -11,12 +11,11 @@ import ./rules/workshop { Workshop }
 pub var today = local_day()
 var history = History<Workshop>.new(max_steps: 100)
 
-// Undo would erase another tab's work, so the history goes when that saves.
 live saved = storage.slot(
   "workshop",
   example_workshop(@today),
   area: :unsent,
-  on.outside_change: @history.clear(),
+  on.outside_change: follow_other_tab(),
 )
 
 pub live shop = @saved.value.as_of(@today)
@@ -24,10 +23,17 @@ pub live card = @shop.rotation.card()
 pub live steps_left = @card.count(step => @shop.rotation.progress(step) != :done)
 pub live is_untouched = @saved.found is none
 pub live is_unreadable = @saved.is_unreadable
+pub live is_dated_ahead = @shop.day > @today
 pub live can_undo = @history.can_undo()
 pub live can_redo = @history.can_redo()
 
 fn local_day() -> time.Date { locale.local_date(Clock.now()) else time.date(Clock.now()) }
+
+// Undo would erase the other tab's work. That tab may also have been the first to pass midnight.
+fn follow_other_tab() {
+  @history.clear()
+  @today = local_day()
+}
 
 // A workshop's screen is often left on for days.
 task follow_the_calendar {

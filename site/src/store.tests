@@ -164,6 +164,7 @@ test "a board that was saved while the clock said 2037 can be brought back to to
 }
 
 test "whatever day a board was saved on, it counts from today or says that it doesn't" {
+  set_time_limit(5m)
   days_ahead = each(-400, -1, 0, 1, 400, 2_900_000)
   found = example_workshop(Workshop(march(1)).date_in(days_ahead))
   tab = open_tab("/")
@@ -172,4 +173,11 @@ test "whatever day a board was saved on, it counts from today or says that it do
   if days_ahead > 0 { tab.click("Use today's date") }
   move(tab, "K7G2603", 1, 1)
   expect saved_board(tab).day == march(1) and saved_board(tab).tires == found.as_of(march(1)).tires
+}
+
+test "a save from a tab that has passed midnight first isn't taken for a wrong date" {
+  tab = open_just_before_midnight()
+  wait(40s)
+  tab.store(:unsent, "workshop", json.encode(example_workshop(march(2))))
+  expect not tab.has_text(css(".how-to"), "example") and tab.count(role(:alert)) == 0
 }

@@ -289,6 +289,12 @@ pub fn Workshop.catch_up(edit self, today: time.Date) {
   @day = today
 }
 
+// For a board that's dated ahead of the clock. The wear that was counted can't be given back, since
+// a tire may have been measured since, or have reached zero.
+pub fn Workshop.turn_back_to(edit self, today: time.Date) {
+  if today < @day { @day = today }
+}
+
 pub fn Workshop.as_of(self, today: time.Date) -> Workshop {
   var later = self
   later.catch_up(today)
