@@ -1,6 +1,6 @@
 import ./drawn { Dice, make_change }
 import ./example { example_workshop }
-import ./samples { a_tire, a_workshop, march, on }
+import ./samples { a_tire, a_truck, a_workshop, march, on }
 
 fn sheet(rows: Str) -> Text {
   "serial,size,type,diameter,tread,repairs,truck,position\n{rows}"
@@ -88,4 +88,12 @@ test "an export that comes back later changes just the figures that were edited 
   for serial, tire in with_imported(shop, rows.map(row => row.join(",")).join("\n")).tires {
     expect tire == Tire { ..wanted[serial], repairs: tire.repairs }
   }
+}
+
+test "a truck's name is the same with a no-break space after it, or its accent typed apart" {
+  var shop = a_workshop([])
+  id = shop.add_truck(a_truck(name: "Camión 7"))
+  name = each("Camión 7\u{a0}", "Camio\u{301}n 7")
+  imported = with_imported(shop, sheet("A,40.00R57,Standard,3500,80,,{name},1"))
+  expect imported.current_place("A") == on(id, 1)
 }
