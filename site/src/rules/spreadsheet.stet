@@ -1,6 +1,7 @@
 // The tires as a CSV file, for entering a whole fleet, or a round of measurements, from a
 // spreadsheet.
 import csv
+import unicode
 import ./layout { Place }
 import ./tire {
   Depth, Diameter, Repair, Serial, Tire, TireSize, TireType, microns_per_mm, read_serial,
@@ -115,7 +116,7 @@ fn remeasured(take tire: Tire, listed: Tire) -> Tire {
 }
 
 fn cell(row: csv.Reader, column: Str) -> Text {
-  csv.unescape_formula(row.get(column) else panic("the columns were checked")).trim()
+  unicode.trim(csv.unescape_formula(row.get(column) else panic("the columns were checked")))
 }
 
 fn bad(row: csv.Reader, reason: Str) -> BadSheet {

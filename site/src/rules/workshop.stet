@@ -150,7 +150,7 @@ pub fn Workshop.delete_truck(edit self, id: TruckId) {
 }
 
 pub fn Workshop.truck_named(self, name: Str) -> TruckId? {
-  @trucks.keys().first_where(id => unicode.lower(@trucks[id].name) == unicode.lower(name))
+  @trucks.keys().first_where(id => unicode.name_key(@trucks[id].name) == unicode.name_key(name))
 }
 
 pub fn Workshop.set_rules(edit self, rules: SiteRules) {
