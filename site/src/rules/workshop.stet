@@ -38,6 +38,10 @@ pub type Workshop {
   claim every method except [add_tire, delete_tire] {
     every serial: Serial { @tires.has(serial) == (old @tires).has(serial) }
   }
+  // What the planner entered about a tire stays as it is. Only its tread changes, as it wears.
+  claim every method except [add_tire, update_tire, delete_tire, catch_up] {
+    identical(@tires, old @tires)
+  }
 
 // A saved workshop that breaks any of these claims isn't loaded.
 pub Workshop is Json
@@ -115,6 +119,7 @@ pub fn Workshop.add_tire(edit self, serial: Serial, tire: Tire, place: Place) {
 pub fn Workshop.update_tire(edit self, serial: Serial, tire: Tire) {
   claim succeeds == old @tires.has(serial)
   claim if succeeds { @tires.get(serial) == tire }
+  claim every other, was in old @tires { other == serial or @tires.get(other) == was }
 
   if not @tires.has(serial) { fail Refusal.gone }
   @tires[serial] = tire
@@ -145,6 +150,11 @@ pub fn Workshop.update_truck(edit self, id: TruckId, truck: Truck) {
 
 // The truck's tires go to the rack.
 pub fn Workshop.delete_truck(edit self, id: TruckId) {
+  claim every serial, place in old @rotation.current.places {
+    is_on_truck = place is :wheel(wheel) and wheel.truck == id
+    @rotation.current.places.get(serial) == if is_on_truck { Place.rack } else { place }
+  }
+
   @rotation.strip(id)
   @trucks.swap_remove(id)
 }
@@ -264,7 +274,12 @@ pub fn Workshop.landing(self, displaced: Serial, vacated: Place) -> Place {
 
 pub fn Workshop.clear_plan(edit self) { @rotation.clear_plan() }
 pub fn Workshop.sign_off(edit self, step: Step) -> Bool { @rotation.sign_off(step) }
-pub fn Workshop.sign_off_all(edit self) { @rotation.sign_off_all() }
+
+pub fn Workshop.sign_off_all(edit self) {
+  claim identical(@rotation.current, old @rotation.planned)
+
+  @rotation.sign_off_all()
+}
 
 // However a plan was made, no step that's left to do puts a repaired tire on the front against the
 // rules.
@@ -276,6 +291,14 @@ pub proof fn cards_keep_repairs_off_the_front(shop: Workshop, step: Step, wheel:
 
 // Wears down the fitted tires for the days that have passed.
 pub fn Workshop.catch_up(edit self, today: time.Date) {
+  // Time takes tread off a fitted tire. It never erases a repair, or changes a spare.
+  claim every serial, was in old @tires {
+    now = @tires[serial]
+    now == Tire { ..was, tread: now.tread }
+      and now.tread <= was.tread
+      and (now == was or @rotation.current.places[serial] is :wheel(_))
+  }
+
   days = time.days_between(@day, today)
   if days <= 0 { return }
 
