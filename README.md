@@ -8,6 +8,18 @@ It's written in Stet, whose pages are experimental, and has been tried only in C
     stet test
     stet prove
 
+## Questions for the owner
+
+The brief doesn't settle these. Each says what the page does today.
+
+1. **Should a diameter shrink as its tread wears?** It doesn't, so a pair can pass on old figures. After 90 days, the example offers R6G5064 as 7 mm from R6H5102. That has lost 20 mm of tread by then, which would put them 33 mm apart, against a tolerance of 20. Only the job card's reminder guards against this. The page could take twice the wear off the diameter, or flag an old measurement.
+2. **Should a job card have a number?** Changing the plan, or deleting any truck or a tire that's on the card, can renumber its steps. Nothing on a printout shows that it's out of date, even if a new repair has since called off one of its fittings.
+3. **Should a sheet be refused when it gives a known serial another size, type or place?** Those cells are ignored, and the row's diameter and tread are taken. So a mistyped serial overwrites another tire's figures, and a corrected type never arrives.
+4. **Should a sheet's measurements have a date?** A figure that was typed into a sheet counts as measured on the day of the import, each time that it's imported.
+5. **Should a long gap between visits be confirmed?** If the computer's clock jumps ahead, the next edit saves all that wear. Once the clock is right the page warns, and can turn its date back, but the treads have to be entered again or come from a backup.
+6. **Should the board also flag the trucks as they stand?** It judges the plan, so a fault leaves the board and Tire life as soon as its mend is planned, while the truck may still be running with it.
+7. **Should a saved board that can't be read be offered as a file?** The page says so and shows the example. At the next edit the warning goes, and the old text is kept under `workshop.unread`, where only the browser's tools reach it.
+
 ## Using it
 
 1. Set the workshop's tolerance, tread limits and wear rates in **Site rules**. The defaults are only examples.
@@ -16,7 +28,7 @@ It's written in Stet, whose pages are experimental, and has been tried only in C
 4. Print the **Job card**. A move is only a plan, and its tire is blue, until its steps are signed off. Changing the plan starts a new card, so print it again.
 5. **Tire life** lists when each tire wears out, and how many to order for each month.
 
-Every change can be undone until you leave the page or another tab saves. The board is kept only in this browser, so save a backup from **Files**.
+The last 100 changes can be undone until you leave the page or another tab saves. The board is kept only in this browser, so save a backup from **Files**.
 
 ## The rules that it keeps
 
@@ -28,21 +40,23 @@ These are proved, in the files that are named:
 - **Pairs are judged against the workshop's own tolerance.** Two tires that are planned side by side are listed as mismatched exactly when their diameters differ by more than it, or their types differ and the site forbids that. The same judgment is behind the hint under a held tire, a wheel's list of spares, and each pair that Suggest swaps makes. No other edit changes the rules that the site has set. (site_rules, findings, suggest, workshop)
 - A wheel is listed as a fault exactly when it's bare, or its tire is the wrong size, down to the site's limit for that axle, or a repaired one on a forbidden front. (findings)
 - Suggest swaps comes to an end, and gives no wheel a new fault and no pair a new mismatch. Each wheel that it changes gets a tire that's fit for it and matches its mate. (suggest)
+- **Only editing a tire changes its record,** by its form or a sheet, apart from the tread that a fitted tire loses with time. So nothing else erases a repair or alters a diameter. Deleting a truck moves only its own tires, to the rack, and Sign off all leaves every tire at its planned place. (workshop)
 - The count of days to a tread limit ends on the first day that steady wear reaches it. (wear)
 
 The proofs are about those files' functions, for calls that don't panic. They stop short of the views and forms, so they don't say that the page passes the right values, or shows the answers.
 
-A saved board or a backup is **checked as it's read.** It's refused if a tire has no place, a wheel has two tires, a planned move is forbidden, or a tire isn't at one of the places that its card takes it through. Suggest swaps also checks each move for a ban as it makes it.
+A saved board or a backup is **checked as it's read.** It's refused if a tire has no place, a wheel has two tires, a planned move is forbidden, or a tire isn't at one of the places that its card takes it through. A backup is also refused if it's dated after the year 9000. Suggest swaps also checks each move for a ban as it makes it.
 
 These are only tested:
 
 - All that the page draws and does, including dragging, forms, undo, saving, two tabs at once, and a fleet of a hundred trucks. The hints, the spares, the job card's reminder and the other screens are read back under rules that aren't the defaults. The printed layout was only looked at.
+- That no edit is saved over another tab's work that this tab has missed, and that each is made on the day that it's saved. Both are tried for every kind of edit in edits.tests, so add a new kind there.
 - That working out a card or a suggestion never panics.
 - A card's order of trucks and of inner and outer tires, its wording, and that it repeats no step.
 - That Suggest swaps mends anything, and leaves sound wheels and pairs alone. A plain model checks that it misses no mend of the kinds that it tries: one spare, two spares, or a trade between mismatched pairs. The search is greedy, so a planner may do better.
 - That a hint is what the truck shows after the drop, and which tires are due soon, and so aren't offered as spares.
 - The wear for each day, adding a front tire's rear life to its front life, and the dates and monthly counts.
-- Reading spreadsheets and backups, recording repairs, and treating "ab 1" and "AB1" as one serial.
+- Reading spreadsheets and backups, skipping the figures that weren't edited in an export, recording repairs, and treating "ab 1" and "AB1" as one serial.
 
 The tests of cards, hints and suggestions draw workshops from rules/drawn.tests, with varied rules, two tire sizes, and a plan that's partly signed off.
 
@@ -53,7 +67,11 @@ The tests of cards, hints and suggestions draw workshops from rules/drawn.tests,
 - A mismatched pair or a worn tire can be planned. The job card lists such faults on the trucks that it covers.
 - A tire that's dropped on another swaps with it. The other goes to the rack instead if it's banned from the vacated wheel, or too worn for it.
 - Fitted tires lose tread each day, by the axle's rate and the truck's hours, until a new depth is entered. Diameters stay as they were entered, so measure them again before matching.
-- Suggest swaps mends faults. It doesn't replace a tire just because it's due soon.
+- Suggest swaps mends faults. It doesn't replace a tire just because it's due soon. With 200 mismatched pairs that it can't mend, it holds up the page for about five seconds.
+- Sign-off records what was done, so it takes an inner and an outer tire in either order. If that leaves an outer tire in the way, the inner one's line says so.
+- An export repeats each diameter and tread in two "when exported" columns. For a tire that's already here, an import skips a figure that still equals its copy. Delete those columns to take every figure, as from another browser's export.
+- A tab that has missed another's save refuses its next edit, shows the newer board, and asks you to try again.
+- A board that's dated later than the computer's date counts no wear, and says so.
 - If two tabs edit one tire's repairs, the new repairs from both are kept.
 - A serial can't be edited. Delete the tire and enter it again.
 
