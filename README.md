@@ -8,17 +8,25 @@ It's written in Stet, whose pages are experimental, and has been tried only in C
     stet test
     stet prove
 
-## Questions for the owner
+## The owner's rules
 
-The brief doesn't settle these. Each says what the page does today.
+**Job cards**
 
-1. **Should a diameter shrink as its tread wears?** It doesn't, so a pair can pass on old figures. After 90 days, the example offers R6G5064 as 7 mm from R6H5102. That has lost 20 mm of tread by then, which would put them 33 mm apart, against a tolerance of 20. Only the job card's reminder guards against this. The page could take twice the wear off the diameter, or flag an old measurement.
-2. **Should a job card have a number?** Changing the plan, or deleting any truck or a tire that's on the card, can renumber its steps. Nothing on a printout shows that it's out of date, even if a new repair has since called off one of its fittings.
-3. **Should a sheet be refused when it gives a known serial another size, type or place?** Those cells are ignored, and the row's diameter and tread are taken. So a mistyped serial overwrites another tire's figures, and a corrected type never arrives.
-4. **Should a sheet's measurements have a date?** A figure that was typed into a sheet counts as measured on the day of the import, each time that it's imported.
-5. **Should a long gap between visits be confirmed?** If the computer's clock jumps ahead, the next edit saves all that wear. Once the clock is right the page warns, and can turn its date back, but the treads have to be entered again or come from a backup.
-6. **Should the board also flag the trucks as they stand?** It judges the plan, so a fault leaves the board and Tire life as soon as its mend is planned, while the truck may still be running with it.
-7. **Should a saved board that can't be read be offered as a file?** The page says so and shows the example. At the next edit the warning goes, and the old text is kept under `workshop.unread`, where only the browser's tools reach it.
+- A card is headed "Draft" until Print is pressed, which gives it the next number. Signing off, printing again, reloading and any change that leaves its steps alone keep that number.
+- Any change to a printed card's steps or their numbering makes it a draft again. If it had steps left, every screen warns that it's out of date, until that's dismissed or a card is printed. The next printed card says which one it replaces.
+- If Undo brings back the steps of the last printed card, it has its number again, and the warning goes.
+- In one browser, no number is given out twice.
+- Sign-off records what was done, so it takes an inner and an outer tire in either order. If that leaves an outer tire in the way, the inner one's line says so.
+
+**Sheets**
+
+- A figure that was typed into a sheet counts as measured on the day of the import, each time that it's imported.
+
+**The board**
+
+- It judges the plan, so a fault leaves the board and Tire life as soon as its mend is planned, while the truck may still be running with it.
+- A long gap between visits isn't confirmed. If the computer's clock jumps ahead, the next edit saves all that wear. Once the clock is right the page warns, and can turn its date back, but the treads have to be entered again or come from a backup.
+- If the saved board can't be read, the page shows the example, and its warning downloads the saved text exactly. Once an edit has replaced it, **Files** offers the same download.
 
 ## Using it
 
@@ -68,7 +76,6 @@ The tests of cards, hints and suggestions draw workshops from rules/drawn.tests,
 - A tire that's dropped on another swaps with it. The other goes to the rack instead if it's banned from the vacated wheel, or too worn for it.
 - Fitted tires lose tread each day, by the axle's rate and the truck's hours, until a new depth is entered. Diameters stay as they were entered, so measure them again before matching.
 - Suggest swaps mends faults. It doesn't replace a tire just because it's due soon. With 200 mismatched pairs that it can't mend, it holds up the page for about five seconds.
-- Sign-off records what was done, so it takes an inner and an outer tire in either order. If that leaves an outer tire in the way, the inner one's line says so.
 - An export repeats each diameter and tread in two "when exported" columns. For a tire that's already here, an import skips a figure that still equals its copy. Delete those columns to take every figure, as from another browser's export.
 - A tab that has missed another's save refuses its next edit, shows the newer board, and asks you to try again.
 - A board that's dated later than the computer's date counts no wear, and says so.
