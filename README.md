@@ -10,6 +10,14 @@ It's written in Stet, whose pages are experimental, and has been tried only in C
 
 ## The owner's rules
 
+**Diameters**
+
+- A tire's diameter is the one last entered, less twice the tread that it has lost since, by daily wear or by a newly entered depth. A higher depth gives diameter back. It stays within 1,000 to 5,000 mm.
+- A depth that's entered on the same day as the diameter leaves the diameter alone. A figure that's left as the form or an export showed it isn't a new entry.
+- Diameters and gaps are worked out from exact wear, and each is then rounded to the nearest millimeter, halves up. A pair is judged by its rounded gap, so that can be a millimeter more or less than its tiles differ by.
+- Everything uses today's diameter. A tire's details also give the last entered one, with its date, and the job card tells fitters to check each new pair.
+- A board or a backup from before diameters shrank opens with them as of its saved day, and they shrink from there.
+
 **Job cards**
 
 - A card is headed "Draft" until Print is pressed, which gives it the next number. Signing off, printing again, reloading and any change that leaves its steps alone keep that number.
@@ -74,7 +82,7 @@ The tests of cards, hints and suggestions draw workshops from rules/drawn.tests,
 - Dragging a tire to a truck of another size, or a repaired one to a forbidden front, is refused. A tire that's really in such a place can be recorded, and is flagged. A new repair or a stricter rule calls off the planned moves that it forbids.
 - A mismatched pair or a worn tire can be planned. The job card lists such faults on the trucks that it covers.
 - A tire that's dropped on another swaps with it. The other goes to the rack instead if it's banned from the vacated wheel, or too worn for it.
-- Fitted tires lose tread each day, by the axle's rate and the truck's hours, until a new depth is entered. Diameters stay as they were entered, so measure them again before matching.
+- Fitted tires lose tread each day, by the axle's rate and the truck's hours, until a new depth is entered.
 - Suggest swaps mends faults. It doesn't replace a tire just because it's due soon. With 200 mismatched pairs that it can't mend, it holds up the page for about five seconds.
 - An export repeats each diameter and tread in two "when exported" columns. For a tire that's already here, an import skips a figure that still equals its copy. Delete those columns to take every figure, as from another browser's export.
 - A tab that has missed another's save refuses its next edit, shows the newer board, and asks you to try again.

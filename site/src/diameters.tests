@@ -1,8 +1,17 @@
 // Diameters shrink with wear, wherever the page shows or judges them.
+import json
 import test_tabs { BrowserTab, css, open_tab, wait }
-import ./driving { tire }
+import ./driving { choose_file, go_to, move, tire }
+import ./rules/example { example_workshop }
+import ./rules/samples { march }
 
 with test_tabs
+
+fn open_example() -> BrowserTab {
+  tab = open_tab("/")
+  for button in ["Suggest swaps", "Undo"] { tab.click(button) }
+  tab
+}
 
 // Closes the tab, and opens another when the days have passed.
 fn days_later(tab: BrowserTab, days: Int) -> BrowserTab {
@@ -11,12 +20,122 @@ fn days_later(tab: BrowserTab, days: Int) -> BrowserTab {
   open_tab("/")
 }
 
+fn enter(tab: BrowserTab, serial: Str, field: Str, figure: Int) {
+  for target in [tire(serial), "Edit"] { tab.click(target) }
+  tab.type(field, "{figure}")
+  tab.click("Save")
+}
+
+fn expect_ninety_days_of_wear(tab: BrowserTab, first_day: Str) {
+  expect ["R6H5102", "R6H5119", "R7C5520", "R6G5064"].flat_map(serial => tab.texts(tire(serial)))
+    == [
+      "R6H5102 Ø3448 36 mm CUT",
+      "R6H5119 Ø3442 33 mm CUT",
+      "R7C5520 Ø3504 65 mm CUT",
+      "R6G5064 Ø3481 52 mm CUT",
+    ]
+  tab.click(tire("R6H5102"))
+  expect tab.texts(css(".fact"))[1..3]
+    == ["Diameter today 3,448 mm", "Last entered 3,488 mm on {first_day}"]
+}
+
 test "a spare isn't offered as a match for a tire that has worn away from it" {
-  first = open_tab("/")
-  for button in ["Suggest swaps", "Undo"] { first.click(button) }
-  tab = days_later(first, 90)
-  for target in [tire("R6G5064"), "Move…"] { tab.click(target) }
+  set_time_limit(120s)
+  tab = days_later(open_example(), 90)
+  tab.click(tire("R6H5119"))
+  expect tab.texts(css(".spares div"))
+    == ["R5M4590 Cut-resistant, 27 mm of tread, 18 mm from its mate, repaired"]
+  for target in ["Close", tire("R6G5064"), "Move…"] { tab.click(target) }
   expect tab.texts(css("#wheel-5-4 .hint")) == ["✕ 33 mm"]
   tab.click(css("#wheel-5-4 .hint"))
   expect tab.is_visible("Left pair: 33 mm apart, limit 20 mm")
+  expect tab.texts(css("#rack .diameter"))[3..] == ["Ø3570", "Ø3442", "Ø3430"]
+}
+
+test "tiles, details, the form and Tire life show today's diameter" {
+  set_time_limit(120s)
+  tab = days_later(open_example(), 90)
+  expect_ninety_days_of_wear(tab, "Mar 1, 2027")
+  tab.click("Edit")
+  expect tab.value("Diameter (mm)") == "3448"
+  tab.click("Save")
+  expect tab.is_disabled("Undo")
+  go_to(tab, "Tire life")
+  tab.type(css("input[type=search]"), "R6H5102")
+  wait(1s)
+  expect tab.texts(css("tbody tr"))
+    == ["R6H5102 HT-201 3 46/90R57 Cut-resistant 3,448 mm 36 mm 0 Sep 1, 2027"]
+}
+
+test "a board or a backup from before diameters shrank wears from its saved day" {
+  set_time_limit(120s)
+  saved_day = march(1).plus_days(-90) else panic("it's on the calendar")
+  text = json.encode(example_workshop(saved_day)).replace(`"tread_lost":0,`, "")
+  expect text.contains(
+    `"R6H5102":{"size":"r57_46","kind":"cut_resistant","diameter":3488,"measured_on":"2026-12-01","tread":56000,"repairs":[]}`
+  )
+
+  // Wear before the saved day isn't counted, however long ago the diameter was entered.
+  (entered_on, shown) = each(("2026-12-01", "Dec 1, 2026"), ("2026-06-01", "Jun 1, 2026"))
+  older = text.replace(`"measured_on":"2026-12-01"`, "\"measured_on\":\"{entered_on}\"")
+  tab = open_tab("/")
+  if each(true, false) {
+    tab.store(:unsent, "workshop", older)
+  } else {
+    choose_file(tab, "Backup", older)
+    tab.click("Replace")
+  }
+
+  expect_ninety_days_of_wear(tab, shown)
+}
+
+test "a pair is flagged by its gap, on a day when its tiles are closer" {
+  set_time_limit(120s)
+  first = days_later(open_example(), 1)
+  first.click("Site rules")
+  first.type(css("[name=tolerance]"), "6")
+  first.click("Save")
+  move(first, "R6G5064", 5, 4)
+  go_to(first, "Job card")
+  first.click("Sign off all")
+
+  tab = days_later(first, 1)
+  expect tab.texts(css(":is(#wheel-5-3, #wheel-5-4) .diameter")) == ["Ø3487", "Ø3481"]
+  expect tab.texts(css("#truck-5 .findings li"))[0] == "Left pair: 7 mm apart, limit 6 mm"
+}
+
+test "a new depth changes the diameter, unless that was entered on the same day" {
+  set_time_limit(120s)
+  tab = days_later(open_example(), 1)
+  for (field, figure, shown) in [
+    ("Tread depth (mm)", 47, "Ø3471 47 mm"),
+    ("Tread depth (mm)", 50, "Ø3477 50 mm"),
+    ("Diameter (mm)", 3460, "Ø3460 50 mm"),
+    ("Tread depth (mm)", 45, "Ø3460 45 mm"),
+  ] {
+    enter(tab, "R6G5064", field, figure)
+    expect tab.texts(tire("R6G5064")) == ["R6G5064 {shown} CUT"]
+  }
+
+  next = days_later(tab, 1)
+  enter(next, "R6G5064", "Tread depth (mm)", 44)
+  expect next.texts(tire("R6G5064")) == ["R6G5064 Ø3458 44 mm CUT"]
+}
+
+test "an export that comes back unchanged updates nothing, and a new one has today's diameters" {
+  set_time_limit(120s)
+  first = open_example()
+  for button in ["Files", "Export CSV"] { first.click(button) }
+  sheet = first.downloads()[0].body
+
+  tab = days_later(first, 90)
+  choose_file(tab, "Spreadsheet", sheet)
+  expect tab.is_visible("Added 0 tires, and updated 0.")
+  expect tab.texts(tire("R6H5102")) == ["R6H5102 Ø3448 36 mm CUT"]
+  for button in ["Files", "Export CSV"] { tab.click(button) }
+  expect tab.downloads()
+      .last()
+      ?.text()
+      .contains("R6H5102,46/90R57,Cut-resistant,3448,36,,HT-201,3,3448,36")
+    == true
 }

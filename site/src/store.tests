@@ -45,7 +45,7 @@ test "a page that's left open counts the days down" {
   expect tab.is_visible("Position 1: due off in 15 days")
   wait(16h)
   expect tab.is_visible("Position 1: due off in 14 days")
-  expect tab.texts(tire("K7A2096")) == ["K7A2096 Ø3968 65 mm STD"]
+  expect tab.texts(tire("K7A2096")) == ["K7A2096 Ø3966 65 mm STD"]
 }
 
 test "a saved board with two tires on one wheel isn't loaded" {
@@ -144,7 +144,8 @@ test "every edit is made on the day that it's saved, even if the page hasn't see
 
   for serial, after in saved_board(tab).as_of(march(2)).tires {
     known = before.tires.get(serial)
-    expect after.measured_on == march(if known?.diameter == after.diameter { 1 } else { 2 })
+    expect after.measured_on
+      == march(if known?.entered_diameter == after.entered_diameter { 1 } else { 2 })
     expect after.tread == match (kind, serial[..]) {
       (:add_tire, "N1") => 70_000
       (:import_sheet, "K6C1730") => 38_000

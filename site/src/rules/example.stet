@@ -95,5 +95,6 @@ fn add_truck(edit shop: Workshop, truck: Truck, rows: [Row]) {
 fn add_tire(edit shop: Workshop, size: TireSize, place: Place, row: Row) {
   (serial, diameter, depth, kind, repairs) = row
   tread = depth * microns_per_mm
-  shop.add_tire(serial, Tire { size, kind, diameter, measured_on: shop.day, tread, repairs }, place)
+  tire = Tire { size, kind, entered_diameter: diameter, measured_on: shop.day, tread, repairs }
+  shop.add_tire(serial, tire, place)
 }

@@ -81,7 +81,7 @@ pub proof fn pairs_are_judged(
   require shop.rotation.planned.places.get(other)
     == Place.wheel(Wheel { truck, position: side.second })
 
-  spec gap = (shop.tires[one].diameter - shop.tires[other].diameter).abs()
+  spec gap = shop.tires[one].gap_to(shop.tires[other])
   claim pairing(shop, truck, side) is some(verdict)
     and verdict.gap == gap
     and verdict.is_over_tolerance == (gap > shop.rules.tolerance)

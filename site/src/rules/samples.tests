@@ -13,7 +13,14 @@ pub fn a_tire(
   kind: TireType = :standard,
   repairs: List<Repair> = [],
 ) -> Tire {
-  Tire { size: :r57_40, kind, diameter, measured_on: march(1), tread: tread * 1000, repairs }
+  Tire {
+    size: :r57_40,
+    kind,
+    entered_diameter: diameter,
+    measured_on: march(1),
+    tread: tread * 1000,
+    repairs,
+  }
 }
 
 pub fn a_truck(name: Str = "T1") -> Truck { Truck { name, size: :r57_40, daily_hours: 20 } }

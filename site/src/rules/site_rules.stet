@@ -24,26 +24,24 @@ pub fn SiteRules.limit(self, axle: Axle) -> Depth {
   if axle == :front { @front_limit } else { @scrap_limit }
 }
 
-// How two tires would run side by side. `gap` is the difference between their diameters.
+// How two tires would run side by side. `gap` is the difference between their diameters today.
 pub data Pairing { gap: Int, is_over_tolerance: Bool, has_mixed_types: Bool }
 
 pub fn Pairing.is_matched(self) -> Bool { not @is_over_tolerance and not @has_mixed_types }
 
 // What the claims mean by a matched pair. It's kept apart from `judge_pair`, which they check.
 pub spec fn SiteRules.allows_pair(self, one: Tire, other: Tire) -> Bool {
-  gap = max(one.diameter, other.diameter) - min(one.diameter, other.diameter)
-  gap <= @tolerance and (one.kind == other.kind or not @pairs_share_type)
+  one.gap_to(other) <= @tolerance and (one.kind == other.kind or not @pairs_share_type)
 }
 
 pub fn SiteRules.judge_pair(self, one: Tire, other: Tire) -> Pairing {
-  spec is_close =
-    one.diameter <= other.diameter + @tolerance and other.diameter <= one.diameter + @tolerance
-  claim result.gap == max(one.diameter, other.diameter) - min(one.diameter, other.diameter)
+  spec is_close = one.gap_to(other) <= @tolerance
+  claim result.gap == one.gap_to(other) and result.gap == other.gap_to(one)
   claim result.is_over_tolerance == not is_close
   claim result.has_mixed_types == (one.kind != other.kind and @pairs_share_type)
   claim result.is_matched() == (is_close and (one.kind == other.kind or not @pairs_share_type))
 
-  gap = (one.diameter - other.diameter).abs()
+  gap = one.gap_to(other)
   Pairing {
     gap,
     is_over_tolerance: gap > @tolerance,

@@ -1,6 +1,7 @@
 // The tires as a CSV file, for entering a whole fleet, or a round of measurements, from a
 // spreadsheet.
 import csv
+import time
 import unicode
 import ./layout { Place }
 import ./tire {
@@ -33,12 +34,12 @@ pub fn export_tires(shop: Workshop) -> Text {
       serial,
       tire.size.label,
       tire.kind.label,
-      "{tire.diameter}",
+      "{tire.diameter()}",
       "{tire.tread_mm()}",
       repairs,
       truck,
       position,
-      "{tire.diameter}",
+      "{tire.diameter()}",
       "{tire.tread_mm()}",
     ])
   }
@@ -76,11 +77,17 @@ fn import_rows(edit shop: Workshop, edit row: csv.Reader) {
     if seen.has(serial) { fail bad(row, "{serial} is listed twice") }
     seen.add(serial)
 
-    var tire = read_tire(row, shop)
+    tire = read_tire(row, shop)
     if shop.tires.get(serial) is some(known) {
-      if is_as_exported(row, "diameter") { tire.diameter = known.diameter }
-      if is_as_exported(row, "tread") { tire.tread = known.tread }
-      shop.update_tire(serial, remeasured(known, tire)) catch _ { panic("the tire was just found") }
+      diameter: Diameter? = if is_as_exported(row, "diameter") {
+        none
+      } else {
+        tire.entered_diameter
+      }
+
+      depth: Depth? = if is_as_exported(row, "tread") { none } else { tire.tread_mm() }
+      updated = with_repairs(remeasured(known, diameter, depth, shop.day), tire.repairs)
+      shop.update_tire(serial, updated) catch _ { panic("the tire was just found") }
     } else {
       place = read_place(row, edit shop, tire.size)
       shop.add_tire(serial, tire, place) catch _ { fail bad(row, "that position is taken") }
@@ -93,21 +100,32 @@ fn is_as_exported(row: csv.Reader, column: Str) -> Bool {
   row.get("{column} when exported") is some(exported) and exported == row.get(column)
 }
 
+// A figure that the tire already has changes nothing. But beside a new depth, a diameter says what
+// the tire measures at that depth.
+fn remeasured(take tire: Tire, diameter: Diameter?, depth: Depth?, today: time.Date) -> Tire {
+  claim if diameter is some(typed) { result.diameter() == typed }
+  claim if depth is some(typed) { result.tread_mm() == typed }
+  claim if diameter is none and depth is none { result == old tire }
+  claim result.repairs == (old tire).repairs
+
+  if depth is some(typed) and typed != tire.tread_mm() { tire.enter_depth(typed, today) }
+  if diameter is some(typed) and (typed != tire.entered_diameter or tire.tread_lost != 0) {
+    tire.enter_diameter(typed, today)
+  }
+
+  tire
+}
+
 // A sheet can add repairs, but never erases one, since an old sheet could then clear a tire for the
 // front.
-fn remeasured(take tire: Tire, listed: Tire) -> Tire {
-  claim result.diameter == listed.diameter
+fn with_repairs(take tire: Tire, listed: [Repair]) -> Tire {
+  claim result == Tire { ..old tire, repairs: result.repairs }
   claim every part: Repair {
-    result.repairs.has(part) == ((old tire).repairs.has(part) or listed.repairs.has(part))
+    result.repairs.has(part) == ((old tire).repairs.has(part) or listed.has(part))
   }
 
-  if listed.diameter != tire.diameter {
-    (tire.diameter, tire.measured_on) = (listed.diameter, listed.measured_on)
-  }
-
-  if listed.tread_mm() != tire.tread_mm() { tire.tread = listed.tread }
-  for part in listed.repairs {
-    if tire.repairs.count(it => it == part) < listed.repairs.count(it => it == part) {
+  for part in listed {
+    if tire.repairs.count(it => it == part) < listed.count(it => it == part) {
       tire.repairs.push(part)
     }
   }
@@ -136,7 +154,8 @@ fn read_tire(row: csv.Reader, shop: Workshop) -> Tire {
     Repair.from_name(word) else fail bad(row, "a repair must be tread, shoulder, sidewall or bead")
   })
 
-  Tire { size, kind, diameter, measured_on: shop.day, tread: depth * microns_per_mm, repairs }
+  tread = depth * microns_per_mm
+  Tire { size, kind, entered_diameter: diameter, measured_on: shop.day, tread, repairs }
 }
 
 fn whole_number(row: csv.Reader, column: Str) -> Int {

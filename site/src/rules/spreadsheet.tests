@@ -73,12 +73,12 @@ test "an export that comes back later changes just the figures that were edited 
   for edit row in rows[1..] {
     edit tire = wanted.get(row[0]) else continue
     if dice.one_in(3) {
-      (tire.diameter, tire.measured_on) = (3000 + dice.below(100), shop.day)
-      row[3] = "{tire.diameter}"
+      tire.enter_diameter(3000 + dice.below(100), shop.day)
+      row[3] = "{tire.entered_diameter}"
     }
 
     if dice.one_in(3) {
-      tire.tread = 1000 * (150 + dice.below(50))
+      tire.enter_depth(150 + dice.below(50), shop.day)
       row[4] = "{tire.tread_mm()}"
     }
   }
@@ -96,4 +96,12 @@ test "a truck's name is the same with a no-break space after it, or its accent t
   name = each("Camión 7\u{a0}", "Camio\u{301}n 7")
   imported = with_imported(shop, sheet("A,40.00R57,Standard,3500,80,,{name},1"))
   expect imported.current_place("A") == on(id, 1)
+}
+
+test "a sheet's diameter is taken as typed, even if it's the same as before and the depth isn't" {
+  shop = a_workshop([("A", :rack, a_tire())]).as_of(march(9))
+  diameter = each(3500, 3490)
+  tire = with_imported(shop, sheet("A,40.00R57,Standard,{diameter},75,,,")).tires["A"]
+  expect tire == Tire { ..a_tire(diameter: diameter, tread: 75), measured_on: march(9) }
+  expect with_imported(shop, sheet("A,40.00R57,Standard,3500,80,,,")) == shop
 }

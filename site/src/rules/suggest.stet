@@ -201,6 +201,11 @@ fn accept(edit shop: Workshop, move: Move) -> Bool {
     }
 
     prove is_safe_change(old shop, shop)
+    prove every other: Serial {
+      other == displaced
+        or shop.rotation.planned.places.get(other) == (old shop).rotation.planned.places.get(other)
+    }
+
     shop.plan_move(move.serial, :wheel(move.wheel))
   } catch _ {
     panic("the tire and the wheel came from this workshop")

@@ -1,4 +1,5 @@
 // What the workshop knows about one tire. Where the tire is belongs to a Layout.
+import json { Json }
 import time
 
 pub const microns_per_mm = 1000
@@ -49,16 +50,71 @@ pub table Repair | label: Str {
 pub data Tire {
   size: TireSize,
   kind: TireType,
-  diameter: Diameter,
+  entered_diameter: Diameter,
   measured_on: time.Date,  // The day on which the diameter was entered.
   tread: Microns,
+  // Microns since the diameter was entered, which a higher depth can make negative. A board that
+  // was saved without this counts from its saved day.
+  tread_lost: Int = 0,
   repairs: List<Repair> = [],
-}
+} where -tread <= tread_lost <= 200 * microns_per_mm - tread
+
+pub Tire is Json { entered_diameter as "diameter" }
 
 pub fn Tire.is_repaired(self) -> Bool { not @repairs.is_empty() }
 
 // This rounds up, so a tire reads as being at a limit only once it has really reached it.
 pub fn Tire.tread_mm(self) -> Depth { @tread.ceil_div(microns_per_mm) }
+
+// Halves go up.
+fn nearest_mm(microns: Int) -> Int {
+  claim result * 1000 - 500 <= microns < result * 1000 + 500
+
+  (microns + microns_per_mm / 2).floor_div(microns_per_mm)
+}
+
+// Tread goes from both the top and the bottom.
+fn Tire.exact_diameter(self) -> Int { @entered_diameter * microns_per_mm - 2 * @tread_lost }
+
+pub fn Tire.diameter(self) -> Diameter { nearest_mm(@exact_diameter()).clamp(1000, 5000) }
+
+// This isn't the difference between the two `diameter`s. Those round on different days, and stop at
+// their limits, so it would change for tires that wear together.
+pub fn Tire.gap_to(self, other: Tire) -> Int {
+  spec entered_gap = (@entered_diameter - other.entered_diameter) * 1000
+  spec exact_gap = (entered_gap - 2 * @tread_lost + 2 * other.tread_lost).abs()
+  claim result * 1000 - 500 <= exact_gap < result * 1000 + 500
+
+  nearest_mm((@exact_diameter() - other.exact_diameter()).abs())
+}
+
+pub fn Tire.wear_to(edit self, tread: Microns) {
+  claim self == Tire { ..old self, tread, tread_lost: @tread_lost }
+  claim @tread + @tread_lost == old @tread + old @tread_lost
+
+  (@tread, @tread_lost) = (tread, @tread_lost + @tread - tread)
+}
+
+pub fn Tire.enter_diameter(edit self, diameter: Diameter, today: time.Date) {
+  claim @diameter() == diameter
+  claim self == Tire { ..old self, entered_diameter: diameter, measured_on: today, tread_lost: 0 }
+
+  (@entered_diameter, @measured_on, @tread_lost) = (diameter, today, 0)
+}
+
+pub fn Tire.enter_depth(edit self, depth: Depth, today: time.Date) {
+  claim self == Tire { ..old self, tread: depth * 1000, tread_lost: @tread_lost }
+
+  // A diameter and a depth that are entered on one day both describe that day.
+  claim if @measured_on == today {
+    @diameter() == @entered_diameter
+  } else {
+    @exact_diameter() == old @exact_diameter() - 2 * (old @tread - @tread)
+  }
+
+  @wear_to(depth * microns_per_mm)
+  if @measured_on == today { @tread_lost = 0 }
+}
 
 // Reads a serial as a person typed it, whatever its case and spaces.
 pub fn read_serial(typed: Str) -> Serial? { Serial.of(typed.trim().replace(" ", "").upper_ascii()) }

@@ -7,11 +7,11 @@ import ./layout { Place }
 import ./rotation { Rotation }
 import ./site_rules { Ban, SiteRules }
 import ./tire { Serial, Tire }
-import ./truck { Position, Truck, TruckId, Wheel }
+import ./truck { Position, Truck, TruckId, Wheel, mate }
 import ./wear
 
 pub type Workshop {
-  pub readonly day: time.Date,  // Every tire's tread is as it was on this day.
+  pub readonly day: time.Date,  // Every tire's wear is as it was on this day.
   pub readonly rules: SiteRules,
   pub readonly trucks: Map<TruckId, Truck>,
   pub readonly tires: Map<Serial, Tire>,
@@ -289,23 +289,55 @@ pub proof fn cards_keep_repairs_off_the_front(shop: Workshop, step: Step, wheel:
   claim if shop.rules.bans_repaired_fronts { shop.tires[step.serial].repairs.size == 0 }
 }
 
+spec fn are_side_by_side(one: Place, other: Place) -> Bool {
+  one is :wheel(left)
+    and other is :wheel(right)
+    and left.truck == right.truck
+    and mate(left.position) == right.position
+}
+
 // Wears down the fitted tires for the days that have passed.
 pub fn Workshop.catch_up(edit self, today: time.Date) {
-  // Time takes tread off a fitted tire. It never erases a repair, or changes a spare.
+  // Time takes tread off a fitted tire, and all of that counts against its diameter. It never
+  // erases a repair, or changes a spare.
   claim every serial, was in old @tires {
     now = @tires[serial]
-    now == Tire { ..was, tread: now.tread }
+    now == Tire { ..was, tread: now.tread, tread_lost: now.tread_lost }
       and now.tread <= was.tread
+      and now.tread_lost - was.tread_lost == was.tread - now.tread
       and (now == was or @rotation.current.places[serial] is :wheel(_))
+  }
+
+  // Wear never changes the gap between two tires that run side by side, while both have tread.
+  claim every one, place in @rotation.current.places {
+    every other, other_place in @rotation.current.places {
+      if are_side_by_side(place, other_place)
+          and @tires[one].tread > 0
+          and @tires[other].tread > 0 {
+        @tires[one].gap_to(@tires[other]) == (old @tires)[one].gap_to((old @tires)[other])
+      }
+    }
   }
 
   days = time.days_between(@day, today)
   if days <= 0 { return }
 
   for serial, edit tire in @tires {
+    invariant every other, was in old @tires {
+      now = @tires[other]
+      if not _rest.has(other) and @rotation.current.places[other] is :wheel(wheel) {
+        now == Tire { ..was, tread: now.tread, tread_lost: now.tread_lost }
+          and now.tread + now.tread_lost == was.tread + was.tread_lost
+          and now.tread
+            == wear.tread_after(days, was.tread, @rules, @trucks[wheel.truck], wheel.position.axle)
+      } else {
+        now == was
+      }
+    }
+
     if @rotation.current.places[serial] is :wheel(wheel) {
-      tire.tread =
-        wear.tread_after(days, tire.tread, @rules, @trucks[wheel.truck], wheel.position.axle)
+      truck = @trucks[wheel.truck]
+      tire.wear_to(wear.tread_after(days, tire.tread, @rules, truck, wheel.position.axle))
     }
   }
 

@@ -23,7 +23,7 @@ pub view JobSheet() {
     <RemainingFaults/>
     for index, visit in visits(store.shop, store.card) key index { <VisitSection visit={visit}/> }
     <p class="reminder">
-      "Diameters are as last measured. Check that each new pair is within {mm(store.shop.rules.tolerance)} before the truck leaves."
+      "Diameters are estimated from wear. Check that each new pair is within {mm(store.shop.rules.tolerance)} before the truck leaves."
     </p>
     <footer><span>"Fitter"</span><span>"Supervisor"</span><span>"Date"</span></footer>
   </article>

@@ -17,7 +17,7 @@ pub view Racks() {
 // Each size has a shelf, with the largest diameter first, so that likely pairs stand together.
 view Rack(place: Place, title: Str, empty: Str) {
   live serials = store.shop.rotation.planned.tires_at(place)
-    .sorted_by(serial => -store.shop.tires[serial].diameter)
+    .sorted_by(serial => -store.shop.tires[serial].diameter())
 
   <section
     class="panel place"

@@ -57,7 +57,7 @@ test "the job card gives the fitters the site's own limits" {
   move(tab, "K7G2603", 1, 1)
   go_to(tab, "Job card")
   expect tab.texts(css(".reminder")) == [
-    "Diameters are as last measured. Check that each new pair is within 3 mm before the truck leaves.",
+    "Diameters are estimated from wear. Check that each new pair is within 3 mm before the truck leaves.",
   ]
   expect tab.texts(css(".leftovers li")) == [
     "HT-101 · Left pair: 4 mm apart, limit 3 mm",

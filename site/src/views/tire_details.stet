@@ -39,7 +39,11 @@ view Facts(serial: Serial, tire: Tire) {
     if store.shop.is_moving(serial) {
       <Fact name="Planned for" class="is-planned" text={place_name(store.shop, planned)}/>
     }
-    <Fact name="Diameter" text="{mm(tire.diameter)} on {locale.date(tire.measured_on)}"/>
+    <Fact name="Diameter today" text={mm(tire.diameter())}/>
+    <Fact
+      name="Last entered"
+      text="{mm(tire.entered_diameter)} on {locale.date(tire.measured_on)}"
+    />
     <Fact name="Tread today" text={mm(tire.tread_mm())}/>
     <Fact name="Repairs" text={repairs_text(tire)}/>
     match planned {

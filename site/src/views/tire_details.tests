@@ -10,7 +10,8 @@ test "a front tire's details have both of its dates" {
   // 6 mm at 0.36 mm a day take 17 days, and the 44.88 mm that are left take 161 more at 0.28.
   expect tab.texts(css(".fact")) == [
     "Now at HT-104 position 1",
-    "Diameter 3,968 mm on Mar 1, 2027",
+    "Diameter today 3,968 mm",
+    "Last entered 3,968 mm on Mar 1, 2027",
     "Tread today 66 mm",
     "Repairs None",
     "Front limit Mar 18, 2027",
@@ -31,6 +32,7 @@ test "a spare has hours left, and gets a date once it's planned for a truck" {
   expect tab.texts(css("dd")) == [
     "the spare rack",
     "HT-202 position 3",
+    "3,430 mm",
     "3,430 mm on Mar 1, 2027",
     "27 mm",
     "Tread",

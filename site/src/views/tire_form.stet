@@ -22,7 +22,7 @@ fn entry_for(tire: Tire) -> Entry {
   Entry {
     size: tire.size,
     kind: tire.kind,
-    diameter: tire.diameter,
+    diameter: tire.diameter(),
     tread: tire.tread_mm(),
     repairs: tire.repairs,
   }
@@ -37,12 +37,10 @@ fn with_changes(take tire: Tire, opened: Entry, entry: Entry, today: time.Date) 
     tire.repairs = entry.repairs + repairs_since(opened, tire.repairs)
   }
 
-  if entry.tread != opened.tread and entry.tread is some(depth) {
-    tire.tread = depth * microns_per_mm
-  }
+  if entry.tread != opened.tread and entry.tread is some(depth) { tire.enter_depth(depth, today) }
 
   if entry.diameter != opened.diameter and entry.diameter is some(diameter) {
-    (tire.diameter, tire.measured_on) = (diameter, today)
+    tire.enter_diameter(diameter, today)
   }
 
   tire
@@ -82,7 +80,7 @@ pub view NewTireForm(place: Place) {
       tire = Tire {
         size: @entry.size,
         kind: @entry.kind,
-        diameter,
+        entered_diameter: diameter,
         measured_on: shop.day,
         tread: depth * microns_per_mm,
         repairs: @entry.repairs,

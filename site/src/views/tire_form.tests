@@ -113,5 +113,5 @@ test "a new diameter is dated, and a tread that wasn't touched keeps its fractio
   worn = Tire { ..a_tire(), tread: 65_640 }
   changed =
     with_changes(worn, entry_for(worn), Entry { ..entry_for(worn), diameter: 3470 }, march(9))
-  expect changed == Tire { ..worn, diameter: 3470, measured_on: march(9) }
+  expect changed == Tire { ..worn, entered_diameter: 3470, measured_on: march(9) }
 }

@@ -31,7 +31,7 @@ fn row_for(shop: Workshop, serial: Serial, tire: Tire) -> Row {
     location: if place == :scrap { "Scrap bay" } else { "Spare rack" },
     size: tire.size.label,
     kind: tire.kind.label,
-    diameter: tire.diameter,
+    diameter: tire.diameter(),
     tread: tire.tread_mm(),
     repairs: tire.repairs.size,
   }

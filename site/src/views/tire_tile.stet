@@ -27,7 +27,7 @@ pub view TireTile(serial: Serial) {
 
 fn description(serial: Serial, tire: Tire) -> Text {
   place = place_name(store.shop, store.shop.planned_place(serial))
-  figures = "diameter {mm(tire.diameter)}, tread {mm(tire.tread_mm())}"
+  figures = "diameter {mm(tire.diameter())}, tread {mm(tire.tread_mm())}"
   "{serial}, {place}, {figures}, {tire.kind.label}, repairs: {repairs_text(tire)}"
 }
 
@@ -48,7 +48,7 @@ pub view DraggedTire() {
 
 view TireFace(serial: Serial, tire: Tire) {
   <span class="serial">{serial}</span>
-  <span class="diameter"><small>"Ø"</small>"{tire.diameter}"</span>
+  <span class="diameter"><small>"Ø"</small>"{tire.diameter()}"</span>
   <span class="tread-bar">
     <span style.width="{min(100, tire.tread_mm() * 100 / full_tread)}%"></span>
   </span>
