@@ -78,6 +78,7 @@ The tests of cards, hints and suggestions draw workshops from rules/drawn.tests,
 
 ## What the brief left open
 
+- The example wears from the first visit, even if it's never edited. **Files** has a fresh one.
 - Every truck has six positions, numbered from the left front, and one of fifteen tire sizes. There are three tire types. Lengths are whole millimeters. Only rear tires count as pairs.
 - Dragging a tire to a truck of another size, or a repaired one to a forbidden front, is refused. A tire that's really in such a place can be recorded, and is flagged. A new repair or a stricter rule calls off the planned moves that it forbids.
 - A mismatched pair or a worn tire can be planned. The job card lists such faults on the trucks that it covers.

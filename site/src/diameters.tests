@@ -7,12 +7,6 @@ import ./rules/samples { march }
 
 with test_tabs
 
-fn open_example() -> BrowserTab {
-  tab = open_tab("/")
-  for button in ["Suggest swaps", "Undo"] { tab.click(button) }
-  tab
-}
-
 // Closes the tab, and opens another when the days have passed.
 fn days_later(tab: BrowserTab, days: Int) -> BrowserTab {
   tab.close()
@@ -41,7 +35,7 @@ fn expect_ninety_days_of_wear(tab: BrowserTab, first_day: Str) {
 
 test "a spare isn't offered as a match for a tire that has worn away from it" {
   set_time_limit(120s)
-  tab = days_later(open_example(), 90)
+  tab = days_later(open_tab("/"), 90)
   tab.click(tire("R6H5119"))
   expect tab.texts(css(".spares div"))
     == ["R5M4590 Cut-resistant, 27 mm of tread, 18 mm from its mate, repaired"]
@@ -54,7 +48,7 @@ test "a spare isn't offered as a match for a tire that has worn away from it" {
 
 test "tiles, details, the form and Tire life show today's diameter" {
   set_time_limit(120s)
-  tab = days_later(open_example(), 90)
+  tab = days_later(open_tab("/"), 90)
   expect_ninety_days_of_wear(tab, "Mar 1, 2027")
   tab.click("Edit")
   expect tab.value("Diameter (mm)") == "3448"
@@ -91,7 +85,7 @@ test "a board or a backup from before diameters shrank wears from its saved day"
 
 test "a pair is flagged by its gap, on a day when its tiles are closer" {
   set_time_limit(120s)
-  first = days_later(open_example(), 1)
+  first = days_later(open_tab("/"), 1)
   first.click("Site rules")
   first.type(css("[name=tolerance]"), "6")
   first.click("Save")
@@ -106,7 +100,7 @@ test "a pair is flagged by its gap, on a day when its tiles are closer" {
 
 test "a new depth changes the diameter, unless that was entered on the same day" {
   set_time_limit(120s)
-  tab = days_later(open_example(), 1)
+  tab = days_later(open_tab("/"), 1)
   for (field, figure, shown) in [
     ("Tread depth (mm)", 47, "Ø3471 47 mm"),
     ("Tread depth (mm)", 50, "Ø3477 50 mm"),
@@ -124,7 +118,7 @@ test "a new depth changes the diameter, unless that was entered on the same day"
 
 test "an export that comes back unchanged updates nothing, and a new one has today's diameters" {
   set_time_limit(120s)
-  first = open_example()
+  first = open_tab("/")
   for button in ["Files", "Export CSV"] { first.click(button) }
   sheet = first.downloads()[0].body
 

@@ -9,11 +9,12 @@ import ./rules/example { example_workshop }
 import ./rules/workshop { Workshop }
 
 pub var today = local_day()
+var first_day = example_day()
 var history = History<Workshop>.new(max_steps: 100)
 
 live saved = storage.slot(
   "workshop",
-  example_workshop(@today),
+  example_workshop(min(@first_day, @today)),
   area: :unsent,
   on.outside_change: follow_other_tab(),
 )
@@ -28,6 +29,14 @@ pub live can_undo = @history.can_undo()
 pub live can_redo = @history.can_redo()
 
 fn local_day() -> time.Date { locale.local_date(Clock.now()) else time.date(Clock.now()) }
+
+// The example isn't saved until it's edited, but it wears from the first visit all the same.
+fn example_day() -> time.Date {
+  if Storage.get(:unsent, "workshop") is not none { return local_day() }
+  day = time.Date.parse(Storage.get(:unsent, "example_day") else "") else local_day()
+  _ = Storage.set(:unsent, "example_day", "{day}")
+  day
+}
 
 // Undo would erase the other tab's work. That tab may also have been the first to pass midnight.
 fn follow_other_tab() {
