@@ -106,3 +106,14 @@ test "a truck can be added to a backup that has the highest id" {
   tab.click("Save")
   expect tab.texts(css(".truck h2")) == ["T1", "T2", "T3"]
 }
+
+const headings = "Serial,Size,Type,Diameter,Tread,Repairs,Truck,Position"
+
+test "a row that gives a known serial another type doesn't overwrite that tire" {
+  tab = open_tab("/")
+  choose_file(tab, "Spreadsheet", "{headings}\nK7A2041,59/80R63,Heat-resistant,3940,52,,HT-101,1")
+  expect tab.texts(tire("K7A2041")) == ["K7A2041 Ø3952 58 mm STD"]
+  expect tab.is_visible(
+    "Nothing was imported. Line 2: K7A2041 is Heat-resistant in the sheet, but Standard on the board."
+  )
+}
