@@ -105,3 +105,32 @@ test "a sheet's diameter is taken as typed, even if it's the same as before and 
   expect tire == Tire { ..a_tire(diameter: diameter, tread: 75), measured_on: march(9) }
   expect with_imported(shop, sheet("A,40.00R57,Standard,3500,80,,,")) == shop
 }
+
+test "a sheet is refused exactly when a row describes another tire than its serial's" (seed: u32) {
+  var dice = Dice(seed)
+  shop = dice.busy_workshop()
+  var rows = csv.rows(export_tires(shop), ',')
+  if rows.size == 1 { return }
+
+  // The serial is mistyped as that of another tire, which the sheet doesn't list.
+  index = 1 + dice.below(rows.size - 1)
+  (meant, typed) = (shop.tires[rows[index][0]], dice.pick(shop.tires.keys()))
+  for edit row in rows {
+    if row[0] == typed { row = [""] }
+  }
+
+  rows[index] = [typed, meant.size.label, meant.kind.label, "3000", "150", "", "", "", "", ""]
+  known = shop.tires[typed]
+  _ = with_imported(shop, rows.map(row => row.join(",")).join("\n")) catch error {
+    expect known.size != meant.size or known.kind != meant.kind
+    expect error.message.starts_with("Line {index + 1}: {typed} ")
+    for tire in [known, meant] {
+      expect error.message.contains(tire.size.label) == (known.size != meant.size)
+      expect error.message.contains(tire.kind.label) == (known.kind != meant.kind)
+    }
+
+    return
+  }
+
+  expect known.size == meant.size and known.kind == meant.kind
+}
