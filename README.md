@@ -28,6 +28,7 @@ It's written in Stet, whose pages are experimental, and has been tried only in C
 
 **Sheets**
 
+- If a row gives a known serial another size or type, nothing is imported. The message names the line, the serial and both values.
 - A figure that was typed into a sheet counts as measured on the day of the import, each time that it's imported.
 
 **The board**

@@ -79,6 +79,7 @@ fn import_rows(edit shop: Workshop, edit row: csv.Reader) {
 
     tire = read_tire(row, shop)
     if shop.tires.get(serial) is some(known) {
+      if clash(tire, known) is some(reason) { fail bad(row, "{serial} is {reason}") }
       diameter: Diameter? = if is_as_exported(row, "diameter") {
         none
       } else {
@@ -93,6 +94,19 @@ fn import_rows(edit shop: Workshop, edit row: csv.Reader) {
       shop.add_tire(serial, tire, place) catch _ { fail bad(row, "that position is taken") }
     }
   }
+}
+
+// Another size or type most likely means that the serial was mistyped.
+fn clash(listed: Tire, known: Tire) -> Text? {
+  claim (result is none) == (listed.size == known.size and listed.kind == known.kind)
+
+  differing = [(listed.size.label, known.size.label), (listed.kind.label, known.kind.label)].filter(
+    ((theirs, ours)) => theirs != ours
+  )
+  if differing.is_empty() { return none }
+  in_sheet = differing.map(labels => Text(labels.0)).join(" ")
+  on_board = differing.map(labels => Text(labels.1)).join(" ")
+  "{in_sheet} in the sheet, but {on_board} on the board"
 }
 
 // Such a figure isn't a new measurement, and the tire may have worn or been measured since.

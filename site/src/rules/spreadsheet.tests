@@ -72,6 +72,9 @@ test "an export that comes back later changes just the figures that were edited 
   var wanted = copy shop.tires
   for edit row in rows[1..] {
     edit tire = wanted.get(row[0]) else continue
+
+    // A size or a type that has since been corrected would refuse the sheet.
+    (row[1], row[2]) = (tire.size.label, tire.kind.label)
     if dice.one_in(3) {
       tire.enter_diameter(3000 + dice.below(100), shop.day)
       row[3] = "{tire.entered_diameter}"
