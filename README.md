@@ -29,6 +29,7 @@ It's written in Stet, whose pages are experimental, and has been tried only in C
 **Sheets**
 
 - If a row gives a known serial another size or type, nothing is imported. The message names the line, the serial and both values.
+- If only a row's place differs from where the tire really is, its figures are taken and the tire stays. A message names those serials, or the first ten and how many more, until it's dismissed. A blank place means the rack, as it does for a new tire.
 - A figure that was typed into a sheet counts as measured on the day of the import, each time that it's imported.
 
 **The board**

@@ -5,6 +5,7 @@ import widgets/dialog
 import widgets/toasts
 import ./rules/example { example_workshop }
 import ./rules/spreadsheet { export_tires, with_imported }
+import ./rules/tire { Serial }
 import ./rules/workshop { Workshop, read_backup }
 import ./screens
 import ./store
@@ -38,17 +39,27 @@ pub action import_sheet(file: File) {
     return
   }
 
-  var outcome = ""
+  var outcome = "", listed_elsewhere = List<Serial>()
   problem = screens.save_and_close(shop => {
     imported = with_imported(shop, text)
-    outcome = import_summary(shop, imported)
-    shop = imported
+    outcome = import_summary(shop, imported.shop)
+    (shop, listed_elsewhere) = (imported.shop, imported.listed_elsewhere)
   }) catch error {
     toasts.show("Nothing was imported. {error.message}", kind: :error, duration: 0s)
     return
   }
 
-  if problem is none { toasts.show(outcome, kind: :success) }
+  if problem is not none { return }
+  toasts.show(outcome, kind: :success)
+  if not listed_elsewhere.is_empty() {
+    toasts.show(elsewhere_text(listed_elsewhere), kind: :warning, duration: 0s)
+  }
+}
+
+fn elsewhere_text(serials: [Serial]) -> Text {
+  named = min(serials.size, 10)
+  more: Text = if serials.size > named { " and {serials.size - named} more" } else { "" }
+  "Listed in another place in the sheet, and not moved: {serials[..named].join(", ")}{more}."
 }
 
 fn import_summary(before: Workshop, after: Workshop) -> Text {

@@ -1,5 +1,5 @@
-import test_tabs { css, open_tab }
-import ./driving { choose_file, go_to, move, moving_serials, tire }
+import test_tabs { css, open_tab, wait }
+import ./driving { choose_file, go_to, move, moving_serials, serial_on, tire }
 import ./rules/samples { a_tire, a_workshop, on }
 
 with test_tabs
@@ -116,4 +116,23 @@ test "a row that gives a known serial another type doesn't overwrite that tire" 
   expect tab.is_visible(
     "Nothing was imported. Line 2: K7A2041 is Heat-resistant in the sheet, but Standard on the board."
   )
+}
+
+test "a tire that's listed in another place takes its figures, and is named until that's dismissed" {
+  tab = open_tab("/")
+  choose_file(tab, "Spreadsheet", "{headings}\nK7A2041,59/80R63,Standard,3940,52,,HT-101,2")
+  expect tab.texts(tire("K7A2041")) == ["K7A2041 Ø3940 52 mm STD"]
+    and serial_on(tab, 1, 1) == "K7A2041"
+  message = "Listed in another place in the sheet, and not moved: K7A2041."
+  wait(10m)
+  expect tab.is_visible(message)
+  tab.click("Dismiss")
+  wait(1s)
+  expect not tab.is_visible(message)
+}
+
+test "only the first ten tires that are listed in another place are named" {
+  (count, ending) = each((10, "S10."), (11, "S10 and 1 more."))
+  serials: List<Serial> = List.filled_by(count, index => "S{index + 1}")
+  expect elsewhere_text(serials).ends_with(": S1, S2, S3, S4, S5, S6, S7, S8, S9, {ending}")
 }

@@ -49,8 +49,11 @@ pub fn export_tires(shop: Workshop) -> Text {
 
 pub data BadSheet { message: Text }
 
+// `listed_elsewhere` has the known tires whose rows give another place than where they really are.
+pub data Imported { shop: Workshop, listed_elsewhere: List<Serial> }
+
 // Returns the workshop with every row taken in, or fails at the first row that can't be.
-pub fn with_imported(take shop: Workshop, text: Str) -> Workshop fails BadSheet {
+pub fn with_imported(take shop: Workshop, text: Str) -> Imported fails BadSheet {
   {
     var row = csv.named_reader(text, csv.guess_separator(text))
     row.rename_columns(name => name.trim().lower_ascii())
@@ -60,16 +63,14 @@ pub fn with_imported(take shop: Workshop, text: Str) -> Workshop fails BadSheet 
       }
     }
 
-    import_rows(edit shop, edit row)
+    import_rows(shop, edit row)
   } catch csv.ParseError(error) {
     fail BadSheet { message: "Line {error.line} isn't valid CSV." }
   }
-
-  shop
 }
 
-fn import_rows(edit shop: Workshop, edit row: csv.Reader) {
-  var seen = Set<Serial>()
+fn import_rows(take shop: Workshop, edit row: csv.Reader) -> Imported {
+  var seen = Set<Serial>(), listed_elsewhere = List<Serial>()
   while row.next() {
     if row.row.all(text => text.is_blank()) { continue }
     serial = read_serial(cell(row, "serial"))
@@ -89,11 +90,14 @@ fn import_rows(edit shop: Workshop, edit row: csv.Reader) {
       depth: Depth? = if is_as_exported(row, "tread") { none } else { tire.tread_mm() }
       updated = with_repairs(remeasured(known, diameter, depth, shop.day), tire.repairs)
       shop.update_tire(serial, updated) catch _ { panic("the tire was just found") }
+      if not is_listed_at(row, shop, shop.current_place(serial)) { listed_elsewhere.push(serial) }
     } else {
       place = read_place(row, edit shop, tire.size)
       shop.add_tire(serial, tire, place) catch _ { fail bad(row, "that position is taken") }
     }
   }
+
+  Imported { shop, listed_elsewhere }
 }
 
 // Another size or type most likely means that the serial was mistyped.
@@ -176,13 +180,24 @@ fn whole_number(row: csv.Reader, column: Str) -> Int {
   cell(row, column).to_int() else fail bad(row, "the {column} must be a whole number")
 }
 
+fn place_off_trucks(row: csv.Reader) -> Place? {
+  match (cell(row, "truck")[..], cell(row, "position").lower_ascii()[..]) {
+    ("", "" | "rack") => :rack
+    ("", "scrap") => :scrap
+    else => none
+  }
+}
+
+// A place that doesn't exist is just another place, since the tire won't be moved there.
+fn is_listed_at(row: csv.Reader, shop: Workshop, place: Place) -> Bool {
+  wheel = place.as_wheel() else return place_off_trucks(row) == place
+  unicode.name_key(cell(row, "truck")) == unicode.name_key(shop.trucks[wheel.truck].name)
+    and cell(row, "position").to_int() == wheel.position.number
+}
+
 // A truck that the board doesn't have yet is added, and takes the size of its first tire.
 fn read_place(row: csv.Reader, edit shop: Workshop, size: TireSize) -> Place {
-  match (cell(row, "truck")[..], cell(row, "position").lower_ascii()[..]) {
-    ("", "" | "rack") => return :rack
-    ("", "scrap") => return :scrap
-    else => {}
-  }
+  if place_off_trucks(row) is some(place) { return place }
 
   name =
     TruckName.of(cell(row, "truck")) else fail bad(row, "a truck's name has 1 to 20 characters")

@@ -8,18 +8,18 @@ fn sheet(rows: Str) -> Text {
 
 test "an exported fleet reads back into an empty board" {
   shop = example_workshop(march(1))
-  copied = with_imported(Workshop(march(1)), export_tires(shop))
+  copied = with_imported(Workshop(march(1)), export_tires(shop)).shop
   expect copied.tires == shop.tires and copied.rotation == shop.rotation
 }
 
 test "a serial that a spreadsheet would take for a number reads back" {
   shop = a_workshop([(each("007", "-5", "1E5", "3-4"), :scrap, a_tire())])
-  expect with_imported(Workshop(march(1)), export_tires(shop)).rotation == shop.rotation
+  expect with_imported(Workshop(march(1)), export_tires(shop)).shop.rotation == shop.rotation
 }
 
 test "a known tire takes new measurements, but keeps its place and its repairs" {
   shop = a_workshop([("A", on(1, 3), a_tire(repairs: [:bead, :tread]))])
-  updated = with_imported(shop, sheet("a,40.00r57,standard,3470,66,tread tread,T2,1\n,,,,,,,"))
+  updated = with_imported(shop, sheet("a,40.00r57,standard,3470,66,tread tread,T2,1\n,,,,,,,")).shop
   expect updated.tires["A"] == a_tire(diameter: 3470, tread: 66, repairs: [:bead, :tread, :tread])
   expect updated.current_place("A") == on(1, 3)
 }
@@ -27,14 +27,14 @@ test "a known tire takes new measurements, but keeps its place and its repairs" 
 test "a sheet's new repair calls off the tire's move to the front" {
   var shop = a_workshop([("A", :rack, a_tire())])
   shop.plan_move("A", on(1, 1))
-  expect with_imported(shop, sheet("A,40.00R57,Standard,3500,80,Bead,,")).planned_place("A")
+  expect with_imported(shop, sheet("A,40.00R57,Standard,3500,80,Bead,,")).shop.planned_place("A")
     == :rack
 }
 
 test "importing a board's own export keeps its rules, its plan and its card" (seed: u32) {
   var dice = Dice(seed)
   shop = dice.busy_workshop()
-  expect with_imported(shop, export_tires(shop)) == shop
+  expect with_imported(shop, export_tires(shop)) == Imported { shop, listed_elsewhere: [] }
 }
 
 test "a bad row is named by its line" {
@@ -88,7 +88,7 @@ test "an export that comes back later changes just the figures that were edited 
 
   // A deleted tire's row would add it again.
   rows.retain(row => row[0] == "Serial" or shop.tires.has(row[0]))
-  for serial, tire in with_imported(shop, rows.map(row => row.join(",")).join("\n")).tires {
+  for serial, tire in with_imported(shop, rows.map(row => row.join(",")).join("\n")).shop.tires {
     expect tire == Tire { ..wanted[serial], repairs: tire.repairs }
   }
 }
@@ -97,16 +97,16 @@ test "a truck's name is the same with a no-break space after it, or its accent t
   var shop = a_workshop([])
   id = shop.add_truck(a_truck(name: "Camión 7"))
   name = each("Camión 7\u{a0}", "Camio\u{301}n 7")
-  imported = with_imported(shop, sheet("A,40.00R57,Standard,3500,80,,{name},1"))
+  imported = with_imported(shop, sheet("A,40.00R57,Standard,3500,80,,{name},1")).shop
   expect imported.current_place("A") == on(id, 1)
 }
 
 test "a sheet's diameter is taken as typed, even if it's the same as before and the depth isn't" {
   shop = a_workshop([("A", :rack, a_tire())]).as_of(march(9))
   diameter = each(3500, 3490)
-  tire = with_imported(shop, sheet("A,40.00R57,Standard,{diameter},75,,,")).tires["A"]
+  tire = with_imported(shop, sheet("A,40.00R57,Standard,{diameter},75,,,")).shop.tires["A"]
   expect tire == Tire { ..a_tire(diameter: diameter, tread: 75), measured_on: march(9) }
-  expect with_imported(shop, sheet("A,40.00R57,Standard,3500,80,,,")) == shop
+  expect with_imported(shop, sheet("A,40.00R57,Standard,3500,80,,,")).shop == shop
 }
 
 test "a sheet is refused exactly when a row describes another tire than its serial's" (seed: u32) {
@@ -136,4 +136,26 @@ test "a sheet is refused exactly when a row describes another tire than its seri
   }
 
   expect known.size == meant.size and known.kind == meant.kind
+}
+
+test "a known tire is named if its row's place isn't where it really is, and is never moved" {
+  places = [on(1, 3), Place.rack, Place.scrap]
+  place = places[each(0..places.size)]
+  var shop = a_workshop([("A", place, a_tire())])
+  shop.plan_move("A", on(2, 3))
+  (cells, meant): (Str, Place?) = each(
+    (" t1 , 3", some(on(1, 3))),
+    ("T1,4", some(on(1, 4))),
+    ("T2,3", some(on(2, 3))),
+    (",", some(Place.rack)),
+    (",Rack", some(Place.rack)),
+    (",scrap", some(Place.scrap)),
+    ("T9,3", none),
+    ("T1,7", none),
+    ("T1,rack", none),
+  )
+  imported = with_imported(shop, sheet("A,40.00R57,Standard,3470,66,,{cells}"))
+  expect imported.listed_elsewhere.has("A") == (meant != place)
+  expect imported.shop.tires["A"] == a_tire(diameter: 3470, tread: 66)
+  expect imported.shop.rotation == shop.rotation and imported.shop.trucks == shop.trucks
 }

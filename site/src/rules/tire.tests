@@ -43,7 +43,7 @@ fn measure_some(edit shop: Workshop, edit fleet: Map<Serial, RealTire>, edit dic
     }
   }
 
-  shop = with_imported(shop, rows.map(row => row.join(",")).join("\n"))
+  shop = with_imported(shop, rows.map(row => row.join(",")).join("\n")).shop
 }
 
 test "diameters and gaps are what a tape would read, after any wear and measuring" (seed: u32) {

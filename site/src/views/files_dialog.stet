@@ -10,7 +10,7 @@ pub view FilesDialog() {
       <h2>"Files"</h2>
       <Group
         title="Spreadsheet"
-        hint="Export one to see the columns. An import adds new tires and their trucks. A tire that's already here takes the sheet's diameter, tread and new repairs, and stays where it is. A figure that still equals its “when exported” column is skipped."
+        hint="Export one to see the columns. An import adds new tires and their trucks. A tire that's already here takes the sheet's diameter, tread and new repairs, and stays where it is. If its size or type differs, nothing is imported. A figure that still equals its “when exported” column is skipped."
       >
         <button on.click={files.export_sheet()}>"Export CSV"</button>
         <FileButton
