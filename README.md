@@ -23,7 +23,7 @@ It's written in Stet, whose pages are experimental, and has been tried only in C
 - A card is headed "Draft" until Print is pressed, which gives it the next number. Signing off, printing again, reloading and any change that leaves its steps alone keep that number.
 - Any change to a printed card's steps or their numbering makes it a draft again. If it had steps left, every screen warns that it's out of date, until that's dismissed or a card is printed. The next printed card says which one it replaces.
 - If Undo brings back the steps of the last printed card, it has its number again, and the warning goes.
-- In one browser, no number is given out twice.
+- In one browser, no number is given out twice. The numbers belong to the browser, and aren't in a backup.
 - Sign-off records what was done, so it takes an inner and an outer tire in either order. If that leaves an outer tire in the way, the inner one's line says so.
 
 **Sheets**
@@ -43,7 +43,7 @@ It's written in Stet, whose pages are experimental, and has been tried only in C
 1. Set the workshop's tolerance, tread limits and wear rates in **Site rules**. The defaults are only examples.
 2. Add trucks, and click a bare wheel or **Add tire** to enter tires. For a whole fleet, import a CSV from **Files**.
 3. Drag tires among the trucks, the spare rack and the scrap bay. While you hold one, each wheel says how it would do there. Without a mouse, open a tire and choose **Move…**. **Suggest swaps** adds moves that mend what's flagged.
-4. Print the **Job card**. A move is only a plan, and its tire is blue, until its steps are signed off. Changing the plan starts a new card, so print it again.
+4. Print the **Job card**. A move is only a plan, and its tire is blue, until its steps are signed off. Changing the plan makes the card a draft, so take the old one back and print again.
 5. **Tire life** lists when each tire wears out, and how many to order for each month.
 
 The last 100 changes can be undone until you leave the page or another tab saves. The board is kept only in this browser, so save a backup from **Files**.
@@ -88,7 +88,10 @@ The tests of cards, hints and suggestions draw workshops from rules/drawn.tests,
 - Fitted tires lose tread each day, by the axle's rate and the truck's hours, until a new depth is entered.
 - Suggest swaps mends faults. It doesn't replace a tire just because it's due soon. With 200 mismatched pairs that it can't mend, it holds up the page for about five seconds.
 - An export repeats each diameter and tread in two "when exported" columns. For a tire that's already here, an import skips a figure that still equals its copy. Delete those columns to take every figure, as from another browser's export.
-- A tab that has missed another's save refuses its next edit, shows the newer board, and asks you to try again.
+- A step is its tire and its two places, so renaming a truck that's on a printed card puts the card out of date. The notes under the steps and the list of faults can change without that.
+- Redo brings a card's number back as Undo does. Planning the same steps again by hand makes a new draft. A card whose warning was dismissed is still named as replaced.
+- If the browser can't save a card's number, the card is printed as a draft, and the page says so. The browser's own print command gives no number.
+- A tab that has missed another's save refuses its next edit or Print, shows the newer board, and asks you to try again.
 - A board that's dated later than the computer's date counts no wear, and says so.
 - If two tabs edit one tire's repairs, the new repairs from both are kept.
 - A serial can't be edited. Delete the tire and enter it again.

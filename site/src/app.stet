@@ -47,6 +47,7 @@ view Page() {
         </p>
       }
       if store.is_dated_ahead { <DateWarning/> }
+      if store.outdated_number is some(number) { <CardWarning number={number}/> }
       <tabs.Panel id="screens">
         match screens.screen {
           :board => <Board/>
@@ -83,6 +84,13 @@ view DateWarning() {
         "Use today's date"
       </button>
     </span>
+  </p>
+}
+
+view CardWarning(number: Int) {
+  <p class="alert danger" role="alert">
+    <span>"Card {number} is out of date. Take it back from the fitters."</span>
+    <button class="link end screen-only" on.click={store.dismiss_warning(number)}>"Dismiss"</button>
   </p>
 }
 

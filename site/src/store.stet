@@ -1,10 +1,11 @@
 // The workshop that the page shows, which is saved in the browser. Every change to it goes through
-// `change`, and is one step for Undo.
+// `change`, and is one step for Undo. The log of printed cards is saved beside it, and is never undone.
 import locale
 import storage
 import time
 import extra/undo { History }
 import widgets/toasts
+import ./rules/card_log { CardLog, card_for }
 import ./rules/example { example_workshop }
 import ./rules/workshop { Workshop }
 
@@ -19,9 +20,14 @@ live saved = storage.slot(
   on.outside_change: follow_other_tab(),
 )
 
+live card_log = storage.slot("cards", CardLog(), area: :unsent)
+
 pub live shop = @saved.value.as_of(@today)
 pub live card = @shop.rotation.card()
 pub live steps_left = @card.count(step => @shop.rotation.progress(step) != :done)
+live named_card = card_for(@shop, @card)
+pub live printout = @card_log.value.printout_of(@named_card)
+pub live outdated_number = @card_log.value.warning(@named_card)
 pub live is_untouched = @saved.found is none
 pub live is_unreadable = @saved.is_unreadable
 pub live is_dated_ahead = @shop.day > @today
@@ -68,18 +74,18 @@ pub fn change<E>(make_change: fn(edit Workshop) fails E) -> ignorable Bool fails
 
 pub fn undo() {
   var earlier = copy @shop
-  if @history.undo(edit earlier) { _ = save(earlier) }
+  if @history.undo(edit earlier) { _ = save(earlier, is_from_history: true) }
 }
 
 pub fn redo() {
   var later = copy @shop
-  if @history.redo(edit later) { _ = save(later) }
+  if @history.redo(edit later) { _ = save(later, is_from_history: true) }
 }
 
 // A tab that was frozen can have missed another's save. It mustn't write over that, nor apply an
 // edit such as Sign off all to a plan that nobody here has seen.
-fn save(next: Workshop) -> Bool {
-  shown = copy @saved.value
+fn save(next: Workshop, is_from_history: Bool = false) -> Bool {
+  (shown, before) = (copy @saved.value, copy @named_card)
   is_saved = @saved.change(newest => {
     if newest != shown { return false }
     newest = copy next
@@ -87,9 +93,49 @@ fn save(next: Workshop) -> Bool {
   })
 
   if not is_saved {
-    @history.clear()
-    toasts.show("Another tab has changed the board. Check it, and try again.", kind: :warning)
+    report_missed_save()
+    return false
   }
 
-  is_saved
+  after = copy @named_card
+  @card_log.change(log => {
+    // The log can be behind, as when the board couldn't be read.
+    log.follow(before)
+    if is_from_history and after.steps != before.steps { log.restore(after) }
+    log.follow(after)
+  })
+
+  true
 }
+
+fn report_missed_save() {
+  @history.clear()
+  toasts.show("Another tab has changed the board. Check it, and try again.", kind: :warning)
+}
+
+// Numbers the card, unless it has a number. Returns false, and says why, if another tab has changed
+// the board, since the card that this one showed may have been called off.
+pub fn number_card() -> Bool {
+  (shown, wanted) = (copy @saved.value, copy @named_card)
+  @saved.read_again()
+  if @saved.value != shown {
+    report_missed_save()
+    return false
+  }
+
+  earlier = @card_log.change(log => {
+    was = copy log
+    log.print(wanted)
+    was
+  })
+
+  // A number that isn't saved could be given out again after a reload.
+  if @card_log.has_failed and earlier.printout_of(wanted) is none {
+    @card_log.set(earlier)
+    toasts.show("This browser couldn't save a number for the card, so it stays a draft.", kind: :warning)
+  }
+
+  true
+}
+
+pub fn dismiss_warning(number: Int) { @card_log.change(log => log.dismiss(number)) }

@@ -6,6 +6,8 @@
 
 header { display: flex; flex-wrap: wrap; align-items: center; justify-content: space-between; gap: 0.75rem }
 .job-card header h2 { font-size: 1.6rem }
+.kind { font-size: 0.8rem; font-weight: 700; letter-spacing: 0.06em; text-transform: uppercase }
+.job-card .replaces { color: var(--bad); font-weight: 700 }
 h3 { margin: 1.5rem 0 0; padding-bottom: 0.3rem; border-bottom: 2px solid; font-size: 1.1rem; font-weight: 800 }
 ol { margin: 0; padding: 0 }
 p { margin: 0 }

@@ -29,10 +29,26 @@ pub view JobSheet() {
   </article>
 }
 
+action print_card() {
+  skip if running
+
+  if not store.number_card() { return }
+
+  // The number has to be on the page before the browser takes its copy.
+  _ = await Window.next_frame()
+  Window.print()
+}
+
 view Heading() {
   <header>
     <hgroup>
-      <h2>"Tire job card"</h2>
+      <p class="kind">"Tire job card"</p>
+      if store.printout is some(printout) {
+        <h2>"Card {printout.number}"</h2>
+        if printout.replaces is some(earlier) { <p class="replaces">"Replaces card {earlier}"</p> }
+      } else {
+        <h2>"Draft"</h2>
+      }
       <p>
         "{locale.date(store.shop.day)} · {store.card.size - store.steps_left} of {store.card.size.with_noun("step", "steps")} done"
       </p>
@@ -40,7 +56,7 @@ view Heading() {
     <div class="row screen-only">
       if store.steps_left > 0 {
         <button on.click={store.change(shop => shop.sign_off_all())}>"Sign off all"</button>
-        <button class="primary" on.click={Window.print()}>
+        <button class="primary" on.click={print_card()}>
           <Icon name={icons.printer}/>"Print"
         </button>
       } else {
