@@ -36,7 +36,7 @@ It's written in Stet, whose pages are experimental, and has been tried only in C
 
 - It judges the plan, so a fault leaves the board and Tire life as soon as its mend is planned, while the truck may still be running with it.
 - A long gap between visits isn't confirmed. If the computer's clock jumps ahead, the next edit saves all that wear. Once the clock is right the page warns, and can turn its date back, but the treads have to be entered again or come from a backup.
-- If the saved board can't be read, the page shows the example, and its warning downloads the saved text exactly. Once an edit has replaced it, **Files** offers the same download.
+- If the saved board can't be read, the page shows the example, and its warning downloads the saved text exactly. Once an edit has replaced it, **Files** offers the same download, and one for each earlier board that couldn't be read.
 
 ## Using it
 

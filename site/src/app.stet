@@ -7,6 +7,7 @@ import widgets/tabs
 import widgets/toasts
 import widgets/tooltips
 import ./carrying
+import ./files
 import ./screens { Overlay, Screen }
 import ./store
 import ./views/board { Board }
@@ -41,11 +42,7 @@ view Page() {
       <Tools/>
     </header>
     <main>
-      if store.is_unreadable {
-        <p class="alert danger" role="alert">
-          "The board that was saved in this browser couldn't be read, so this is the example."
-        </p>
-      }
+      if store.is_unreadable { <UnreadableWarning/> }
       if store.is_dated_ahead { <DateWarning/> }
       if store.outdated_number is some(number) { <CardWarning number={number}/> }
       <tabs.Panel id="screens">
@@ -69,6 +66,15 @@ fn run(shortcut: Shortcut) {
     :redo => store.redo()
     :let_go => carrying.let_go()
   }
+}
+
+view UnreadableWarning() {
+  <p class="alert danger" role="alert">
+    <span>
+      "The board that was saved in this browser couldn't be read, so this is the example. "
+      <button class="link screen-only" on.click={if store.unreadable_text() is some(text) { files.save_unreadable(text) }}>"Download the saved text"</button>
+    </span>
+  </p>
 }
 
 // The page can't tell whether the clock is wrong now or was wrong before, so the planner decides.

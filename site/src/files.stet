@@ -26,6 +26,8 @@ pub action open_backup(file: File) {
   await replace_board("Open this backup?", shop)
 }
 
+pub fn save_unreadable(text: Str) { Files.download(File([text], "tire-bay-unreadable.txt")) }
+
 // Excel needs the mark at the start to read the file as UTF-8.
 pub fn export_sheet() {
   Files.download(File(["\u{feff}{export_tires(store.shop)}"], "tires-{store.shop.day}.csv"))

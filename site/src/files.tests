@@ -1,4 +1,4 @@
-import test_tabs { css, open_tab, wait }
+import test_tabs { css, open_tab, role, wait }
 import ./driving { choose_file, go_to, move, moving_serials, serial_on, tire }
 import ./rules/samples { a_tire, a_workshop, on }
 
@@ -135,4 +135,40 @@ test "only the first ten tires that are listed in another place are named" {
   (count, ending) = each((10, "S10."), (11, "S10 and 1 more."))
   serials: List<Serial> = List.filled_by(count, index => "S{index + 1}")
   expect elsewhere_text(serials).ends_with(": S1, S2, S3, S4, S5, S6, S7, S8, S9, {ending}")
+}
+
+test "a saved board that can't be read is downloaded exactly, before and after an edit" {
+  set_time_limit(120s)
+  text = each(`{"day":`, "\u{feff} Camión\r\n\t\u{0}", "")
+  tab = open_tab("/")
+  tab.store(:unsent, "workshop", text)
+  tab.reload()
+  expect tab.has_text(role(:alert), "couldn't be read") and tab.count(css(".truck")) == 6
+  tab.click("Download the saved text")
+
+  move(tab, "K7G2603", 1, 1)
+  tab.reload()
+  expect tab.count(role(:alert)) == 0
+  for button in ["Files", "Download the saved text"] { tab.click(button) }
+  expect tab.downloads().map(file => file.body) == [text.bytes, text.bytes]
+}
+
+test "Files offers each board that has been unreadable" {
+  set_time_limit(120s)
+  tab = open_tab("/")
+  for text in ["first", "second"] {
+    tab.store(:unsent, "workshop", text)
+    tab.reload()
+    move(tab, "K7G2603", 1, 1)
+  }
+
+  for button in ["Files", "Download saved text 1", "Download saved text 2"] { tab.click(button) }
+  expect tab.downloads().map(file => file.text()) == ["first", "second"]
+}
+
+test "Files offers no unreadable board if there never was one" {
+  tab = open_tab("/")
+  move(tab, "K7G2603", 1, 1)
+  tab.click("Files")
+  expect tab.is_visible("Save a backup") and not tab.is_visible("Download the saved text")
 }

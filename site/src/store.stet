@@ -44,6 +44,17 @@ fn example_day() -> time.Date {
   day
 }
 
+// It's none once a save has replaced it, even one that this tab had missed.
+pub fn unreadable_text() -> Text? {
+  @saved.read_again()
+  if @is_unreadable { Storage.get(:unsent, "workshop") } else { none }
+}
+
+// The slot keeps each unreadable text that it replaces, as workshop.unread, workshop.unread.2 and so on.
+pub fn replaced_texts() -> List<Text> {
+  Storage.keys(:unsent).filter(key => key.starts_with("workshop.unread")).filter_map(key => Storage.get(:unsent, key))
+}
+
 // Undo would erase the other tab's work. That tab may also have been the first to pass midnight.
 fn follow_other_tab() {
   @history.clear()

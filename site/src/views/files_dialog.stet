@@ -3,8 +3,11 @@ import uploads { FileButton }
 import widgets/dialog
 import ../files
 import ../screens
+import ../store
 
 pub view FilesDialog() {
+  var replaced = store.replaced_texts()
+
   <dialog.Dialog aria-label="Files" on.close={screens.close()}>
     <div class="stack">
       <h2>"Files"</h2>
@@ -34,6 +37,15 @@ pub view FilesDialog() {
           "Open a backup"
         </FileButton>
       </Group>
+      if not @replaced.is_empty() {
+        <Group title="Unreadable board" hint="A board that was saved in this browser couldn't be read. Its text has been kept as it was.">
+          for index, text in @replaced key index {
+            <button on.click={files.save_unreadable(text)}>
+              if @replaced.size == 1 { "Download the saved text" } else { "Download saved text {index + 1}" }
+            </button>
+          }
+        </Group>
+      }
       <Group title="Start over" hint="Either of these replaces the whole board.">
         <button on.click={files.start_empty()}>"Empty board"</button>
         <button on.click={files.load_example()}>"Example fleet"</button>
