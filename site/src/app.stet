@@ -72,7 +72,12 @@ view UnreadableWarning() {
   <p class="alert danger" role="alert">
     <span>
       "The board that was saved in this browser couldn't be read, so this is the example. "
-      <button class="link screen-only" on.click={if store.unreadable_text() is some(text) { files.save_unreadable(text) }}>"Download the saved text"</button>
+      <button
+        class="link screen-only"
+        on.click={if store.unreadable_text() is some(text) { files.save_unreadable(text) }}
+      >
+        "Download the saved text"
+      </button>
     </span>
   </p>
 }

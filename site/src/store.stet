@@ -1,5 +1,6 @@
 // The workshop that the page shows, which is saved in the browser. Every change to it goes through
-// `change`, and is one step for Undo. The log of printed cards is saved beside it, and is never undone.
+// `change`, and is one step for Undo. The log of printed cards is saved beside it, and is never
+// undone.
 import locale
 import storage
 import time
@@ -50,9 +51,12 @@ pub fn unreadable_text() -> Text? {
   if @is_unreadable { Storage.get(:unsent, "workshop") } else { none }
 }
 
-// The slot keeps each unreadable text that it replaces, as workshop.unread, workshop.unread.2 and so on.
+// The slot keeps each unreadable text that it replaces, as workshop.unread, workshop.unread.2 and
+// so on.
 pub fn replaced_texts() -> List<Text> {
-  Storage.keys(:unsent).filter(key => key.starts_with("workshop.unread")).filter_map(key => Storage.get(:unsent, key))
+  Storage.keys(:unsent)
+    .filter(key => key.starts_with("workshop.unread"))
+    .filter_map(key => Storage.get(:unsent, key))
 }
 
 // Undo would erase the other tab's work. That tab may also have been the first to pass midnight.
@@ -143,7 +147,10 @@ pub fn number_card() -> Bool {
   // A number that isn't saved could be given out again after a reload.
   if @card_log.has_failed and earlier.printout_of(wanted) is none {
     @card_log.set(earlier)
-    toasts.show("This browser couldn't save a number for the card, so it stays a draft.", kind: :warning)
+    toasts.show(
+      "This browser couldn't save a number for the card, so it stays a draft.",
+      kind: :warning,
+    )
   }
 
   true

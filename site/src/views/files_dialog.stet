@@ -38,10 +38,17 @@ pub view FilesDialog() {
         </FileButton>
       </Group>
       if not @replaced.is_empty() {
-        <Group title="Unreadable board" hint="A board that was saved in this browser couldn't be read. Its text has been kept as it was.">
+        <Group
+          title="Unreadable board"
+          hint="A board that was saved in this browser couldn't be read. Its text has been kept as it was."
+        >
           for index, text in @replaced key index {
             <button on.click={files.save_unreadable(text)}>
-              if @replaced.size == 1 { "Download the saved text" } else { "Download saved text {index + 1}" }
+              if @replaced.size == 1 {
+                "Download the saved text"
+              } else {
+                "Download saved text {index + 1}"
+              }
             </button>
           }
         </Group>
