@@ -8,6 +8,10 @@ It's written in Stet, whose pages are experimental, and has been tried only in C
     stet test
     stet prove
 
+## A question for the owner
+
+**Should a pair's gap stop at the diameter's limits too?** A diameter stays within 1,000 to 5,000 mm, and wear must never change a pair's gap. Those clash once a tire reaches a limit, so the gap goes by exact wear alone. Two tires that both show 1,000 mm can then be flagged as 30 mm apart. No tire of a listed size is really near either limit.
+
 ## The owner's rules
 
 **Diameters**
@@ -55,10 +59,13 @@ These are proved, in the files that are named:
 - **Each serial number is in exactly one place,** both today and in the plan, and no wheel has two tires. A serial that's already there can't be added again. Adding or deleting a tire leaves the others alone, no other edit gains or loses one, and planning never changes where a tire really is. (layout, workshop)
 - **A job card removes a tire before fitting it elsewhere,** and clears a wheel before fitting another tire to it. That holds for the steps that are left, from where the tires really are, whatever has been signed off or changed. The first step that's left can always be done, and none is left exactly when every tire is at its planned place. A single fitting can't be signed off while its tire is on a wheel, or its wheel is taken. Grouping the steps by truck keeps them all, in order. (job_card, rotation, instructions)
 - **A repaired tire is never suggested for the front when site rules forbid it,** by Suggest swaps or in a wheel's list of spares. However a plan was made, no step that's left on its card fits such a tire to the front. (suggest, workshop)
-- **Pairs are judged against the workshop's own tolerance.** Two tires that are planned side by side are listed as mismatched exactly when their diameters differ by more than it, or their types differ and the site forbids that. The same judgment is behind the hint under a held tire, a wheel's list of spares, and each pair that Suggest swaps makes. No other edit changes the rules that the site has set. (site_rules, findings, suggest, workshop)
+- **Pairs are judged against the workshop's own tolerance.** Two tires that are planned side by side are listed as mismatched exactly when the rounded gap between their diameters today is more than it, or their types differ and the site forbids that. The same judgment is behind the hint under a held tire, a wheel's list of spares, and each pair that Suggest swaps makes. No other edit changes the rules that the site has set. (site_rules, findings, suggest, workshop)
+- **A diameter is the one last entered, less twice the tread lost since,** rounded and within its limits. All the tread that time or a new depth takes is counted, except for a depth on the diameter's own day. How much a day takes is only tested. (tire, workshop)
+- **Wear alone never changes the gap between two tires that run side by side,** while both have tread. (workshop)
+- **The log of cards never puts one number on two lists of steps.** Printing a draft takes the next number, and printing again keeps it. If a numbered card has steps left, any other steps bring its warning, and a card that's printed during a warning names the one that it replaces. Telling the log of each change, and saving it, are only tested. (card_log)
 - A wheel is listed as a fault exactly when it's bare, or its tire is the wrong size, down to the site's limit for that axle, or a repaired one on a forbidden front. (findings)
 - Suggest swaps comes to an end, and gives no wheel a new fault and no pair a new mismatch. Each wheel that it changes gets a tire that's fit for it and matches its mate. (suggest)
-- **Only editing a tire changes its record,** by its form or a sheet, apart from the tread that a fitted tire loses with time. So nothing else erases a repair or alters a diameter. Deleting a truck moves only its own tires, to the rack, and Sign off all leaves every tire at its planned place. (workshop)
+- **Only editing a tire changes its record,** by its form or a sheet, apart from the tread and diameter that a fitted tire loses with time. So nothing else erases a repair or alters an entered diameter. Deleting a truck moves only its own tires, to the rack, and Sign off all leaves every tire at its planned place. (workshop)
 - The count of days to a tread limit ends on the first day that steady wear reaches it. (wear)
 
 The proofs are about those files' functions, for calls that don't panic. They stop short of the views and forms, so they don't say that the page passes the right values, or shows the answers.
@@ -67,14 +74,15 @@ A saved board or a backup is **checked as it's read.** It's refused if a tire ha
 
 These are only tested:
 
-- All that the page draws and does, including dragging, forms, undo, saving, two tabs at once, and a fleet of a hundred trucks. The hints, the spares, the job card's reminder and the other screens are read back under rules that aren't the defaults. The printed layout was only looked at.
+- All that the page draws and does, including dragging, forms, undo, saving, two tabs at once, and a fleet of a hundred trucks. The hints, the spares, the job card's reminder and the other screens are read back under rules that aren't the defaults. The printed layout was only looked at, and that the number is on the page before the print dialog opens was only tried by hand.
 - That no edit is saved over another tab's work that this tab has missed, and that each is made on the day that it's saved. Both are tried for every kind of edit in edits.tests, so add a new kind there.
 - That working out a card or a suggestion never panics.
 - A card's order of trucks and of inner and outer tires, its wording, and that it repeats no step.
 - That Suggest swaps mends anything, and leaves sound wheels and pairs alone. A plain model checks that it misses no mend of the kinds that it tries: one spare, two spares, or a trade between mismatched pairs. The search is greedy, so a planner may do better.
 - That a hint is what the truck shows after the drop, and which tires are due soon, and so aren't offered as spares.
 - The wear for each day, adding a front tire's rear life to its front life, and the dates and monthly counts.
-- Reading spreadsheets and backups, skipping the figures that weren't edited in an export, recording repairs, and treating "ab 1" and "AB1" as one serial.
+- Card numbers across Undo, backups, reloads, tabs and a full browser, and that a finished card brings no warning. A plain model follows the paper through drawn edits.
+- Reading spreadsheets and backups, refusing a row of another size or type, naming the tires that are listed elsewhere, downloading an unreadable board, skipping the figures that weren't edited in an export, recording repairs, and treating "ab 1" and "AB1" as one serial.
 
 The tests of cards, hints and suggestions draw workshops from rules/drawn.tests, with varied rules, two tire sizes, and a plan that's partly signed off.
 
@@ -88,9 +96,10 @@ The tests of cards, hints and suggestions draw workshops from rules/drawn.tests,
 - Fitted tires lose tread each day, by the axle's rate and the truck's hours, until a new depth is entered.
 - Suggest swaps mends faults. It doesn't replace a tire just because it's due soon. With 200 mismatched pairs that it can't mend, it holds up the page for about five seconds.
 - An export repeats each diameter and tread in two "when exported" columns. For a tire that's already here, an import skips a figure that still equals its copy. Delete those columns to take every figure, as from another browser's export.
-- A step is its tire and its two places, so renaming a truck that's on a printed card puts the card out of date. The notes under the steps and the list of faults can change without that.
+- A step is its tire and its two places, so renaming a truck that's on a printed card puts the card out of date. The notes under the steps and the list of faults can change without that. Deleting a truck or a tire can renumber the steps even if it isn't on the card, and that counts as a change.
 - Redo brings a card's number back as Undo does. Planning the same steps again by hand makes a new draft. A card whose warning was dismissed is still named as replaced.
 - If the browser can't save a card's number, the card is printed as a draft, and the page says so. The browser's own print command gives no number.
+- A diameter that's typed into a sheet beside a new depth is taken as it stands, even if it's the same as before.
 - A tab that has missed another's save refuses its next edit or Print, shows the newer board, and asks you to try again.
 - A board that's dated later than the computer's date counts no wear, and says so.
 - If two tabs edit one tire's repairs, the new repairs from both are kept.

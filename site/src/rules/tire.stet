@@ -76,7 +76,12 @@ fn nearest_mm(microns: Int) -> Int {
 // Tread goes from both the top and the bottom.
 fn Tire.exact_diameter(self) -> Int { @entered_diameter * microns_per_mm - 2 * @tread_lost }
 
-pub fn Tire.diameter(self) -> Diameter { nearest_mm(@exact_diameter()).clamp(1000, 5000) }
+pub fn Tire.diameter(self) -> Diameter {
+  spec exact = (@entered_diameter * 1000 - 2 * @tread_lost).clamp(1_000_000, 5_000_000)
+  claim result * 1000 - 500 <= exact < result * 1000 + 500
+
+  nearest_mm(@exact_diameter()).clamp(1000, 5000)
+}
 
 // This isn't the difference between the two `diameter`s. Those round on different days, and stop at
 // their limits, so it would change for tires that wear together.

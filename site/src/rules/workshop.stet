@@ -38,7 +38,7 @@ pub type Workshop {
   claim every method except [add_tire, delete_tire] {
     every serial: Serial { @tires.has(serial) == (old @tires).has(serial) }
   }
-  // What the planner entered about a tire stays as it is. Only its tread changes, as it wears.
+  // What the planner entered about a tire stays as it is. Only its wear changes with time.
   claim every method except [add_tire, update_tire, delete_tire, catch_up] {
     identical(@tires, old @tires)
   }
