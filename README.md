@@ -8,19 +8,32 @@ It's written in Stet, whose pages are experimental, and has been tried only in C
     stet test
     stet prove
 
-## A question for the owner
-
-**Should a pair's gap stop at the diameter's limits too?** A diameter stays within 1,000 to 5,000 mm, and wear must never change a pair's gap. Those clash once a tire reaches a limit, so the gap goes by exact wear alone. Two tires that both show 1,000 mm can then be flagged as 30 mm apart. No tire of a listed size is really near either limit.
-
 ## The owner's rules
 
-**Diameters**
+**Readings**
 
-- A tire's diameter is the one last entered, less twice the tread that it has lost since, by daily wear or by a newly entered depth. A higher depth gives diameter back. It stays within 1,000 to 5,000 mm.
-- A depth that's entered on the same day as the diameter leaves the diameter alone. A figure that's left as the form or an export showed it isn't a new entry.
+- A reading is a date with a depth, a diameter or both. A tire keeps one for each date, and entering that date again replaces only the figures given. The date is today or up to 1,000 days earlier.
+- A new tire's figures, and those that Edit or the tire sheet changes, are a reading dated today. A figure that's left as the form or an export showed it isn't a new entry.
+- **Inspect** takes one date, and figures for the tires that are really on a truck. Blanks are skipped, a typed figure counts even if it equals the estimate, and saving is one step for Undo.
+- A tire's details list its readings, newest first. One can be added there, and any can be deleted but its only one with both figures.
+- Readings of different dates give the same figures, in whatever order and on whatever day they're entered. Adding and then deleting a reading on a new date leaves the figures as they were.
+- A board or a backup from before there were readings opens with the same figures as it had, which count as a reading on its saved day.
+
+**Rates**
+
+- A stay is a tire's time on one wheel, from its fitting's sign-off to its removal's, including both dates. Each night adds the truck's daily hours. Before the board knew a tire, it counts as having run as first recorded. Changing a truck's hours or the site's rates affects only later days.
+- A stay has a measured rate when its earliest and latest depths are at least 500 hours apart, and the latest is lower. That's the tread lost between them per 1,000 hours, rounded to a whole millimeter, halves up, and kept within 1 to 200. Otherwise the stay uses the site's rate.
+- Tread on any day is the latest depth up to then, less the wear since, at each stay's rate.
+- Dates, flags, hints, suggestions and the chart use the measured rate on the wheel where the tire really is. They use the site's rate for any other wheel, including a front tire's later life at the rear.
+- Planning or signing off a move never changes a tire's readings, or its tread and diameter that day.
+
+**Diameters and pairs**
+
+- A tire's diameter is the latest dated one, less twice the tread that it has lost since that date. A higher depth gives diameter back. It's shown within 1,000 to 5,000 mm.
 - Diameters and gaps are worked out from exact wear, and each is then rounded to the nearest millimeter, halves up. A pair is judged by its rounded gap, so that can be a millimeter more or less than its tiles differ by.
+- The gap goes on by exact wear at the diameter's limits. So two tires that both show 1,000 mm can be flagged as 30 mm apart.
 - Everything uses today's diameter. A tire's details also give the last entered one, with its date, and the job card tells fitters to check each new pair.
-- A board or a backup from before diameters shrank opens with them as of its saved day, and they shrink from there.
+- Wear keeps a pair's gap only while both tires have the same rate. If a matched pair in the plan will exceed the tolerance within the notice days, before either tire wears out, its truck warns of that. It counts as due soon. It isn't a fault, and Suggest swaps leaves it alone.
 
 **Job cards**
 
@@ -35,6 +48,7 @@ It's written in Stet, whose pages are experimental, and has been tried only in C
 - If a row gives a known serial another size or type, nothing is imported. The message names the line, the serial and both values.
 - If only a row's place differs from where the tire really is, its figures are taken and the tire stays. A message names those serials, or the first ten and how many more, until it's dismissed. A blank place means the rack, as it does for a new tire.
 - A figure that was typed into a sheet counts as measured on the day of the import, each time that it's imported.
+- **Import readings** takes the columns Serial, Date (as 2027-03-26), Tread and, optionally, Diameter. An unknown serial, a bad date or figure, or a serial twice on one date refuses the whole sheet, and the message names the line.
 
 **The board**
 
