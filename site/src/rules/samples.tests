@@ -1,6 +1,7 @@
 // Plain tires and trucks for the tests of the rules.
 import time
 import ./layout { Place }
+import ./reading { Reading }
 import ./tire { Depth, Diameter, Repair, Tire, TireType }
 import ./truck { Position, Truck, Wheel }
 import ./workshop { Workshop }
@@ -21,6 +22,10 @@ pub fn a_tire(
     tread: tread * 1000,
     repairs,
   }
+}
+
+pub fn a_reading(depth: Depth? = none, diameter: Diameter? = none) -> Reading {
+  Reading.typed(depth, diameter) else panic("a reading has a figure")
 }
 
 pub fn a_truck(name: Str = "T1") -> Truck { Truck { name, size: :r57_40, daily_hours: 20 } }

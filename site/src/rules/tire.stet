@@ -67,7 +67,7 @@ pub fn Tire.is_repaired(self) -> Bool { not @repairs.is_empty() }
 pub fn Tire.tread_mm(self) -> Depth { @tread.ceil_div(microns_per_mm) }
 
 // Halves go up.
-fn nearest_mm(microns: Int) -> Int {
+pub fn nearest_mm(microns: Int) -> Int {
   claim result * 1000 - 500 <= microns < result * 1000 + 500
 
   (microns + microns_per_mm / 2).floor_div(microns_per_mm)
