@@ -66,3 +66,11 @@ pub fn Stay.wear(self, readings: Readings, from: DayNumber, until: DayNumber) ->
   measured = @measured_rate(readings)
   @spells.sum(spell => spell.hours(from, until) * (measured else spell.duty.site_rate))
 }
+
+// Takes back the nights after this day.
+pub fn Stay.turn_back_to(edit self, today: Date) {
+  for edit spell in @spells {
+    if spell.from is some(from) and from > today { spell.from = today }
+    if spell.until > today { spell.until = today }
+  }
+}
