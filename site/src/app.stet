@@ -87,7 +87,7 @@ view DateWarning() {
   <p class="alert danger" role="alert">
     <span>
       "This board is dated {locale.date(store.shop.day)}, which is later than this computer's date, so no wear is being counted. "
-      "If the computer is right, measure the fitted tires' treads again. "
+      "If the computer is right, use its date. Any later readings and sign-offs will be dated today. "
       <button
         class="link screen-only"
         on.click={store.change(shop => shop.turn_back_to(store.today))}

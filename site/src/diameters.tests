@@ -1,8 +1,8 @@
 // Diameters shrink with wear, wherever the page shows or judges them.
-import json
 import test_tabs { BrowserTab, css, open_tab, wait }
 import ./driving { choose_file, go_to, move, tire }
 import ./rules/example { example_workshop }
+import ./rules/older_board { older_text }
 import ./rules/samples { march }
 
 with test_tabs
@@ -64,13 +64,13 @@ test "tiles, details, the form and Tire life show today's diameter" {
 test "a board or a backup from before diameters shrank wears from its saved day" {
   set_time_limit(120s)
   saved_day = march(1).plus_days(-90) else panic("it's on the calendar")
-  text = json.encode(example_workshop(saved_day)).replace(`"tread_lost":0,`, "")
+  text = older_text(example_workshop(saved_day)).replace(`"tread_lost":0,`, "")
   expect text.contains(
     `"R6H5102":{"size":"r57_46","kind":"cut_resistant","diameter":3488,"measured_on":"2026-12-01","tread":56000,"repairs":[]}`
   )
 
-  // Wear before the saved day isn't counted, however long ago the diameter was entered.
-  (entered_on, shown) = each(("2026-12-01", "Dec 1, 2026"), ("2026-06-01", "Jun 1, 2026"))
+  // Its figures are a reading on the saved day, however long ago the diameter was entered.
+  entered_on = each("2026-12-01", "2026-06-01")
   older = text.replace(`"measured_on":"2026-12-01"`, "\"measured_on\":\"{entered_on}\"")
   tab = open_tab("/")
   if each(true, false) {
@@ -80,7 +80,7 @@ test "a board or a backup from before diameters shrank wears from its saved day"
     tab.click("Replace")
   }
 
-  expect_ninety_days_of_wear(tab, shown)
+  expect_ninety_days_of_wear(tab, "Dec 1, 2026")
 }
 
 test "a pair is flagged by its gap, on a day when its tiles are closer" {

@@ -66,7 +66,10 @@ fn elsewhere_text(serials: [Serial]) -> Text {
 
 fn import_summary(before: Workshop, after: Workshop) -> Text {
   added = after.tires.size - before.tires.size
-  updated = before.tires.count((serial, tire) => after.tires[serial] != tire)
+  updated = before.tires.count((serial, tire) => {
+    after.tires[serial] != tire or after.histories[serial] != before.histories[serial]
+  })
+
   "Added {added.with_noun("tire", "tires")}, and updated {updated}."
 }
 

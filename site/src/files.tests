@@ -94,7 +94,7 @@ test "importing an earlier export doesn't clear a tire that has since been measu
 test "a backup that's dated too late to project from isn't opened" {
   tab = open_tab("/")
   text = json.encode(a_workshop([("A", on(1, 1), a_tire())]))
-  choose_file(tab, "Backup", text.replace(`"day":"2027-03-01"`, `"day":"9999-12-30"`))
+  choose_file(tab, "Backup", text.replace("2027-03-01", "9999-12-30"))
   expect tab.is_visible("That file isn't a backup of this board, so nothing has changed.")
 }
 

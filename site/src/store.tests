@@ -58,9 +58,7 @@ test "a saved board with two tires on one wheel isn't loaded" {
 test "a tab that missed another's save doesn't erase the repair that it recorded" {
   tab = open_tab("/")
   var theirs = example_workshop(march(1))
-  var repaired = copy theirs.tires["K7G2603"]
-  repaired.repairs.push(:sidewall)
-  theirs.update_tire("K7G2603", repaired)
+  theirs.update_tire("K7G2603", :r63_59, :standard, [:sidewall])
   tab.store(:unsent, "workshop", json.encode(theirs), is_heard: false)
   tab.click("Suggest swaps")
   tab.reload()
@@ -142,10 +140,11 @@ test "every edit is made on the day that it's saved, even if the page hasn't see
   wait(40s)
   finish(tab, kind)
 
-  for serial, after in saved_board(tab).as_of(march(2)).tires {
-    known = before.tires.get(serial)
-    expect after.measured_on
-      == march(if known?.entered_diameter == after.entered_diameter { 1 } else { 2 })
+  edited = saved_board(tab).as_of(march(2))
+  for serial, after in edited.tires {
+    taped = edited.histories[serial].last(:diameter)
+    is_known = before.histories.get(serial)?.last(:diameter).microns == taped.microns
+    expect taped.date == march(if is_known { 1 } else { 2 })
     expect after.tread == match (kind, serial[..]) {
       (:add_tire, "N1") => 70_000
       (:import_sheet, "K6C1730") => 38_000
@@ -181,4 +180,16 @@ test "a save from a tab that has passed midnight first isn't taken for a wrong d
   wait(40s)
   tab.store(:unsent, "workshop", json.encode(example_workshop(march(2))))
   expect not tab.has_text(css(".how-to"), "example") and tab.count(role(:alert)) == 0
+}
+
+test "the wear that a wrong clock added is given back, and what was measured then is dated today" {
+  var ahead = example_workshop(march(1)).as_of(Workshop(march(1)).date_in(3650))
+  ahead.measure_today("K6F1893", 50, none)
+  tab = open_tab("/")
+  tab.store(:unsent, "workshop", json.encode(ahead))
+  tab.click("Use today's date")
+
+  var wanted = example_workshop(march(1))
+  wanted.measure_today("K6F1893", 50, none)
+  expect saved_board(tab) == wanted
 }

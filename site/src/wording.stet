@@ -62,4 +62,6 @@ pub table refusal_text(refusal: Refusal) -> Str {
   :wheel_taken                => "That position already has a tire, or one is planned for it."
   :banned(:wrong_size)        => "That tire is the wrong size for this truck."
   :banned(:repaired_on_front) => "Site rules keep repaired tires off the front."
+  :bad_date                   => "A reading's date must be today, or up to 1,000 days earlier."
+  :only_full_reading          => "A tire has to keep one reading with both a depth and a diameter."
 }

@@ -116,7 +116,10 @@ pub fn make_change(edit shop: Workshop, change: Change) -> Bool {
       :move(serial, place) => shop.plan_move(serial, place)
       :clear_plan => shop.clear_plan()
       :add_tire(serial, tire, place) => shop.add_tire(serial, tire, place)
-      :update_tire(serial, tire) => shop.update_tire(serial, tire)
+      :update_tire(serial, tire) => {
+        shop.update_tire(serial, tire.size, tire.kind, tire.repairs)
+        shop.measure_today(serial, tire.tread_mm(), tire.diameter())
+      }
       :delete_tire(serial) => shop.delete_tire(serial)
       :add_truck(truck) => _ = shop.add_truck(truck)
       :update_truck(id, truck) => shop.update_truck(id, truck)

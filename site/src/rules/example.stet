@@ -2,7 +2,7 @@
 // it.
 import time
 import ./layout { Place }
-import ./tire { Depth, Diameter, Repair, Tire, TireSize, TireType, microns_per_mm }
+import ./tire { Depth, Diameter, Repair, Tire, TireSize, TireType }
 import ./truck { Position, Truck, Wheel }
 import ./workshop { Workshop }
 
@@ -94,7 +94,5 @@ fn add_truck(edit shop: Workshop, truck: Truck, rows: [Row]) {
 
 fn add_tire(edit shop: Workshop, size: TireSize, place: Place, row: Row) {
   (serial, diameter, depth, kind, repairs) = row
-  tread = depth * microns_per_mm
-  tire = Tire { size, kind, entered_diameter: diameter, measured_on: shop.day, tread, repairs }
-  shop.add_tire(serial, tire, place)
+  shop.add_tire(serial, Tire(size, kind, diameter, depth, repairs), place)
 }

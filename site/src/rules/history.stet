@@ -1,10 +1,13 @@
 // A tire's readings and its stays, from which its tread and its diameter follow.
 import json { Json }
 import time { Date, DayNumber }
-import ./reading { Reading, Readings, latest }
+import ./reading { Figure, Point, Reading, Readings, latest }
 import ./stay { Duty, Stay }
 import ./tire { Microns }
 import ./truck { Wheel }
+
+// The end of the calendar.
+const last_day: DayNumber = 2_932_896
 
 pub type History { pub readonly readings: Readings, pub readonly stays: List<Stay> = [] }
   // Without this there might be no tread to count the diameter's loss from.
@@ -71,4 +74,9 @@ pub fn History.figures_on(self, date: Date) -> Figures? {
 
   // Tread goes from both the top and the bottom.
   Figures { tread, diameter: taped.microns - 2 * (Int(try @tread_on(taped.day())) - tread) }
+}
+
+// The latest that was entered of this figure.
+pub fn History.last(self, figure: Figure) -> Point {
+  latest(@readings, figure, last_day) else panic("a tire has a reading with both figures")
 }

@@ -14,14 +14,7 @@ pub fn a_tire(
   kind: TireType = :standard,
   repairs: List<Repair> = [],
 ) -> Tire {
-  Tire {
-    size: :r57_40,
-    kind,
-    entered_diameter: diameter,
-    measured_on: march(1),
-    tread: tread * 1000,
-    repairs,
-  }
+  Tire(:r57_40, kind, diameter, tread, repairs)
 }
 
 pub fn a_reading(depth: Depth? = none, diameter: Diameter? = none) -> Reading {

@@ -24,6 +24,10 @@ pub fn SiteRules.limit(self, axle: Axle) -> Depth {
   if axle == :front { @front_limit } else { @scrap_limit }
 }
 
+pub fn SiteRules.rate(self, axle: Axle) -> WearRate {
+  if axle == :front { @front_wear } else { @rear_wear }
+}
+
 // How two tires would run side by side. `gap` is the difference between their diameters today.
 pub data Pairing { gap: Int, is_over_tolerance: Bool, has_mixed_types: Bool }
 

@@ -1,7 +1,6 @@
 // The tires as a CSV file, for entering a whole fleet, or a round of measurements, from a
 // spreadsheet.
 import csv
-import time
 import unicode
 import ./layout { Place }
 import ./tire {
@@ -78,18 +77,19 @@ fn import_rows(take shop: Workshop, edit row: csv.Reader) -> Imported {
     if seen.has(serial) { fail bad(row, "{serial} is listed twice") }
     seen.add(serial)
 
-    tire = read_tire(row, shop)
+    tire = read_tire(row)
     if shop.tires.get(serial) is some(known) {
       if clash(tire, known) is some(reason) { fail bad(row, "{serial} is {reason}") }
-      diameter: Diameter? = if is_as_exported(row, "diameter") {
-        none
-      } else {
-        tire.entered_diameter
+      diameter: Diameter? = if is_as_exported(row, "diameter") { none } else { tire.diameter() }
+      depth: Depth? = if is_as_exported(row, "tread") { none } else { tire.tread_mm() }
+      repairs = with_repairs(known, tire.repairs).repairs
+      {
+        remeasure(edit shop, serial, diameter, depth)
+        shop.update_tire(serial, tire.size, tire.kind, repairs)
+      } catch _ {
+        panic("the tire was just found")
       }
 
-      depth: Depth? = if is_as_exported(row, "tread") { none } else { tire.tread_mm() }
-      updated = with_repairs(remeasured(known, diameter, depth, shop.day), tire.repairs)
-      shop.update_tire(serial, updated) catch _ { panic("the tire was just found") }
       if not is_listed_at(row, shop, shop.current_place(serial)) { listed_elsewhere.push(serial) }
     } else {
       place = read_place(row, edit shop, tire.size)
@@ -120,18 +120,18 @@ fn is_as_exported(row: csv.Reader, column: Str) -> Bool {
 
 // A figure that the tire already has changes nothing. But beside a new depth, a diameter says what
 // the tire measures at that depth.
-fn remeasured(take tire: Tire, diameter: Diameter?, depth: Depth?, today: time.Date) -> Tire {
-  claim if diameter is some(typed) { result.diameter() == typed }
-  claim if depth is some(typed) { result.tread_mm() == typed }
-  claim if diameter is none and depth is none { result == old tire }
-  claim result.repairs == (old tire).repairs
+fn remeasure(edit shop: Workshop, serial: Serial, diameter: Diameter?, depth: Depth?) {
+  claim if succeeds and diameter is some(typed) { shop.tires[serial].diameter() == typed }
+  claim if succeeds and depth is some(typed) { shop.tires[serial].tread_mm() == typed }
+  claim if diameter is none and depth is none { identical(shop, old shop) }
+  claim shop.tires[serial].repairs == (old shop).tires[serial].repairs
 
-  if depth is some(typed) and typed != tire.tread_mm() { tire.enter_depth(typed, today) }
-  if diameter is some(typed) and (typed != tire.entered_diameter or tire.tread_lost != 0) {
-    tire.enter_diameter(typed, today)
+  if depth != shop.tires[serial].tread_mm() { shop.measure_today(serial, depth, none) }
+  microns = (diameter else return) * microns_per_mm
+  if microns != shop.tires[serial].exact_diameter
+      or microns != shop.histories[serial].last(:diameter).microns {
+    shop.measure_today(serial, none, diameter)
   }
-
-  tire
 }
 
 // A sheet can add repairs, but never erases one, since an old sheet could then clear a tire for the
@@ -159,7 +159,7 @@ fn bad(row: csv.Reader, reason: Str) -> BadSheet {
   BadSheet { message: "Line {row.line}: {reason}." }
 }
 
-fn read_tire(row: csv.Reader, shop: Workshop) -> Tire {
+fn read_tire(row: csv.Reader) -> Tire {
   size = TireSize.all.first_where(it => it.label.equals_no_case_ascii(cell(row, "size")))
     else fail bad(row, "the size must be one that the board lists, such as 40.00R57")
   kind = TireType.all.first_where(it => it.label.equals_no_case_ascii(cell(row, "type")))
@@ -172,8 +172,7 @@ fn read_tire(row: csv.Reader, shop: Workshop) -> Tire {
     Repair.from_name(word) else fail bad(row, "a repair must be tread, shoulder, sidewall or bead")
   })
 
-  tread = depth * microns_per_mm
-  Tire { size, kind, entered_diameter: diameter, measured_on: shop.day, tread, repairs }
+  Tire(size, kind, diameter, depth, repairs)
 }
 
 fn whole_number(row: csv.Reader, column: Str) -> Int {

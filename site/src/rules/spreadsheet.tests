@@ -1,6 +1,6 @@
 import ./drawn { Dice, make_change }
 import ./example { example_workshop }
-import ./samples { a_tire, a_truck, a_workshop, march, on }
+import ./samples { a_reading, a_tire, a_truck, a_workshop, march, on }
 
 fn sheet(rows: Str) -> Text {
   "serial,size,type,diameter,tread,repairs,truck,position\n{rows}"
@@ -69,27 +69,31 @@ test "an export that comes back later changes just the figures that were edited 
   for _ in 0..20 { _ = make_change(edit shop, dice.change(shop)) }
   shop.catch_up(shop.date_in(dice.below(60)))
 
-  var wanted = copy shop.tires
+  var wanted = copy shop
   for edit row in rows[1..] {
-    edit tire = wanted.get(row[0]) else continue
+    tire = shop.tires.get(row[0]) else continue
 
     // A size or a type that has since been corrected would refuse the sheet.
     (row[1], row[2]) = (tire.size.label, tire.kind.label)
     if dice.one_in(3) {
-      tire.enter_diameter(3000 + dice.below(100), shop.day)
-      row[3] = "{tire.entered_diameter}"
+      diameter = 3000 + dice.below(100)
+      wanted.measure_today(row[0], none, diameter)
+      row[3] = "{diameter}"
     }
 
     if dice.one_in(3) {
-      tire.enter_depth(150 + dice.below(50), shop.day)
-      row[4] = "{tire.tread_mm()}"
+      depth = 150 + dice.below(50)
+      wanted.measure_today(row[0], depth, none)
+      row[4] = "{depth}"
     }
   }
 
   // A deleted tire's row would add it again.
   rows.retain(row => row[0] == "Serial" or shop.tires.has(row[0]))
-  for serial, tire in with_imported(shop, rows.map(row => row.join(",")).join("\n")).shop.tires {
-    expect tire == Tire { ..wanted[serial], repairs: tire.repairs }
+  imported = with_imported(shop, rows.map(row => row.join(",")).join("\n")).shop
+  expect imported.histories == wanted.histories
+  for serial, tire in imported.tires {
+    expect tire == Tire { ..wanted.tires[serial], repairs: tire.repairs }
   }
 }
 
@@ -104,8 +108,9 @@ test "a truck's name is the same with a no-break space after it, or its accent t
 test "a sheet's diameter is taken as typed, even if it's the same as before and the depth isn't" {
   shop = a_workshop([("A", :rack, a_tire())]).as_of(march(9))
   diameter = each(3500, 3490)
-  tire = with_imported(shop, sheet("A,40.00R57,Standard,{diameter},75,,,")).shop.tires["A"]
-  expect tire == Tire { ..a_tire(diameter: diameter, tread: 75), measured_on: march(9) }
+  imported = with_imported(shop, sheet("A,40.00R57,Standard,{diameter},75,,,")).shop
+  expect imported.tires["A"] == a_tire(diameter: diameter, tread: 75)
+  expect imported.histories["A"].readings[march(9)] == a_reading(depth: 75, diameter: diameter)
   expect with_imported(shop, sheet("A,40.00R57,Standard,3500,80,,,")).shop == shop
 }
 

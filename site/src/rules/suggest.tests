@@ -153,8 +153,6 @@ fn would_last(shop: Workshop, serial: Serial, spot: Wheel, days: Int) -> Bool {
   tire.tread - hours * rules.front_wear > rules.front_limit * 1000
 }
 
-fn microns_across(tire: Tire) -> Int { tire.entered_diameter * 1000 - 2 * tire.tread_lost }
-
 type Trouble = wheel(Wheel) | pair(Wheel, Wheel)
 
 fn troubles(shop: Workshop, plan: Plan) -> List<Trouble> {
@@ -167,8 +165,7 @@ fn troubles(shop: Workshop, plan: Plan) -> List<Trouble> {
   for (left, right) in pairs(shop) {
     one = shop.tires[planned_on(plan, left) else continue]
     other = shop.tires[planned_on(plan, right) else continue]
-    is_far =
-      (microns_across(one) - microns_across(other)).abs() >= shop.rules.tolerance * 1000 + 500
+    is_far = (one.exact_diameter - other.exact_diameter).abs() >= shop.rules.tolerance * 1000 + 500
     is_mixed = shop.rules.pairs_share_type and one.kind != other.kind
     if is_far or is_mixed { found.push(:pair(left, right)) }
   }

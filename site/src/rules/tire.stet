@@ -1,6 +1,6 @@
-// What the workshop knows about one tire. Where the tire is belongs to a Layout.
+// What the workshop knows about one tire. Where it is belongs to a Layout, and its past to a
+// History.
 import json { Json }
-import time
 
 pub const microns_per_mm = 1000
 
@@ -47,78 +47,63 @@ pub table Repair | label: Str {
   bead           | "Bead"
 }
 
+// The tread and the diameter are today's, as the tire's History gives them.
 pub data Tire {
   size: TireSize,
   kind: TireType,
-  entered_diameter: Diameter,
-  measured_on: time.Date,  // The day on which the diameter was entered.
   tread: Microns,
-  // Microns since the diameter was entered, which a higher depth can make negative. A board that
-  // was saved without this counts from its saved day.
-  tread_lost: Int = 0,
+  exact_diameter: Int,  // In microns, and without a Diameter's limits.
   repairs: List<Repair> = [],
-} where -tread <= tread_lost <= 200 * microns_per_mm - tread
+}
 
-pub Tire is Json { entered_diameter as "diameter" }
+pub Tire is Json
+
+pub fn Tire.new(
+  size: TireSize,
+  kind: TireType,
+  diameter: Diameter,
+  depth: Depth,
+  take repairs: List<Repair>,
+) -> Tire {
+  Tire {
+    size,
+    kind,
+    tread: depth * microns_per_mm,
+    exact_diameter: diameter * microns_per_mm,
+    repairs,
+  }
+}
 
 pub fn Tire.is_repaired(self) -> Bool { not @repairs.is_empty() }
 
 // This rounds up, so a tire reads as being at a limit only once it has really reached it.
-pub fn Tire.tread_mm(self) -> Depth { @tread.ceil_div(microns_per_mm) }
+pub fn shown_depth(tread: Microns) -> Depth { tread.ceil_div(microns_per_mm) }
+
+pub fn Tire.tread_mm(self) -> Depth { shown_depth(@tread) }
 
 // Halves go up.
-pub fn nearest_mm(microns: Int) -> Int {
+fn nearest_mm(microns: Int) -> Int {
   claim result * 1000 - 500 <= microns < result * 1000 + 500
 
   (microns + microns_per_mm / 2).floor_div(microns_per_mm)
 }
 
-// Tread goes from both the top and the bottom.
-fn Tire.exact_diameter(self) -> Int { @entered_diameter * microns_per_mm - 2 * @tread_lost }
+pub fn shown_diameter(microns: Int) -> Diameter { nearest_mm(microns).clamp(1000, 5000) }
 
 pub fn Tire.diameter(self) -> Diameter {
-  spec exact = (@entered_diameter * 1000 - 2 * @tread_lost).clamp(1_000_000, 5_000_000)
+  spec exact = @exact_diameter.clamp(1_000_000, 5_000_000)
   claim result * 1000 - 500 <= exact < result * 1000 + 500
 
-  nearest_mm(@exact_diameter()).clamp(1000, 5000)
+  shown_diameter(@exact_diameter)
 }
 
 // This isn't the difference between the two `diameter`s. Those round on different days, and stop at
 // their limits, so it would change for tires that wear together.
 pub fn Tire.gap_to(self, other: Tire) -> Int {
-  spec entered_gap = (@entered_diameter - other.entered_diameter) * 1000
-  spec exact_gap = (entered_gap - 2 * @tread_lost + 2 * other.tread_lost).abs()
+  spec exact_gap = (@exact_diameter - other.exact_diameter).abs()
   claim result * 1000 - 500 <= exact_gap < result * 1000 + 500
 
-  nearest_mm((@exact_diameter() - other.exact_diameter()).abs())
-}
-
-pub fn Tire.wear_to(edit self, tread: Microns) {
-  claim self == Tire { ..old self, tread, tread_lost: @tread_lost }
-  claim @tread + @tread_lost == old @tread + old @tread_lost
-
-  (@tread, @tread_lost) = (tread, @tread_lost + @tread - tread)
-}
-
-pub fn Tire.enter_diameter(edit self, diameter: Diameter, today: time.Date) {
-  claim @diameter() == diameter
-  claim self == Tire { ..old self, entered_diameter: diameter, measured_on: today, tread_lost: 0 }
-
-  (@entered_diameter, @measured_on, @tread_lost) = (diameter, today, 0)
-}
-
-pub fn Tire.enter_depth(edit self, depth: Depth, today: time.Date) {
-  claim self == Tire { ..old self, tread: depth * 1000, tread_lost: @tread_lost }
-
-  // A diameter and a depth that are entered on one day both describe that day.
-  claim if @measured_on == today {
-    @diameter() == @entered_diameter
-  } else {
-    @exact_diameter() == old @exact_diameter() - 2 * (old @tread - @tread)
-  }
-
-  @wear_to(depth * microns_per_mm)
-  if @measured_on == today { @tread_lost = 0 }
+  nearest_mm((@exact_diameter - other.exact_diameter).abs())
 }
 
 // Reads a serial as a person typed it, whatever its case and spaces.

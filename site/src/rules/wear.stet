@@ -4,17 +4,10 @@ import ./tire { Microns, Tire, microns_per_mm }
 import ./truck { Axle, Truck }
 
 fn microns_a_day(rules: SiteRules, truck: Truck, axle: Axle) -> Int {
-  rate: Int = if axle == :front { rules.front_wear } else { rules.rear_wear }
-  rate * truck.daily_hours
+  Int(rules.rate(axle)) * truck.daily_hours
 }
 
-pub fn tread_after(
-  days: Size,
-  tread: Microns,
-  rules: SiteRules,
-  truck: Truck,
-  axle: Axle,
-) -> Microns {
+fn tread_after(days: Size, tread: Microns, rules: SiteRules, truck: Truck, axle: Axle) -> Microns {
   max(0, tread - days * microns_a_day(rules, truck, axle))
 }
 

@@ -2,13 +2,16 @@
 import json { Json }
 import time
 import unicode
+import ./history { Figures, History }
 import ./job_card { Step }
 import ./layout { Place }
+import ./older_board { WorkshopV1 }
+import ./reading { Reading, can_be_dated }
 import ./rotation { Rotation }
-import ./site_rules { Ban, SiteRules }
-import ./tire { Serial, Tire }
-import ./truck { Position, Truck, TruckId, Wheel, mate }
-import ./wear
+import ./site_rules { Ban, SiteRules, WearRate }
+import ./stay { Duty }
+import ./tire { Depth, Diameter, Repair, Serial, Tire, TireSize, TireType }
+import ./truck { Position, Truck, TruckId, TruckName, Wheel, mate }
 
 pub type Workshop {
   pub readonly day: time.Date,  // Every tire's wear is as it was on this day.
@@ -16,6 +19,10 @@ pub type Workshop {
   pub readonly trucks: Map<TruckId, Truck>,
   pub readonly tires: Map<Serial, Tire>,
   pub readonly rotation: Rotation,
+  // These are most of a board, so its copies and Undo's steps share them.
+  pub readonly histories: Map<Serial, Frozen<History>>,
+  // Stays name these, so their ids aren't used again.
+  deleted_trucks: Map<TruckId, TruckName>,
 }
   // Every tire has a place, and every place that's recorded is a real tire's, on a real truck.
   claim every serial, _ in @tires { @rotation.has(serial) }
@@ -29,6 +36,18 @@ pub type Workshop {
     place == @rotation.current.places[serial]
       or ban_at(place, @tires[serial], @trucks, @rules) is none
   }
+  // A tire's figures are always the ones that its readings and its stays give.
+  claim every serial, tire in @tires {
+    @histories.get(serial) is some(history)
+      and history.value.figures_on(@day)
+        == Figures { tread: tire.tread, diameter: tire.exact_diameter }
+  }
+  // A fitted tire's last stay is on its wheel, and has lasted until now.
+  claim every serial, place in @rotation.current.places {
+    if place is :wheel(wheel) {
+      @histories[serial].stays.last() is some(stay) and stay.wheel == wheel and stay.until() == @day
+    }
+  }
   // The site's rules stay as they were set, and planning never changes where a tire really is.
   claim every method except [set_rules] { @rules == old @rules }
   claim every method except [add_tire, delete_tire, delete_truck, sign_off, sign_off_all] {
@@ -39,12 +58,42 @@ pub type Workshop {
     every serial: Serial { @tires.has(serial) == (old @tires).has(serial) }
   }
   // What the planner entered about a tire stays as it is. Only its wear changes with time.
-  claim every method except [add_tire, update_tire, delete_tire, catch_up] {
-    identical(@tires, old @tires)
-  }
+  claim every method except [
+    add_tire,
+    update_tire,
+    delete_tire,
+    add_reading,
+    measure_today,
+    delete_reading,
+    catch_up,
+    turn_back_to,
+  ] { identical(@tires, old @tires) }
 
 // A saved workshop that breaks any of these claims isn't loaded.
-pub Workshop is Json
+pub Workshop is Json {
+  is_saved = true
+  version = 2
+
+  // Its figures count as a reading on its saved day.
+  fn upgrade(take old: WorkshopV1) -> Workshop {
+    var tires = Map<Serial, Tire>(), histories = Map<Serial, Frozen<History>>()
+    for serial, saved in old.tires {
+      (tire, place) = (saved.upgraded(), old.rotation.current.places[serial])
+      histories[serial] = Frozen.of(first_history(tire, place, old.trucks, old.rules, old.day))
+      tires[serial] = tire
+    }
+
+    Workshop {
+      day: old.day,
+      rules: old.rules,
+      trucks: old.trucks,
+      tires,
+      rotation: old.rotation,
+      histories,
+      deleted_trucks: Map(),
+    }
+  }
+}
 
 // The calendar ends with 9999, and at the slowest wear a tire is projected to last 548 years.
 const last_year = 9000
@@ -55,19 +104,59 @@ pub fn read_backup(text: Str) -> Workshop? {
 }
 
 // `gone` is for a tire or a truck that another tab has deleted.
-pub type Refusal = gone | serial_taken | name_taken | wheel_taken | banned(Ban)
+pub type Refusal =
+  | gone
+  | serial_taken
+  | name_taken
+  | wheel_taken
+  | banned(Ban)
+  | bad_date
+  | only_full_reading
 
-fn exists(place: Place, trucks: Map<TruckId, Truck>) -> Bool {
+pub fn exists(place: Place, trucks: Map<TruckId, Truck>) -> Bool {
   if place is :wheel(wheel) { trucks.has(wheel.truck) } else { true }
 }
 
-fn ban_at(place: Place, tire: Tire, trucks: Map<TruckId, Truck>, rules: SiteRules) -> Ban? {
+pub fn ban_at(place: Place, tire: Tire, trucks: Map<TruckId, Truck>, rules: SiteRules) -> Ban? {
   wheel = try place.as_wheel()
   rules.ban(tire, try trucks.get(wheel.truck), wheel.position)
 }
 
+fn duty_on(wheel: Wheel, trucks: Map<TruckId, Truck>, rules: SiteRules) -> Duty {
+  Duty { daily_hours: trucks[wheel.truck].daily_hours, site_rate: rules.rate(wheel.position.axle) }
+}
+
+// Before the board knew a tire, it counts as having run as it's first recorded.
+fn first_history(
+  tire: Tire,
+  place: Place,
+  trucks: Map<TruckId, Truck>,
+  rules: SiteRules,
+  today: time.Date,
+) -> History {
+  var history = History(today, Reading { depth: tire.tread, diameter: tire.exact_diameter })
+  if place is :wheel(wheel) {
+    history.start_stay(wheel, duty_on(wheel, trucks, rules), none, today)
+  }
+
+  history
+}
+
+fn refigure(edit tire: Tire, history: History, today: time.Date) {
+  figures = history.figures_on(today) else panic("a tire has a reading with both figures")
+  (tire.tread, tire.exact_diameter) = (figures.tread, figures.diameter)
+}
+
 pub fn Workshop.new(day: time.Date) -> Workshop {
-  Workshop { day, rules: SiteRules {}, trucks: Map(), tires: Map(), rotation: Rotation() }
+  Workshop {
+    day,
+    rules: SiteRules {},
+    trucks: Map(),
+    tires: Map(),
+    rotation: Rotation(),
+    histories: Map(),
+    deleted_trucks: Map(),
+  }
 }
 
 pub fn Workshop.ban(self, serial: Serial, place: Place) -> Ban? {
@@ -79,6 +168,21 @@ pub fn Workshop.planned_place(self, serial: Serial) -> Place { @rotation.planned
 
 pub fn Workshop.is_moving(self, serial: Serial) -> Bool {
   @current_place(serial) != @planned_place(serial)
+}
+
+// A tire has a measured rate only on the wheel where it really is.
+pub fn Workshop.measured_rate(self, serial: Serial, wheel: Wheel) -> WearRate? {
+  if @current_place(serial) != :wheel(wheel) { return none }
+  history = @histories[serial]
+  history.stays[history.stays.size - 1].measured_rate(history.readings)
+}
+
+pub fn Workshop.rate_on(self, serial: Serial, wheel: Wheel) -> WearRate {
+  @measured_rate(serial, wheel) else @rules.rate(wheel.position.axle)
+}
+
+spec fn Workshop.rate_now(self, serial: Serial) -> Int {
+  if @current_place(serial) is :wheel(wheel) { @rate_on(serial, wheel) } else { 0 }
 }
 
 pub fn Workshop.wheels(self) -> List<Wheel> {
@@ -99,6 +203,7 @@ spec fn leaves_other_tires(before: Workshop, after: Workshop, serial: Serial) ->
   }
 }
 
+// The tire's figures are its first reading.
 pub fn Workshop.add_tire(edit self, serial: Serial, tire: Tire, place: Place) {
   claim if old @tires.has(serial) { fails }
   claim if fails {
@@ -112,31 +217,65 @@ pub fn Workshop.add_tire(edit self, serial: Serial, tire: Tire, place: Place) {
   if @tires.has(serial) { fail Refusal.serial_taken }
   if not exists(place, @trucks) { fail Refusal.gone }
   if not @rotation.has_room(place) { fail Refusal.wheel_taken }
+  @histories[serial] = Frozen.of(first_history(tire, place, @trucks, @rules, @day))
   @tires[serial] = tire
   @rotation.add(serial, place)
 }
 
-pub fn Workshop.update_tire(edit self, serial: Serial, tire: Tire) {
+pub fn Workshop.update_tire(
+  edit self,
+  serial: Serial,
+  size: TireSize,
+  kind: TireType,
+  repairs: List<Repair>,
+) {
   claim succeeds == old @tires.has(serial)
-  claim if succeeds { @tires.get(serial) == tire }
+  claim if succeeds {
+    @tires.get(serial) == Tire { ..(old @tires)[serial], size, kind, repairs }
+  }
+
   claim every other, was in old @tires { other == serial or @tires.get(other) == was }
 
   if not @tires.has(serial) { fail Refusal.gone }
-  @tires[serial] = tire
+  @tires[serial] = Tire { ..@tires[serial], size, kind, repairs }
   call_off_banned_moves(edit @rotation, @tires, @trucks, @rules)
+}
+
+pub fn Workshop.add_reading(edit self, serial: Serial, date: time.Date, reading: Reading) {
+  if not @tires.has(serial) { fail Refusal.gone }
+  if not can_be_dated(date, @day) { fail Refusal.bad_date }
+  var history = copy @histories[serial].value
+  history.add_reading(date, reading)
+  refigure(edit @tires[serial], history, @day)
+  @histories[serial] = Frozen.of(history)
+}
+
+// For the figures that Edit or the tire sheet changes, which may be neither.
+pub fn Workshop.measure_today(edit self, serial: Serial, depth: Depth?, diameter: Diameter?) {
+  if Reading.typed(depth, diameter) is some(reading) { @add_reading(serial, copy @day, reading) }
+}
+
+pub fn Workshop.delete_reading(edit self, serial: Serial, date: time.Date) {
+  if not @tires.has(serial) { fail Refusal.gone }
+  var history = copy @histories[serial].value
+  if not history.can_delete(date) { fail Refusal.only_full_reading }
+  history.delete_reading(date)
+  refigure(edit @tires[serial], history, @day)
+  @histories[serial] = Frozen.of(history)
 }
 
 pub fn Workshop.delete_tire(edit self, serial: Serial) {
   claim not @tires.has(serial) and leaves_other_tires(old self, self, serial)
 
   @tires.swap_remove(serial)
+  @histories.swap_remove(serial)
   @rotation.forget(serial)
 }
 
 pub fn Workshop.add_truck(edit self, truck: Truck) -> TruckId {
   if @truck_named(truck.name) is not none { fail Refusal.name_taken }
   var id = 1
-  while @trucks.has(id) { id += 1 }
+  while @trucks.has(id) or @deleted_trucks.has(id) { id += 1 }
   @trucks[id] = truck
   id
 }
@@ -156,7 +295,7 @@ pub fn Workshop.delete_truck(edit self, id: TruckId) {
   }
 
   @rotation.strip(id)
-  @trucks.swap_remove(id)
+  if @trucks.swap_remove(id) is some(truck) { @deleted_trucks[id] = truck.name }
 }
 
 pub fn Workshop.truck_named(self, name: Str) -> TruckId? {
@@ -273,12 +412,32 @@ pub fn Workshop.landing(self, displaced: Serial, vacated: Place) -> Place {
 }
 
 pub fn Workshop.clear_plan(edit self) { @rotation.clear_plan() }
-pub fn Workshop.sign_off(edit self, step: Step) -> Bool { @rotation.sign_off(step) }
+
+pub fn Workshop.sign_off(edit self, step: Step) -> Bool {
+  if not @rotation.sign_off(step) { return false }
+  if step.to is :wheel(wheel) {
+    start_stay(edit @histories[step.serial], wheel, duty_on(wheel, @trucks, @rules), @day)
+  }
+
+  true
+}
 
 pub fn Workshop.sign_off_all(edit self) {
   claim identical(@rotation.current, old @rotation.planned)
 
+  for serial, place in @rotation.planned.places {
+    if place is :wheel(wheel) and place != @rotation.current.places[serial] {
+      start_stay(edit @histories[serial], wheel, duty_on(wheel, @trucks, @rules), @day)
+    }
+  }
+
   @rotation.sign_off_all()
+}
+
+fn start_stay(edit shared: Frozen<History>, wheel: Wheel, duty: Duty, today: time.Date) {
+  var history = copy shared.value
+  history.start_stay(wheel, duty, today, today)
+  shared = Frozen.of(history)
 }
 
 // However a plan was made, no step that's left to do puts a repaired tire on the front against the
@@ -302,16 +461,18 @@ pub fn Workshop.catch_up(edit self, today: time.Date) {
   // erases a repair, or changes a spare.
   claim every serial, was in old @tires {
     now = @tires[serial]
-    now == Tire { ..was, tread: now.tread, tread_lost: now.tread_lost }
+    now == Tire { ..was, tread: now.tread, exact_diameter: now.exact_diameter }
       and now.tread <= was.tread
-      and now.tread_lost - was.tread_lost == was.tread - now.tread
+      and was.exact_diameter - now.exact_diameter == 2 * (was.tread - now.tread)
       and (now == was or @rotation.current.places[serial] is :wheel(_))
   }
 
-  // Wear never changes the gap between two tires that run side by side, while both have tread.
+  // Wear never changes the gap between two tires that run side by side at the same rate, while
+  // both have tread.
   claim every one, place in @rotation.current.places {
     every other, other_place in @rotation.current.places {
       if are_side_by_side(place, other_place)
+          and (old self).rate_now(one) == (old self).rate_now(other)
           and @tires[one].tread > 0
           and @tires[other].tread > 0 {
         @tires[one].gap_to(@tires[other]) == (old @tires)[one].gap_to((old @tires)[other])
@@ -319,35 +480,31 @@ pub fn Workshop.catch_up(edit self, today: time.Date) {
     }
   }
 
-  days = time.days_between(@day, today)
-  if days <= 0 { return }
+  if time.days_between(@day, today) <= 0 { return }
 
   for serial, edit tire in @tires {
-    invariant every other, was in old @tires {
-      now = @tires[other]
-      if not _rest.has(other) and @rotation.current.places[other] is :wheel(wheel) {
-        now == Tire { ..was, tread: now.tread, tread_lost: now.tread_lost }
-          and now.tread + now.tread_lost == was.tread + was.tread_lost
-          and now.tread
-            == wear.tread_after(days, was.tread, @rules, @trucks[wheel.truck], wheel.position.axle)
-      } else {
-        now == was
-      }
-    }
-
-    if @rotation.current.places[serial] is :wheel(wheel) {
-      truck = @trucks[wheel.truck]
-      tire.wear_to(wear.tread_after(days, tire.tread, @rules, truck, wheel.position.axle))
-    }
+    wheel = @rotation.current.places[serial].as_wheel() else continue
+    var history = copy @histories[serial].value
+    history.run_until(today, duty_on(wheel, @trucks, @rules))
+    refigure(edit tire, history, today)
+    @histories[serial] = Frozen.of(history)
   }
 
   @day = today
 }
 
-// For a board that's dated ahead of the clock. The wear that was counted can't be given back, since
-// a tire may have been measured since, or have reached zero.
+// For a board that's dated ahead of the clock.
 pub fn Workshop.turn_back_to(edit self, today: time.Date) {
-  if today < @day { @day = today }
+  if time.days_between(@day, today) >= 0 { return }
+
+  for serial, edit tire in @tires {
+    var history = copy @histories[serial].value
+    history.turn_back_to(today)
+    refigure(edit tire, history, today)
+    @histories[serial] = Frozen.of(history)
+  }
+
+  @day = today
 }
 
 pub fn Workshop.as_of(self, today: time.Date) -> Workshop {

@@ -1,5 +1,6 @@
 import ./drawn { Change, Dice, make_change }
 import ./findings { outlook_on }
+import ./older_board { older_text }
 import ./samples { a_tire, a_truck, a_workshop, on, wheel }
 
 fn a_small_fleet() -> Workshop {
@@ -46,7 +47,7 @@ test "a swap goes by the site's own front limit" {
 test "a new repair calls off a move to the front" {
   var shop = a_small_fleet()
   shop.plan_move("REAR", on(1, 2))
-  shop.update_tire("REAR", a_tire(repairs: [:tread]))
+  shop.update_tire("REAR", :r57_40, :standard, [:tread])
   expect shop.planned_place("REAR") == on(1, 3)
   expect shop.plan_move("REAR", on(1, 2)) fails :banned(:repaired_on_front)
 }
@@ -75,6 +76,9 @@ test "saved text that has been edited to break a rule isn't read" {
     (`,"SPARE":"rack"`, ""),
     (`"SPARE":"rack"`, `"SPARE":"rack","SPARE":"scrap"`),
     (`"repairs":[]`, `"repairs":["bead"]`),
+    (`"depth":60000`, `"depth":61000`),
+    (`"depth":60000,"diameter":3500000`, `"depth":60000`),
+    (`"until":"2027-03-01"`, `"until":"2027-02-28"`),
   )
   expect json.try_decode<Workshop>(text) == shop
   expect json.try_decode<Workshop>(text.replace(sound, edited)) is none
@@ -157,8 +161,8 @@ test "any backup that is opened can be projected from, and added to" (day: time.
   var shop = a_workshop([("A", on(1, 1), a_tire(tread: 200))])
   shop.set_rules(SiteRules { scrap_limit: 0, front_wear: 1, rear_wear: 1 })
   shop.update_truck(1, Truck { ..a_truck(), daily_hours: 1 })
-  text =
-    json.encode(shop).replace(`"day":"2027-03-01"`, "\"day\":\"{day}\"").replace("[2,", "[{id},")
+  saved = if each(true, false) { json.encode(shop) } else { older_text(shop) }
+  text = saved.replace("2027-03-01", "{day}").replace("[2,", "[{id},")
 
   var loaded = read_backup(text) else {
     expect day.year > 9000 or id == 1
@@ -169,4 +173,10 @@ test "any backup that is opened can be projected from, and added to" (day: time.
   expect time.days_between(day, loaded.date_in(life)) == 200_000
   _ = loaded.add_truck(a_truck(name: "T3"))
   expect loaded.trucks.size == 3
+}
+
+test "a deleted truck's id isn't given to another, since stays still name it" {
+  var shop = a_small_fleet()
+  shop.delete_truck(1)
+  expect shop.add_truck(a_truck(name: "T3")) == 3
 }

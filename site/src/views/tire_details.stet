@@ -6,7 +6,7 @@ import ../carrying
 import ../rules/findings { condition_on, outlook_on, prospect }
 import ../rules/layout { Place }
 import ../rules/suggest { spares_for }
-import ../rules/tire { Serial, Tire }
+import ../rules/tire { Serial, Tire, shown_diameter }
 import ../rules/truck { Wheel }
 import ../rules/wear { hours_left }
 import ../screens
@@ -33,6 +33,7 @@ pub view TireDetails(serial: Serial) {
 
 view Facts(serial: Serial, tire: Tire) {
   planned = store.shop.planned_place(serial)
+  taped = store.shop.histories[serial].last(:diameter)
 
   <dl>
     <Fact name="Now at" text={place_name(store.shop, store.shop.current_place(serial))}/>
@@ -42,7 +43,7 @@ view Facts(serial: Serial, tire: Tire) {
     <Fact name="Diameter today" text={mm(tire.diameter())}/>
     <Fact
       name="Last entered"
-      text="{mm(tire.entered_diameter)} on {locale.date(tire.measured_on)}"
+      text="{mm(shown_diameter(taped.microns))} on {locale.date(taped.date)}"
     />
     <Fact name="Tread today" text={mm(tire.tread_mm())}/>
     <Fact name="Repairs" text={repairs_text(tire)}/>

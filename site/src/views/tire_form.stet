@@ -1,10 +1,8 @@
 // The forms for entering a tire, and for correcting one.
 import icons { Icon }
-import time
 import ../rules/layout { Place }
-import ../rules/tire {
-  Depth, Diameter, Repair, Serial, Tire, TireSize, TireType, microns_per_mm, read_serial,
-}
+import ../rules/tire { Depth, Diameter, Repair, Serial, Tire, TireSize, TireType, read_serial }
+import ../rules/workshop { Workshop }
 import ../screens
 import ../store
 import ../wording { place_name }
@@ -30,20 +28,20 @@ fn entry_for(tire: Tire) -> Entry {
 
 // Only the fields that the planner changed are stored. That keeps the fraction of a millimeter that
 // the form doesn't show, and whatever another tab has saved since it opened.
-fn with_changes(take tire: Tire, opened: Entry, entry: Entry, today: time.Date) -> Tire {
+fn save_changes(edit shop: Workshop, serial: Serial, opened: Entry, entry: Entry) {
+  var tire = copy shop.tires[serial]
   if entry.size != opened.size { tire.size = entry.size }
   if entry.kind != opened.kind { tire.kind = entry.kind }
   if entry.repairs != opened.repairs {
     tire.repairs = entry.repairs + repairs_since(opened, tire.repairs)
   }
 
-  if entry.tread != opened.tread and entry.tread is some(depth) { tire.enter_depth(depth, today) }
-
-  if entry.diameter != opened.diameter and entry.diameter is some(diameter) {
-    tire.enter_diameter(diameter, today)
-  }
-
-  tire
+  shop.update_tire(serial, tire.size, tire.kind, tire.repairs)
+  shop.measure_today(
+    serial,
+    if entry.tread != opened.tread { entry.tread } else { none },
+    if entry.diameter != opened.diameter { entry.diameter } else { none },
+  )
 }
 
 // The repairs that another tab has recorded since the form opened.
@@ -76,18 +74,8 @@ pub view NewTireForm(place: Place) {
       return
     }
 
-    @problem = screens.save_and_close(shop => {
-      tire = Tire {
-        size: @entry.size,
-        kind: @entry.kind,
-        entered_diameter: diameter,
-        measured_on: shop.day,
-        tread: depth * microns_per_mm,
-        repairs: @entry.repairs,
-      }
-
-      shop.add_tire(serial, tire, place)
-    })
+    tire = Tire(@entry.size, @entry.kind, diameter, depth, @entry.repairs)
+    @problem = screens.save_and_close(shop => shop.add_tire(serial, tire, place))
   }
 
   <FormDialog
@@ -109,10 +97,7 @@ pub view EditTireForm(serial: Serial) {
   var problem: Text? = none
 
   fn save() {
-    @problem = screens.save_and_close(shop => {
-      tire = with_changes(shop.tires[serial], @opened, @entry, shop.day)
-      shop.update_tire(serial, tire)
-    })
+    @problem = screens.save_and_close(shop => save_changes(edit shop, serial, @opened, @entry))
   }
 
   <FormDialog title="Edit {serial}" problem={@problem} on.save={save()}>

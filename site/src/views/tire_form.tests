@@ -1,6 +1,6 @@
 import test_tabs { BrowserTab, css, open_tab }
 import ../driving { move, serial_on, tire }
-import ../rules/samples { a_tire, march }
+import ../rules/samples { a_reading, a_tire, a_workshop, march, on }
 
 with test_tabs
 
@@ -110,8 +110,9 @@ test "a deleted tire leaves its wheel bare, and closes its form in other tabs" {
 }
 
 test "a new diameter is dated, and a tread that wasn't touched keeps its fraction" {
-  worn = Tire { ..a_tire(), tread: 65_640 }
-  changed =
-    with_changes(worn, entry_for(worn), Entry { ..entry_for(worn), diameter: 3470 }, march(9))
-  expect changed == Tire { ..worn, entered_diameter: 3470, measured_on: march(9) }
+  var shop = a_workshop([("A", on(1, 1), a_tire(tread: 66))]).as_of(march(2))
+  opened = entry_for(shop.tires["A"])
+  save_changes(edit shop, "A", opened, Entry { ..opened, diameter: 3470 })
+  expect shop.tires["A"] == Tire { ..a_tire(diameter: 3470), tread: 65_640 }
+  expect shop.histories["A"].readings[march(2)] == a_reading(diameter: 3470)
 }
