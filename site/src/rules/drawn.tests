@@ -1,7 +1,7 @@
 // Workshops that are drawn at random, and the changes that a planner might make to them.
 import random
 import ./layout { Place }
-import ./samples { a_tire, march }
+import ./samples { a_reading, a_tire, march }
 import ./site_rules { SiteRules }
 import ./tire { Serial, Tire, TireSize }
 import ./truck { Truck, TruckId }
@@ -76,6 +76,15 @@ pub fn Dice.workshop(edit self) -> Workshop {
   shop
 }
 
+// Gives about half of the tires an earlier depth, which is often enough to measure a rate.
+pub fn Dice.gauge(edit self, edit shop: Workshop) {
+  for serial in shop.tires.keys() {
+    if @one_in(2) { continue }
+    reading = a_reading(depth: shop.tires[serial].tread_mm() + @below(60))
+    shop.add_reading(serial, shop.date_in(-1 - @below(150)), reading)
+  }
+}
+
 pub type Change =
   | move(Serial, Place)
   | clear_plan
@@ -137,6 +146,7 @@ pub fn make_change(edit shop: Workshop, change: Change) -> Bool {
 // A workshop that may have a plan under way, with some of its steps signed off.
 pub fn Dice.busy_workshop(edit self) -> Workshop {
   var shop = @workshop()
+  @gauge(edit shop)
   for _ in 0..@below(12) { _ = make_change(edit shop, @change(shop)) }
   for step in shop.rotation.card() {
     if @one_in(3) { _ = shop.sign_off(step) }

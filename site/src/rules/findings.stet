@@ -16,7 +16,8 @@ pub type Finding = wheel(Position, Condition) | mismatch(Side, Pairing)
 pub fn Finding.is_fault(self) -> Bool { self is not :wheel(_, :due(_)) }
 
 pub fn outlook_on(shop: Workshop, serial: Serial, wheel: Wheel) -> Outlook {
-  wear.outlook(shop.tires[serial], shop.rules, shop.trucks[wheel.truck], wheel.position.axle)
+  rate = shop.rate_on(serial, wheel)
+  wear.outlook(shop.tires[serial], shop.rules, shop.trucks[wheel.truck], wheel.position.axle, rate)
 }
 
 // What the claims mean by a tire that's fit for a wheel, written without the code's own helpers.

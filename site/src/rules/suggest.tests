@@ -144,13 +144,14 @@ fn planned_on(plan: Plan, spot: Wheel) -> Serial? {
 fn would_last(shop: Workshop, serial: Serial, spot: Wheel, days: Int) -> Bool {
   (tire, truck, rules) = (shop.tires[serial], shop.trucks[spot.truck], shop.rules)
   hours = days * truck.daily_hours
+  measured = shop.measured_rate(serial, spot)
   if tire.size != truck.size { return false }
   if spot.position.number > 2 {
-    return tire.tread - hours * rules.rear_wear > rules.scrap_limit * 1000
+    return tire.tread - hours * (measured else rules.rear_wear) > rules.scrap_limit * 1000
   }
 
   if rules.bans_repaired_fronts and tire.repairs.size > 0 { return false }
-  tire.tread - hours * rules.front_wear > rules.front_limit * 1000
+  tire.tread - hours * (measured else rules.front_wear) > rules.front_limit * 1000
 }
 
 type Trouble = wheel(Wheel) | pair(Wheel, Wheel)

@@ -1,34 +1,32 @@
-// How tread wears away. It goes at a steady rate for each hour worked, which differs by axle.
-import ./site_rules { SiteRules }
-import ./tire { Microns, Tire, microns_per_mm }
+// How tread will wear away. It goes at a steady rate for each hour worked.
+import ./site_rules { SiteRules, WearRate }
+import ./tire { Depth, Microns, Tire, microns_per_mm }
 import ./truck { Axle, Truck }
 
-fn microns_a_day(rules: SiteRules, truck: Truck, axle: Axle) -> Int {
-  Int(rules.rate(axle)) * truck.daily_hours
+fn microns_a_day(rate: WearRate, truck: Truck) -> Int { Int(rate) * truck.daily_hours }
+
+fn tread_after(days: Size, tread: Microns, rate: WearRate, truck: Truck) -> Microns {
+  max(0, tread - days * microns_a_day(rate, truck))
 }
 
-fn tread_after(days: Size, tread: Microns, rules: SiteRules, truck: Truck, axle: Axle) -> Microns {
-  max(0, tread - days * microns_a_day(rules, truck, axle))
-}
+fn days_to_limit(tread: Microns, limit: Depth, rate: WearRate, truck: Truck) -> Size {
+  // It's the first day on which the tread is down to the limit.
+  claim tread_after(result, tread, rate, truck) <= limit * 1000
+  claim result == 0 or tread_after(result - 1, tread, rate, truck) > limit * 1000
 
-fn days_to_limit(tread: Microns, rules: SiteRules, truck: Truck, axle: Axle) -> Size {
-  // It's the first day on which the tread is down to the axle's limit.
-  spec limit = rules.limit(axle) * microns_per_mm
-  claim tread_after(result, tread, rules, truck, axle) <= limit
-  claim result == 0 or tread_after(result - 1, tread, rules, truck, axle) > limit
-
-  usable = max(0, tread - rules.limit(axle) * microns_per_mm)
-  usable.ceil_div(microns_a_day(rules, truck, axle))
+  max(0, tread - limit * microns_per_mm).ceil_div(microns_a_day(rate, truck))
 }
 
 // `days_here` is how long a tire can stay on its axle, and `days_left` how long until it's scrap.
 pub data Outlook { days_here: Int, days_left: Int }
 
-// A front tire is expected to move to the rear of the same truck when it reaches the front limit.
-pub fn outlook(tire: Tire, rules: SiteRules, truck: Truck, axle: Axle) -> Outlook {
-  days_here = days_to_limit(tire.tread, rules, truck, axle)
-  tread_then = tread_after(days_here, tire.tread, rules, truck, axle)
-  Outlook { days_here, days_left: days_here + days_to_limit(tread_then, rules, truck, :rear) }
+// `rate` is the tire's on this axle. A front tire is expected to move to the rear of the same truck
+// when it reaches the front limit, and to wear there at the site's rate.
+pub fn outlook(tire: Tire, rules: SiteRules, truck: Truck, axle: Axle, rate: WearRate) -> Outlook {
+  days_here = days_to_limit(tire.tread, rules.limit(axle), rate, truck)
+  tread_then = tread_after(days_here, tire.tread, rate, truck)
+  days_later = days_to_limit(tread_then, rules.scrap_limit, rules.rear_wear, truck)
+  Outlook { days_here, days_left: days_here + days_later }
 }
 
 // How long a spare would last at the rear.
