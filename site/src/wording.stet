@@ -52,6 +52,7 @@ pub fn finding_text(finding: Finding, rules: SiteRules) -> Text {
   match finding {
     :wheel(position, condition) => "Position {position.number}: {condition_text(condition, rules)}"
     :mismatch(side, pair) => "{side.label}: {pairing_text(pair, rules)}"
+    :drift(side, count) => "{side.label}: out of tolerance in {days(count)}"
   }
 }
 

@@ -11,9 +11,10 @@ pub type Condition = sound | due(days: Int) | past_front_limit | worn_out | bann
 
 pub fn Condition.is_fault(self) -> Bool { self is not :sound | :due(_) }
 
-pub type Finding = wheel(Position, Condition) | mismatch(Side, Pairing)
+// `drift` is only a warning: a matched pair will be out of tolerance in that many days.
+pub type Finding = wheel(Position, Condition) | mismatch(Side, Pairing) | drift(Side, days: Int)
 
-pub fn Finding.is_fault(self) -> Bool { self is not :wheel(_, :due(_)) }
+pub fn Finding.is_fault(self) -> Bool { self is not :wheel(_, :due(_)) | :drift(_, _) }
 
 pub fn outlook_on(shop: Workshop, serial: Serial, wheel: Wheel) -> Outlook {
   rate = shop.rate_on(serial, wheel)
@@ -142,12 +143,33 @@ pub fn findings_for(shop: Workshop, truck: TruckId) -> List<Finding> {
     if finding is :mismatch(side, pair) { pairing(shop, truck, side) == pair }
   }
 
-  mismatch(shop, truck, :left) + mismatch(shop, truck, :right) + wheel_findings(shop, truck)
+  pair_findings(shop, truck, :left)
+    + pair_findings(shop, truck, :right)
+    + wheel_findings(shop, truck)
 }
 
-fn mismatch(shop: Workshop, truck: TruckId, side: Side) -> List<Finding> {
+fn pair_findings(shop: Workshop, truck: TruckId, side: Side) -> List<Finding> {
   pair = pairing(shop, truck, side) else return []
-  if pair.is_matched() { [] } else { [:mismatch(side, pair)] }
+  if not pair.is_matched() { return [:mismatch(side, pair)] }
+  [:drift(side, drift(shop, truck, side) else return [])]
+}
+
+// When a matched pair will be out of tolerance, if that's within the notice days, and before either
+// tire wears out.
+fn drift(shop: Workshop, truck: TruckId, side: Side) -> Int? {
+  (left, right) = (Wheel { truck, position: side.first }, Wheel { truck, position: side.second })
+  (one, other) = (try shop.rotation.planned.tire_on(left), try shop.rotation.planned.tire_on(right))
+  days = try wear.days_to_drift(
+    shop.tires[one],
+    shop.rate_on(one, left),
+    shop.tires[other],
+    shop.rate_on(other, right),
+    shop.trucks[truck],
+    shop.rules.tolerance,
+  )
+
+  life = min(outlook_on(shop, one, left).days_left, outlook_on(shop, other, right).days_left)
+  if days <= shop.rules.notice_days and days < life { days } else { none }
 }
 
 fn wheel_findings(shop: Workshop, truck: TruckId) -> List<Finding> {
@@ -173,7 +195,7 @@ pub fn tally(shop: Workshop) -> Tally {
   for finding in shop.trucks.keys().flat_map(truck => findings_for(shop, truck)) {
     match finding {
       :mismatch(_, _) => total.mismatches += 1
-      :wheel(_, :due(_)) => total.due += 1
+      :wheel(_, :due(_)) | :drift(_, _) => total.due += 1
       :wheel(_, _) => total.faults += 1
     }
   }

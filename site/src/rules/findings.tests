@@ -1,5 +1,7 @@
 import ./drawn { Dice }
-import ./samples { a_tire, a_workshop, on, wheel }
+import ./samples { a_reading, a_tire, a_workshop, on, wheel }
+import ./site_rules { SiteRules }
+import ./suggest { suggest }
 
 test "each kind of trouble is found and counted" {
   shop = a_workshop([
@@ -50,4 +52,68 @@ fn shown_on(shop: Workshop, spot: Wheel) -> Prospect {
   if condition.is_fault() or spot.position.number <= 2 { return :alone(condition) }
   side: Side = if spot.position.number <= 4 { :left } else { :right }
   :paired(pairing(shop, spot.truck, side) else return :alone(condition))
+}
+
+// FAST has a measured rate of 39, so it loses 1 mm of diameter a day more than SLOW.
+fn a_drifting_pair(fast_diameter: Int, slow_tread: Int = 80) -> Workshop {
+  var shop = a_workshop([
+    ("SLOW", on(1, 3), a_tire(tread: slow_tread)),
+    ("FAST", on(1, 4), a_tire(diameter: fast_diameter)),
+    ("SPARE", :rack, a_tire(diameter: 3490, tread: 50)),
+  ])
+  shop.add_reading("FAST", shop.date_in(-50), a_reading(depth: 119))
+  shop
+}
+
+fn drifts(shop: Workshop, truck: TruckId) -> List<Finding> {
+  findings_for(shop, truck).filter(finding => finding is :drift(_, _))
+}
+
+test "a drift is warned of within the notice days, even if the gap closes first" {
+  (diameter, notice_days, days) = each((3480, 21, 1), (3500, 21, 21), (3510, 31, 31))
+  var shop = a_drifting_pair(diameter)
+  shop.set_rules(SiteRules { notice_days })
+  expect drifts(shop, 1) == [:drift(:left, days)]
+  expect tally(shop) == Tally { faults: 10, due: 1 }
+  shop.set_rules(SiteRules { notice_days: days - 1 })
+  expect drifts(shop, 1).is_empty()
+}
+
+test "a pair isn't warned of if a tire wears out first, or on that day" {
+  // SLOW's last millimeter takes 4 days.
+  expect drifts(a_drifting_pair(3482, slow_tread: 16), 1) == [:drift(:left, 3)]
+  expect drifts(a_drifting_pair(3483, slow_tread: 16), 1).is_empty()
+}
+
+test "a drift goes by the plan, and Suggest swaps leaves it alone" {
+  var shop = a_drifting_pair(3485)
+  suggest(edit shop)
+  expect not shop.is_moving("SLOW") and not shop.is_moving("FAST")
+  expect drifts(shop, 1) == [:drift(:left, 6)]
+
+  // On the other wheel of its pair, FAST has the site's rate.
+  shop.plan_move("FAST", on(1, 3))
+  expect drifts(shop, 1).is_empty()
+}
+
+test "a warning names the day on which the pair is first flagged, and none is missed" (seed: u32) {
+  var dice = Dice(seed)
+  var shop = dice.workshop()
+  dice.gauge(edit shop)
+  days = List.filled_by(shop.rules.notice_days + 1, day => shop.as_of(shop.date_in(day)))
+  for truck in shop.trucks.keys() {
+    var wanted = List<Finding>()
+    for side in Side.all {
+      spots = [Wheel { truck, position: side.first }, Wheel { truck, position: side.second }]
+      day = days.find_where(later => pairing(later, truck, side)?.is_matched() == false)
+        else continue
+      treads =
+        spots.filter_map(spot => days[day].tires[try shop.rotation.planned.tire_on(spot)].tread)
+      if day > 0 and treads.all(tread => tread > 1000 * shop.rules.scrap_limit) {
+        wanted.push(:drift(side, day))
+      }
+    }
+
+    expect drifts(shop, truck) == wanted
+  }
 }

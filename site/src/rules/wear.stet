@@ -1,5 +1,5 @@
 // How tread will wear away. It goes at a steady rate for each hour worked.
-import ./site_rules { SiteRules, WearRate }
+import ./site_rules { SiteRules, Tolerance, WearRate }
 import ./tire { Depth, Microns, Tire, microns_per_mm }
 import ./truck { Axle, Truck }
 
@@ -32,4 +32,24 @@ pub fn outlook(tire: Tire, rules: SiteRules, truck: Truck, axle: Axle, rate: Wea
 // How long a spare would last at the rear.
 pub fn hours_left(tire: Tire, rules: SiteRules) -> Int {
   max(0, tire.tread - rules.scrap_limit * microns_per_mm) / rules.rear_wear
+}
+
+// How long a pair that's within the tolerance stays so, if both tires keep some tread. It's none if
+// they wear alike.
+pub fn days_to_drift(
+  one: Tire,
+  one_rate: WearRate,
+  other: Tire,
+  other_rate: WearRate,
+  truck: Truck,
+  tolerance: Tolerance,
+) -> Int? {
+  // The faster tire may be the larger, and then the gap closes before it opens.
+  lead = one.exact_diameter - other.exact_diameter
+  gain = 2 * (microns_a_day(other_rate, truck) - microns_a_day(one_rate, truck))
+  if gain == 0 { return none }
+
+  // A gap is rounded before it's judged.
+  too_far = Int(tolerance) * microns_per_mm + microns_per_mm / 2
+  (too_far - if gain > 0 { lead } else { -lead }).ceil_div(gain.abs())
 }
