@@ -12,6 +12,7 @@ import ./screens { Overlay, Screen }
 import ./store
 import ./views/board { Board }
 import ./views/files_dialog { FilesDialog }
+import ./views/inspection_form { InspectionForm }
 import ./views/job_sheet { JobSheet }
 import ./views/rules_form { RulesForm }
 import ./views/tire_details { TireDetails }
@@ -110,6 +111,7 @@ view OpenOverlay(overlay: Overlay) {
     :details(serial) => <TireDetails serial={serial}/>
     :new_tire(place) => <NewTireForm place={place}/>
     :edit_tire(serial) => <EditTireForm serial={serial}/>
+    :inspection(id) => <InspectionForm truck={id}/>
     :files => <FilesDialog/>
     :new_truck => <TruckForm id={none}/>
     // These two start over if another tab changes what they show, so they can't save stale values.

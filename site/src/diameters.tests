@@ -1,18 +1,11 @@
 // Diameters shrink with wear, wherever the page shows or judges them.
 import test_tabs { BrowserTab, css, open_tab, wait }
-import ./driving { choose_file, go_to, move, tire }
+import ./driving { choose_file, days_later, go_to, move, tire }
 import ./rules/example { example_workshop }
 import ./rules/older_board { older_text }
 import ./rules/samples { march }
 
 with test_tabs
-
-// Closes the tab, and opens another when the days have passed.
-fn days_later(tab: BrowserTab, days: Int) -> BrowserTab {
-  tab.close()
-  wait(24h * days)
-  open_tab("/")
-}
 
 fn enter(tab: BrowserTab, serial: Str, field: Str, figure: Int) {
   for target in [tire(serial), "Edit"] { tab.click(target) }

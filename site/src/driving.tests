@@ -1,5 +1,5 @@
 // What the page tests share.
-import test_tabs { BrowserTab, css }
+import test_tabs { BrowserTab, css, open_tab, wait }
 
 pub fn tire(serial: Str) -> Text { css(".place .tire", showing: serial) }
 
@@ -25,4 +25,33 @@ pub fn choose_file(tab: BrowserTab, section: Str, contents: [u8]) {
   tab.click("Files")
   tab.add_file("chosen", "text/plain", contents)
   tab.type(css("[aria-label={section}] input[type=file]"), "chosen")
+}
+
+// Closes the tab, and opens another when the days have passed.
+pub fn days_later(tab: BrowserTab, days: Int) -> BrowserTab {
+  tab.close()
+  wait(24h * days)
+  open_tab("/")
+}
+
+// A tile's diameter and depth, as in "3935 / 54".
+pub fn figures(tab: BrowserTab, serial: Str) -> Text {
+  words = tab.texts(tire(serial))[0].replace("Ø", "").words().list().map(word => Text(word))
+  "{words[1]} / {words[2]}"
+}
+
+// One line of a tire's details.
+pub fn fact(tab: BrowserTab, serial: Str, name: Str) -> Text {
+  tab.click(tire(serial))
+  found = tab.texts(css(".fact", showing: name)).join(" ").replace("{name} ", "")
+  tab.click("Close")
+  found
+}
+
+// With no date, it keeps the one that the form opens with.
+pub fn inspect(tab: BrowserTab, truck: Str, date: Str?, depths: [(Str, Int)]) {
+  tab.click("Inspect {truck}")
+  if date is some(typed) { tab.type("Date", typed) }
+  for (serial, depth) in depths { tab.type("Tread of {serial}", "{depth}") }
+  tab.click("Save")
 }

@@ -16,6 +16,7 @@ pub type Edit =
   | add_truck
   | edit_truck
   | delete_truck
+  | inspect
   | set_rules
   | import_sheet
   | empty_board
@@ -50,6 +51,10 @@ pub fn begin(tab: BrowserTab, kind: Edit) {
       tab.type("Hours worked a day", "10")
     }
     :delete_truck => for target in ["Edit HT-104", "Delete truck"] { tab.click(target) }
+    :inspect => {
+      tab.click("Inspect HT-101")
+      tab.type("Tread of K6C1730", "40")
+    }
     :set_rules => {
       tab.click("Site rules")
       tab.type(css("[name=rear_wear]"), "30")
@@ -71,7 +76,7 @@ pub fn finish(tab: BrowserTab, kind: Edit) {
     :clear_plan => tab.click("Clear plan")
     :sign_off => tab.click("Sign off step 1")
     :sign_off_all => tab.click("Sign off all")
-    :add_tire | :edit_tire | :add_truck | :edit_truck | :set_rules => tab.click("Save")
+    :add_tire | :edit_tire | :add_truck | :edit_truck | :inspect | :set_rules => tab.click("Save")
     :delete_tire | :delete_truck => tab.click("Delete")
     :import_sheet => tab.type(css("[aria-label=Spreadsheet] input[type=file]"), "sheet")
     :empty_board => tab.click("Replace")

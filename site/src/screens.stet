@@ -22,6 +22,7 @@ pub type Overlay =
   | edit_tire(Serial)
   | new_truck
   | edit_truck(TruckId)
+  | inspection(TruckId)
   | site_rules
   | files
 
@@ -46,7 +47,7 @@ fn has_subject(wanted: Overlay, shop: Workshop) -> Bool {
   match wanted {
     :details(serial) | :edit_tire(serial) => shop.tires.has(serial)
     :new_tire(place) => shop.all_places().has(place)
-    :edit_truck(id) => shop.trucks.has(id)
+    :edit_truck(id) | :inspection(id) => shop.trucks.has(id)
     :new_truck | :site_rules | :files => true
   }
 }

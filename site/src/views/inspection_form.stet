@@ -1,0 +1,60 @@
+// The form for a round of readings on one truck.
+import ../rules/reading { Reading }
+import ../rules/tire { Depth, Diameter, Serial }
+import ../rules/truck { Position, TruckId, Wheel }
+import ../screens
+import ../store
+import ./form_parts { FormDialog }
+
+data Line { serial: Serial, position: Position, depth: Depth? = none, diameter: Diameter? = none }
+
+// These are the tires that are really on it, whatever the plan says.
+fn blank_lines(truck: TruckId) -> List<Line> {
+  Position.all.filter_map(position => {
+    Line { serial: try store.shop.rotation.current.tire_on(Wheel { truck, position }), position }
+  })
+}
+
+// The lines stay as they opened, so a move in another tab can't put a figure on the wrong tire.
+pub view InspectionForm(truck: TruckId) {
+  var date = store.shop.day
+  var lines = blank_lines(truck)
+  var problem: Text? = none
+
+  fn save() {
+    @problem = screens.save_and_close(shop => {
+      for line in @lines {
+        shop.add_reading(line.serial, @date, Reading.typed(line.depth, line.diameter) else continue)
+      }
+    })
+  }
+
+  <FormDialog title="Inspect {store.shop.trucks[truck].name}" problem={@problem} on.save={save()}>
+    <label>"Date" <input type="date" required value={edit @date}/></label>
+    if @lines.is_empty() {
+      <p class="whole-row muted">"There are no tires on this truck."</p>
+    } else {
+      <div class="whole-row lines">
+        <small class="muted">"Blanks are skipped."</small>
+        <span aria-hidden="true">"Tread (mm)"</span>
+        <span aria-hidden="true">"Diameter (mm)"</span>
+        for index, line in @lines key index {
+          <div>
+            <b>{line.serial}</b>
+            <small class="muted">"{line.position.number}, {line.position.label}"</small>
+          </div>
+          <input
+            aria-label="Tread of {line.serial}"
+            inputmode="numeric"
+            value={edit @lines[index].depth}
+          />
+          <input
+            aria-label="Diameter of {line.serial}"
+            inputmode="numeric"
+            value={edit @lines[index].diameter}
+          />
+        }
+      </div>
+    }
+  </FormDialog>
+}
