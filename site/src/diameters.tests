@@ -51,7 +51,7 @@ test "tiles, details, the form and Tire life show today's diameter" {
   tab.type(css("input[type=search]"), "R6H5102")
   wait(1s)
   expect tab.texts(css("tbody tr"))
-    == ["R6H5102 HT-201 3 46/90R57 Cut-resistant 3,448 mm 36 mm 0 Sep 1, 2027"]
+    == ["R6H5102 HT-201 3 46/90R57 Cut-resistant 3,448 mm 36 mm Mar 1, 2027 14 0 Sep 1, 2027"]
 }
 
 test "a board or a backup from before diameters shrank wears from its saved day" {

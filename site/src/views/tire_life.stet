@@ -1,5 +1,7 @@
 // Every tire in a table, with when it will wear out in the place that's planned for it.
 import fields
+import locale
+import time
 import extra/data_table { DataTable, column }
 import ../rules/findings { outlook_on }
 import ../rules/tire { Serial, Tire }
@@ -17,6 +19,9 @@ data Row {
   kind: Text,
   diameter: Int,
   tread: Int,
+  gauged_on: time.Date,
+  rate: Int? = none,
+  is_measured: Bool = false,
   repairs: Int,
   days_on_front: Int? = none,
   days_left: Int? = none,
@@ -33,6 +38,7 @@ fn row_for(shop: Workshop, serial: Serial, tire: Tire) -> Row {
     kind: tire.kind.label,
     diameter: tire.diameter(),
     tread: tire.tread_mm(),
+    gauged_on: shop.histories[serial].last(:depth).date,
     repairs: tire.repairs.size,
   }
 
@@ -42,6 +48,8 @@ fn row_for(shop: Workshop, serial: Serial, tire: Tire) -> Row {
     ..loose,
     location: shop.trucks[wheel.truck].name,
     position: wheel.position.number,
+    rate: shop.rate_on(serial, wheel),
+    is_measured: shop.measured_rate(serial, wheel) is not none,
     days_on_front: if wheel.position.axle == :front { outlook.days_here } else { none },
     days_left: outlook.days_left,
   }
@@ -55,6 +63,8 @@ const columns = [
   column("kind", "Type", filter: true),
   column("diameter", "Diameter"),
   column("tread", "Tread"),
+  column("gauged_on", "Last gauged", searchable: false),
+  column("rate", "Rate", searchable: false),
   column("repairs", "Repairs"),
   column("days_on_front", "Front limit", searchable: false),
   column("days_left", "Wears out", searchable: false),
@@ -72,6 +82,7 @@ pub view TireLife() {
       <h2>"Tires wearing out each month"</h2>
       <p class="muted">
         "This follows the plan, and expects each front tire to move to the rear at {mm(store.shop.rules.front_limit)}. "
+        "Rates are in mm per 1,000 hours, and are the site's unless they're marked as measured. "
         "Filter the table by size to see what to order."
       </p>
       <WearChart dates={@dates} today={store.shop.day}/>
@@ -94,6 +105,8 @@ pub view TireLife() {
             </button>
             "diameter" => "{mm(row.diameter)}"
             "tread" => "{mm(row.tread)}"
+            "gauged_on" => "{locale.date(row.gauged_on)}"
+            "rate" => <Rate row={row}/>
             "days_on_front" => <Deadline days_away={row.days_on_front}/>
             "days_left" => <Deadline days_away={row.days_left}/>
             "life" => <LifeBar row={row} longest={@longest}/>
@@ -103,6 +116,15 @@ pub view TireLife() {
       </DataTable>
     </section>
   </div>
+}
+
+view Rate(row: Row) {
+  rate = row.rate else return
+
+  <span>
+    if row.is_measured { <span class="badge">"measured"</span>" " }
+    "{rate}"
+  </span>
 }
 
 view Deadline(days_away: Int?) {
