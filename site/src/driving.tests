@@ -40,12 +40,16 @@ pub fn figures(tab: BrowserTab, serial: Str) -> Text {
   "{words[1]} / {words[2]}"
 }
 
-// One line of a tire's details.
-pub fn fact(tab: BrowserTab, serial: Str, name: Str) -> Text {
+// What a tire's details have that matches the selector.
+pub fn listed(tab: BrowserTab, serial: Str, selector: Str, showing: Str = "") -> List<Text> {
   tab.click(tire(serial))
-  found = tab.texts(css(".fact", showing: name)).join(" ").replace("{name} ", "")
+  found = tab.texts(css(selector, showing: showing))
   tab.click("Close")
   found
+}
+
+pub fn fact(tab: BrowserTab, serial: Str, name: Str) -> Text {
+  listed(tab, serial, ".fact", showing: name).join(" ").replace("{name} ", "")
 }
 
 // With no date, it keeps the one that the form opens with.

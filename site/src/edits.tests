@@ -17,6 +17,8 @@ pub type Edit =
   | edit_truck
   | delete_truck
   | inspect
+  | add_reading
+  | delete_reading
   | set_rules
   | import_sheet
   | empty_board
@@ -55,6 +57,12 @@ pub fn begin(tab: BrowserTab, kind: Edit) {
       tab.click("Inspect HT-101")
       tab.type("Tread of K6C1730", "40")
     }
+    :add_reading | :delete_reading => {
+      tab.click(tire("K6C1730"))
+      tab.type("Date", "2027-02-28")
+      tab.type("Tread (mm)", "45")
+      if kind == :delete_reading { tab.click("Add reading") }
+    }
     :set_rules => {
       tab.click("Site rules")
       tab.type(css("[name=rear_wear]"), "30")
@@ -77,6 +85,8 @@ pub fn finish(tab: BrowserTab, kind: Edit) {
     :sign_off => tab.click("Sign off step 1")
     :sign_off_all => tab.click("Sign off all")
     :add_tire | :edit_tire | :add_truck | :edit_truck | :inspect | :set_rules => tab.click("Save")
+    :add_reading => for button in ["Add reading", "Close"] { tab.click(button) }
+    :delete_reading => for button in ["Delete the reading of Feb 28, 2027", "Close"] { tab.click(button) }
     :delete_tire | :delete_truck => tab.click("Delete")
     :import_sheet => tab.type(css("[aria-label=Spreadsheet] input[type=file]"), "sheet")
     :empty_board => tab.click("Replace")

@@ -1,9 +1,11 @@
-// The words that the page uses for places, findings and refusals.
+// The words that the page uses for places, readings, findings and refusals.
 import locale
 import ./rules/findings { Condition, Finding }
 import ./rules/layout { Place }
-import ./rules/site_rules { Pairing, SiteRules }
-import ./rules/tire { Tire }
+import ./rules/reading { Reading, Readings }
+import ./rules/site_rules { Pairing, SiteRules, WearRate }
+import ./rules/stay { Stay }
+import ./rules/tire { Tire, shown_depth, shown_diameter }
 import ./rules/workshop { Refusal, Workshop }
 
 pub fn mm(length: Int) -> Text { "{length.with_commas()} mm" }
@@ -28,6 +30,25 @@ pub fn place_name(shop: Workshop, place: Place) -> Text {
     :scrap => "the scrap bay"
     :wheel(wheel) => "{shop.trucks[wheel.truck].name} position {wheel.position.number}"
   }
+}
+
+pub fn reading_text(reading: Reading) -> Text {
+  diameter = reading.diameter.map(microns => mm(shown_diameter(microns)))
+  depth = reading.depth else return "Diameter {diameter else panic("a reading has a figure")}"
+  "Tread {mm(shown_depth(depth))}" + (diameter.map(text => ", diameter {text}") else "")
+}
+
+// A stay is open while the tire is still on that wheel.
+pub fn stay_dates(stay: Stay, is_open: Bool) -> Text {
+  from = stay.from().map(date => locale.date(date)) else "before the board knew it"
+  until: Text = if is_open { "now" } else { locale.date(stay.until()) }
+  "From {from}, until {until}"
+}
+
+pub fn stay_rate(stay: Stay, is_open: Bool, readings: Readings, rules: SiteRules) -> Text {
+  if stay.measured_rate(readings) is some(rate) { return "Measured rate {rate} mm/1,000 h" }
+  next: WearRate? = if is_open { rules.rate(stay.wheel.position.axle) } else { none }
+  "Site's rate {stay.site_rates(next).map(rate => "{rate}").join(", then ")} mm/1,000 h"
 }
 
 pub fn condition_text(condition: Condition, rules: SiteRules) -> Text {

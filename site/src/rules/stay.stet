@@ -61,6 +61,19 @@ fn rate_between(microns_lost: Int, hours: Int) -> WearRate? {
   ((microns_lost + hours / 2) / hours).clamp(1, 200)
 }
 
+// The site's rates on its nights, in order, and then `next`. A stay of no nights has its day's.
+pub fn Stay.site_rates(self, next: WearRate?) -> List<WearRate> {
+  var rates = List<WearRate>()
+  for spell in @spells {
+    if spell.from != spell.until and rates.last() != spell.duty.site_rate {
+      rates.push(spell.duty.site_rate)
+    }
+  }
+
+  if next is some(rate) and rates.last() != rate { rates.push(rate) }
+  if rates.is_empty() { [@spells[0].duty.site_rate] } else { rates }
+}
+
 // The microns of tread that it took between two days.
 pub fn Stay.wear(self, readings: Readings, from: DayNumber, until: DayNumber) -> Int {
   measured = @measured_rate(readings)

@@ -48,3 +48,13 @@ test "nights of one duty are kept as one spell" {
   stay.run_until(march(21), usual)
   expect stay == a_stay(1, 21) and stay.spells.size == 1
 }
+
+test "a stay lists just the site's rates that it ran at, or is about to" {
+  var stay = a_stay(1, 1)
+  expect stay.site_rates(none) == [14] and stay.site_rates(30) == [30]
+  for (day, daily_hours, site_rate) in [(2, 20, 30), (3, 10, 30), (4, 10, 14)] {
+    stay.run_until(march(day), Duty { daily_hours, site_rate })
+  }
+
+  expect stay.site_rates(each(none, 14)) == [30, 14]
+}

@@ -48,6 +48,9 @@ pub type Workshop {
       @histories[serial].stays.last() is some(stay) and stay.wheel == wheel and stay.until() == @day
     }
   }
+  claim every _, history in @histories {
+    every stay in history.stays { @trucks.has(stay.wheel.truck) or @deleted_trucks.has(stay.wheel.truck) }
+  }
   // The site's rules stay as they were set, and planning never changes where a tire really is.
   claim every method except [set_rules] { @rules == old @rules }
   claim every method except [add_tire, delete_tire, delete_truck, sign_off, sign_off_all] {
@@ -296,6 +299,11 @@ pub fn Workshop.delete_truck(edit self, id: TruckId) {
 
   @rotation.strip(id)
   if @trucks.swap_remove(id) is some(truck) { @deleted_trucks[id] = truck.name }
+}
+
+// For a stay's truck, which may have been deleted since.
+pub fn Workshop.truck_name(self, id: TruckId) -> TruckName {
+  @trucks.get(id)?.name else @deleted_trucks[id]
 }
 
 pub fn Workshop.truck_named(self, name: Str) -> TruckId? {

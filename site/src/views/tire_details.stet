@@ -12,6 +12,7 @@ import ../rules/wear { hours_left }
 import ../screens
 import ../store
 import ../wording { condition_text, date_in, mm, place_name, repairs_text }
+import ./tire_history { ReadingList, StayList }
 
 pub view TireDetails(serial: Serial) {
   tire = store.shop.tires.get(serial) else return
@@ -27,6 +28,8 @@ pub view TireDetails(serial: Serial) {
       <Facts serial={serial} tire={tire}/>
       <Actions serial={serial}/>
       if store.shop.planned_place(serial) is :wheel(wheel) { <Spares wheel={wheel}/> }
+      <StayList serial={serial}/>
+      <ReadingList key={serial} serial={serial}/>
     </div>
   </dialog.Sheet>
 }
