@@ -21,6 +21,7 @@ pub type Edit =
   | delete_reading
   | set_rules
   | import_sheet
+  | import_readings
   | empty_board
   | undo
   | redo
@@ -71,6 +72,10 @@ pub fn begin(tab: BrowserTab, kind: Edit) {
       tab.click("Files")
       tab.add_file("sheet", "text/csv", sheet)
     }
+    :import_readings => {
+      tab.click("Files")
+      tab.add_file("sheet", "text/csv", "Serial,Date,Tread\nK6C1730,2027-03-01,40")
+    }
     :empty_board => for target in ["Files", "Empty board"] { tab.click(target) }
     :redo => tab.click("Undo")
     :suggest | :clear_plan | :undo => {}
@@ -89,6 +94,7 @@ pub fn finish(tab: BrowserTab, kind: Edit) {
     :delete_reading => for button in ["Delete the reading of Feb 28, 2027", "Close"] { tab.click(button) }
     :delete_tire | :delete_truck => tab.click("Delete")
     :import_sheet => tab.type(css("[aria-label=Spreadsheet] input[type=file]"), "sheet")
+    :import_readings => tab.type(css("[aria-label=Readings] input[type=file]"), "sheet")
     :empty_board => tab.click("Replace")
     :undo => tab.click("Undo")
     :redo => tab.click("Redo")

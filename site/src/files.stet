@@ -4,7 +4,7 @@ import json
 import widgets/dialog
 import widgets/toasts
 import ./rules/example { example_workshop }
-import ./rules/spreadsheet { export_tires, with_imported }
+import ./rules/spreadsheet { export_tires, with_imported, with_readings }
 import ./rules/tire { Serial }
 import ./rules/workshop { Workshop, read_backup }
 import ./screens
@@ -33,14 +33,19 @@ pub fn export_sheet() {
   Files.download(File(["\u{feff}{export_tires(store.shop)}"], "tires-{store.shop.day}.csv"))
 }
 
+fn read_sheet(file: File) -> Text? {
+  text = await Files.read_text(file)
+  if text is none {
+    toasts.show("Nothing was imported. Save the sheet as CSV in UTF-8 first.", kind: :error)
+  }
+
+  text
+}
+
 pub action import_sheet(file: File) {
   skip if running
 
-  text = await Files.read_text(file) else {
-    toasts.show("Nothing was imported. Save the sheet as CSV in UTF-8 first.", kind: :error)
-    return
-  }
-
+  text = await read_sheet(file) else return
   var outcome = "", listed_elsewhere = List<Serial>()
   problem = screens.save_and_close(shop => {
     imported = with_imported(shop, text)
@@ -71,6 +76,34 @@ fn import_summary(before: Workshop, after: Workshop) -> Text {
   })
 
   "Added {added.with_noun("tire", "tires")}, and updated {updated}."
+}
+
+pub action import_readings(file: File) {
+  skip if running
+
+  text = await read_sheet(file) else return
+  var outcome = ""
+  problem = screens.save_and_close(shop => {
+    imported = with_readings(shop, text)
+    outcome = readings_summary(shop, imported)
+    shop = imported
+  }) catch error {
+    toasts.show("Nothing was imported. {error.message}", kind: :error, duration: 0s)
+    return
+  }
+
+  if problem is none { toasts.show(outcome, kind: :success) }
+}
+
+fn readings_summary(before: Workshop, after: Workshop) -> Text {
+  var added = 0, updated = 0
+  for serial, history in before.histories {
+    now = after.histories[serial].readings
+    added += now.size - history.readings.size
+    updated += history.readings.count((date, reading) => now[date] != reading)
+  }
+
+  "Added {added.with_noun("reading", "readings")}, and updated {updated}."
 }
 
 pub action start_empty() {

@@ -1,5 +1,7 @@
 import test_tabs { css, open_tab, role, wait }
-import ./driving { choose_file, go_to, move, moving_serials, serial_on, tire }
+import ./driving {
+  choose_file, days_later, figures, go_to, listed, move, moving_serials, serial_on, tire,
+}
 import ./rules/samples { a_tire, a_workshop, on }
 
 with test_tabs
@@ -171,4 +173,44 @@ test "Files offers no unreadable board if there never was one" {
   move(tab, "K7G2603", 1, 1)
   tab.click("Files")
   expect tab.is_visible("Save a backup") and not tab.is_visible("Download the saved text")
+}
+
+const reading_rows: List<Text> = ["K6F1893,2027-03-26,44,", "K6F1893,2027-03-11,51,3925"]
+
+fn readings_sheet(rows: [Text]) -> Text { "Serial,Date,Tread,Diameter\n{rows.join("\n")}\n" }
+
+test "readings are imported in either order, and importing them again changes nothing" {
+  set_time_limit(120s)
+  tab = days_later(open_tab("/"), 35)
+  rows = if each(true, false) { copy reading_rows } else { reading_rows.reversed() }
+  choose_file(tab, "Readings", readings_sheet(rows))
+  expect tab.is_visible("Added 2 readings, and updated 0.")
+    and figures(tab, "K6F1893") == "3903 / 40"
+  expect listed(tab, "K6F1893", ".stays small:last-child, .readings div") == [
+    "Measured rate 20 mm/1,000 h",
+    "Mar 26, 2027 Tread 44 mm",
+    "Mar 11, 2027 Tread 51 mm, diameter 3,925 mm",
+    "Mar 1, 2027 Tread 54 mm, diameter 3,935 mm",
+  ]
+
+  choose_file(tab, "Readings", readings_sheet(reading_rows))
+  expect tab.is_visible("Added 0 readings, and updated 0.")
+  tab.click("Undo")
+  expect tab.is_disabled("Undo") and figures(tab, "K6F1893") == "3915 / 45"
+}
+
+test "one bad row refuses all of a sheet's readings" {
+  set_time_limit(120s)
+  tab = days_later(open_tab("/"), 35)
+  for (row, reason) in [
+    ("K6F1839,2027-03-26,44,", "K6F1839 isn't on the board"),
+    ("K6F1881,3/26/2027,48,", "the date must be written like 2027-03-26"),
+    ("K6F1881,2027-04-06,48,", "the date must be today, or up to 1,000 days earlier"),
+    ("K6F1893,2027-03-11,50,", "K6F1893 is listed twice for 2027-03-11"),
+  ] {
+    choose_file(tab, "Readings", readings_sheet(reading_rows + [Text(row)]))
+    expect tab.is_visible("Nothing was imported. Line 4: {reason}.")
+    tab.reload()
+    expect tab.stored(:unsent, "workshop") is none
+  }
 }

@@ -148,8 +148,8 @@ test "every edit is made on the day that it's saved, even if the page hasn't see
     expect after.tread == match (kind, serial[..]) {
       (:add_tire, "N1") => 70_000
       (:import_sheet, "K6C1730") => 38_000
-      // The form's date is still March 1.
-      (:inspect, "K6C1730") => 40_000 - 14 * 20
+      // These have a date of their own, which is March 1.
+      (:inspect | :import_readings, "K6C1730") => 40_000 - 14 * 20
       else => before.tires[serial].tread
     }
   }

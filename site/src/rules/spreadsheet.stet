@@ -1,8 +1,10 @@
-// The tires as a CSV file, for entering a whole fleet, or a round of measurements, from a
-// spreadsheet.
+// The tires and their readings as CSV files, for entering a whole fleet, or rounds of measurements,
+// from a spreadsheet.
 import csv
+import time
 import unicode
 import ./layout { Place }
+import ./reading { Reading }
 import ./tire {
   Depth, Diameter, Repair, Serial, Tire, TireSize, TireType, microns_per_mm, read_serial,
 }
@@ -54,26 +56,34 @@ pub data Imported { shop: Workshop, listed_elsewhere: List<Serial> }
 // Returns the workshop with every row taken in, or fails at the first row that can't be.
 pub fn with_imported(take shop: Workshop, text: Str) -> Imported fails BadSheet {
   {
-    var row = csv.named_reader(text, csv.guess_separator(text))
-    row.rename_columns(name => name.trim().lower_ascii())
-    for heading in headings {
-      if not row.names.has(heading.lower_ascii()) {
-        fail BadSheet { message: "There's no {heading} column." }
-      }
-    }
-
+    var row = open_sheet(text, headings)
     import_rows(shop, edit row)
   } catch csv.ParseError(error) {
-    fail BadSheet { message: "Line {error.line} isn't valid CSV." }
+    fail not_csv(error)
   }
+}
+
+fn open_sheet(text: Str, needed: [Text]) -> csv.Reader {
+  var row = csv.named_reader(text, csv.guess_separator(text))
+  row.rename_columns(name => name.trim().lower_ascii())
+  for heading in needed {
+    if not row.names.has(heading.lower_ascii()) {
+      fail BadSheet { message: "There's no {heading} column." }
+    }
+  }
+
+  row
+}
+
+fn not_csv(error: csv.ParseError) -> BadSheet {
+  BadSheet { message: "Line {error.line} isn't valid CSV." }
 }
 
 fn import_rows(take shop: Workshop, edit row: csv.Reader) -> Imported {
   var seen = Set<Serial>(), listed_elsewhere = List<Serial>()
   while row.next() {
     if row.row.all(text => text.is_blank()) { continue }
-    serial = read_serial(cell(row, "serial"))
-      else fail bad(row, "a serial has 1 to 20 letters, digits or hyphens")
+    serial = serial_in(row)
     if seen.has(serial) { fail bad(row, "{serial} is listed twice") }
     seen.add(serial)
 
@@ -164,15 +174,26 @@ fn read_tire(row: csv.Reader) -> Tire {
     else fail bad(row, "the size must be one that the board lists, such as 40.00R57")
   kind = TireType.all.first_where(it => it.label.equals_no_case_ascii(cell(row, "type")))
     else fail bad(row, "the type must be Standard, Cut-resistant or Heat-resistant")
-  diameter = Diameter.of(whole_number(row, "diameter"))
-    else fail bad(row, "the diameter must be from 1,000 to 5,000 mm")
-  depth =
-    Depth.of(whole_number(row, "tread")) else fail bad(row, "the tread must be from 0 to 200 mm")
+  (diameter, depth) = (diameter_in(row), depth_in(row))
   repairs = cell(row, "repairs").lower_ascii().replace(",", " ").words().list().map(word => {
     Repair.from_name(word) else fail bad(row, "a repair must be tread, shoulder, sidewall or bead")
   })
 
   Tire(size, kind, diameter, depth, repairs)
+}
+
+fn serial_in(row: csv.Reader) -> Serial {
+  read_serial(cell(row, "serial"))
+    else fail bad(row, "a serial has 1 to 20 letters, digits or hyphens")
+}
+
+fn diameter_in(row: csv.Reader) -> Diameter {
+  Diameter.of(whole_number(row, "diameter"))
+    else fail bad(row, "the diameter must be from 1,000 to 5,000 mm")
+}
+
+fn depth_in(row: csv.Reader) -> Depth {
+  Depth.of(whole_number(row, "tread")) else fail bad(row, "the tread must be from 0 to 200 mm")
 }
 
 fn whole_number(row: csv.Reader, column: Str) -> Int {
@@ -209,4 +230,41 @@ fn read_place(row: csv.Reader, edit shop: Workshop, size: TireSize) -> Place {
     })
 
   :wheel(Wheel { truck, position })
+}
+
+// Returns the workshop with every row's reading, or fails at the first row that can't be taken in.
+pub fn with_readings(take shop: Workshop, text: Str) -> Workshop fails BadSheet {
+  {
+    var row = open_sheet(text, ["Serial", "Date", "Tread"])
+    import_readings(edit shop, edit row)
+  } catch csv.ParseError(error) {
+    fail not_csv(error)
+  }
+
+  shop
+}
+
+fn import_readings(edit shop: Workshop, edit row: csv.Reader) {
+  var seen = Set<(Serial, time.Date)>()
+  while row.next() {
+    if row.row.all(text => text.is_blank()) { continue }
+    serial = serial_in(row)
+    if not shop.tires.has(serial) { fail bad(row, "{serial} isn't on the board") }
+    date = time.Date.parse(cell(row, "date"))
+      else fail bad(row, "the date must be written like 2027-03-26")
+    if seen.has((serial, date)) { fail bad(row, "{serial} is listed twice for {date}") }
+    seen.add((serial, date))
+
+    reading = Reading.typed(
+      if is_given(row, "tread") { depth_in(row) } else { none },
+      if is_given(row, "diameter") { diameter_in(row) } else { none },
+    ) else fail bad(row, "a reading needs a tread or a diameter")
+    shop.add_reading(serial, date, reading) catch _ {
+      fail bad(row, "the date must be today, or up to 1,000 days earlier")
+    }
+  }
+}
+
+fn is_given(row: csv.Reader, column: Str) -> Bool {
+  row.get(column) is not none and not cell(row, column).is_empty()
 }

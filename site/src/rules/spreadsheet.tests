@@ -164,3 +164,42 @@ test "a known tire is named if its row's place isn't where it really is, and is 
   expect imported.shop.tires["A"] == a_tire(diameter: 3470, tread: 66)
   expect imported.shop.rotation == shop.rotation and imported.shop.trucks == shop.trucks
 }
+
+test "a sheet of readings needs no Diameter column, and a row replaces only what it gives" {
+  shop = a_workshop([("A", :rack, a_tire())]).as_of(march(9))
+  first = with_readings(shop, "Tread; DATE ;serial\n78;2027-03-01; a \n;;\n75;2027-03-05;A")
+  second = with_readings(first, "Serial,Date,Tread,Diameter\nA,2027-03-05, ,3470")
+  expect second.histories["A"].readings.into_list() == [
+    (march(1), a_reading(depth: 78, diameter: 3500)),
+    (march(5), a_reading(depth: 75, diameter: 3470)),
+  ]
+}
+
+test "a bad reading is named by its line" {
+  (row, message) = each(
+    ("B,2027-03-01,70,", "Line 3: B isn't on the board."),
+    (",2027-03-01,70,", "Line 3: a serial has 1 to 20 letters, digits or hyphens."),
+    ("A,2027-02-30,70,", "Line 3: the date must be written like 2027-03-26."),
+    ("A,2024-06-03,70,", "Line 3: the date must be today, or up to 1,000 days earlier."),
+    ("a,2024-06-04,,3500", "Line 3: A is listed twice for 2024-06-04."),
+    ("A,2027-03-01,70.5,", "Line 3: the tread must be a whole number."),
+    ("A,2027-03-01,201,", "Line 3: the tread must be from 0 to 200 mm."),
+    ("A,2027-03-01,70,999", "Line 3: the diameter must be from 1,000 to 5,000 mm."),
+    ("A,2027-03-01,,", "Line 3: a reading needs a tread or a diameter."),
+    ("A,2027-03-01", "Line 3 isn't valid CSV."),
+  )
+  shop = a_workshop([("A", :rack, a_tire())])
+  _ = with_readings(shop, "Serial,Date,Tread,Diameter\nA,2024-06-04,90,\n{row}") catch error {
+    expect error.message == message
+    return
+  }
+
+  panic("the sheet was accepted")
+}
+
+test "the tire sheet isn't taken for a sheet of readings" {
+  shop = example_workshop(march(1))
+  expect with_readings(shop, export_tires(shop)) fails BadSheet {
+    message: "There's no Date column.",
+  }
+}

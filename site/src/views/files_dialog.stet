@@ -25,8 +25,20 @@ pub view FilesDialog() {
         </FileButton>
       </Group>
       <Group
+        title="Readings"
+        hint="A CSV file with the columns Serial, Date (as 2027-03-26), Tread and, optionally, Diameter. If any row is wrong, nothing is imported."
+      >
+        <FileButton
+          accept=".csv"
+          multiple={false}
+          on.files={for file in value { files.import_readings(file) }}
+        >
+          "Import readings"
+        </FileButton>
+      </Group>
+      <Group
         title="Backup"
-        hint="The board is saved only in this browser. A backup has all of it, with the plan and the rules."
+        hint="The board is saved only in this browser. A backup has all of it, with the readings, the plan and the rules."
       >
         <button on.click={files.save_backup()}>"Save a backup"</button>
         <FileButton
