@@ -1,6 +1,8 @@
 // Tests of the page as a whole.
 import test_tabs { css, open_tab }
 import ./driving { choose_file, go_to, serial_on, tire, wheel }
+import ./edits { saved_board }
+import ./rules/samples { march }
 
 with test_tabs
 
@@ -28,6 +30,31 @@ test "a fleet of a hundred trucks can be planned" {
   expect tab.texts(css(".summary b")) == ["0", "0", "0", "300"]
   tab.drag(tire("S1-5"), wheel(2, 5))
   expect serial_on(tab, 1, 5) == "S2-5" and tab.texts(css(".steps-left")) == ["404"]
+}
+
+test "two years of monthly readings for a hundred trucks outlast a reload" {
+  set_time_limit(5m)
+  var readings = "Serial,Date,Tread,Diameter\n"
+  for months in 1..=24 {
+    date = march(1).plus_months(-months) else panic("it's on the calendar")
+    for index in 0..600 {
+      readings.add(
+        "S{index / 6 + 1}-{index % 6 + 1},{date},{90 + 4 * months},{3560 + 8 * months}\n"
+      )
+    }
+  }
+
+  tab = open_tab("/")
+  for button in ["Start your own", "Replace"] { tab.click(button) }
+  choose_file(tab, "Spreadsheet", large_sheet(100))
+  choose_file(tab, "Readings", readings)
+  expect tab.is_visible("Added 14,400 readings, and updated 0.")
+  tab.reload()
+  tab.drag(tire("S1-5"), wheel(2, 5))
+  expect serial_on(tab, 1, 5) == "S2-5"
+  expect saved_board(tab).histories.count((_, history) => history.readings.size == 25) == 600
+  tab.click(tire("S100-6"))
+  expect tab.count(css(".readings li")) == 25
 }
 
 test "every screen fits a phone" {

@@ -1,8 +1,10 @@
 import test_tabs { css, open_tab, role, wait }
 import ./driving {
-  choose_file, days_later, figures, go_to, listed, move, moving_serials, serial_on, tire,
+  choose_file, days_later, figures, go_to, inspect, listed, move, moving_serials, serial_on, tire,
 }
-import ./rules/samples { a_tire, a_workshop, on }
+import ./edits { saved_board }
+import ./rules/older_board { older_text }
+import ./rules/samples { a_tire, a_workshop, march, on }
 
 with test_tabs
 
@@ -213,4 +215,34 @@ test "one bad row refuses all of a sheet's readings" {
     tab.reload()
     expect tab.stored(:unsent, "workshop") is none
   }
+}
+
+test "an older backup takes readings, which keep its card's number and go into a new backup" {
+  set_time_limit(5m)
+  tab = days_later(open_tab("/"), 25)
+  choose_file(tab, "Backup", older_text(example_workshop(march(1))))
+  tab.click("Replace")
+  expect figures(tab, "K6F1893") == "3921 / 47"
+  expect listed(tab, "K6F1893", ".readings div") == ["Mar 1, 2027 Tread 54 mm, diameter 3,935 mm"]
+
+  move(tab, "K7G2603", 1, 1)
+  go_to(tab, "Job card")
+  tab.click("Print")
+  go_to(tab, "Board")
+  inspect(tab, "HT-104", none, [("K6F1881", 48), ("K6F1893", 44)])
+  expect figures(tab, "K6F1881") == "3932 / 48" and figures(tab, "K6F1893") == "3915 / 44"
+  go_to(tab, "Job card")
+  expect tab.texts(css(".job-card h2")) == ["Card 1"] and tab.count(role(:alert)) == 0
+
+  for button in ["Files", "Save a backup"] { tab.click(button) }
+  other = open_tab("/", browser: "office")
+  choose_file(other, "Backup", tab.downloads()[0].body)
+  other.click("Replace")
+  expect saved_board(other) == saved_board(tab)
+  expect other.is_visible("Left pair: out of tolerance in 15 days")
+  expect listed(other, "K6F1893", ".stays li, .readings div") == [
+    "HT-104 position 4 From before the board knew it, until now Measured rate 20 mm/1,000 h",
+    "Mar 26, 2027 Tread 44 mm",
+    "Mar 1, 2027 Tread 54 mm, diameter 3,935 mm",
+  ]
 }

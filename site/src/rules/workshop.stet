@@ -49,7 +49,9 @@ pub type Workshop {
     }
   }
   claim every _, history in @histories {
-    every stay in history.stays { @trucks.has(stay.wheel.truck) or @deleted_trucks.has(stay.wheel.truck) }
+    every stay in history.stays {
+      @trucks.has(stay.wheel.truck) or @deleted_trucks.has(stay.wheel.truck)
+    }
   }
   // The site's rules stay as they were set, and planning never changes where a tire really is.
   claim every method except [set_rules] { @rules == old @rules }
