@@ -91,7 +91,9 @@ pub fn finish(tab: BrowserTab, kind: Edit) {
     :sign_off_all => tab.click("Sign off all")
     :add_tire | :edit_tire | :add_truck | :edit_truck | :inspect | :set_rules => tab.click("Save")
     :add_reading => for button in ["Add reading", "Close"] { tab.click(button) }
-    :delete_reading => for button in ["Delete the reading of Feb 28, 2027", "Close"] { tab.click(button) }
+    :delete_reading => for button in ["Delete the reading of Feb 28, 2027", "Close"] {
+      tab.click(button)
+    }
     :delete_tire | :delete_truck => tab.click("Delete")
     :import_sheet => tab.type(css("[aria-label=Spreadsheet] input[type=file]"), "sheet")
     :import_readings => tab.type(css("[aria-label=Readings] input[type=file]"), "sheet")

@@ -138,9 +138,16 @@ spec fn lists_faults(found: [Finding], shop: Workshop, truck: TruckId) -> Bool {
 }
 
 pub fn findings_for(shop: Workshop, truck: TruckId) -> List<Finding> {
+  claim never panics
   claim lists_faults(result, shop, truck)
   claim every finding in result {
     if finding is :mismatch(side, pair) { pairing(shop, truck, side) == pair }
+  }
+
+  claim every side: Side {
+    if pairing(shop, truck, side) is some(pair) {
+      result.has(:mismatch(side, pair)) == not pair.is_matched()
+    }
   }
 
   pair_findings(shop, truck, :left)
@@ -149,6 +156,12 @@ pub fn findings_for(shop: Workshop, truck: TruckId) -> List<Finding> {
 }
 
 fn pair_findings(shop: Workshop, truck: TruckId, side: Side) -> List<Finding> {
+  claim if pairing(shop, truck, side) is some(pair) and not pair.is_matched() {
+    result == [Finding.mismatch(side, pair)]
+  } else {
+    every finding in result { finding is :drift(_, _) }
+  }
+
   pair = pairing(shop, truck, side) else return []
   if not pair.is_matched() { return [:mismatch(side, pair)] }
   [:drift(side, drift(shop, truck, side) else return [])]

@@ -15,6 +15,9 @@ pub type Depth = Int where 0 <= it <= 200, "must be from 0 to 200 mm"
 // A day's wear is a fraction of a millimeter, so tread is kept in microns.
 pub type Microns = Int where 0 <= it <= 200 * microns_per_mm
 
+// In microns. It doesn't stop at a Diameter's limits, and can be a whole tread past any reading.
+pub type ExactDiameter = Int where 200 * microns_per_mm <= it <= 5800 * microns_per_mm
+
 pub table TireSize | label: Str {
   r33_18           | "18.00R33"
   r33_21           | "21.00R33"
@@ -52,7 +55,7 @@ pub data Tire {
   size: TireSize,
   kind: TireType,
   tread: Microns,
-  exact_diameter: Int,  // In microns, and without a Diameter's limits.
+  exact_diameter: ExactDiameter,
   repairs: List<Repair> = [],
 }
 

@@ -34,6 +34,10 @@ pub fn hours_left(tire: Tire, rules: SiteRules) -> Int {
   max(0, tire.tread - rules.scrap_limit * microns_per_mm) / rules.rear_wear
 }
 
+spec fn diameter_after(days: Int, tire: Tire, rate: WearRate, truck: Truck) -> Int {
+  tire.exact_diameter - 2 * days * rate * truck.daily_hours
+}
+
 // How long a pair that's within the tolerance stays so, if both tires keep some tread. It's none if
 // they wear alike.
 pub fn days_to_drift(
@@ -44,6 +48,16 @@ pub fn days_to_drift(
   truck: Truck,
   tolerance: Tolerance,
 ) -> Int? {
+  spec is_matched = one.gap_to(other) <= tolerance
+  claim (result is none) == (one_rate == other_rate)
+  claim if is_matched and result is some(days) {
+    days > 0 and every day in 0..=days {
+      gap = diameter_after(day, one, one_rate, truck)
+        - diameter_after(day, other, other_rate, truck)
+      (gap.abs() >= tolerance * 1000 + 500) == (day == days)
+    }
+  }
+
   // The faster tire may be the larger, and then the gap closes before it opens.
   lead = one.exact_diameter - other.exact_diameter
   gain = 2 * (microns_a_day(other_rate, truck) - microns_a_day(one_rate, truck))

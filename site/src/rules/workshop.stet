@@ -2,7 +2,10 @@
 import json { Json }
 import time
 import unicode
-import ./history { Figures, History }
+import ./history {
+  Figures, History, has_added, has_deleted, nights_wear_steadily, readings_are_believed,
+  spares_keep_their_figures, taping_keeps_the_tread,
+}
 import ./job_card { Step }
 import ./layout { Place }
 import ./older_board { WorkshopV1 }
@@ -10,8 +13,10 @@ import ./reading { Reading, can_be_dated }
 import ./rotation { Rotation }
 import ./site_rules { Ban, SiteRules, WearRate }
 import ./stay { Duty }
-import ./tire { Depth, Diameter, Repair, Serial, Tire, TireSize, TireType }
+import ./tire { Depth, Diameter, ExactDiameter, Microns, Repair, Serial, Tire, TireSize, TireType }
 import ./truck { Position, Truck, TruckId, TruckName, Wheel, mate }
+
+part workshop_proof
 
 pub type Workshop {
   pub readonly day: time.Date,  // Every tire's wear is as it was on this day.
@@ -39,19 +44,15 @@ pub type Workshop {
   // A tire's figures are always the ones that its readings and its stays give.
   claim every serial, tire in @tires {
     @histories.get(serial) is some(history)
-      and history.value.figures_on(@day)
-        == Figures { tread: tire.tread, diameter: tire.exact_diameter }
+      and gives(history.value, @day, tire.tread, tire.exact_diameter)
   }
   // A fitted tire's last stay is on its wheel, and has lasted until now.
   claim every serial, place in @rotation.current.places {
-    if place is :wheel(wheel) {
-      @histories[serial].stays.last() is some(stay) and stay.wheel == wheel and stay.until() == @day
-    }
+    if place is :wheel(wheel) { @histories[serial].value.is_on(wheel, @day) }
   }
+  // Every stay is on a truck that still has a name.
   claim every _, history in @histories {
-    every stay in history.stays {
-      @trucks.has(stay.wheel.truck) or @deleted_trucks.has(stay.wheel.truck)
-    }
+    names_known_trucks(history.value, @trucks, @deleted_trucks)
   }
   // The site's rules stay as they were set, and planning never changes where a tire really is.
   claim every method except [set_rules] { @rules == old @rules }
@@ -73,6 +74,19 @@ pub type Workshop {
     catch_up,
     turn_back_to,
   ] { identical(@tires, old @tires) }
+  // Neither planning, signing off nor time touches a reading.
+  claim every method except [
+    add_tire,
+    delete_tire,
+    add_reading,
+    measure_today,
+    delete_reading,
+    turn_back_to,
+  ] {
+    every serial, _ in old @tires {
+      identical(@histories[serial].readings, (old @histories)[serial].readings)
+    }
+  }
 
 // A saved workshop that breaks any of these claims isn't loaded.
 pub Workshop is Json {
@@ -83,6 +97,21 @@ pub Workshop is Json {
   fn upgrade(take old: WorkshopV1) -> Workshop {
     var tires = Map<Serial, Tire>(), histories = Map<Serial, Frozen<History>>()
     for serial, saved in old.tires {
+      invariant every other: Serial {
+        tires.has(other) == (old.tires.has(other) and not _rest.has(other))
+          and histories.has(other) == tires.has(other)
+      }
+
+      invariant every other, tire in tires {
+        tire == old.tires[other].upgraded()
+          and is_first_history(
+            histories[other].value,
+            tire,
+            old.rotation.current.places[other],
+            old.day,
+          )
+      }
+
       (tire, place) = (saved.upgraded(), old.rotation.current.places[serial])
       histories[serial] = Frozen.of(first_history(tire, place, old.trucks, old.rules, old.day))
       tires[serial] = tire
@@ -139,15 +168,22 @@ fn first_history(
   rules: SiteRules,
   today: time.Date,
 ) -> History {
+  claim is_first_history(result, tire, place, today)
+
   var history = History(today, Reading { depth: tire.tread, diameter: tire.exact_diameter })
   if place is :wheel(wheel) {
     history.start_stay(wheel, duty_on(wheel, trucks, rules), none, today)
   }
 
+  proof readings_are_believed(history, today)
   history
 }
 
 fn refigure(edit tire: Tire, history: History, today: time.Date) {
+  proved require history.ends_by(today)
+  claim tire == Tire { ..old tire, tread: tire.tread, exact_diameter: tire.exact_diameter }
+  claim gives(history, today, tire.tread, tire.exact_diameter)
+
   figures = history.figures_on(today) else panic("a tire has a reading with both figures")
   (tire.tread, tire.exact_diameter) = (figures.tread, figures.diameter)
 }
@@ -186,10 +222,6 @@ pub fn Workshop.rate_on(self, serial: Serial, wheel: Wheel) -> WearRate {
   @measured_rate(serial, wheel) else @rules.rate(wheel.position.axle)
 }
 
-spec fn Workshop.rate_now(self, serial: Serial) -> Int {
-  if @current_place(serial) is :wheel(wheel) { @rate_on(serial, wheel) } else { 0 }
-}
-
 pub fn Workshop.wheels(self) -> List<Wheel> {
   @trucks.keys().flat_map(truck => Position.all.map(position => Wheel { truck, position }))
 }
@@ -202,6 +234,7 @@ spec fn leaves_other_tires(before: Workshop, after: Workshop, serial: Serial) ->
   every other: Serial {
     if other != serial {
       after.tires.get(other) == before.tires.get(other)
+        and identical(after.histories.get(other), before.histories.get(other))
         and after.rotation.current.places.get(other) == before.rotation.current.places.get(other)
         and after.rotation.planned.places.get(other) == before.rotation.planned.places.get(other)
     }
@@ -247,6 +280,15 @@ pub fn Workshop.update_tire(
 }
 
 pub fn Workshop.add_reading(edit self, serial: Serial, date: time.Date, reading: Reading) {
+  claim succeeds == (old @tires.has(serial) and 0 <= time.days_between(date, @day) <= 1000)
+  claim if fails {
+    identical(self, old self)
+  } else {
+    has_added((old @histories)[serial].value, @histories[serial].value, date, reading)
+  }
+
+  claim only_remeasures(old self, self, serial)
+
   if not @tires.has(serial) { fail Refusal.gone }
   if not can_be_dated(date, @day) { fail Refusal.bad_date }
   var history = copy @histories[serial].value
@@ -257,10 +299,38 @@ pub fn Workshop.add_reading(edit self, serial: Serial, date: time.Date, reading:
 
 // For the figures that Edit or the tire sheet changes, which may be neither.
 pub fn Workshop.measure_today(edit self, serial: Serial, depth: Depth?, diameter: Diameter?) {
-  if Reading.typed(depth, diameter) is some(reading) { @add_reading(serial, copy @day, reading) }
+  claim only_remeasures(old self, self, serial)
+  claim if depth is none and diameter is none { identical(self, old self) }
+  claim if succeeds and diameter is some(mm) { @tires[serial].exact_diameter == mm * 1000 }
+  claim if succeeds and depth is some(mm) { @tires[serial].tread == mm * 1000 }
+  claim if depth is none and old @tires.has(serial) {
+    @tires[serial].tread == (old @tires)[serial].tread
+  }
+
+  reading = Reading.typed(depth, diameter) else return
+  @add_reading(serial, copy @day, reading)
+  proof readings_are_believed(@histories[serial].value, @day)
+  proof if depth is none {
+    taping_keeps_the_tread(
+      (old @histories)[serial].value,
+      @histories[serial].value,
+      @day,
+      reading,
+      @day,
+    )
+  }
 }
 
 pub fn Workshop.delete_reading(edit self, serial: Serial, date: time.Date) {
+  claim succeeds == (old @tires.has(serial) and (old @histories)[serial].value.can_delete(date))
+  claim if fails {
+    identical(self, old self)
+  } else {
+    has_deleted((old @histories)[serial].value, @histories[serial].value, date)
+  }
+
+  claim only_remeasures(old self, self, serial)
+
   if not @tires.has(serial) { fail Refusal.gone }
   var history = copy @histories[serial].value
   if not history.can_delete(date) { fail Refusal.only_full_reading }
@@ -425,6 +495,14 @@ pub fn Workshop.clear_plan(edit self) { @rotation.clear_plan() }
 
 pub fn Workshop.sign_off(edit self, step: Step) -> Bool {
   if not @rotation.sign_off(step) { return false }
+  prove every serial, place in @rotation.current.places {
+    if serial == step.serial {
+      place == step.to
+    } else {
+      (old @rotation).current.places.get(serial) == place
+    }
+  }
+
   if step.to is :wheel(wheel) {
     start_stay(edit @histories[step.serial], wheel, duty_on(wheel, @trucks, @rules), @day)
   }
@@ -436,6 +514,17 @@ pub fn Workshop.sign_off_all(edit self) {
   claim identical(@rotation.current, old @rotation.planned)
 
   for serial, place in @rotation.planned.places {
+    invariant every other: Serial { @histories.has(other) == (old @histories).has(other) }
+    invariant every other, was in old @histories {
+      if @rotation.planned.places.get(other) is some(:wheel(wheel))
+          and not _rest.has(other)
+          and @rotation.current.places[other] != :wheel(wheel) {
+        has_started(was.value, @histories[other].value, wheel, @day)
+      } else {
+        identical(@histories[other], was)
+      }
+    }
+
     if place is :wheel(wheel) and place != @rotation.current.places[serial] {
       start_stay(edit @histories[serial], wheel, duty_on(wheel, @trucks, @rules), @day)
     }
@@ -445,6 +534,8 @@ pub fn Workshop.sign_off_all(edit self) {
 }
 
 fn start_stay(edit shared: Frozen<History>, wheel: Wheel, duty: Duty, today: time.Date) {
+  claim has_started((old shared).value, shared.value, wheel, today)
+
   var history = copy shared.value
   history.start_stay(wheel, duty, today, today)
   shared = Frozen.of(history)
@@ -477,6 +568,15 @@ pub fn Workshop.catch_up(edit self, today: time.Date) {
       and (now == was or @rotation.current.places[serial] is :wheel(_))
   }
 
+  // Each night takes the truck's hours at the tire's own rate.
+  claim every serial, place in @rotation.current.places {
+    if place is :wheel(wheel) {
+      nightly = @trucks[wheel.truck].daily_hours * (old self).rate_on(serial, wheel)
+      @tires[serial].tread
+        == max(0, (old @tires)[serial].tread - max(0, time.days_between(old @day, today)) * nightly)
+    }
+  }
+
   // Wear never changes the gap between two tires that run side by side at the same rate, while
   // both have tread.
   claim every one, place in @rotation.current.places {
@@ -493,21 +593,100 @@ pub fn Workshop.catch_up(edit self, today: time.Date) {
   if time.days_between(@day, today) <= 0 { return }
 
   for serial, edit tire in @tires {
-    wheel = @rotation.current.places[serial].as_wheel() else continue
-    var history = copy @histories[serial].value
-    history.run_until(today, duty_on(wheel, @trucks, @rules))
-    refigure(edit tire, history, today)
-    @histories[serial] = Frozen.of(history)
+    invariant every other: Serial { @histories.has(other) == (old @histories).has(other) }
+    invariant every other, history in @histories {
+      has_same_wheels((old @histories)[other].value, history.value)
+    }
+
+    invariant every other, was in old @tires {
+      (before, after, now) = ((old @histories)[other].value, @histories[other].value, @tires[other])
+      if _rest.has(other) {
+        now == was and identical(after, before)
+      } else {
+        identical(after.readings, before.readings)
+          and gives(after, today, now.tread, now.exact_diameter)
+          and if @rotation.current.places[other] is :wheel(wheel) {
+            after.is_on(wheel, today)
+              and has_worn(
+                was,
+                now,
+                time.days_between(@day, today),
+                nightly_wear(before, duty_on(wheel, @trucks, @rules)),
+              )
+          } else {
+            now == was
+          }
+      }
+    }
+
+    if @rotation.current.places[serial] is :wheel(wheel) {
+      run_until(edit tire, edit @histories[serial], wheel, duty_on(wheel, @trucks, @rules), today)
+    } else {
+      proof spares_keep_their_figures(@histories[serial].value, @day, today)
+    }
+  }
+
+  prove every serial, place in @rotation.current.places {
+    if place is :wheel(wheel) {
+      nightly_wear((old @histories)[serial].value, duty_on(wheel, @trucks, @rules))
+        == @trucks[wheel.truck].daily_hours * (old self).rate_on(serial, wheel)
+    }
   }
 
   @day = today
 }
 
+fn run_until(
+  edit tire: Tire,
+  edit shared: Frozen<History>,
+  wheel: Wheel,
+  duty: Duty,
+  today: time.Date,
+) {
+  spec before = (old shared).value
+  spec since = before.stays[before.stays.size - 1].until()
+  proved require shared.stays.last() is some(stay)
+    and stay.wheel == wheel
+    and stay.until().day_number() <= today.day_number()
+    and gives(shared.value, stay.until(), tire.tread, tire.exact_diameter)
+  claim identical(shared.readings, before.readings) and has_same_wheels(before, shared.value)
+  claim shared.value.is_on(wheel, today)
+    and gives(shared.value, today, tire.tread, tire.exact_diameter)
+  claim has_worn(old tire, tire, time.days_between(since, today), nightly_wear(before, duty))
+
+  var history = copy shared.value
+  history.run_until(today, duty)
+  proof nights_wear_steadily(before, history, since, today, duty)
+  refigure(edit tire, history, today)
+  shared = Frozen.of(history)
+}
+
 // For a board that's dated ahead of the clock.
 pub fn Workshop.turn_back_to(edit self, today: time.Date) {
+  claim every serial, was in old @tires {
+    @tires[serial]
+      == Tire { ..was, tread: @tires[serial].tread, exact_diameter: @tires[serial].exact_diameter }
+  }
+
   if time.days_between(@day, today) >= 0 { return }
 
   for serial, edit tire in @tires {
+    invariant every other: Serial { @histories.has(other) == (old @histories).has(other) }
+    invariant every other, history in @histories {
+      has_same_wheels((old @histories)[other].value, history.value)
+    }
+
+    invariant every other, was in old @tires {
+      (before, after, now) = ((old @histories)[other].value, @histories[other].value, @tires[other])
+      if _rest.has(other) {
+        now == was and identical(after, before)
+      } else {
+        now == Tire { ..was, tread: now.tread, exact_diameter: now.exact_diameter }
+          and gives(after, today, now.tread, now.exact_diameter)
+          and (@rotation.current.places[other] is not :wheel(wheel) or after.is_on(wheel, today))
+      }
+    }
+
     var history = copy @histories[serial].value
     history.turn_back_to(today)
     refigure(edit tire, history, today)

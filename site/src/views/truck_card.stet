@@ -19,7 +19,13 @@ pub view TruckCard(id: TruckId) {
         <h2>{truck.name}</h2>
         <small class="muted">"{truck.size.label} · {truck.daily_hours} h a day"</small>
       </div>
-      <button class="small end" aria-label="Inspect {truck.name}" on.click={screens.open(:inspection(id))}>"Inspect"</button>
+      <button
+        class="small end"
+        aria-label="Inspect {truck.name}"
+        on.click={screens.open(:inspection(id))}
+      >
+        "Inspect"
+      </button>
       <button
         class="ghost icon small"
         aria-label="Edit {truck.name}"
