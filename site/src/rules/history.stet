@@ -2,8 +2,8 @@
 import json { Json }
 import time { Date, DayNumber }
 import ./reading {
-  Figure, Point, Reading, Readings, a_days_own_is_latest, agree_on, are_all_by, latest,
-  latest_is_the_same, latest_stays_latest,
+  Figure, Point, Reading, Readings, agree_on, are_all_by, latest, latest_is_the_same,
+  latest_stays_latest,
 }
 import ./stay {
   Duty, Stay, has_run, no_nights_take_nothing, rates_go_by_depths, running_adds_wear,

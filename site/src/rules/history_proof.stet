@@ -88,6 +88,8 @@ proof fn same_readings_wear_alike(one: History, other: History, date: Date) {
 
   latest_is_the_same(one.readings, other.readings, :diameter, date.day_number())
   tread_goes_by_depths(one, other, date.day_number())
+
+  // The diameter also depends on the tread of the day when it was taken.
   if latest(one.readings, :diameter, date.day_number()) is some(taped) {
     tread_goes_by_depths(one, other, taped.day())
   }
@@ -97,15 +99,12 @@ proof fn tread_goes_by_depths(one: History, other: History, day: DayNumber) {
   require one.stays == other.stays and agree_on(one.readings, other.readings, :depth)
   claim one.tread_on(day) == other.tread_on(day)
 
-  latest_is_the_same(one.readings, other.readings, :depth, day)
   if latest(one.readings, :depth, day) is some(depth) {
     prove every stay in one.stays {
       stay.wear(one.readings, depth.day(), day) == stay.wear(other.readings, depth.day(), day)
     } by {
       rates_go_by_depths(stay, one.readings, other.readings)
     }
-
-    prove one.wear(depth.day(), day) == other.wear(depth.day(), day)
   }
 }
 
@@ -137,8 +136,6 @@ pub proof fn readings_are_believed(history: History, date: Date) {
     history.figures_on(date) is not none
   }
 
-  a_days_own_is_latest(history.readings, :depth, date)
-  a_days_own_is_latest(history.readings, :diameter, date)
   prove every stay in history.stays {
     stay.wear(history.readings, date.day_number(), date.day_number()) == 0
   } by {
@@ -217,7 +214,6 @@ proof fn nights_add_to_the_wear(
     from,
     until,
   )
-  prove before.stays == before.stays[..last] + [before.stays[last]]
   prove after.stays == before.stays[..last] + [after.stays[last]]
 }
 
@@ -256,7 +252,5 @@ pub proof fn nights_wear_steadily(
     if latest(before.readings, :depth, taped.day()) is some(depth) {
       nights_add_to_the_wear(before, after, date, today, duty, depth.day(), taped.day())
     }
-
-    prove after.tread_on(taped.day()) == before.tread_on(taped.day())
   }
 }

@@ -40,6 +40,10 @@ pub fn Layout.tire_on(self, wheel: Wheel) -> Serial? {
 pub fn Layout.occupant(self, place: Place) -> Serial? { @tire_on(try place.as_wheel()) }
 
 pub fn Layout.tires_at(self, wanted: Place) -> List<Serial> {
+  claim every later, serial in result {
+    every earlier in 0..later { result[earlier] != serial }
+  }
+
   @places.filter((_, place) => place == wanted).keys()
 }
 

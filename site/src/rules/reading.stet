@@ -65,16 +65,6 @@ pub fn latest(readings: Readings, figure: Figure, until: DayNumber) -> Point? {
 
   var found: Point? = none
   for date, reading in readings {
-    invariant if found is some(point) {
-      figure_of(readings, point.date, figure) == point.microns and point.day() <= until
-    }
-
-    invariant every other, seen in readings {
-      if not _rest.has(other) and seen.figure(figure) is not none and other.day_number() <= until {
-        found is some(point) and other.day_number() <= point.day()
-      }
-    }
-
     microns = reading.figure(figure) else continue
     day = date.day_number()
     if day <= until and (found is not some(best) or day > best.day()) {
@@ -99,16 +89,6 @@ pub fn earliest_depth(readings: Readings, since: DayNumber) -> Point? {
 
   var found: Point? = none
   for date, reading in readings {
-    invariant if found is some(point) {
-      figure_of(readings, point.date, :depth) == point.microns and point.day() >= since
-    }
-
-    invariant every other, seen in readings {
-      if not _rest.has(other) and seen.depth is not none and other.day_number() >= since {
-        found is some(point) and other.day_number() >= point.day()
-      }
-    }
-
     microns = reading.figure(:depth) else continue
     day = date.day_number()
     if day >= since and (found is not some(best) or day < best.day()) {
@@ -129,31 +109,11 @@ pub spec fn agree_on(one: Readings, other: Readings, figure: Figure) -> Bool {
 pub proof fn latest_is_the_same(one: Readings, other: Readings, figure: Figure, until: DayNumber) {
   require agree_on(one, other, figure)
   claim latest(one, figure, until) == latest(other, figure, until)
-
-  if latest(one, figure, until) is some(ours) {
-    prove figure_of(other, ours.date, figure) == ours.microns
-    time.epoch_day_round_trip(ours.date)
-  }
-
-  if latest(other, figure, until) is some(theirs) {
-    prove figure_of(one, theirs.date, figure) == theirs.microns
-    time.epoch_day_round_trip(theirs.date)
-  }
 }
 
 pub proof fn earliest_is_the_same(one: Readings, other: Readings, since: DayNumber) {
   require agree_on(one, other, :depth)
   claim earliest_depth(one, since) == earliest_depth(other, since)
-
-  if earliest_depth(one, since) is some(ours) {
-    prove figure_of(other, ours.date, :depth) == ours.microns
-    time.epoch_day_round_trip(ours.date)
-  }
-
-  if earliest_depth(other, since) is some(theirs) {
-    prove figure_of(one, theirs.date, :depth) == theirs.microns
-    time.epoch_day_round_trip(theirs.date)
-  }
 }
 
 pub spec fn are_all_by(readings: Readings, day: DayNumber) -> Bool {
@@ -168,18 +128,4 @@ pub proof fn latest_stays_latest(
 ) {
   require are_all_by(readings, day) and day <= later
   claim latest(readings, figure, later) == latest(readings, figure, day)
-
-  if latest(readings, figure, day) is some(point) { time.epoch_day_round_trip(point.date) }
-  if latest(readings, figure, later) is some(point) { time.epoch_day_round_trip(point.date) }
-}
-
-pub proof fn a_days_own_is_latest(readings: Readings, figure: Figure, date: Date) {
-  claim if figure_of(readings, date, figure) is some(microns) {
-    latest(readings, figure, date.day_number()) == Point { date, microns }
-  }
-
-  time.epoch_day_round_trip(date)
-  if latest(readings, figure, date.day_number()) is some(point) {
-    time.epoch_day_round_trip(point.date)
-  }
 }

@@ -29,7 +29,6 @@ proof fn nights_add_wear(
     == before.wear_at(rate, from, until) + max(0, nights) * duty.microns_a_night(rate)
 
   spec last = before.spells.size - 1
-  prove before.spells == before.spells[..last] + [before.spells[last]]
   if before.spells[last].duty == duty {
     prove after.spells[last].wear(rate, from, until)
       == before.spells[last].wear(rate, from, until) + max(0, nights) * duty.microns_a_night(rate)
@@ -44,8 +43,6 @@ pub proof fn no_nights_take_nothing(
 ) {
   require from == until or (stay.spells.size == 1 and stay.from() == stay.until())
   claim stay.wear(readings, from, until) == 0
-
-  prove every spell in stay.spells { spell.wear(stay.measured_rate(readings), from, until) == 0 }
 }
 
 pub proof fn wear_ends_with_the_stay(
@@ -57,13 +54,6 @@ pub proof fn wear_ends_with_the_stay(
 ) {
   require stay.ends_by(day) and day <= later
   claim stay.wear(readings, from, later) == stay.wear(readings, from, day)
-
-  spec rate = stay.measured_rate(readings)
-  sum_same(
-    stay.spells,
-    spell => spell.wear(rate, from, later),
-    spell => spell.wear(rate, from, day),
-  )
 }
 
 pub proof fn running_keeps_the_rate(
