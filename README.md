@@ -1,12 +1,16 @@
 # Tire Bay
 
-A workshop board for a mine's tire planner. It shows every haul truck from above, flags mismatched rear pairs, projects when each tire wears out, and turns a new arrangement into an ordered job card for the fitters. It runs in the browser with no server, and opens on an example fleet.
+A workshop board for a mine's tire planner. It shows every haul truck from above, flags mismatched rear pairs, projects when each tire wears out from its readings, and turns a new arrangement into an ordered job card for the fitters. It runs in the browser with no server, and opens on an example fleet.
 
 It's written in Stet, whose pages are experimental, and has been tried only in Chromium.
 
     stet run --watch    # serves the page, and needs Node 22.15 or later
     stet test
     stet prove
+
+## A question for the owner
+
+**What should become of readings that were entered while the clock was ahead?** Their real dates are unknown. So **Use today's date** keeps the latest of those depths and the latest of those diameters, as today's reading, and drops the others. Undo brings them back.
 
 ## The owner's rules
 
@@ -53,7 +57,7 @@ It's written in Stet, whose pages are experimental, and has been tried only in C
 **The board**
 
 - It judges the plan, so a fault leaves the board and Tire life as soon as its mend is planned, while the truck may still be running with it.
-- A long gap between visits isn't confirmed. If the computer's clock jumps ahead, the next edit saves all that wear. Once the clock is right the page warns, and can turn its date back, but the treads have to be entered again or come from a backup.
+- A long gap between visits isn't confirmed. If the computer's clock jumps ahead, the next edit saves all that wear. Once the clock is right the page warns, and can turn its date back. That takes back the later nights and their wear, and dates any later readings and sign-offs today.
 - If the saved board can't be read, the page shows the example, and its warning downloads the saved text exactly. Once an edit has replaced it, **Files** offers the same download, and one for each earlier board that couldn't be read.
 
 ## Using it
@@ -62,7 +66,8 @@ It's written in Stet, whose pages are experimental, and has been tried only in C
 2. Add trucks, and click a bare wheel or **Add tire** to enter tires. For a whole fleet, import a CSV from **Files**.
 3. Drag tires among the trucks, the spare rack and the scrap bay. While you hold one, each wheel says how it would do there. Without a mouse, open a tire and choose **Move…**. **Suggest swaps** adds moves that mend what's flagged.
 4. Print the **Job card**. A move is only a plan, and its tire is blue, until its steps are signed off. Changing the plan makes the card a draft, so take the old one back and print again.
-5. **Tire life** lists when each tire wears out, and how many to order for each month.
+5. After gauging a truck's tires, enter the figures with its **Inspect**, or use **Import readings** in **Files**.
+6. **Tire life** lists each tire's rate in its planned place and when it wears out, and how many to order for each month.
 
 The last 100 changes can be undone until you leave the page or another tab saves. The board is kept only in this browser, so save a backup from **Files**.
 
@@ -74,29 +79,33 @@ These are proved, in the files that are named:
 - **A job card removes a tire before fitting it elsewhere,** and clears a wheel before fitting another tire to it. That holds for the steps that are left, from where the tires really are, whatever has been signed off or changed. The first step that's left can always be done, and none is left exactly when every tire is at its planned place. A single fitting can't be signed off while its tire is on a wheel, or its wheel is taken. Grouping the steps by truck keeps them all, in order. (job_card, rotation, instructions)
 - **A repaired tire is never suggested for the front when site rules forbid it,** by Suggest swaps or in a wheel's list of spares. However a plan was made, no step that's left on its card fits such a tire to the front. (suggest, workshop)
 - **Pairs are judged against the workshop's own tolerance.** Two tires that are planned side by side are listed as mismatched exactly when the rounded gap between their diameters today is more than it, or their types differ and the site forbids that. The same judgment is behind the hint under a held tire, a wheel's list of spares, and each pair that Suggest swaps makes. No other edit changes the rules that the site has set. (site_rules, findings, suggest, workshop)
-- **A diameter is the one last entered, less twice the tread lost since,** rounded and within its limits. All the tread that time or a new depth takes is counted, except for a depth on the diameter's own day. How much a day takes is only tested. (tire, workshop)
-- **Wear alone never changes the gap between two tires that run side by side,** while both have tread. (workshop)
+- **A tire's figures are always the ones that its readings and stays give.** Each night takes the truck's hours at the tire's rate, until it has no tread, and a spare loses nothing. A diameter is the latest dated one, less twice the tread lost since, and is shown rounded and within its limits. A figure that's entered for today is taken as it stands. Adding up the wear since an earlier reading is only tested. (history, tire, workshop)
+- **Two readings of different dates give the same figures and rates in either order,** and adding and then deleting one on a new date leaves them as they were. A reading is taken exactly when its tire is known, and its date is today or up to 1,000 days earlier. It changes no stay and no other date, and a tire always keeps one with both figures. That the day of entry makes no difference is only tested. (history, workshop)
+- **Planning or signing off a move never changes a tire's readings, or its tread and diameter that day.** Nor does changing a truck or the site's rules. A fitted tire's last stay is always on its wheel, and runs up to today. (workshop)
+- **Wear alone never changes the gap between two tires that run side by side at the same rate,** while both have tread. (workshop)
 - **The log of cards never puts one number on two lists of steps.** Printing a draft takes the next number, and printing again keeps it. If a numbered card has steps left, any other steps bring its warning, and a card that's printed during a warning names the one that it replaces. Telling the log of each change, and saving it, are only tested. (card_log)
 - A wheel is listed as a fault exactly when it's bare, or its tire is the wrong size, down to the site's limit for that axle, or a repaired one on a forbidden front. (findings)
 - Suggest swaps comes to an end, and gives no wheel a new fault and no pair a new mismatch. Each wheel that it changes gets a tire that's fit for it and matches its mate. (suggest)
-- **Only editing a tire changes its record,** by its form or a sheet, apart from the tread and diameter that a fitted tire loses with time. So nothing else erases a repair or alters an entered diameter. Deleting a truck moves only its own tires, to the rack, and Sign off all leaves every tire at its planned place. (workshop)
-- The count of days to a tread limit ends on the first day that steady wear reaches it. (wear)
+- **Only editing a tire changes its size, type or repairs,** by its form or a sheet. Its readings change only when one is entered or deleted, or the board's date is turned back. Deleting a truck moves only its own tires, to the rack, and Sign off all leaves every tire at its planned place. (workshop)
+- A loss of tread over some hours gives a rate exactly when there's a loss and at least 500 hours, and it's the nearest from 1 to 200, halves up. Finding a stay's two depths, and the hours between them, is only tested. (stay)
+- The count of days to a tread limit ends on the first day that steady wear reaches it. So does the count of days until a matched pair exceeds the tolerance. Choosing the rates for those counts, and which drifts are warned of, are only tested. (wear)
 
 The proofs are about those files' functions, for calls that don't panic. They stop short of the views and forms, so they don't say that the page passes the right values, or shows the answers.
 
-A saved board or a backup is **checked as it's read.** It's refused if a tire has no place, a wheel has two tires, a planned move is forbidden, or a tire isn't at one of the places that its card takes it through. A backup is also refused if it's dated after the year 9000. Suggest swaps also checks each move for a ban as it makes it.
+A saved board or a backup is **checked as it's read.** It's refused if a tire has no place, a wheel has two tires, a planned move is forbidden, a tire isn't at one of the places that its card takes it through, or a tire's figures or its wheel disagree with its readings and stays. A backup is also refused if it's dated after the year 9000. Suggest swaps also checks each move for a ban as it makes it.
 
 These are only tested:
 
-- All that the page draws and does, including dragging, forms, undo, saving, two tabs at once, and a fleet of a hundred trucks. The hints, the spares, the job card's reminder and the other screens are read back under rules that aren't the defaults. The printed layout was only looked at, and that the number is on the page before the print dialog opens was only tried by hand.
+- All that the page draws and does, including dragging, forms, undo, saving, two tabs at once, and a fleet of a hundred trucks with two years of readings. The hints, the spares, the job card's reminder and the other screens are read back under rules that aren't the defaults. The printed layout was only looked at, and that the number is on the page before the print dialog opens was only tried by hand.
 - That no edit is saved over another tab's work that this tab has missed, and that each is made on the day that it's saved. Both are tried for every kind of edit in edits.tests, so add a new kind there.
 - That working out a card or a suggestion never panics.
 - A card's order of trucks and of inner and outer tires, its wording, and that it repeats no step.
 - That Suggest swaps mends anything, and leaves sound wheels and pairs alone. A plain model checks that it misses no mend of the kinds that it tries: one spare, two spares, or a trade between mismatched pairs. The search is greedy, so a planner may do better.
 - That a hint is what the truck shows after the drop, and which tires are due soon, and so aren't offered as spares.
-- The wear for each day, adding a front tire's rear life to its front life, and the dates and monthly counts.
+- Measured rates, and the figures that follow from late or deleted readings. A plain model, rules/diary.tests, follows each tire night by night through drawn edits, sign-offs and readings.
+- Adding a front tire's rear life to its front life, the dates and monthly counts, and that a drift's warning names the day on which the pair is first flagged.
 - Card numbers across Undo, backups, reloads, tabs and a full browser, and that a finished card brings no warning. A plain model follows the paper through drawn edits.
-- Reading spreadsheets and backups, refusing a row of another size or type, naming the tires that are listed elsewhere, downloading an unreadable board, skipping the figures that weren't edited in an export, recording repairs, and treating "ab 1" and "AB1" as one serial.
+- Reading spreadsheets and backups, keeping an older board's figures, refusing a row of another size or type, naming the tires that are listed elsewhere, downloading an unreadable board, skipping the figures that weren't edited in an export, recording repairs, and treating "ab 1" and "AB1" as one serial.
 
 The tests of cards, hints and suggestions draw workshops from rules/drawn.tests, with varied rules, two tire sizes, and a plan that's partly signed off.
 
@@ -107,7 +116,11 @@ The tests of cards, hints and suggestions draw workshops from rules/drawn.tests,
 - Dragging a tire to a truck of another size, or a repaired one to a forbidden front, is refused. A tire that's really in such a place can be recorded, and is flagged. A new repair or a stricter rule calls off the planned moves that it forbids.
 - A mismatched pair or a worn tire can be planned. The job card lists such faults on the trucks that it covers.
 - A tire that's dropped on another swaps with it. The other goes to the rack instead if it's banned from the vacated wheel, or too worn for it.
-- Fitted tires lose tread each day, by the axle's rate and the truck's hours, until a new depth is entered.
+- An older board's reading keeps its fractions of a millimeter, so that no gap or date moves. It's shown rounded.
+- In a sheet of readings, Tread may be blank beside a diameter. A row with neither figure refuses the sheet.
+- A tire that's taken off and put back on the same wheel starts a new stay. Stays keep the name of a deleted truck, and list each of the site's rates that they ran at.
+- A truck that a sheet adds is first recorded at 18 hours a day, and its tires' earlier nights count at that. So add a truck by hand first if its hours differ, and you have older readings for it.
+- A pair isn't warned of if it would exceed the tolerance on the very day that one of its tires wears out.
 - Suggest swaps mends faults. It doesn't replace a tire just because it's due soon. With 200 mismatched pairs that it can't mend, it holds up the page for about five seconds.
 - An export repeats each diameter and tread in two "when exported" columns. For a tire that's already here, an import skips a figure that still equals its copy. Delete those columns to take every figure, as from another browser's export.
 - A step is its tire and its two places, so renaming a truck that's on a printed card puts the card out of date. The notes under the steps and the list of faults can change without that. Deleting a truck or a tire can renumber the steps even if it isn't on the card, and that counts as a change.
@@ -121,6 +134,6 @@ The tests of cards, hints and suggestions draw workshops from rules/drawn.tests,
 
 ## The code
 
-site/src/rules/ has no vars or views. store.stet, carrying.stet, screens.stet and files.stet hold the page's state and actions, and site/src/views/ draws it.
+site/src/rules/ has no vars or views. A Tire there has today's figures, which the Workshop keeps in step with that tire's History. store.stet, carrying.stet, screens.stet and files.stet hold the page's state and actions, and site/src/views/ draws it.
 
-The page uses Stet's look, data_table, undo, uploads, icons, dialog, toasts, tabs, tooltips and shortcuts, and the dragging from extra/sortable. It leaves sortable's lists and board, since those put rows in order, while a wheel holds one tire and a drop is a swap. It leaves panes, since the rack needs no resizing and goes below the trucks on a phone, and menus and combobox, since its few short lists fit a plain select.
+The page uses Stet's look, data_table, undo, uploads, icons, dialog, toasts, tabs, tooltips and shortcuts, and the dragging from extra/sortable. It leaves sortable's lists and board, since those put rows in order, while a wheel holds one tire and a drop is a swap. It leaves data_table for a tire's readings and stays, which are short lists in one order. It leaves panes, since the rack needs no resizing and goes below the trucks on a phone, and menus and combobox, since its few short lists fit a plain select.
