@@ -69,7 +69,7 @@ It's written in Stet, whose pages are experimental, and has been tried only in C
 5. After gauging a truck's tires, enter the figures with its **Inspect**, or use **Import readings** in **Files**.
 6. **Tire life** lists each tire's rate in its planned place and when it wears out, and how many to order for each month.
 
-The last 100 changes can be undone until you leave the page or another tab saves. The board is kept only in this browser, so save a backup from **Files**.
+The last 100 changes can be undone until you leave the page or another tab saves. The board is kept only in this browser, so save a backup from **Files**. A browser has room for about 90,000 readings, and the page says so if it can't save.
 
 ## The rules that it keeps
 
