@@ -10,9 +10,16 @@ It's written in Stet, whose pages are experimental, and has been tried only in C
 
 ## A question for the owner
 
-**What should become of readings that were entered while the clock was ahead?** Their real dates are unknown. So **Use today's date** keeps the latest of those depths and the latest of those diameters, as today's reading, and drops the others. Undo brings them back.
+**What if one tire's former serial is another tire's real one?** A sheet's row with that serial could then mean either, and a reading could land on the wrong tire unnoticed. So for now a former serial stays with its tire: adding another tire with it, or correcting another to it, is refused, and the message names the tire that has it. That also stops two tires from trading serials. Only deleting the tire, or undoing its correction, frees the serial. If that comes up, a tire's details could let you drop a former serial once the old sheets are in.
 
 ## The owner's rules
+
+**Serials**
+
+- A tire's **Edit** form corrects its serial, wherever the tire is. Case and spaces are ignored, so retyping the same one changes nothing. The correction and the form's other changes are one step for Undo, and if the form is refused, none is saved.
+- A correction changes no tire's figures, readings, stays, repairs or place, today or in the plan. The same steps are signed off, and the same ones are left to do.
+- A tire's details list its former serials, oldest first. One that it's corrected back to leaves the list. They're kept across reloads and in backups, and go when the tire is deleted.
+- In both kinds of sheet, a row with a former serial counts for that tire, and doesn't change its serial back.
 
 **Readings**
 
@@ -58,6 +65,7 @@ It's written in Stet, whose pages are experimental, and has been tried only in C
 
 - It judges the plan, so a fault leaves the board and Tire life as soon as its mend is planned, while the truck may still be running with it.
 - A long gap between visits isn't confirmed. If the computer's clock jumps ahead, the next edit saves all that wear. Once the clock is right the page warns, and can turn its date back. That takes back the later nights and their wear, and dates any later readings and sign-offs today.
+- Readings that were entered while the clock was ahead have no true date. **Use today's date** keeps the latest of those depths and the latest of those diameters, as today's reading, and drops the others. Undo brings them back.
 - If the saved board can't be read, the page shows the example, and its warning downloads the saved text exactly. Once an edit has replaced it, **Files** offers the same download, and one for each earlier board that couldn't be read.
 
 ## Using it
@@ -123,14 +131,15 @@ The tests of cards, hints and suggestions draw workshops from rules/drawn.tests,
 - A pair isn't warned of if it would exceed the tolerance on the very day that one of its tires wears out.
 - Suggest swaps mends faults. It doesn't replace a tire just because it's due soon. With 200 mismatched pairs that it can't mend, it holds up the page for about five seconds.
 - An export repeats each diameter and tread in two "when exported" columns. For a tire that's already here, an import skips a figure that still equals its copy. Delete those columns to take every figure, as from another browser's export.
-- A step is its tire and its two places, so renaming a truck that's on a printed card puts the card out of date. The notes under the steps and the list of faults can change without that. Deleting a truck or a tire can renumber the steps even if it isn't on the card, and that counts as a change.
+- A step is its tire and its two places, so renaming a truck or correcting a serial that's in a printed card's steps puts the card out of date. The notes under the steps and the list of faults can change without that. Deleting a truck or a tire can renumber the steps even if it isn't on the card, and that counts as a change.
 - Redo brings a card's number back as Undo does. Planning the same steps again by hand makes a new draft. A card whose warning was dismissed is still named as replaced.
 - If the browser can't save a card's number, the card is printed as a draft, and the page says so. The browser's own print command gives no number.
 - A diameter that's typed into a sheet beside a new depth is taken as it stands, even if it's the same as before.
 - A tab that has missed another's save refuses its next edit or Print, shows the newer board, and asks you to try again.
 - A board that's dated later than the computer's date counts no wear, and says so.
 - If two tabs edit one tire's repairs, the new repairs from both are kept.
-- A serial can't be edited. Delete the tire and enter it again.
+- A sheet that lists one tire under two of its serials lists it twice, and is refused. In a sheet of readings, that's only on the same date.
+- If another tab corrects a serial, whatever is open or in hand here stays with that tire. An Edit form whose serial wasn't touched doesn't change it back.
 
 ## The code
 
