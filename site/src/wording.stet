@@ -77,9 +77,10 @@ pub fn finding_text(finding: Finding, rules: SiteRules) -> Text {
   }
 }
 
-pub table refusal_text(refusal: Refusal) -> Str {
+pub table refusal_text(refusal: Refusal) -> Text {
   :gone                       => "That tire or truck has been deleted."
   :serial_taken               => "There's already a tire with that serial number."
+  :former_serial_of(serial)   => "That's a former serial number of {serial}, so no other tire can have it."
   :name_taken                 => "There's already a truck with that name."
   :wheel_taken                => "That position already has a tire, or one is planned for it."
   :banned(:wrong_size)        => "That tire is the wrong size for this truck."

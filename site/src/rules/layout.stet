@@ -1,5 +1,6 @@
 // Where every tire is, either today or in a plan.
 import json { Json }
+import ./renaming { rename_key }
 import ./tire { Serial }
 import ./truck { TruckId, Wheel }
 
@@ -55,6 +56,12 @@ pub fn Layout.put(edit self, serial: Serial, place: Place) {
 }
 
 pub fn Layout.forget(edit self, serial: Serial) { @places.swap_remove(serial) }
+
+pub fn Layout.rename(edit self, from: Serial, to: Serial) {
+  proved require not @places.has(to)
+
+  rename_key(edit @places, from, to)
+}
 
 // Sends all of a truck's tires to the rack.
 pub fn Layout.strip(edit self, truck: TruckId) {

@@ -58,6 +58,15 @@ pub fn Rotation.forget(edit self, serial: Serial) {
   @issued.forget(serial)
 }
 
+// The card isn't issued again, so what's signed off stays so.
+pub fn Rotation.rename(edit self, from: Serial, to: Serial) {
+  proved require not @has(to)
+
+  @current.rename(from, to)
+  @planned.rename(from, to)
+  @issued.rename(from, to)
+}
+
 pub fn Rotation.strip(edit self, truck: TruckId) {
   @current.strip(truck)
   @planned.strip(truck)

@@ -10,6 +10,7 @@ import ./job_card { Step }
 import ./layout { Place }
 import ./older_board { WorkshopV1 }
 import ./reading { Reading, can_be_dated }
+import ./renaming { rename_key, renamed }
 import ./rotation { Rotation }
 import ./site_rules { Ban, SiteRules, WearRate }
 import ./stay { Duty }
@@ -28,6 +29,8 @@ pub type Workshop {
   pub readonly histories: Map<Serial, Frozen<History>>,
   // Stays name these, so their ids aren't used again.
   deleted_trucks: Map<TruckId, TruckName>,
+  // Each serial that was corrected, oldest first, and the one that its tire has now.
+  corrections: Map<Serial, Serial> = Map(),
 }
   // Every tire has a place, and every place that's recorded is a real tire's, on a real truck.
   claim every serial, _ in @tires { @rotation.has(serial) }
@@ -54,19 +57,27 @@ pub type Workshop {
   claim every _, history in @histories {
     names_known_trucks(history.value, @trucks, @deleted_trucks)
   }
+  // A former serial stands for one tire that's on the board, and is no tire's serial now.
+  claim every former, serial in @corrections { @tires.has(serial) and not @tires.has(former) }
   // The site's rules stay as they were set, and planning never changes where a tire really is.
   claim every method except [set_rules] { @rules == old @rules }
-  claim every method except [add_tire, delete_tire, delete_truck, sign_off, sign_off_all] {
-    identical(@rotation.current, old @rotation.current)
-  }
+  claim every method except [
+    add_tire,
+    correct_serial,
+    delete_tire,
+    delete_truck,
+    sign_off,
+    sign_off_all,
+  ] { identical(@rotation.current, old @rotation.current) }
   // No tire appears or goes missing along the way.
-  claim every method except [add_tire, delete_tire] {
+  claim every method except [add_tire, correct_serial, delete_tire] {
     every serial: Serial { @tires.has(serial) == (old @tires).has(serial) }
   }
   // What the planner entered about a tire stays as it is. Only its wear changes with time.
   claim every method except [
     add_tire,
     update_tire,
+    correct_serial,
     delete_tire,
     add_reading,
     measure_today,
@@ -77,6 +88,7 @@ pub type Workshop {
   // Neither planning, signing off nor time touches a reading.
   claim every method except [
     add_tire,
+    correct_serial,
     delete_tire,
     add_reading,
     measure_today,
@@ -141,6 +153,7 @@ pub fn read_backup(text: Str) -> Workshop? {
 pub type Refusal =
   | gone
   | serial_taken
+  | former_serial_of(Serial)
   | name_taken
   | wheel_taken
   | banned(Ban)
@@ -204,6 +217,16 @@ pub fn Workshop.ban(self, serial: Serial, place: Place) -> Ban? {
   ban_at(place, @tires[serial], @trucks, @rules)
 }
 
+// The serial that a tire has now, given that one or any of its former ones.
+pub fn Workshop.tire_known_as(self, serial: Serial) -> Serial? {
+  if @tires.has(serial) { serial } else { @corrections.get(serial) }
+}
+
+// Oldest first.
+pub fn Workshop.former_serials(self, serial: Serial) -> List<Serial> {
+  @corrections.filter((_, now) => now == serial).keys()
+}
+
 pub fn Workshop.current_place(self, serial: Serial) -> Place { @rotation.current.places[serial] }
 pub fn Workshop.planned_place(self, serial: Serial) -> Place { @rotation.planned.places[serial] }
 
@@ -253,6 +276,7 @@ pub fn Workshop.add_tire(edit self, serial: Serial, tire: Tire, place: Place) {
   claim leaves_other_tires(old self, self, serial)
 
   if @tires.has(serial) { fail Refusal.serial_taken }
+  if @corrections.get(serial) is some(owner) { fail Refusal.former_serial_of(owner) }
   if not exists(place, @trucks) { fail Refusal.gone }
   if not @rotation.has_room(place) { fail Refusal.wheel_taken }
   @histories[serial] = Frozen.of(first_history(tire, place, @trucks, @rules, @day))
@@ -277,6 +301,21 @@ pub fn Workshop.update_tire(
   if not @tires.has(serial) { fail Refusal.gone }
   @tires[serial] = Tire { ..@tires[serial], size, kind, repairs }
   call_off_banned_moves(edit @rotation, @tires, @trucks, @rules)
+}
+
+// Another tire's former serial is refused too, since a sheet's row could then mean either tire.
+pub fn Workshop.correct_serial(edit self, from: Serial, to: Serial) {
+  if not @tires.has(from) { fail Refusal.gone }
+  if to == from { return }
+  if @tires.has(to) { fail Refusal.serial_taken }
+  if @corrections.get(to) is some(owner) and owner != from { fail Refusal.former_serial_of(owner) }
+
+  rename_key(edit @tires, from, to)
+  rename_key(edit @histories, from, to)
+  @rotation.rename(from, to)
+  @corrections.retain((former, _) => former != to)
+  for _, edit now in @corrections { now = renamed(now, from, to) }
+  @corrections[from] = to
 }
 
 pub fn Workshop.add_reading(edit self, serial: Serial, date: time.Date, reading: Reading) {
@@ -345,6 +384,7 @@ pub fn Workshop.delete_tire(edit self, serial: Serial) {
   @tires.swap_remove(serial)
   @histories.swap_remove(serial)
   @rotation.forget(serial)
+  @corrections.retain((_, now) => now != serial)
 }
 
 pub fn Workshop.add_truck(edit self, truck: Truck) -> TruckId {

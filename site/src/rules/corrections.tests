@@ -1,0 +1,120 @@
+// Correcting a serial, and the former serials that it leaves.
+import json
+import ./drawn { Dice, make_change }
+import ./job_card { Step }
+import ./rotation { Progress }
+import ./samples { a_tire, a_workshop, march, on }
+import ./tire { Serial }
+import ./workshop { Workshop, read_backup }
+
+fn two_tires() -> Workshop {
+  a_workshop([("A", on(1, 1), a_tire()), ("B", :rack, a_tire())])
+}
+
+test "another tire's serial, or its former one, is taken until that tire is deleted" {
+  var shop = two_tires()
+  shop.correct_serial("A", "A2")
+  expect shop.correct_serial("B", "A2") fails :serial_taken
+  expect shop.correct_serial("B", "A") fails :former_serial_of("A2")
+  expect shop.add_tire("A", a_tire(), :rack) fails :former_serial_of("A2")
+  expect shop.correct_serial("A", "A3") fails :gone
+
+  shop.delete_tire("A2")
+  shop.add_tire("A2", a_tire(), :rack)
+  shop.correct_serial("B", "A")
+  expect shop.former_serials("A2").is_empty() and shop.former_serials("A") == ["B"]
+}
+
+test "former serials stay in order in a backup, even if they're all digits" {
+  var shop = two_tires()
+  for (from, to) in [("A", "30"), ("30", "2"), ("2", "10"), ("10", "A")] {
+    shop.correct_serial(from, to)
+  }
+
+  expect read_backup(json.encode(shop))?.former_serials("A") == ["30", "2", "10"]
+}
+
+test "a saved board whose former serial is in use, or is no tire's, isn't read" {
+  var shop = two_tires()
+  shop.correct_serial("A", "A2")
+  edited = each(`"B":"A2"`, `"A2":"A2"`, `"A":"C"`, `"A":"A2","A":"B"`)
+  expect read_backup(json.encode(shop)) == shop
+  expect read_backup(json.encode(shop).replace(`"A":"A2"`, edited)) is none
+}
+
+// All that's saved but the former serials, in its order.
+fn records(shop: Workshop) -> Text { json.encode(shop).cut_text(`"corrections"`).0 }
+
+fn steps(shop: Workshop) -> List<(Step, Progress)> {
+  shop.rotation.card().map(step => (step, shop.rotation.progress(step)))
+}
+
+test "a correction changes that serial wherever it's written, and nothing else" (seed: u32) {
+  var dice = Dice(seed)
+  var shop = dice.busy_workshop()
+
+  // Only the order of the tires settles the order of these steps.
+  for serial in shop.rotation.planned.tires_at(:rack) {
+    if dice.one_in(2) { shop.plan_move(serial, :scrap) }
+  }
+
+  for step in shop.rotation.card() {
+    if dice.one_in(3) { _ = shop.sign_off(step) }
+  }
+
+  for index, serial in shop.tires.keys().reversed() {
+    if dice.one_in(2) { continue }
+    wanted = records(shop).replace("\"{serial}\"", "\"X{index}\"")
+    var card = steps(shop)
+    for edit line in card {
+      if line.0.serial == serial { line.0.serial = "X{index}" }
+    }
+
+    shop.correct_serial(serial, "X{index}")
+    expect records(shop) == wanted and steps(shop) == card
+  }
+}
+
+test "a tire answers to each serial that it has had, until it's deleted" (seed: u32) {
+  var dice = Dice(seed)
+  var shop = dice.workshop()
+
+  // Each tire's serials, with the one that it has now last.
+  var tires = List<List<Serial>>()
+  for _ in 0..40 {
+    tires.retain(serials => shop.tires.has(serials[serials.size - 1]))
+    for serial, _ in shop.tires {
+      if not tires.any(serials => serials.has(serial)) { tires.push([serial]) }
+    }
+
+    if tires.is_empty() { return }
+    typed: Serial = dice.pick([dice.pick(dice.pick(tires)), "X{dice.below(8)}"])
+    owner = tires.find_where(serials => serials.has(typed))
+    expect shop.tire_known_as(typed) == owner.map(index => tires[index][tires[index].size - 1])
+    for serials in tires {
+      expect shop.former_serials(serials[serials.size - 1]) == serials[..serials.size - 1]
+    }
+
+    index = dice.below(min(4, tires.size))
+    serial = tires[index][tires[index].size - 1]
+    match dice.below(8) {
+      0 => shop.delete_tire(serial)
+      1 => expect make_change(edit shop, :add_tire(typed, a_tire(), :rack)) == (owner is none)
+      2 => _ = make_change(edit shop, dice.change(shop))
+      _ if (owner else index) != index => expect shop.correct_serial(serial, typed) fails _
+      else => {
+        shop.correct_serial(serial, typed)
+        tires[index] = tires[index].filter(former => former != typed) + [typed]
+      }
+    }
+  }
+}
+
+// The last release before corrections wrote this.
+const saved_text = `{"stet_version":2,"day":"2027-03-04","rules":{"tolerance":20,"pairs_share_type":true,"bans_repaired_fronts":true,"front_limit":60,"scrap_limit":15,"front_wear":18,"rear_wear":14,"notice_days":21},"trucks":[[1,{"name":"T1","size":"r57_40","daily_hours":20}],[2,{"name":"T2","size":"r57_40","daily_hours":20}]],"tires":{"A":{"size":"r57_40","kind":"standard","tread":79160,"exact_diameter":3498320,"repairs":["bead"]}},"rotation":{"current":{"places":{"A":{"wheel":{"truck":1,"position":"left_outer"}}}},"planned":{"places":{"A":"rack"}},"issued":{"places":{"A":{"wheel":{"truck":1,"position":"left_outer"}}}}},"histories":{"A":{"readings":{"2027-03-01":{"depth":80000,"diameter":3500000}},"stays":[{"wheel":{"truck":1,"position":"left_outer"},"spells":[{"until":"2027-03-04","duty":{"daily_hours":20,"site_rate":14}}]}]}},"deleted_trucks":[]}`
+
+test "a board from before corrections opens as it was" {
+  var shop = a_workshop([("A", on(1, 3), a_tire(repairs: [:bead]))]).as_of(march(4))
+  shop.plan_move("A", :rack)
+  expect read_backup(saved_text) == shop
+}
