@@ -59,3 +59,9 @@ pub fn inspect(tab: BrowserTab, truck: Str, date: Str?, depths: [(Str, Int)]) {
   for (serial, depth) in depths { tab.type("Tread of {serial}", "{depth}") }
   tab.click("Save")
 }
+
+pub fn correct(tab: BrowserTab, serial: Str, typed: Str) {
+  for target in [tire(serial), "Edit"] { tab.click(target) }
+  tab.type("Serial number", typed)
+  tab.click("Save")
+}

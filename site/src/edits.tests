@@ -12,6 +12,7 @@ pub type Edit =
   | sign_off_all
   | add_tire
   | edit_tire
+  | correct_serial
   | delete_tire
   | add_truck
   | edit_truck
@@ -46,6 +47,10 @@ pub fn begin(tab: BrowserTab, kind: Edit) {
     :edit_tire => {
       for target in [tire("K6C1730"), "Edit", "Add a bead repair"] { tab.click(target) }
       tab.type("Diameter (mm)", "3910")
+    }
+    :correct_serial => {
+      for target in [tire("K6C1730"), "Edit"] { tab.click(target) }
+      tab.type("Serial number", "K6C1780")
     }
     :delete_tire => for target in [tire("K6C1730"), "Edit", "Delete tire"] { tab.click(target) }
     :add_truck | :edit_truck => {
@@ -89,7 +94,7 @@ pub fn finish(tab: BrowserTab, kind: Edit) {
     :clear_plan => tab.click("Clear plan")
     :sign_off => tab.click("Sign off step 1")
     :sign_off_all => tab.click("Sign off all")
-    :add_tire | :edit_tire | :add_truck | :edit_truck | :inspect | :set_rules => tab.click("Save")
+    :add_tire | :edit_tire | :correct_serial | :add_truck | :edit_truck | :inspect | :set_rules => tab.click("Save")
     :add_reading => for button in ["Add reading", "Close"] { tab.click(button) }
     :delete_reading => for button in ["Delete the reading of Feb 28, 2027", "Close"] {
       tab.click(button)

@@ -1,7 +1,7 @@
 // A job card's number, and the warning that a printout is out of date.
 import json
 import test_tabs { BrowserTab, css, open_tab, wait }
-import ./driving { choose_file, go_to, move, tire }
+import ./driving { choose_file, correct, go_to, move, tire }
 import ./edits { Edit, begin, finish, saved_board }
 import ./rules/samples { on }
 
@@ -95,6 +95,16 @@ test "Undo or Redo gives the last card its number back, but planning its steps a
   tab.click("Undo")
   plan(tab, "K7G2603", 1, 1)
   expect heading(tab) == "Draft" and warning(tab) == first_warning
+}
+
+test "correcting a serial in a printed card's steps puts it out of date, until that's undone" {
+  set_time_limit(120s)
+  tab = with_first_card()
+  go_to(tab, "Board")
+  correct(tab, "K7G2603", "K7G2630")
+  expect heading(tab) == "Draft" and warning(tab) == first_warning
+  tab.click("Undo")
+  expect heading(tab) == "Card 1" and warning(tab) == ""
 }
 
 test "a warning that's dismissed stays away in every tab, and the next card still replaces it" {

@@ -71,7 +71,10 @@ pub fn save_and_close<E>(make_change: fn(edit Workshop) fails Refusal | E) -> Te
   if not is_saved { return "Nothing was saved, since the board had changed." }
   close()
 
-  called_off = plan.filter((serial, place) => store.shop.planned_place(serial) != place).keys()
+  called_off = plan.filter_map((was, place) => {
+    serial = store.shop.tire_known_as(was) else panic("saving a form deletes no tire")
+    if store.shop.planned_place(serial) != place { some(serial) } else { none }
+  })
   if not called_off.is_empty() {
     toasts.show(
       "Called off, since the rules now forbid it: moving {called_off.join(", ")}.",

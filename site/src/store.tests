@@ -143,14 +143,15 @@ test "every edit is made on the day that it's saved, even if the page hasn't see
   edited = saved_board(tab).as_of(march(2))
   for serial, after in edited.tires {
     taped = edited.histories[serial].last(:diameter)
-    is_known = before.histories.get(serial)?.last(:diameter).microns == taped.microns
+    was: Text = if serial == "K6C1780" { "K6C1730" } else { serial }
+    is_known = before.histories.get(was)?.last(:diameter).microns == taped.microns
     expect taped.date == march(if is_known { 1 } else { 2 })
     expect after.tread == match (kind, serial[..]) {
       (:add_tire, "N1") => 70_000
       (:import_sheet, "K6C1730") => 38_000
       // These have a date of their own, which is March 1.
       (:inspect | :import_readings, "K6C1730") => 40_000 - 14 * 20
-      else => before.tires[serial].tread
+      else => before.tires[was].tread
     }
   }
 }

@@ -16,11 +16,16 @@ import ./tire_history { ReadingList, StayList }
 
 pub view TireDetails(serial: Serial) {
   tire = store.shop.tires.get(serial) else return
+  former = store.shop.former_serials(serial)
 
   <dialog.Sheet side={:right} aria-label="Tire {serial}" on.close={screens.close()}>
     <div class="details">
       <header>
-        <hgroup><h2>{serial}</h2><p>"{tire.size.label} · {tire.kind.label}"</p></hgroup>
+        <hgroup>
+          <h2>{serial}</h2>
+          <p>"{tire.size.label} · {tire.kind.label}"</p>
+          if not former.is_empty() { <p class="former">"Formerly {former.join(", ")}"</p> }
+        </hgroup>
         <button class="ghost icon" aria-label="Close" on.click={screens.close()}>
           <Icon name={icons.x}/>
         </button>

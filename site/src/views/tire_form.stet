@@ -8,6 +8,8 @@ import ../store
 import ../wording { place_name }
 import ./form_parts { FormDialog, SizeField }
 
+const serial_rule = "A serial number has 1 to 20 letters, digits or hyphens."
+
 data Entry {
   size: TireSize,
   kind: TireType = :standard,
@@ -70,7 +72,7 @@ pub view NewTireForm(place: Place) {
   fn save() {
     (some(diameter), some(depth)) = (@entry.diameter, @entry.tread) else return
     serial = read_serial(@typed_serial) else {
-      @problem = "A serial number has 1 to 20 letters, digits or hyphens."
+      @problem = serial_rule
       return
     }
 
@@ -83,21 +85,27 @@ pub view NewTireForm(place: Place) {
     problem={@problem}
     on.save={save()}
   >
-    <label class="whole-row">
-      "Serial number"
-      <input required autocomplete="off" autocapitalize="characters" value={edit @typed_serial}/>
-    </label>
+    <SerialField typed={edit @typed_serial}/>
     <EntryFields entry={edit @entry}/>
   </FormDialog>
 }
 
 pub view EditTireForm(serial: Serial) {
+  var typed_serial: Text = serial
   var opened = entry_for(store.shop.tires[serial])
   var entry = @opened
   var problem: Text? = none
 
   fn save() {
-    @problem = screens.save_and_close(shop => save_changes(edit shop, serial, @opened, @entry))
+    wanted = read_serial(@typed_serial) else {
+      @problem = serial_rule
+      return
+    }
+
+    @problem = screens.save_and_close(shop => {
+      save_changes(edit shop, serial, @opened, @entry)
+      shop.correct_serial(serial, wanted)
+    })
   }
 
   <FormDialog title="Edit {serial}" problem={@problem} on.save={save()}>
@@ -106,8 +114,16 @@ pub view EditTireForm(serial: Serial) {
         "Delete tire"
       </button>
     }
+    <SerialField typed={edit @typed_serial}/>
     <EntryFields entry={edit @entry}/>
   </FormDialog>
+}
+
+view SerialField(edit typed: Text) {
+  <label class="whole-row">
+    "Serial number"
+    <input required autocomplete="off" autocapitalize="characters" value={edit @typed}/>
+  </label>
 }
 
 view EntryFields(edit entry: Entry) {
