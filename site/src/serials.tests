@@ -87,6 +87,33 @@ test "the same serial changes nothing, and a form is saved or refused as a whole
   expect figures(tab, "K6F1893") == "3935 / 54" and tab.is_disabled("Undo")
 }
 
+test "a sheet of readings that has the former serial counts for the tire" {
+  set_time_limit(120s)
+  first = open_tab("/")
+  correct(first, "K6F1893", "K6F1898")
+  tab = days_later(first, 25)
+  choose_file(tab, "Readings", "Serial,Date,Tread\nK6F1893,2027-03-26,44")
+  expect serial_on(tab, 4, 4) == "K6F1898" and figures(tab, "K6F1898") == "3915 / 44"
+  expect listed(tab, "K6F1898", ".stays small:last-child") == ["Measured rate 20 mm/1,000 h"]
+}
+
+test "an export from before a correction updates the tire, and a new one has the new serial" {
+  set_time_limit(120s)
+  tab = open_tab("/")
+  for button in ["Files", "Export CSV", "Close"] { tab.click(button) }
+  correct(tab, "K7C2290", "K7C2920")
+  edited = tab.downloads()[0].body.utf8_lossy().replace("Standard,4003,84", "Standard,4003,80")
+  choose_file(tab, "Spreadsheet", edited)
+  expect tab.is_visible("Added 0 tires, and updated 1.") and tab.count(css(".place .tire")) == 42
+  expect fact(tab, "K7C2920", "Now at") == "the spare rack"
+    and fact(tab, "K7C2920", "Repairs") == "Shoulder"
+  expect figures(tab, "K7C2920") == "4003 / 80"
+  for button in ["Files", "Export CSV"] { tab.click(button) }
+  rows = tab.downloads()[1].body.utf8_lossy().lines().map(line => Text(line))
+  expect rows.filter(row => row.starts_with("K7C"))
+    == ["K7C2920,59/80R63,Standard,4003,80,shoulder,,rack,4003,80"]
+}
+
 test "former serials are listed oldest first, are saved, and go with their tire" {
   set_time_limit(120s)
   tab = open_tab("/")

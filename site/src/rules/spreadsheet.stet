@@ -80,16 +80,22 @@ fn not_csv(error: csv.ParseError) -> BadSheet {
 }
 
 fn import_rows(take shop: Workshop, edit row: csv.Reader) -> Imported {
-  var seen = Set<Serial>(), listed_elsewhere = List<Serial>()
+  var seen = Map<Serial, Serial>(), listed_elsewhere = List<Serial>()
   while row.next() {
     if row.row.all(text => text.is_blank()) { continue }
-    serial = serial_in(row)
-    if seen.has(serial) { fail bad(row, "{serial} is listed twice") }
-    seen.add(serial)
+    listed = serial_in(row)
+    serial = shop.tire_known_as(listed) else listed
+    if seen.put(serial, listed) is some(earlier) {
+      fail bad(row, "{listed} is listed twice{once_as(earlier, listed)}")
+    }
 
     tire = read_tire(row)
     if shop.tires.get(serial) is some(known) {
-      if clash(tire, known) is some(reason) { fail bad(row, "{serial} is {reason}") }
+      if clash(tire, known) is some(reason) {
+        now: Text = if serial == listed { "" } else { " (now {serial})" }
+        fail bad(row, "{listed}{now} is {reason}")
+      }
+
       diameter: Diameter? = if is_as_exported(row, "diameter") { none } else { tire.diameter() }
       depth: Depth? = if is_as_exported(row, "tread") { none } else { tire.tread_mm() }
       repairs = with_repairs(known, tire.repairs).repairs
@@ -108,6 +114,11 @@ fn import_rows(take shop: Workshop, edit row: csv.Reader) -> Imported {
   }
 
   Imported { shop, listed_elsewhere }
+}
+
+// One of a tire's two rows may have a former serial.
+fn once_as(earlier: Serial, listed: Serial) -> Text {
+  if earlier == listed { "" } else { ", once as {earlier}" }
 }
 
 // Another size or type most likely means that the serial was mistyped.
@@ -245,15 +256,16 @@ pub fn with_readings(take shop: Workshop, text: Str) -> Workshop fails BadSheet 
 }
 
 fn import_readings(edit shop: Workshop, edit row: csv.Reader) {
-  var seen = Set<(Serial, time.Date)>()
+  var seen = Map<(Serial, time.Date), Serial>()
   while row.next() {
     if row.row.all(text => text.is_blank()) { continue }
-    serial = serial_in(row)
-    if not shop.tires.has(serial) { fail bad(row, "{serial} isn't on the board") }
+    listed = serial_in(row)
+    serial = shop.tire_known_as(listed) else fail bad(row, "{listed} isn't on the board")
     date = time.Date.parse(cell(row, "date"))
       else fail bad(row, "the date must be written like 2027-03-26")
-    if seen.has((serial, date)) { fail bad(row, "{serial} is listed twice for {date}") }
-    seen.add((serial, date))
+    if seen.put((serial, date), listed) is some(earlier) {
+      fail bad(row, "{listed} is listed twice for {date}{once_as(earlier, listed)}")
+    }
 
     reading = Reading.typed(
       if is_given(row, "tread") { depth_in(row) } else { none },

@@ -203,3 +203,57 @@ test "the tire sheet isn't taken for a sheet of readings" {
     message: "There's no Date column.",
   }
 }
+
+test "sheets with former serials do just what they would have before the corrections" (seed: u32) {
+  var dice = Dice(seed)
+  shop = dice.busy_workshop()
+  var rows = csv.rows(export_tires(shop), ','), readings = "Serial,Date,Tread\n"
+  for edit row in rows[1..] {
+    if dice.one_in(2) { (row[4], row[5]) = ("{dice.below(200)}", "bead") }
+    readings.add("{row[0]},{shop.date_in(-dice.below(90))},{dice.below(200)}\n")
+  }
+
+  tires = rows.map(row => row.join(",")).join("\n")
+  var early = copy shop, late = with_readings(with_imported(shop, tires).shop, readings)
+  for serial in shop.tires.keys() {
+    for count in 0..dice.below(3) {
+      (from, to): (Serial, Serial) = (serial + "X".repeat(count), serial + "X".repeat(count + 1))
+      early.correct_serial(from, to)
+      late.correct_serial(from, to)
+    }
+  }
+
+  expect with_readings(with_imported(early, tires).shop, readings) == late
+}
+
+// Its one tire is B, and was A.
+fn a_corrected_workshop() -> Workshop {
+  var shop = a_workshop([("A", :rack, a_tire())])
+  shop.correct_serial("A", "B")
+  shop
+}
+
+test "a tire that's listed under two of its serials is listed twice" {
+  shop = a_corrected_workshop()
+  (first, second) = each(("A", "B"), ("B", "A"))
+  rest = "40.00R57,Standard,3500,70,,,"
+  expect with_imported(shop, sheet("{first},{rest}\n{second},{rest}")) fails BadSheet {
+    message: "Line 3: {second} is listed twice, once as {first}.",
+  }
+
+  readings = "Serial,Date,Tread\n{first},2027-02-01,90\n{second},"
+  expect with_readings(shop, "{readings}2027-02-02,89").histories["B"].readings.size == 3
+  expect with_readings(shop, "{readings}2027-02-01,89") fails BadSheet {
+    message: "Line 3: {second} is listed twice for 2027-02-01, once as {first}.",
+  }
+}
+
+test "a row with a former serial is checked against its tire's type and place" {
+  shop = a_corrected_workshop()
+  expect with_imported(shop, sheet("A,40.00R57,Cut-resistant,3500,80,,,")) fails BadSheet {
+    message: "Line 2: A (now B) is Cut-resistant in the sheet, but Standard on the board.",
+  }
+
+  expect with_imported(shop, sheet("A,40.00R57,Standard,3500,80,,T1,3"))
+    == Imported { shop, listed_elsewhere: ["B"] }
+}
