@@ -8,7 +8,10 @@ import ./rules/tire { Serial }
 import ./store
 import ./wording { place_name, refusal_text }
 
-pub var held: Serial? = none
+var picked: Serial? = none
+
+// Another tab may correct its serial meanwhile.
+pub live held = @picked.map(serial => store.shop.tire_known_as(serial) else serial)
 
 // The place that's under the pointer during a drag.
 pub var target: Place? = none
@@ -37,12 +40,12 @@ pub fn place_id(place: Place) -> HtmlName {
 
 // Picks a tire up without a drag, so that a click or a key can choose its place.
 pub fn pick_up(serial: Serial) {
-  @held = serial
+  @picked = serial
   Window.focus("cancel-move")
 }
 
 fn lift(serial: Serial) {
-  @held = serial
+  @picked = serial
   @drag.capture_in(document.body)
 }
 
@@ -62,7 +65,7 @@ fn drop() {
 
 pub fn let_go() {
   @drag.stop()
-  (@held, @target) = (none, none)
+  (@picked, @target) = (none, none)
 }
 
 pub fn put_down(place: Place) {

@@ -29,12 +29,8 @@ pub type Overlay =
 pub var screen = Screen.board
 var opened: Overlay? = none
 
-// Another tab may delete the tire or the truck that an overlay is about.
-pub live overlay = if @opened is some(wanted) and has_subject(wanted, store.shop) {
-  @opened
-} else {
-  none
-}
+// Another tab may delete the tire or the truck that an overlay is about, or correct its serial.
+pub live overlay = if @opened is some(wanted) { follow_subject(wanted, store.shop) } else { none }
 
 // Without this, it would open again by itself if the other tab undid the deletion.
 task close_when_subject_goes {
@@ -43,12 +39,13 @@ task close_when_subject_goes {
   close()
 }
 
-fn has_subject(wanted: Overlay, shop: Workshop) -> Bool {
+fn follow_subject(wanted: Overlay, shop: Workshop) -> Overlay? {
   match wanted {
-    :details(serial) | :edit_tire(serial) => shop.tires.has(serial)
-    :new_tire(place) => shop.all_places().has(place)
-    :edit_truck(id) | :inspection(id) => shop.trucks.has(id)
-    :new_truck | :site_rules | :files => true
+    :details(serial) => :details(try shop.tire_known_as(serial))
+    :edit_tire(serial) => :edit_tire(try shop.tire_known_as(serial))
+    :new_tire(place) => if shop.all_places().has(place) { wanted } else { none }
+    :edit_truck(id) | :inspection(id) => if shop.trucks.has(id) { wanted } else { none }
+    :new_truck | :site_rules | :files => wanted
   }
 }
 
@@ -96,7 +93,9 @@ pub action delete_tire(serial: Serial) {
     is_destructive: true,
   ) {
     close()
-    store.change(shop => shop.delete_tire(serial))
+
+    // While the question was open, another tab may have corrected the serial.
+    store.change(shop => if shop.tire_known_as(serial) is some(now) { shop.delete_tire(now) })
   }
 }
 

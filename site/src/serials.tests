@@ -171,3 +171,48 @@ test "a move that the same form's repair calls off is named by the new serial" {
   tab.click("Save")
   expect tab.is_visible("Called off, since the rules now forbid it: moving K7G2630.")
 }
+
+test "an open form stays with a tire that another tab corrects, and doesn't change it back" {
+  set_time_limit(120s)
+  (tab, other) = (open_tab("/"), open_tab("/"))
+  is_inspection = each(true, false)
+  if is_inspection {
+    tab.click("Inspect HT-104")
+    tab.type("Tread of K6F1893", "50")
+  } else {
+    for target in [tire("K6F1893"), "Edit"] { tab.click(target) }
+    tab.type("Tread depth (mm)", "50")
+  }
+
+  correct(other, "K6F1893", "K6F1898")
+  tab.click("Save")
+  expect serial_on(other, 4, 4) == "K6F1898" and figures(other, "K6F1898") == "3935 / 50"
+}
+
+test "two tabs that correct one tire at once leave it both former serials" {
+  set_time_limit(120s)
+  (tab, other) = (open_tab("/"), open_tab("/"))
+  for target in [tire("K6F1893"), "Edit"] { tab.click(target) }
+  tab.type("Serial number", "K6F1899")
+  correct(other, "K6F1893", "K6F1898")
+  tab.click("Save")
+  expect formerly(other, "K6F1899") == ["Formerly K6F1893, K6F1898"]
+}
+
+test "a tire can be looked at, carried and deleted while another tab corrects it" {
+  set_time_limit(120s)
+  (tab, other) = (open_tab("/"), open_tab("/"))
+  tab.click(tire("K7G2603"))
+  correct(other, "K7G2603", "X1")
+  expect tab.texts(css(".details :is(h2, .former)")) == ["X1", "Formerly K7G2603"]
+
+  tab.click("Move…")
+  correct(other, "X1", "X2")
+  tab.click(css("#wheel-1-1 .hint"))
+  expect serial_on(other, 1, 1) == "X2"
+
+  for target in [tire("X2"), "Edit", "Delete tire"] { tab.click(target) }
+  correct(other, "X2", "X3")
+  tab.click("Delete")
+  expect serial_on(other, 1, 1) == "" and other.count(css(".place .tire")) == 41
+}

@@ -2,6 +2,7 @@
 import ../rules/reading { Reading }
 import ../rules/tire { Depth, Diameter, Serial }
 import ../rules/truck { Position, TruckId, Wheel }
+import ../rules/workshop { Refusal }
 import ../screens
 import ../store
 import ./form_parts { FormDialog }
@@ -24,7 +25,9 @@ pub view InspectionForm(truck: TruckId) {
   fn save() {
     @problem = screens.save_and_close(shop => {
       for line in @lines {
-        shop.add_reading(line.serial, @date, Reading.typed(line.depth, line.diameter) else continue)
+        reading = Reading.typed(line.depth, line.diameter) else continue
+        serial = shop.tire_known_as(line.serial) else fail Refusal.gone
+        shop.add_reading(serial, @date, reading)
       }
     })
   }

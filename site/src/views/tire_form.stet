@@ -90,7 +90,9 @@ pub view NewTireForm(place: Place) {
   </FormDialog>
 }
 
+// `serial` changes if another tab corrects it.
 pub view EditTireForm(serial: Serial) {
+  var opened_serial = serial
   var typed_serial: Text = serial
   var opened = entry_for(store.shop.tires[serial])
   var entry = @opened
@@ -104,7 +106,7 @@ pub view EditTireForm(serial: Serial) {
 
     @problem = screens.save_and_close(shop => {
       save_changes(edit shop, serial, @opened, @entry)
-      shop.correct_serial(serial, wanted)
+      if wanted != @opened_serial { shop.correct_serial(serial, wanted) }
     })
   }
 
