@@ -94,7 +94,8 @@ pub fn finish(tab: BrowserTab, kind: Edit) {
     :clear_plan => tab.click("Clear plan")
     :sign_off => tab.click("Sign off step 1")
     :sign_off_all => tab.click("Sign off all")
-    :add_tire | :edit_tire | :correct_serial | :add_truck | :edit_truck | :inspect | :set_rules => tab.click("Save")
+    :add_tire | :edit_tire | :correct_serial | :add_truck | :edit_truck | :inspect | :set_rules =>
+      tab.click("Save")
     :add_reading => for button in ["Add reading", "Close"] { tab.click(button) }
     :delete_reading => for button in ["Delete the reading of Feb 28, 2027", "Close"] {
       tab.click(button)

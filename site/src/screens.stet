@@ -72,6 +72,7 @@ pub fn save_and_close<E>(make_change: fn(edit Workshop) fails Refusal | E) -> Te
     serial = store.shop.tire_known_as(was) else panic("saving a form deletes no tire")
     if store.shop.planned_place(serial) != place { some(serial) } else { none }
   })
+
   if not called_off.is_empty() {
     toasts.show(
       "Called off, since the rules now forbid it: moving {called_off.join(", ")}.",
