@@ -42,6 +42,16 @@ test "a saved board whose former serial is in use, or is no tire's, isn't read" 
   expect read_backup(json.encode(shop).replace(`"A":"A2"`, edited)) is none
 }
 
+test "a history that has no tire doesn't take the place of a corrected tire's own" {
+  var shop = a_workshop([("A", :rack, a_tire()), ("B", :rack, a_tire(tread: 10))])
+  both = json.encode(shop)
+  shop.delete_tire("B")
+  (start, end) = (json.encode(shop).cut_text(`"histories"`).0, both.cut_text(`"histories"`).1)
+  var edited = read_backup(start + `"histories"` + (end else "")) else panic("it wasn't read")
+  edited.correct_serial("A", "B")
+  expect edited.histories["B"] == shop.histories["A"]
+}
+
 // All that's saved but the former serials, in its order.
 fn records(shop: Workshop) -> Text { json.encode(shop).cut_text(`"corrections"`).0 }
 

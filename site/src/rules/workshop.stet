@@ -310,6 +310,8 @@ pub fn Workshop.correct_serial(edit self, from: Serial, to: Serial) {
   if @tires.has(to) { fail Refusal.serial_taken }
   if @corrections.get(to) is some(owner) and owner != from { fail Refusal.former_serial_of(owner) }
 
+  // A backup that was edited by hand can have a history with no tire.
+  @histories.swap_remove(to)
   rename_key(edit @tires, from, to)
   rename_key(edit @histories, from, to)
   @rotation.rename(from, to)
