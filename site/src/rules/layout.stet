@@ -1,6 +1,6 @@
 // Where every tire is, either today or in a plan.
 import json { Json }
-import ./renaming { rename_key }
+import ./renaming { is_refiled, rename_key }
 import ./tire { Serial }
 import ./truck { TruckId, Wheel }
 
@@ -59,6 +59,7 @@ pub fn Layout.forget(edit self, serial: Serial) { @places.swap_remove(serial) }
 
 pub fn Layout.rename(edit self, from: Serial, to: Serial) {
   proved require not @places.has(to)
+  claim is_refiled(old @places, @places, from, to)
 
   rename_key(edit @places, from, to)
 }

@@ -1,8 +1,9 @@
 // A round of tire changes: where the tires are, where the planner wants them, and how far the
 // fitters have got.
 import json { Json }
-import ./job_card { Step, job_card }
+import ./job_card { Step, is_needed, job_card }
 import ./layout { Layout, Place }
+import ./renaming { is_refiled, renamed }
 import ./tire { Serial }
 import ./truck { TruckId, Wheel }
 
@@ -58,9 +59,16 @@ pub fn Rotation.forget(edit self, serial: Serial) {
   @issued.forget(serial)
 }
 
+pub spec fn is_renamed(before: Rotation, after: Rotation, from: Serial, to: Serial) -> Bool {
+  is_refiled(before.current.places, after.current.places, from, to)
+    and is_refiled(before.planned.places, after.planned.places, from, to)
+    and is_refiled(before.issued.places, after.issued.places, from, to)
+}
+
 // The card isn't issued again, so what's signed off stays so.
 pub fn Rotation.rename(edit self, from: Serial, to: Serial) {
   proved require not @has(to)
+  claim is_renamed(old self, self, from, to)
 
   @current.rename(from, to)
   @planned.rename(from, to)
@@ -178,5 +186,34 @@ pub proof fn cards_end_at_the_plan(rotation: Rotation) {
 
   claim if rotation.card() returns card {
     is_at_plan == every step in card { rotation.progress(step) == :done }
+  }
+}
+
+// After a correction, the card has the same steps, and each is as done, ready or waiting as it was.
+pub proof fn corrections_keep_the_card(
+  before: Rotation,
+  after: Rotation,
+  from: Serial,
+  to: Serial,
+  step: Step,
+) {
+  spec same_step = Step { ..step, serial: renamed(step.serial, from, to) }
+
+  require is_renamed(before, after, from, to) and not before.has(to) and before.has(step.serial)
+
+  claim after.progress(same_step) == before.progress(step)
+  claim if before.card() returns was and after.card() returns now {
+    now.has(same_step) == was.has(step)
+  }
+
+  prove is_needed(same_step, after.issued, after.planned)
+    == is_needed(step, before.issued, before.planned)
+  cards_have_what_is_needed(before, step)
+  cards_have_what_is_needed(after, same_step)
+}
+
+proof fn cards_have_what_is_needed(rotation: Rotation, step: Step) {
+  claim if rotation.card() returns card {
+    card.has(step) == is_needed(step, rotation.issued, rotation.planned)
   }
 }

@@ -10,8 +10,8 @@ import ./job_card { Step }
 import ./layout { Place }
 import ./older_board { WorkshopV1 }
 import ./reading { Reading, can_be_dated }
-import ./renaming { rename_key, renamed }
-import ./rotation { Rotation }
+import ./renaming { is_refiled, rename_key, renamed }
+import ./rotation { Rotation, is_renamed }
 import ./site_rules { Ban, SiteRules, WearRate }
 import ./stay { Duty }
 import ./tire { Depth, Diameter, ExactDiameter, Microns, Repair, Serial, Tire, TireSize, TireType }
@@ -59,6 +59,9 @@ pub type Workshop {
   }
   // A former serial stands for one tire that's on the board, and is no tire's serial now.
   claim every former, serial in @corrections { @tires.has(serial) and not @tires.has(former) }
+  claim every method except [correct_serial, delete_tire] {
+    identical(@corrections, old @corrections)
+  }
   // The site's rules stay as they were set, and planning never changes where a tire really is.
   claim every method except [set_rules] { @rules == old @rules }
   claim every method except [
@@ -224,6 +227,10 @@ pub fn Workshop.tire_known_as(self, serial: Serial) -> Serial? {
 
 // Oldest first.
 pub fn Workshop.former_serials(self, serial: Serial) -> List<Serial> {
+  claim every former: Serial {
+    result.has(former) == (former != serial and @tire_known_as(former) == serial)
+  }
+
   @corrections.filter((_, now) => now == serial).keys()
 }
 
@@ -266,7 +273,7 @@ spec fn leaves_other_tires(before: Workshop, after: Workshop, serial: Serial) ->
 
 // The tire's figures are its first reading.
 pub fn Workshop.add_tire(edit self, serial: Serial, tire: Tire, place: Place) {
-  claim if old @tires.has(serial) { fails }
+  claim if old @tire_known_as(serial) is not none { fails }
   claim if fails {
     identical(self, old self)
   } else {
@@ -305,6 +312,18 @@ pub fn Workshop.update_tire(
 
 // Another tire's former serial is refused too, since a sheet's row could then mean either tire.
 pub fn Workshop.correct_serial(edit self, from: Serial, to: Serial) {
+  claim succeeds == (old @tires.has(from) and (old @tire_known_as(to) else from) == from)
+  claim if fails or to == from { identical(self, old self) }
+  claim if succeeds { only_renames(old self, self, from, to) }
+
+  // A serial that stood for a tire goes on standing for that one, so no sheet's row goes astray.
+  claim if succeeds {
+    every serial: Serial {
+      owner = old @tire_known_as(serial)
+      @tire_known_as(serial) == if serial == to or owner == from { some(to) } else { owner }
+    }
+  }
+
   if not @tires.has(from) { fail Refusal.gone }
   if to == from { return }
   if @tires.has(to) { fail Refusal.serial_taken }
@@ -318,6 +337,11 @@ pub fn Workshop.correct_serial(edit self, from: Serial, to: Serial) {
   @corrections.retain((former, _) => former != to)
   for _, edit now in @corrections { now = renamed(now, from, to) }
   @corrections[from] = to
+  prove every former: Serial {
+    was = (old @corrections).get(former)
+    @corrections.get(former)
+      == if former == to { none } else if former == from or was == from { some(to) } else { was }
+  }
 }
 
 pub fn Workshop.add_reading(edit self, serial: Serial, date: time.Date, reading: Reading) {
@@ -382,6 +406,12 @@ pub fn Workshop.delete_reading(edit self, serial: Serial, date: time.Date) {
 
 pub fn Workshop.delete_tire(edit self, serial: Serial) {
   claim not @tires.has(serial) and leaves_other_tires(old self, self, serial)
+
+  // Its former serials go with it, and no other tire's do.
+  claim every other: Serial {
+    owner = old @tire_known_as(other)
+    @tire_known_as(other) == if owner == serial { none } else { owner }
+  }
 
   @tires.swap_remove(serial)
   @histories.swap_remove(serial)

@@ -36,6 +36,15 @@ spec fn only_remeasures(before: Workshop, after: Workshop, serial: Serial) -> Bo
   }
 }
 
+// Every tire has the figures, repairs, readings, stays and places that it had.
+spec fn only_renames(before: Workshop, after: Workshop, from: Serial, to: Serial) -> Bool {
+  after.day == before.day
+    and identical(after.trucks, before.trucks)
+    and is_refiled(before.tires, after.tires, from, to)
+    and is_refiled(before.histories, after.histories, from, to)
+    and is_renamed(before.rotation, after.rotation, from, to)
+}
+
 spec fn has_started(before: History, after: History, wheel: Wheel, today: time.Date) -> Bool {
   identical(after.readings, before.readings)
     and after.is_on(wheel, today)
