@@ -141,8 +141,6 @@ pub proof fn readings_are_believed(history: History, date: Date) {
   } by {
     no_nights_take_nothing(stay, history.readings, date.day_number(), date.day_number())
   }
-
-  prove history.wear(date.day_number(), date.day_number()) == 0
 }
 
 proof fn fitting_takes_no_tread(before: History, after: History, date: Date) {

@@ -206,10 +206,11 @@ pub proof fn corrections_keep_the_card(
     now.has(same_step) == was.has(step)
   }
 
+  // Each card has just the steps that are needed, and those are the same.
   prove is_needed(same_step, after.issued, after.planned)
     == is_needed(step, before.issued, before.planned)
   cards_have_what_is_needed(before, step)
-  cards_have_what_is_needed(after, same_step)
+  cards_have_what_is_needed(after, same_step)  // The prover can do without this half.
 }
 
 proof fn cards_have_what_is_needed(rotation: Rotation, step: Step) {
