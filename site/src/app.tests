@@ -1,6 +1,6 @@
 // Tests of the page as a whole.
 import test_tabs { css, open_tab }
-import ./driving { choose_file, go_to, serial_on, tire, wheel }
+import ./driving { choose_file, correct, go_to, serial_on, tire, wheel }
 import ./edits { saved_board }
 import ./rules/samples { march }
 
@@ -47,13 +47,14 @@ test "two years of monthly readings for a hundred trucks outlast a reload" {
   tab = open_tab("/")
   for button in ["Start your own", "Replace"] { tab.click(button) }
   choose_file(tab, "Spreadsheet", large_sheet(100))
+  correct(tab, "S100-6", "S100-9")
   choose_file(tab, "Readings", readings)
   expect tab.is_visible("Added 14,400 readings, and updated 0.")
   tab.reload()
   tab.drag(tire("S1-5"), wheel(2, 5))
   expect serial_on(tab, 1, 5) == "S2-5"
   expect saved_board(tab).histories.count((_, history) => history.readings.size == 25) == 600
-  tab.click(tire("S100-6"))
+  tab.click(tire("S100-9"))
   expect tab.count(css(".readings li")) == 25
 }
 

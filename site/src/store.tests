@@ -195,4 +195,6 @@ test "the wear that a wrong clock added is given back, and what was measured the
   var wanted = example_workshop(march(1))
   wanted.measure_today("K6F1893", 50, none)
   expect saved_board(tab) == wanted
+  tab.click("Undo")
+  expect saved_board(tab) == ahead
 }
