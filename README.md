@@ -77,6 +77,8 @@ It's written in Stet, whose pages are experimental, and has been tried only in C
 5. After gauging a truck's tires, enter the figures with its **Inspect**, or use **Import readings** in **Files**.
 6. **Tire life** lists each tire's rate in its planned place and when it wears out, and how many to order for each month.
 
+To correct a mistyped serial, open the tire and choose **Edit**.
+
 The last 100 changes can be undone until you leave the page or another tab saves. The board is kept only in this browser, so save a backup from **Files**. A browser has room for about 90,000 readings, and the page says so if it can't save.
 
 ## The rules that it keeps
@@ -84,6 +86,8 @@ The last 100 changes can be undone until you leave the page or another tab saves
 These are proved, in the files that are named:
 
 - **Each serial number is in exactly one place,** both today and in the plan, and no wheel has two tires. A serial that's already there can't be added again. Adding or deleting a tire leaves the others alone, no other edit gains or loses one, and planning never changes where a tire really is. (layout, workshop)
+- **Correcting a serial changes no tire's figures, readings, stays, repairs or place,** today or in the plan. The card has the same steps, and each is as done, ready or waiting as it was. That they keep their numbers is only tested. (renaming, rotation, workshop)
+- **A serial, present or former, stands for one tire until that tire is deleted.** A correction is taken exactly when its tire is on the board and no other tire has or had the new serial, and no tire can be added under a former one. A tire's former serials are exactly the others that stand for it. Their order, and that sheets look their rows up this way, are only tested. (workshop)
 - **A job card removes a tire before fitting it elsewhere,** and clears a wheel before fitting another tire to it. That holds for the steps that are left, from where the tires really are, whatever has been signed off or changed. The first step that's left can always be done, and none is left exactly when every tire is at its planned place. A single fitting can't be signed off while its tire is on a wheel, or its wheel is taken. Grouping the steps by truck keeps them all, in order. (job_card, rotation, instructions)
 - **A repaired tire is never suggested for the front when site rules forbid it,** by Suggest swaps or in a wheel's list of spares. However a plan was made, no step that's left on its card fits such a tire to the front. (suggest, workshop)
 - **Pairs are judged against the workshop's own tolerance.** Two tires that are planned side by side are listed as mismatched exactly when the rounded gap between their diameters today is more than it, or their types differ and the site forbids that. The same judgment is behind the hint under a held tire, a wheel's list of spares, and each pair that Suggest swaps makes. No other edit changes the rules that the site has set. (site_rules, findings, suggest, workshop)
@@ -100,7 +104,7 @@ These are proved, in the files that are named:
 
 The proofs are about those files' functions, for calls that don't panic. They stop short of the views and forms, so they don't say that the page passes the right values, or shows the answers.
 
-A saved board or a backup is **checked as it's read.** It's refused if a tire has no place, a wheel has two tires, a planned move is forbidden, a tire isn't at one of the places that its card takes it through, or a tire's figures or its wheel disagree with its readings and stays. A backup is also refused if it's dated after the year 9000. Suggest swaps also checks each move for a ban as it makes it.
+A saved board or a backup is **checked as it's read.** It's refused if a tire has no place, a wheel has two tires, a planned move is forbidden, a tire isn't at one of the places that its card takes it through, a tire's figures or its wheel disagree with its readings and stays, or a former serial is in use or belongs to no tire. A backup is also refused if it's dated after the year 9000. Suggest swaps also checks each move for a ban as it makes it.
 
 These are only tested:
 
@@ -113,7 +117,7 @@ These are only tested:
 - Measured rates, and the figures that follow from late or deleted readings. A plain model, rules/diary.tests, follows each tire night by night through drawn edits, sign-offs and readings.
 - Adding a front tire's rear life to its front life, the dates and monthly counts, and that a drift's warning names the day on which the pair is first flagged.
 - Card numbers across Undo, backups, reloads, tabs and a full browser, and that a finished card brings no warning. A plain model follows the paper through drawn edits.
-- Reading spreadsheets and backups, keeping an older board's figures, refusing a row of another size or type, naming the tires that are listed elsewhere, downloading an unreadable board, skipping the figures that weren't edited in an export, recording repairs, and treating "ab 1" and "AB1" as one serial.
+- Reading spreadsheets and backups, keeping an older board's figures, which readings Use today's date keeps, refusing a row of another size or type, naming the tires that are listed elsewhere, downloading an unreadable board, skipping the figures that weren't edited in an export, recording repairs, and treating "ab 1" and "AB1" as one serial.
 
 The tests of cards, hints and suggestions draw workshops from rules/drawn.tests, with varied rules, two tire sizes, and a plan that's partly signed off.
 
@@ -139,7 +143,7 @@ The tests of cards, hints and suggestions draw workshops from rules/drawn.tests,
 - A board that's dated later than the computer's date counts no wear, and says so.
 - If two tabs edit one tire's repairs, the new repairs from both are kept.
 - A sheet that lists one tire under two of its serials lists it twice, and is refused. In a sheet of readings, that's only on the same date.
-- If another tab corrects a serial, whatever is open or in hand here stays with that tire. An Edit form whose serial wasn't touched doesn't change it back.
+- If another tab corrects a serial, a form, the details or a tire in hand here stays with that tire. An Edit form whose serial wasn't touched doesn't change it back.
 
 ## The code
 
