@@ -83,26 +83,43 @@ The last 100 changes can be undone until you leave the page or another tab saves
 
 ## The rules that it keeps
 
-These are proved, in the files that are named:
+The rules below are proved of the code that changes and judges a board, in the files that are named. Three limits apply to them all:
 
-- **Each serial number is in exactly one place,** both today and in the plan, and no wheel has two tires. A serial that's already there can't be added again. Adding or deleting a tire leaves the others alone, no other edit gains or loses one, and planning never changes where a tire really is. (layout, workshop)
-- **Correcting a serial changes no tire's figures, readings, stays, repairs or place,** today or in the plan. The card has the same steps, and each is as done, ready or waiting as it was. That they keep their numbers is only tested. (renaming, rotation, workshop)
-- **A serial, present or former, stands for one tire until that tire is deleted.** A correction is taken exactly when its tire is on the board and no other tire has or had the new serial, and no tire can be added under a former one. A tire's former serials are exactly the others that stand for it. Their order, and that sheets look their rows up this way, are only tested. (workshop)
-- **A job card removes a tire before fitting it elsewhere,** and clears a wheel before fitting another tire to it. That holds for the steps that are left, from where the tires really are, whatever has been signed off or changed. The first step that's left can always be done, and none is left exactly when every tire is at its planned place. A single fitting can't be signed off while its tire is on a wheel, or its wheel is taken. Grouping the steps by truck keeps them all, in order. (job_card, rotation, instructions)
+- The proofs stop short of the screens, the forms and the reading of sheets. They don't say that what you enter reaches that code, or that the page shows its answers. REVIEWS.md has two bugs there, in importing sheets.
+- They're about one edit to one board, and assume that it doesn't panic. Undo, Redo, opening a backup and starting over replace the whole board, and are only tested.
+- "Today" is the board's date, which can be ahead of a clock that has been put back.
+
+**Serials**
+
+- **Each serial number is in exactly one place,** both today and in the plan, and no wheel has two tires. A serial can't be added twice. Adding or deleting a tire leaves the others alone, and no other edit gains or loses one. Planning never changes where a tire really is. (layout, workshop)
+- **Correcting a serial changes no tire's figures, readings, stays, repairs or place,** today or in the plan. The card has the same steps, and each is still done, ready or waiting. That the steps keep their numbers is only tested. (renaming, rotation, workshop)
+- **A serial, present or former, stands for one tire until that tire is deleted.** Any tire can be corrected to any serial, unless another tire has or had it. No tire can be added under a former serial, so a sheet's row that has one updates the corrected tire, even if you meant a new one. That sheets do this, and the order of former serials, are only tested. (workshop)
+
+**Plans and job cards**
+
+- **A job card removes a tire before fitting it elsewhere,** and clears a wheel before fitting another tire to it. That holds for the steps that are left, whatever has been signed off or changed. The first of them can always be done, and none is left exactly when every tire is at its planned place. (job_card, rotation)
+- A fitting can't be signed off by itself while its tire is on a wheel, or its wheel is taken. Sign off all leaves every tire at its planned place. Grouping the steps by truck keeps them all, in order. (rotation, workshop, instructions)
 - **A repaired tire is never suggested for the front when site rules forbid it,** by Suggest swaps or in a wheel's list of spares. However a plan was made, no step that's left on its card fits such a tire to the front. (suggest, workshop)
-- **Pairs are judged against the workshop's own tolerance.** Two tires that are planned side by side are listed as mismatched exactly when the rounded gap between their diameters today is more than it, or their types differ and the site forbids that. The same judgment is behind the hint under a held tire, a wheel's list of spares, and each pair that Suggest swaps makes. No other edit changes the rules that the site has set. (site_rules, findings, suggest, workshop)
-- **A tire's figures are always the ones that its readings and stays give.** Each night takes the truck's hours at the tire's rate, until it has no tread, and a spare loses nothing. A diameter is the latest dated one, less twice the tread lost since, and is shown rounded and within its limits. A figure that's entered for today is taken as it stands. Adding up the wear since an earlier reading is only tested. (history, tire, workshop)
-- **Two readings of different dates give the same figures and rates in either order,** and adding and then deleting one on a new date leaves them as they were. A reading is taken exactly when its tire is known, and its date is today or up to 1,000 days earlier. It changes no stay and no other date, and a tire always keeps one with both figures. That the day of entry makes no difference is only tested. (history, workshop)
+- **Pairs are judged against the workshop's own tolerance.** Two tires that are planned side by side are mismatched exactly when today's rounded gap is over it, or their types differ and the site forbids that. Hints, lists of spares and Suggest swaps judge pairs in the same way. Only saving Site rules changes the rules. (site_rules, findings, suggest, workshop)
+- A wheel is a fault exactly when the plan leaves it bare, or gives it a tire that's the wrong size, down to that axle's limit, or repaired and on a forbidden front. So a truck can show no fault while it's still running with one. (findings)
+- Suggest swaps comes to an end, and gives no wheel a new fault and no pair a new mismatch. Each wheel that it changes gets a tire that's fit for it and matches its mate. (suggest)
+- **A card's number never stands for two lists of steps.** Printing a draft takes the next number, and printing again keeps it. If the steps change while some are left, there's a warning, and a card that's printed during it names the one that it replaces. A new fault or note under the same steps brings no warning. This is proved of the log of cards. That the page gives the log the right steps after each change, and saves it, is only tested. (card_log)
+
+**Readings and wear**
+
+- **A tire's figures are always worked out from its readings and stays.** Each night wears a fitted tire by its truck's hours at its rate, until it has no tread, and a spare loses nothing. A diameter is the latest dated one, less twice the tread lost since, and is shown rounded and within its limits. Choosing a tire's rate, and adding up its wear since an earlier reading, are only tested. (history, tire, workshop)
+- A reading that's dated today is taken as it stands. For a figure that's typed into the tire sheet, all that's proved is that the tire then shows it, and not that it's kept as a reading. (history, workshop, spreadsheet)
+- A reading is accepted exactly when its tire is on the board, and its date is today or up to 1,000 days earlier. It changes no stay and no other date's reading. A tire always keeps one with both figures. (history, workshop)
+- **Two readings of different dates give the same figures and rates in either order.** Adding and then deleting one on a new date leaves them as they were. That the day of entry makes no difference is only tested. (history, workshop)
 - **Planning or signing off a move never changes a tire's readings, or its tread and diameter that day.** Nor does changing a truck or the site's rules. A fitted tire's last stay is always on its wheel, and runs up to today. (workshop)
 - **Wear alone never changes the gap between two tires that run side by side at the same rate,** while both have tread. (workshop)
-- **The log of cards never puts one number on two lists of steps.** Printing a draft takes the next number, and printing again keeps it. If a numbered card has steps left, any other steps bring its warning, and a card that's printed during a warning names the one that it replaces. Telling the log of each change, and saving it, are only tested. (card_log)
-- A wheel is listed as a fault exactly when it's bare, or its tire is the wrong size, down to the site's limit for that axle, or a repaired one on a forbidden front. (findings)
-- Suggest swaps comes to an end, and gives no wheel a new fault and no pair a new mismatch. Each wheel that it changes gets a tire that's fit for it and matches its mate. (suggest)
-- **Only editing a tire changes its size, type or repairs,** by its form or a sheet. Its readings change only when one is entered or deleted, or the board's date is turned back. Deleting a truck moves only its own tires, to the rack, and Sign off all leaves every tire at its planned place. (workshop)
-- A loss of tread over some hours gives a rate exactly when there's a loss and at least 500 hours, and it's the nearest from 1 to 200, halves up. Finding a stay's two depths, and the hours between them, is only tested. (stay)
-- The count of days to a tread limit ends on the first day that steady wear reaches it. So does the count of days until a matched pair exceeds the tolerance. Choosing the rates for those counts, and which drifts are warned of, are only tested. (wear)
+- A measured rate needs a loss of tread over at least 500 hours. It's then the nearest whole rate from 1 to 200, halves up. Finding a stay's two depths, and the hours between them, is only tested. (stay)
+- At a given rate, the days until a tire reaches a tread limit are counted exactly. So are the days until a matched pair exceeds the tolerance. Choosing the rates, and which pairs are warned of, are only tested. (wear)
 
-The proofs are about those files' functions, for calls that don't panic. They stop short of the views and forms, so they don't say that the page passes the right values, or shows the answers.
+**Other edits**
+
+- **Only editing a tire changes its size, type or repairs.** A sheet's row counts as an edit. A tire's readings change only when one is entered or deleted, or the board's date is turned back. (workshop)
+- Deleting a truck puts the tires that are really on it on the rack, and leaves the others where they really are. It also sends to the rack, in the plan, any tire that was planned for that truck. That part isn't proved. (workshop)
 
 A saved board or a backup is **checked as it's read.** It's refused if a tire has no place, a wheel has two tires, a planned move is forbidden, a tire isn't at one of the places that its card takes it through, a tire's figures or its wheel disagree with its readings and stays, or a former serial is in use or belongs to no tire. A backup is also refused if it's dated after the year 9000. Suggest swaps also checks each move for a ban as it makes it.
 
@@ -117,7 +134,7 @@ These are only tested:
 - Measured rates, and the figures that follow from late or deleted readings. A plain model, rules/diary.tests, follows each tire night by night through drawn edits, sign-offs and readings.
 - Adding a front tire's rear life to its front life, the dates and monthly counts, and that a drift's warning names the day on which the pair is first flagged.
 - Card numbers across Undo, backups, reloads, tabs and a full browser, and that a finished card brings no warning. A plain model follows the paper through drawn edits.
-- Reading spreadsheets and backups, keeping an older board's figures, which readings Use today's date keeps, refusing a row of another size or type, naming the tires that are listed elsewhere, downloading an unreadable board, skipping the figures that weren't edited in an export, recording repairs, and treating "ab 1" and "AB1" as one serial.
+- Reading spreadsheets and backups, keeping an older board's figures, which readings Use today's date keeps, refusing a row of another size or type, naming the tires that are listed elsewhere, downloading an unreadable board, that Import CSV skips the figures that weren't edited in an export (Import readings doesn't), recording repairs, and treating "ab 1" and "AB1" as one serial.
 
 The tests of cards, hints and suggestions draw workshops from rules/drawn.tests, with varied rules, two tire sizes, and a plan that's partly signed off.
 
