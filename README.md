@@ -60,6 +60,7 @@ It's written in Stet, whose pages are experimental, and has been tried only in C
 - If only a row's place differs from where the tire really is, its figures are taken and the tire stays. A message names those serials, or the first ten and how many more, until it's dismissed. A blank place means the rack, as it does for a new tire.
 - A figure that was typed into a sheet counts as measured on the day of the import, each time that it's imported.
 - **Import readings** takes the columns Serial, Date (as 2027-03-26), Tread and, optionally, Diameter. An unknown serial, a bad date or figure, or a serial twice on one date refuses the whole sheet, and the message names the line.
+- Both imports skip a known tire's figure that still equals its "when exported" copy. **Import readings** skips a row that has only such figures, whatever its serial or date.
 
 **The board**
 
@@ -134,7 +135,7 @@ These are only tested:
 - Measured rates, and the figures that follow from late or deleted readings. A plain model, rules/diary.tests, follows each tire night by night through drawn edits, sign-offs and readings.
 - Adding a front tire's rear life to its front life, the dates and monthly counts, and that a drift's warning names the day on which the pair is first flagged.
 - Card numbers across Undo, backups, reloads, tabs and a full browser, and that a finished card brings no warning. A plain model follows the paper through drawn edits.
-- Reading spreadsheets and backups, keeping an older board's figures, which readings Use today's date keeps, refusing a row of another size or type, naming the tires that are listed elsewhere, downloading an unreadable board, that Import CSV skips the figures that weren't edited in an export (Import readings doesn't), recording repairs, and treating "ab 1" and "AB1" as one serial.
+- Reading spreadsheets and backups, keeping an older board's figures, which readings Use today's date keeps, refusing a row of another size or type, naming the tires that are listed elsewhere, downloading an unreadable board, which of a sheet's figures become readings (rules/gauging.tests draws exports that come back filled in), recording repairs, and treating "ab 1" and "AB1" as one serial.
 
 The tests of cards, hints and suggestions draw workshops from rules/drawn.tests, with varied rules, two tire sizes, and a plan that's partly signed off.
 
@@ -151,7 +152,7 @@ The tests of cards, hints and suggestions draw workshops from rules/drawn.tests,
 - A truck that a sheet adds is first recorded at 18 hours a day, and its tires' earlier nights count at that. So add a truck by hand first if its hours differ, and you have older readings for it.
 - A pair isn't warned of if it would exceed the tolerance on the very day that one of its tires wears out.
 - Suggest swaps mends faults. It doesn't replace a tire just because it's due soon. With 200 mismatched pairs that it can't mend, it holds up the page for about five seconds.
-- An export repeats each diameter and tread in two "when exported" columns. For a tire that's already here, an import skips a figure that still equals its copy. Delete those columns to take every figure, as from another browser's export.
+- An export repeats each diameter and tread in two "when exported" columns. A figure and its copy are compared as numbers, and a blank copy is no copy. Delete those columns to take every figure, as from another browser's export.
 - A step is its tire and its two places, so renaming a truck or correcting a serial that's in a printed card's steps puts the card out of date. The notes under the steps and the list of faults can change without that. Deleting a truck or a tire can renumber the steps even if it isn't on the card, and that counts as a change.
 - Redo brings a card's number back as Undo does. Planning the same steps again by hand makes a new draft. A card whose warning was dismissed is still named as replaced.
 - If the browser can't save a card's number, the card is printed as a draft, and the page says so. The browser's own print command gives no number.

@@ -96,8 +96,7 @@ fn import_rows(take shop: Workshop, edit row: csv.Reader) -> Imported {
         fail bad(row, "{listed}{now} is {reason}")
       }
 
-      diameter: Diameter? = if is_as_exported(row, "diameter") { none } else { tire.diameter() }
-      depth: Depth? = if is_as_exported(row, "tread") { none } else { tire.tread_mm() }
+      (depth, diameter) = new_figures(row)
       repairs = with_repairs(known, tire.repairs).repairs
       {
         remeasure(edit shop, serial, diameter, depth)
@@ -134,9 +133,24 @@ fn clash(listed: Tire, known: Tire) -> Text? {
   "{in_sheet} in the sheet, but {on_board} on the board"
 }
 
-// Such a figure isn't a new measurement, and the tire may have worn or been measured since.
-fn is_as_exported(row: csv.Reader, column: Str) -> Bool {
-  row.get("{column} when exported") is some(exported) and exported == row.get(column)
+// What a row says has been measured of a known tire, in either kind of sheet.
+fn new_figures(row: csv.Reader) -> (Depth?, Diameter?) {
+  (
+    if is_new(row, "tread") { depth_in(row) } else { none },
+    if is_new(row, "diameter") { diameter_in(row) } else { none },
+  )
+}
+
+// A figure that equals its copy wasn't measured, and the tire may have worn since the export.
+fn is_new(row: csv.Reader, column: Str) -> Bool {
+  if not is_given(row, column) { return false }
+  if not is_given(row, "{column} when exported") { return true }
+  (figure, exported) = (cell(row, column), cell(row, "{column} when exported"))
+  if figure.to_int() is some(mm) { exported.to_int() != mm } else { exported != figure }
+}
+
+fn is_given(row: csv.Reader, column: Str) -> Bool {
+  row.get(column) is not none and not cell(row, column).is_empty()
 }
 
 // A figure that the tire already has changes nothing. But beside a new depth, a diameter says what
@@ -258,7 +272,7 @@ pub fn with_readings(take shop: Workshop, text: Str) -> Workshop fails BadSheet 
 fn import_readings(edit shop: Workshop, edit row: csv.Reader) {
   var seen = Map<(Serial, time.Date), Serial>()
   while row.next() {
-    if row.row.all(text => text.is_blank()) { continue }
+    if row.row.all(text => text.is_blank()) or has_only_exported_figures(row) { continue }
     listed = serial_in(row)
     serial = shop.tire_known_as(listed) else fail bad(row, "{listed} isn't on the board")
     date = time.Date.parse(cell(row, "date"))
@@ -267,16 +281,16 @@ fn import_readings(edit shop: Workshop, edit row: csv.Reader) {
       fail bad(row, "{listed} is listed twice for {date}{once_as(earlier, listed)}")
     }
 
-    reading = Reading.typed(
-      if is_given(row, "tread") { depth_in(row) } else { none },
-      if is_given(row, "diameter") { diameter_in(row) } else { none },
-    ) else fail bad(row, "a reading needs a tread or a diameter")
+    (depth, diameter) = new_figures(row)
+    reading =
+      Reading.typed(depth, diameter) else fail bad(row, "a reading needs a tread or a diameter")
     shop.add_reading(serial, date, reading) catch _ {
       fail bad(row, "the date must be today, or up to 1,000 days earlier")
     }
   }
 }
 
-fn is_given(row: csv.Reader, column: Str) -> Bool {
-  row.get(column) is not none and not cell(row, column).is_empty()
+fn has_only_exported_figures(row: csv.Reader) -> Bool {
+  columns = ["tread", "diameter"]
+  columns.any(column => is_given(row, column)) and not columns.any(column => is_new(row, column))
 }

@@ -197,6 +197,29 @@ test "a bad reading is named by its line" {
   panic("the sheet was accepted")
 }
 
+const export_columns = "Serial,Date,Tread,Diameter,Tread when exported,Diameter when exported"
+
+test "a row that has only exported figures is skipped, whatever its serial or date" {
+  shop = a_workshop([("A", :rack, a_tire())])
+  row = each(
+    "A,2027-03-01,80,3500,80,3500",
+    "GONE,2027-03-01,80,3500,80,3500",
+    "A/1,soon,80,3500,80,3500",
+    ",,80,,80,3500",
+    `A,,,"3,500",80,"3,500"`,
+  )
+  imported = with_readings(shop, "{export_columns}\n{row}\nA,2027-03-01,70,,,\n{row}")
+  expect imported.histories["A"].readings.values() == [a_reading(depth: 70, diameter: 3500)]
+}
+
+test "a row with no figure refuses the sheet, even if its copies are blank too" {
+  shop = a_workshop([("A", :rack, a_tire())])
+  copies = each("80,3500", ",")
+  expect with_readings(shop, "{export_columns}\nA,2027-03-01,,,{copies}") fails BadSheet {
+    message: "Line 2: a reading needs a tread or a diameter.",
+  }
+}
+
 test "the tire sheet isn't taken for a sheet of readings" {
   shop = example_workshop(march(1))
   expect with_readings(shop, export_tires(shop)) fails BadSheet {

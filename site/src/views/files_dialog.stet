@@ -26,7 +26,7 @@ pub view FilesDialog() {
       </Group>
       <Group
         title="Readings"
-        hint="A CSV file with the columns Serial, Date (as 2027-03-26), Tread and, optionally, Diameter. If any row is wrong, nothing is imported."
+        hint="A CSV file with the columns Serial, Date (as 2027-03-26), Tread and, optionally, Diameter. An export with a Date column will do, since a figure that still equals its “when exported” column is skipped. If any row is wrong, nothing is imported."
       >
         <FileButton
           accept=".csv"
