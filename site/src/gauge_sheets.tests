@@ -1,7 +1,7 @@
 // Sheets that are made from an export, filled in, and imported on a later day.
 import csv
 import test_tabs { BrowserTab, css, open_tab }
-import ./driving { choose_file, days_later, fact, figures, listed }
+import ./driving { choose_file, days_later, fact, figures, go_to, listed, move }
 
 with test_tabs
 
@@ -56,4 +56,38 @@ test "a figure that was typed into an export still needs its date" {
   choose_file(tab, "Readings", sheet)
   expect tab.is_visible("Nothing was imported. Line 23: the date must be written like 2027-03-26.")
   expect tab.stored(:unsent, "workshop") is none
+}
+
+test "a depth that's typed into the tire sheet is a reading, even if it equals the estimate" {
+  set_time_limit(5m)
+  march_2 = days_later(open_tab("/"), 1)
+  move(march_2, "K7G2603", 1, 1)
+  go_to(march_2, "Job card")
+  march_2.click("Sign off all")
+  exported = export(march_2)
+
+  march_8 = days_later(march_2, 6)
+  expect figures(march_8, "K7G2603") == "4021 / 93"
+  choose_file(march_8, "Spreadsheet", text_of(with_tread(exported, "K7G2603", 93)))
+  expect march_8.is_visible("Added 0 tires, and updated 1.")
+  expect listed(march_8, "K7G2603", ".readings div")[0] == "Mar 8, 2027 Tread 93 mm"
+
+  tab = days_later(march_8, 30)
+  choose_file(tab, "Spreadsheet", text_of(with_tread(exported, "K7G2603", 75)))
+  expect figures(tab, "K7G2603") == "3985 / 75"
+  expect listed(tab, "K7G2603", ".stays small:last-child") == ["Measured rate 30 mm/1,000 h"]
+  expect fact(tab, "K7G2603", "Front limit") == "May 2, 2027"
+}
+
+test "figures that have no copies are a reading, even if both equal the estimates" {
+  set_time_limit(120s)
+  tab = days_later(open_tab("/"), 25)
+  expect figures(tab, "K6F1893") == "3921 / 47"
+  headings = "Serial,Size,Type,Diameter,Tread,Repairs,Truck,Position"
+  choose_file(tab, "Spreadsheet", "{headings}\nK6F1893,59/80R63,Standard,3921,47,,HT-104,4")
+  expect listed(tab, "K6F1893", ".stays small:last-child, .readings div") == [
+    "Measured rate 14 mm/1,000 h",
+    "Mar 26, 2027 Tread 47 mm, diameter 3,921 mm",
+    "Mar 1, 2027 Tread 54 mm, diameter 3,935 mm",
+  ]
 }
