@@ -2,7 +2,7 @@
 import csv
 import ./drawn { Dice }
 import ./samples { a_reading }
-import ./spreadsheet { export_tires, with_readings }
+import ./spreadsheet { export_tires, with_imported, with_readings }
 import ./workshop { Workshop }
 
 // `reading` is the figure, if the owner's rule makes it one.
@@ -48,7 +48,7 @@ fn filled_in(edit dice: Dice, export: Str, edit shop: Workshop) -> Text {
   rows.map(row => row.join(",")).join("\n")
 }
 
-test "a figure becomes a reading exactly when it doesn't equal its copy" (seed: u32) {
+test "in both imports, a figure becomes a reading exactly when it isn't its copy" (seed: u32) {
   var dice = Dice(seed)
   var shop = dice.busy_workshop()
   export = export_tires(shop)
@@ -58,4 +58,5 @@ test "a figure becomes a reading exactly when it doesn't equal its copy" (seed: 
   var wanted = copy shop
   sheet = filled_in(edit dice, export, edit wanted)
   expect with_readings(shop, sheet) == wanted
+  expect with_imported(shop, sheet).shop == wanted
 }

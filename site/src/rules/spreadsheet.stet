@@ -3,6 +3,7 @@
 import csv
 import time
 import unicode
+import ./history { has_added }
 import ./layout { Place }
 import ./reading { Reading }
 import ./tire {
@@ -158,6 +159,10 @@ fn is_given(row: csv.Reader, column: Str) -> Bool {
 fn remeasure(edit shop: Workshop, serial: Serial, diameter: Diameter?, depth: Depth?) {
   claim if succeeds and diameter is some(typed) { shop.tires[serial].diameter() == typed }
   claim if succeeds and depth is some(typed) { shop.tires[serial].tread_mm() == typed }
+  claim if succeeds and Reading.typed(depth, diameter) is some(reading) {
+    has_added((old shop).histories[serial].value, shop.histories[serial].value, shop.day, reading)
+  }
+
   claim if diameter is none and depth is none { identical(shop, old shop) }
   claim shop.tires[serial].repairs == (old shop).tires[serial].repairs
 
