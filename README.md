@@ -24,7 +24,7 @@ It's written in Stet, whose pages are experimental, and has been tried only in C
 **Readings**
 
 - A reading is a date with a depth, a diameter or both. A tire keeps one for each date, and entering that date again replaces only the figures given. The date is today or up to 1,000 days earlier.
-- A new tire's figures, and those that Edit or the tire sheet changes, are a reading dated today. A figure that's left as the form or an export showed it isn't a new entry.
+- A new tire's figures, and those that Edit changes, are a reading dated today. A figure that's left as the form showed it isn't a new entry.
 - **Inspect** takes one date, and figures for the tires that are really on a truck. Blanks are skipped, a typed figure counts even if it equals the estimate, and saving is one step for Undo.
 - A tire's details list its readings, newest first. One can be added there, and any can be deleted but its only one with both figures.
 - Readings of different dates give the same figures, in whatever order and on whatever day they're entered. Adding and then deleting a reading on a new date leaves the figures as they were.
@@ -58,9 +58,9 @@ It's written in Stet, whose pages are experimental, and has been tried only in C
 
 - If a row gives a known serial another size or type, nothing is imported. The message names the line, the serial and both values.
 - If only a row's place differs from where the tire really is, its figures are taken and the tire stays. A message names those serials, or the first ten and how many more, until it's dismissed. A blank place means the rack, as it does for a new tire.
-- A figure that was typed into a sheet counts as measured on the day of the import, each time that it's imported.
+- In both imports, a known tire's figure becomes a reading exactly when it doesn't equal a "when exported" copy, even if it equals the day's estimate. **Import CSV** dates it today, each time that it's imported.
 - **Import readings** takes the columns Serial, Date (as 2027-03-26), Tread and, optionally, Diameter. An unknown serial, a bad date or figure, or a serial twice on one date refuses the whole sheet, and the message names the line.
-- Both imports skip a known tire's figure that still equals its "when exported" copy. **Import readings** skips a row that has only such figures, whatever its serial or date.
+- **Import readings** skips a row whose figures all equal their copies, whatever its serial or date.
 
 **The board**
 
@@ -86,7 +86,7 @@ The last 100 changes can be undone until you leave the page or another tab saves
 
 The rules below are proved of the code that changes and judges a board, in the files that are named. Three limits apply to them all:
 
-- The proofs stop short of the screens, the forms and the reading of sheets. They don't say that what you enter reaches that code, or that the page shows its answers. REVIEWS.md has two bugs there, in importing sheets.
+- The proofs stop short of the screens, the forms and the reading of sheets. They don't say that what you enter reaches that code, or that the page shows its answers.
 - They're about one edit to one board, and assume that it doesn't panic. Undo, Redo, opening a backup and starting over replace the whole board, and are only tested.
 - "Today" is the board's date, which can be ahead of a clock that has been put back.
 
@@ -109,7 +109,7 @@ The rules below are proved of the code that changes and judges a board, in the f
 **Readings and wear**
 
 - **A tire's figures are always worked out from its readings and stays.** Each night wears a fitted tire by its truck's hours at its rate, until it has no tread, and a spare loses nothing. A diameter is the latest dated one, less twice the tread lost since, and is shown rounded and within its limits. Choosing a tire's rate, and adding up its wear since an earlier reading, are only tested. (history, tire, workshop)
-- A reading that's dated today is taken as it stands. For a figure that's typed into the tire sheet, all that's proved is that the tire then shows it, and not that it's kept as a reading. (history, workshop, spreadsheet)
+- A reading that's dated today is taken as it stands. The new figures from Edit or the tire sheet are kept as today's reading, even if the tire already showed them. Telling which figures are new is only tested. (history, workshop)
 - A reading is accepted exactly when its tire is on the board, and its date is today or up to 1,000 days earlier. It changes no stay and no other date's reading. A tire always keeps one with both figures. (history, workshop)
 - **Two readings of different dates give the same figures and rates in either order.** Adding and then deleting one on a new date leaves them as they were. That the day of entry makes no difference is only tested. (history, workshop)
 - **Planning or signing off a move never changes a tire's readings, or its tread and diameter that day.** Nor does changing a truck or the site's rules. A fitted tire's last stay is always on its wheel, and runs up to today. (workshop)
@@ -156,7 +156,6 @@ The tests of cards, hints and suggestions draw workshops from rules/drawn.tests,
 - A step is its tire and its two places, so renaming a truck or correcting a serial that's in a printed card's steps puts the card out of date. The notes under the steps and the list of faults can change without that. Deleting a truck or a tire can renumber the steps even if it isn't on the card, and that counts as a change.
 - Redo brings a card's number back as Undo does. Planning the same steps again by hand makes a new draft. A card whose warning was dismissed is still named as replaced.
 - If the browser can't save a card's number, the card is printed as a draft, and the page says so. The browser's own print command gives no number.
-- A diameter that's typed into a sheet beside a new depth is taken as it stands, even if it's the same as before.
 - A tab that has missed another's save refuses its next edit or Print, shows the newer board, and asks you to try again.
 - A board that's dated later than the computer's date counts no wear, and says so.
 - If two tabs edit one tire's repairs, the new repairs from both are kept.

@@ -3,12 +3,9 @@
 import csv
 import time
 import unicode
-import ./history { has_added }
 import ./layout { Place }
 import ./reading { Reading }
-import ./tire {
-  Depth, Diameter, Repair, Serial, Tire, TireSize, TireType, microns_per_mm, read_serial,
-}
+import ./tire { Depth, Diameter, Repair, Serial, Tire, TireSize, TireType, read_serial }
 import ./truck { Position, Truck, TruckName, Wheel, usual_daily_hours }
 import ./workshop { Workshop }
 
@@ -100,7 +97,7 @@ fn import_rows(take shop: Workshop, edit row: csv.Reader) -> Imported {
       (depth, diameter) = new_figures(row)
       repairs = with_repairs(known, tire.repairs).repairs
       {
-        remeasure(edit shop, serial, diameter, depth)
+        shop.measure_today(serial, depth, diameter)
         shop.update_tire(serial, tire.size, tire.kind, repairs)
       } catch _ {
         panic("the tire was just found")
@@ -152,26 +149,6 @@ fn is_new(row: csv.Reader, column: Str) -> Bool {
 
 fn is_given(row: csv.Reader, column: Str) -> Bool {
   row.get(column) is not none and not cell(row, column).is_empty()
-}
-
-// A figure that the tire already has changes nothing. But beside a new depth, a diameter says what
-// the tire measures at that depth.
-fn remeasure(edit shop: Workshop, serial: Serial, diameter: Diameter?, depth: Depth?) {
-  claim if succeeds and diameter is some(typed) { shop.tires[serial].diameter() == typed }
-  claim if succeeds and depth is some(typed) { shop.tires[serial].tread_mm() == typed }
-  claim if succeeds and Reading.typed(depth, diameter) is some(reading) {
-    has_added((old shop).histories[serial].value, shop.histories[serial].value, shop.day, reading)
-  }
-
-  claim if diameter is none and depth is none { identical(shop, old shop) }
-  claim shop.tires[serial].repairs == (old shop).tires[serial].repairs
-
-  if depth != shop.tires[serial].tread_mm() { shop.measure_today(serial, depth, none) }
-  microns = (diameter else return) * microns_per_mm
-  if microns != shop.tires[serial].exact_diameter
-      or microns != shop.histories[serial].last(:diameter).microns {
-    shop.measure_today(serial, none, diameter)
-  }
 }
 
 // A sheet can add repairs, but never erases one, since an old sheet could then clear a tire for the

@@ -111,7 +111,9 @@ test "a sheet's diameter is taken as typed, even if it's the same as before and 
   imported = with_imported(shop, sheet("A,40.00R57,Standard,{diameter},75,,,")).shop
   expect imported.tires["A"] == a_tire(diameter: diameter, tread: 75)
   expect imported.histories["A"].readings[march(9)] == a_reading(depth: 75, diameter: diameter)
-  expect with_imported(shop, sheet("A,40.00R57,Standard,3500,80,,,")).shop == shop
+  unchanged = with_imported(shop, sheet("A,40.00R57,Standard,3500,80,,,")).shop
+  expect unchanged.tires == shop.tires
+  expect unchanged.histories["A"].readings[march(9)] == a_reading(depth: 80, diameter: 3500)
 }
 
 test "a sheet is refused exactly when a row describes another tire than its serial's" (seed: u32) {

@@ -366,6 +366,12 @@ pub fn Workshop.add_reading(edit self, serial: Serial, date: time.Date, reading:
 pub fn Workshop.measure_today(edit self, serial: Serial, depth: Depth?, diameter: Diameter?) {
   claim only_remeasures(old self, self, serial)
   claim if depth is none and diameter is none { identical(self, old self) }
+
+  // They're kept as a reading, whatever the tire already showed.
+  claim if succeeds and Reading.typed(depth, diameter) is some(reading) {
+    has_added((old @histories)[serial].value, @histories[serial].value, @day, reading)
+  }
+
   claim if succeeds and diameter is some(mm) { @tires[serial].exact_diameter == mm * 1000 }
   claim if succeeds and depth is some(mm) { @tires[serial].tread == mm * 1000 }
   claim if depth is none and old @tires.has(serial) {
