@@ -1,5 +1,5 @@
 // What the page tests share.
-import test_tabs { BrowserTab, css, open_tab, wait }
+import test_tabs { BrowserTab, css, open_blank_tab, open_tab, wait }
 
 pub fn tire(serial: Str) -> Text { css(".place .tire", showing: serial) }
 
@@ -32,6 +32,15 @@ pub fn days_later(tab: BrowserTab, days: Int) -> BrowserTab {
   tab.close()
   wait(24h * days)
   open_tab("/")
+}
+
+// The page looks at the calendar once a minute, so for a while it's a day behind. After a laptop
+// has slept, it can be many days behind.
+pub fn open_just_before_midnight() -> BrowserTab {
+  tab = open_blank_tab()
+  wait(14h + 59m + 30s)
+  tab.visit("/")
+  tab
 }
 
 // A tile's diameter and depth, as in "3935 / 54".

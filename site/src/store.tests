@@ -1,6 +1,6 @@
 import json
-import test_tabs { BrowserTab, css, open_blank_tab, open_tab, role, wait }
-import ./driving { move, moving_serials, serial_on, tire, wheel }
+import test_tabs { css, open_tab, role, wait }
+import ./driving { move, moving_serials, open_just_before_midnight, serial_on, tire, wheel }
 import ./edits { Edit, begin, finish, saved_board }
 import ./rules/samples { on, march }
 
@@ -112,15 +112,6 @@ test "a board that has never been saved, or can't be read, takes an edit on a la
   wait(2m)
   move(tab, "K7G2603", 1, 1)
   expect saved_board(tab).planned_place("K7G2603") == on(1, 1)
-}
-
-// The page looks at the calendar once a minute, so for a while it's a day behind. After a laptop
-// has slept, it can be many days behind.
-fn open_just_before_midnight() -> BrowserTab {
-  tab = open_blank_tab()
-  wait(14h + 59m + 30s)
-  tab.visit("/")
-  tab
 }
 
 test "a tire that's edited before the page has seen the date change keeps the day's wear" {
