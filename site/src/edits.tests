@@ -65,9 +65,11 @@ pub fn begin(tab: BrowserTab, kind: Edit) {
     }
     :add_reading | :delete_reading => {
       tab.click(tire("K6C1730"))
-      tab.type("Date", "2027-02-28")
       tab.type("Tread (mm)", "45")
-      if kind == :delete_reading { tab.click("Add reading") }
+      if kind == :delete_reading {
+        tab.type("Date", "2027-02-28")
+        tab.click("Add reading")
+      }
     }
     :set_rules => {
       tab.click("Site rules")

@@ -1,6 +1,7 @@
 // The date that a form gives a reading, on a page that has been left open.
 import test_tabs { BrowserTab, css, open_tab, wait }
 import ./driving { figures, listed, open_just_before_midnight, tire }
+import ./edits { Edit, begin, finish, saved_board }
 
 with test_tabs
 
@@ -52,4 +53,26 @@ test "a date that was typed stays when the day changes" {
   tab.click("Add reading")
   expect tab.texts(css(".readings div"))
     == ["Mar 20, 2027 Tread 47 mm", "Mar 1, 2027 Tread 54 mm, diameter 3,935 mm"]
+}
+
+test "in both forms, a reading has the date that was typed, or else the day of saving" {
+  set_time_limit(5m)
+  kind = each(Edit.inspect, Edit.add_reading)
+
+  // The page sees the new date only after a minute, and its field shows that once it has.
+  (waited, page_date) = each((40s, "2027-03-01"), (2m, "2027-03-02"))
+
+  // March 1 is also what the field opens on.
+  typed: Str? = each(none, some("2027-02-20"), some("2027-03-01"))
+  tab = open_just_before_midnight()
+  begin(tab, kind)
+  before = saved_board(tab).histories["K6C1730"]
+  if typed is some(date) { tab.type("Date", date) }
+  wait(waited)
+  expect tab.value("Date") == (typed else page_date)
+  finish(tab, kind)
+
+  after = saved_board(tab).histories["K6C1730"]
+  changed = after.readings.filter((date, reading) => before.readings.get(date) != reading)
+  expect changed.keys().map(date => "{date}") == [Text(typed else "2027-03-02")]
 }

@@ -140,9 +140,17 @@ test "every edit is made on the day that it's saved, even if the page hasn't see
     expect after.tread == match (kind, serial[..]) {
       (:add_tire, "N1") => 70_000
       (:import_sheet, "K6C1730") => 38_000
-      // These have a date of their own, which is March 1.
-      (:inspect | :import_readings, "K6C1730") => 40_000 - 14 * 20
+      (:inspect, "K6C1730") => 40_000
+      (:add_reading, "K6C1730") => 45_000
+      // Its sheet is dated March 1.
+      (:import_readings, "K6C1730") => 40_000 - 14 * 20
       else => before.tires[was].tread
+    }
+
+    // Only an edit in which an earlier date was named may touch an earlier day's reading.
+    if kind is not :import_readings | :delete_reading {
+      earlier = edited.histories[serial].readings.filter((date, _) => date != march(2))
+      expect earlier == (before.histories.get(was)?.readings else Map())
     }
   }
 }
