@@ -27,6 +27,7 @@ It's written in Stet, whose pages are experimental, and has been tried only in C
 - A new tire's figures, and those that Edit changes, are a reading dated today. A figure that's left as the form showed it isn't a new entry.
 - **Inspect** takes one date, and figures for the tires that are really on a truck. Blanks are skipped, a typed figure counts even if it equals the estimate, and saving is one step for Undo.
 - A tire's details list its readings, newest first. One can be added there, and any can be deleted but its only one with both figures.
+- In both of those forms, a date that hasn't been changed means the day of saving. The field opens on today, and moves on with the page's date. A date that was typed stays, even if it was today's.
 - Readings of different dates give the same figures, in whatever order and on whatever day they're entered. Adding and then deleting a reading on a new date leaves the figures as they were.
 - A board or a backup from before there were readings opens with the same figures as it had, which count as a reading on its saved day.
 
@@ -127,7 +128,7 @@ A saved board or a backup is **checked as it's read.** It's refused if a tire ha
 These are only tested:
 
 - All that the page draws and does, including dragging, forms, undo, saving, two tabs at once, and a fleet of a hundred trucks with two years of readings. The hints, the spares, the job card's reminder and the other screens are read back under rules that aren't the defaults. The printed layout was only looked at, and that the number is on the page before the print dialog opens was only tried by hand.
-- That no edit is saved over another tab's work that this tab has missed, and that each is made on the day that it's saved. Both are tried for every kind of edit in edits.tests, so add a new kind there.
+- That no edit is saved over another tab's work that this tab has missed, and that each is made on the day that it's saved, and leaves earlier days' readings alone unless it names their date. These are tried for every kind of edit in edits.tests, so add a new kind there.
 - That working out a card or a suggestion never panics.
 - A card's order of trucks and of inner and outer tires, its wording, and that it repeats no step.
 - That Suggest swaps mends anything, and leaves sound wheels and pairs alone. A plain model checks that it misses no mend of the kinds that it tries: one spare, two spares, or a trade between mismatched pairs. The search is greedy, so a planner may do better.

@@ -54,7 +54,9 @@ pub fn show(next: Screen) {
   @screen = next
 }
 
+// After a laptop has slept, the page can be days behind until its next look at the calendar.
 pub fn open(next: Overlay) {
+  store.check_the_date()
   carrying.let_go()
   @opened = next
 }

@@ -37,6 +37,8 @@ pub live can_redo = @history.can_redo()
 
 fn local_day() -> time.Date { locale.local_date(Clock.now()) else time.date(Clock.now()) }
 
+pub fn check_the_date() { @today = local_day() }
+
 // The example isn't saved until it's edited, but it wears from the first visit all the same.
 fn example_day() -> time.Date {
   if Storage.get(:unsent, "workshop") is not none { return local_day() }
@@ -62,14 +64,14 @@ pub fn replaced_texts() -> List<Text> {
 // Undo would erase the other tab's work. That tab may also have been the first to pass midnight.
 fn follow_other_tab() {
   @history.clear()
-  @today = local_day()
+  check_the_date()
 }
 
 // A workshop's screen is often left on for days.
 task follow_the_calendar {
   loop {
     await sleep(1m)
-    @today = local_day()
+    check_the_date()
   }
 }
 
@@ -77,7 +79,7 @@ task follow_the_calendar {
 // an earlier day. Returns false, and says why, if another tab has got in first. Nothing is changed
 // then, or if the change fails.
 pub fn change<E>(make_change: fn(edit Workshop) fails E) -> ignorable Bool fails E {
-  @today = local_day()
+  check_the_date()
   before = copy @shop
   var next = copy before
   make_change(edit next)

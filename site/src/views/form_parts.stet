@@ -1,7 +1,9 @@
 // What the forms share.
+import time
 import widgets/dialog
 import ../rules/tire { TireSize }
 import ../screens
+import ../store
 
 // A click outside doesn't close it, since that would lose what has been typed. `extra` is for a
 // button such as Delete.
@@ -26,5 +28,14 @@ pub view SizeField(edit size: TireSize) {
     <select value={edit @size}>
       for choice in TireSize.all { <option value={choice.name}>{choice.label}</option> }
     </select>
+  </label>
+}
+
+// `typed` is none until the date is changed. That means the day of saving, which can be later than
+// the one that's shown.
+pub view DateField(edit typed: time.Date?) {
+  <label>
+    "Date"
+    <input type="date" required value={@typed else store.shop.day} on.input={@typed = value}/>
   </label>
 }

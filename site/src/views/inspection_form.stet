@@ -1,11 +1,12 @@
 // The form for a round of readings on one truck.
+import time
 import ../rules/reading { Reading }
 import ../rules/tire { Depth, Diameter, Serial }
 import ../rules/truck { Position, TruckId, Wheel }
 import ../rules/workshop { Refusal }
 import ../screens
 import ../store
-import ./form_parts { FormDialog }
+import ./form_parts { DateField, FormDialog }
 
 data Line { serial: Serial, position: Position, depth: Depth? = none, diameter: Diameter? = none }
 
@@ -18,7 +19,7 @@ fn blank_lines(truck: TruckId) -> List<Line> {
 
 // The lines stay as they opened, so a move in another tab can't put a figure on the wrong tire.
 pub view InspectionForm(truck: TruckId) {
-  var date = store.shop.day
+  var date: time.Date? = none
   var lines = blank_lines(truck)
   var problem: Text? = none
 
@@ -27,13 +28,13 @@ pub view InspectionForm(truck: TruckId) {
       for line in @lines {
         reading = Reading.typed(line.depth, line.diameter) else continue
         serial = shop.tire_known_as(line.serial) else fail Refusal.gone
-        shop.add_reading(serial, @date, reading)
+        shop.add_reading(serial, @date else copy shop.day, reading)
       }
     })
   }
 
   <FormDialog title="Inspect {store.shop.trucks[truck].name}" problem={@problem} on.save={save()}>
-    <label>"Date" <input type="date" required value={edit @date}/></label>
+    <DateField typed={edit @date}/>
     if @lines.is_empty() {
       <p class="whole-row muted">"There are no tires on this truck."</p>
     } else {

@@ -7,6 +7,7 @@ import ../rules/reading { Reading }
 import ../rules/tire { Depth, Diameter, Serial }
 import ../store
 import ../wording { reading_text, refusal_text, stay_dates, stay_rate }
+import ./form_parts { DateField }
 
 pub view StayList(serial: Serial) {
   history = store.shop.histories.get(serial) else return
@@ -64,7 +65,7 @@ pub view ReadingList(serial: Serial) {
 }
 
 view NewReading(serial: Serial) {
-  var date = store.shop.day
+  var date: time.Date? = none
   var depth: Depth? = none
   var diameter: Diameter? = none
   var problem: Text? = none
@@ -75,7 +76,9 @@ view NewReading(serial: Serial) {
       return
     }
 
-    is_saved = store.change(shop => shop.add_reading(serial, @date, reading)) catch refusal {
+    is_saved = store.change(shop => {
+      shop.add_reading(serial, @date else copy shop.day, reading)
+    }) catch refusal {
       @problem = refusal_text(refusal)
       return
     }
@@ -86,7 +89,7 @@ view NewReading(serial: Serial) {
   <form on.submit={add()}>
     <label>"Tread (mm)" <input inputmode="numeric" value={edit @depth}/></label>
     <label>"Diameter (mm)" <input inputmode="numeric" value={edit @diameter}/></label>
-    <label>"Date" <input type="date" required value={edit @date}/></label>
+    <DateField typed={edit @date}/>
     <button>"Add reading"</button>
     if @problem is some(message) {
       <p class="alert danger whole-row" role="alert">{message}</p>
