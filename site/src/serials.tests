@@ -216,3 +216,22 @@ test "a tire can be looked at, carried and deleted while another tab corrects it
   tab.click("Delete")
   expect serial_on(other, 1, 1) == "" and other.count(css(".place .tire")) == 41
 }
+
+const new_tire_sheet = """
+  Serial,Size,Type,Diameter,Tread,Repairs,Truck,Position
+  K7C2290,59/80R63,Standard,4025,95,,,
+  """
+
+test "a row that's taken under a former serial is named until that's dismissed" {
+  set_time_limit(120s)
+  tab = open_tab("/")
+  correct(tab, "K7C2290", "K7C2920")
+  choose_file(tab, "Spreadsheet", new_tire_sheet)
+  expect figures(tab, "K7C2920") == "4025 / 95"
+  message = "Taken as former serials: K7C2290 (now K7C2920)."
+  wait(10m)
+  expect tab.is_visible(message)
+  tab.click("Dismiss")
+  wait(1s)
+  expect not tab.is_visible(message)
+}
