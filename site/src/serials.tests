@@ -1,9 +1,11 @@
 // Correcting a mistyped serial on the page.
+import json
 import test_tabs { BrowserTab, css, open_tab, role, wait }
 import ./driving {
   choose_file, correct, days_later, fact, figures, go_to, inspect, listed, move, serial_on, tire,
 }
 import ./edits { saved_board }
+import ./rules/samples { a_tire, a_workshop }
 
 with test_tabs
 
@@ -234,4 +236,33 @@ test "a row that's taken under a former serial is named until that's dismissed" 
   tab.click("Dismiss")
   wait(1s)
   expect not tab.is_visible(message)
+}
+
+test "either import names just the former serials that it took, up to ten of them" {
+  set_time_limit(5m)
+  var shop = a_workshop([])
+  for number in 1..=12 {
+    shop.add_tire("F{number}", a_tire(), :rack)
+    shop.correct_serial("F{number}", "N{number}")
+  }
+
+  (section, headings, rest) = each(
+    (
+      "Spreadsheet",
+      "Serial,Size,Type,Diameter,Tread,Repairs,Truck,Position",
+      "40.00R57,Standard,3500,70,,,",
+    ),
+    ("Readings", "Serial,Date,Tread", "2027-03-01,70"),
+  )
+  (count, ending) = each((0, ""), (1, "."), (10, "."), (11, " and 1 more."))
+  rows = List.filled_by(12, index => "{if index < count { "f" } else { "n" }}{index + 1},{rest}")
+  tab = open_tab("/")
+  tab.store(:unsent, "workshop", json.encode(shop))
+  choose_file(tab, section, "{headings}\n{rows.join("\n")}")
+
+  expect saved_board(tab).tires.all((_, taken) => taken.tread_mm() == 70)
+  named = List.filled_by(min(count, 10), index => "F{index + 1} (now N{index + 1})")
+  wait(1m)
+  expect tab.has_text(css("body"), "Taken as former serials") == (count > 0)
+  expect count == 0 or tab.is_visible("Taken as former serials: {named.join(", ")}{ending}")
 }
