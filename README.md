@@ -19,7 +19,7 @@ It's written in Stet, whose pages are experimental, and has been tried only in C
 - A tire's **Edit** form corrects its serial, wherever the tire is. Case and spaces are ignored, so retyping the same one changes nothing. The correction and the form's other changes are one step for Undo, and if the form is refused, none is saved.
 - A correction changes no tire's figures, readings, stays, repairs or place, today or in the plan. The same steps are signed off, and the same ones are left to do.
 - A tire's details list its former serials, oldest first. One that it's corrected back to leaves the list. They're kept across reloads and in backups, and go when the tire is deleted.
-- In both kinds of sheet, a row with a former serial counts for that tire, and doesn't change its serial back.
+- In both kinds of sheet, a row with a former serial counts for that tire, and doesn't change its serial back. A message then names those serials, or the first ten and how many more, until it's dismissed.
 
 **Readings**
 
@@ -136,7 +136,7 @@ These are only tested:
 - Measured rates, and the figures that follow from late or deleted readings. A plain model, rules/diary.tests, follows each tire night by night through drawn edits, sign-offs and readings.
 - Adding a front tire's rear life to its front life, the dates and monthly counts, and that a drift's warning names the day on which the pair is first flagged.
 - Card numbers across Undo, backups, reloads, tabs and a full browser, and that a finished card brings no warning. A plain model follows the paper through drawn edits.
-- Reading spreadsheets and backups, keeping an older board's figures, which readings Use today's date keeps, refusing a row of another size or type, naming the tires that are listed elsewhere, downloading an unreadable board, which of a sheet's figures become readings (rules/gauging.tests draws exports that come back filled in), recording repairs, and treating "ab 1" and "AB1" as one serial.
+- Reading spreadsheets and backups, keeping an older board's figures, which readings Use today's date keeps, refusing a row of another size or type, naming the tires that are listed elsewhere or under a former serial, downloading an unreadable board, which of a sheet's figures become readings (rules/gauging.tests draws exports that come back filled in), recording repairs, and treating "ab 1" and "AB1" as one serial.
 
 The tests of cards, hints and suggestions draw workshops from rules/drawn.tests, with varied rules, two tire sizes, and a plan that's partly signed off.
 
@@ -160,6 +160,7 @@ The tests of cards, hints and suggestions draw workshops from rules/drawn.tests,
 - A tab that has missed another's save refuses its next edit or Print, shows the newer board, and asks you to try again.
 - A board that's dated later than the computer's date counts no wear, and says so.
 - If two tabs edit one tire's repairs, the new repairs from both are kept.
+- An import's message names each former serial once, however many rows have it. It leaves out a row of readings that was skipped.
 - A sheet that lists one tire under two of its serials lists it twice, and is refused. In a sheet of readings, that's only on the same date.
 - If another tab corrects a serial, a form, the details or a tire in hand here stays with that tire. An Edit form whose serial wasn't touched doesn't change it back.
 

@@ -4,7 +4,7 @@ import json
 import widgets/dialog
 import widgets/toasts
 import ./rules/example { example_workshop }
-import ./rules/spreadsheet { export_tires, with_imported, with_readings }
+import ./rules/spreadsheet { BadSheet, Imported, export_tires, with_imported, with_readings }
 import ./rules/tire { Serial }
 import ./rules/workshop { Workshop, read_backup }
 import ./screens
@@ -46,11 +46,19 @@ pub action import_sheet(file: File) {
   skip if running
 
   text = await read_sheet(file) else return
-  var outcome = "", listed_elsewhere = List<Serial>()
+  take_in(shop => with_imported(shop, text), import_summary)
+}
+
+// Saves a sheet as one step, and says what came of it.
+fn take_in(
+  read_rows: fn(Workshop) -> Imported fails BadSheet,
+  summary: fn(Workshop, Workshop) -> Text,
+) {
+  var outcome = "", warnings = List<Text>()
   problem = screens.save_and_close(shop => {
-    imported = with_imported(shop, text)
-    outcome = import_summary(shop, imported.shop)
-    (shop, listed_elsewhere) = (imported.shop, imported.listed_elsewhere)
+    imported = read_rows(shop)
+    (outcome, warnings) = (summary(shop, imported.shop), warnings_for(imported))
+    shop = imported.shop
   }) catch error {
     toasts.show("Nothing was imported. {error.message}", kind: :error, duration: 0s)
     return
@@ -58,15 +66,31 @@ pub action import_sheet(file: File) {
 
   if problem is not none { return }
   toasts.show(outcome, kind: :success)
-  if not listed_elsewhere.is_empty() {
-    toasts.show(elsewhere_text(listed_elsewhere), kind: :warning, duration: 0s)
+  for warning in warnings { toasts.show(warning, kind: :warning, duration: 0s) }
+}
+
+fn warnings_for(imported: Imported) -> List<Text> {
+  var warnings = List<Text>()
+  if not imported.listed_elsewhere.is_empty() {
+    warnings.push(elsewhere_text(imported.listed_elsewhere))
   }
+
+  corrected = imported.former_serials.map((former, now) => "{former} (now {now})")
+  if not corrected.is_empty() {
+    warnings.push("Taken as former serials: {first_ten(corrected)}.")
+  }
+
+  warnings
 }
 
 fn elsewhere_text(serials: [Serial]) -> Text {
-  named = min(serials.size, 10)
-  more: Text = if serials.size > named { " and {serials.size - named} more" } else { "" }
-  "Listed in another place in the sheet, and not moved: {serials[..named].join(", ")}{more}."
+  "Listed in another place in the sheet, and not moved: {first_ten(serials)}."
+}
+
+fn first_ten(names: [Text]) -> Text {
+  shown = min(names.size, 10)
+  more: Text = if names.size > shown { " and {names.size - shown} more" } else { "" }
+  names[..shown].join(", ") + more
 }
 
 fn import_summary(before: Workshop, after: Workshop) -> Text {
@@ -82,17 +106,7 @@ pub action import_readings(file: File) {
   skip if running
 
   text = await read_sheet(file) else return
-  var outcome = ""
-  problem = screens.save_and_close(shop => {
-    imported = with_readings(shop, text)
-    outcome = readings_summary(shop, imported)
-    shop = imported
-  }) catch error {
-    toasts.show("Nothing was imported. {error.message}", kind: :error, duration: 0s)
-    return
-  }
-
-  if problem is none { toasts.show(outcome, kind: :success) }
+  take_in(shop => with_readings(shop, text), readings_summary)
 }
 
 fn readings_summary(before: Workshop, after: Workshop) -> Text {

@@ -57,6 +57,6 @@ test "in both imports, a figure becomes a reading exactly when it isn't its copy
 
   var wanted = copy shop
   sheet = filled_in(edit dice, export, edit wanted)
-  expect with_readings(shop, sheet) == wanted
+  expect with_readings(shop, sheet).shop == wanted
   expect with_imported(shop, sheet).shop == wanted
 }

@@ -48,8 +48,13 @@ pub fn export_tires(shop: Workshop) -> Text {
 
 pub data BadSheet { message: Text }
 
-// `listed_elsewhere` has the known tires whose rows give another place than where they really are.
-pub data Imported { shop: Workshop, listed_elsewhere: List<Serial> }
+pub data Imported {
+  shop: Workshop,
+  // The known tires whose rows give another place than where they really are.
+  listed_elsewhere: List<Serial> = [],
+  // Each former serial that a row was taken under, and the one that its tire has now.
+  former_serials: Map<Serial, Serial> = Map(),
+}
 
 // Returns the workshop with every row taken in, or fails at the first row that can't be.
 pub fn with_imported(take shop: Workshop, text: Str) -> Imported fails BadSheet {
@@ -79,6 +84,7 @@ fn not_csv(error: csv.ParseError) -> BadSheet {
 
 fn import_rows(take shop: Workshop, edit row: csv.Reader) -> Imported {
   var seen = Map<Serial, Serial>(), listed_elsewhere = List<Serial>()
+  var former_serials = Map<Serial, Serial>()
   while row.next() {
     if row.row.all(text => text.is_blank()) { continue }
     listed = serial_in(row)
@@ -103,6 +109,7 @@ fn import_rows(take shop: Workshop, edit row: csv.Reader) -> Imported {
         panic("the tire was just found")
       }
 
+      if listed != serial { former_serials[listed] = serial }
       if not is_listed_at(row, shop, shop.current_place(serial)) { listed_elsewhere.push(serial) }
     } else {
       place = read_place(row, edit shop, tire.size)
@@ -110,7 +117,7 @@ fn import_rows(take shop: Workshop, edit row: csv.Reader) -> Imported {
     }
   }
 
-  Imported { shop, listed_elsewhere }
+  Imported { shop, listed_elsewhere, former_serials }
 }
 
 // One of a tire's two rows may have a former serial.
@@ -240,19 +247,17 @@ fn read_place(row: csv.Reader, edit shop: Workshop, size: TireSize) -> Place {
 }
 
 // Returns the workshop with every row's reading, or fails at the first row that can't be taken in.
-pub fn with_readings(take shop: Workshop, text: Str) -> Workshop fails BadSheet {
+pub fn with_readings(take shop: Workshop, text: Str) -> Imported fails BadSheet {
   {
     var row = open_sheet(text, ["Serial", "Date", "Tread"])
-    import_readings(edit shop, edit row)
+    import_readings(shop, edit row)
   } catch csv.ParseError(error) {
     fail not_csv(error)
   }
-
-  shop
 }
 
-fn import_readings(edit shop: Workshop, edit row: csv.Reader) {
-  var seen = Map<(Serial, time.Date), Serial>()
+fn import_readings(take shop: Workshop, edit row: csv.Reader) -> Imported {
+  var seen = Map<(Serial, time.Date), Serial>(), former_serials = Map<Serial, Serial>()
   while row.next() {
     if row.row.all(text => text.is_blank()) or has_only_exported_figures(row) { continue }
     listed = serial_in(row)
@@ -269,7 +274,11 @@ fn import_readings(edit shop: Workshop, edit row: csv.Reader) {
     shop.add_reading(serial, date, reading) catch _ {
       fail bad(row, "the date must be today, or up to 1,000 days earlier")
     }
+
+    if listed != serial { former_serials[listed] = serial }
   }
+
+  Imported { shop, former_serials }
 }
 
 fn has_only_exported_figures(row: csv.Reader) -> Bool {

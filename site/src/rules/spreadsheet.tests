@@ -169,8 +169,8 @@ test "a known tire is named if its row's place isn't where it really is, and is 
 
 test "a sheet of readings needs no Diameter column, and a row replaces only what it gives" {
   shop = a_workshop([("A", :rack, a_tire())]).as_of(march(9))
-  first = with_readings(shop, "Tread; DATE ;serial\n78;2027-03-01; a \n;;\n75;2027-03-05;A")
-  second = with_readings(first, "Serial,Date,Tread,Diameter\nA,2027-03-05, ,3470")
+  first = with_readings(shop, "Tread; DATE ;serial\n78;2027-03-01; a \n;;\n75;2027-03-05;A").shop
+  second = with_readings(first, "Serial,Date,Tread,Diameter\nA,2027-03-05, ,3470").shop
   expect second.histories["A"].readings.into_list() == [
     (march(1), a_reading(depth: 78, diameter: 3500)),
     (march(5), a_reading(depth: 75, diameter: 3470)),
@@ -210,7 +210,7 @@ test "a row that has only exported figures is skipped, whatever its serial or da
     ",,80,,80,3500",
     `A,,,"3,500",80,"3,500"`,
   )
-  imported = with_readings(shop, "{export_columns}\n{row}\nA,2027-03-01,70,,,\n{row}")
+  imported = with_readings(shop, "{export_columns}\n{row}\nA,2027-03-01,70,,,\n{row}").shop
   expect imported.histories["A"].readings.values() == [a_reading(depth: 70, diameter: 3500)]
 }
 
@@ -239,7 +239,7 @@ test "sheets with former serials do just what they would have before the correct
   }
 
   tires = rows.map(row => row.join(",")).join("\n")
-  var early = copy shop, late = with_readings(with_imported(shop, tires).shop, readings)
+  var early = copy shop, late = with_readings(with_imported(shop, tires).shop, readings).shop
   for serial in shop.tires.keys() {
     for count in 0..dice.below(3) {
       (from, to): (Serial, Serial) = (serial + "X".repeat(count), serial + "X".repeat(count + 1))
@@ -248,7 +248,15 @@ test "sheets with former serials do just what they would have before the correct
     }
   }
 
-  expect with_readings(with_imported(early, tires).shop, readings) == late
+  with_tires = with_imported(early, tires)
+  with_both = with_readings(with_tires.shop, readings)
+  expect with_both.shop == late
+
+  corrected = shop.tires.keys().filter(serial => not early.tires.has(serial))
+  for imported in [with_tires, with_both] {
+    expect imported.former_serials.keys() == corrected
+    expect imported.former_serials.all((former, now) => early.tire_known_as(former) == now)
+  }
 }
 
 // Its one tire is B, and was A.
@@ -267,7 +275,7 @@ test "a tire that's listed under two of its serials is listed twice" {
   }
 
   readings = "Serial,Date,Tread\n{first},2027-02-01,90\n{second},"
-  expect with_readings(shop, "{readings}2027-02-02,89").histories["B"].readings.size == 3
+  expect with_readings(shop, "{readings}2027-02-02,89").shop.histories["B"].readings.size == 3
   expect with_readings(shop, "{readings}2027-02-01,89") fails BadSheet {
     message: "Line 3: {second} is listed twice for 2027-02-01, once as {first}.",
   }
@@ -279,6 +287,14 @@ test "a row with a former serial is checked against its tire's type and place" {
     message: "Line 2: A (now B) is Cut-resistant in the sheet, but Standard on the board.",
   }
 
-  expect with_imported(shop, sheet("A,40.00R57,Standard,3500,80,,T1,3"))
-    == Imported { shop, listed_elsewhere: ["B"] }
+  imported = with_imported(shop, sheet("A,40.00R57,Standard,3500,80,,T1,3"))
+  expect imported.shop == shop and imported.listed_elsewhere == ["B"]
+  expect imported.former_serials.into_list() == [("A", "B")]
+}
+
+test "a former serial is named once, and not for a row of readings that's skipped" {
+  shop = a_corrected_workshop()
+  twice = with_readings(shop, "Serial,Date,Tread\nA,2027-02-01,90\nA,2027-02-02,89")
+  expect twice.former_serials.into_list() == [("A", "B")]
+  expect with_readings(shop, "{export_columns}\nA,2027-03-01,80,3500,80,3500") == Imported { shop }
 }
