@@ -8,10 +8,6 @@ It's written in Stet, whose pages are experimental, and has been tried only in C
     stet test
     stet prove
 
-## A question for the owner
-
-**What if one tire's former serial is another tire's real one?** A sheet's row with that serial could then mean either, and a reading could land on the wrong tire unnoticed. So for now a former serial stays with its tire: adding another tire with it, or correcting another to it, is refused, and the message names the tire that has it. That also stops two tires from trading serials. Only deleting the tire, or undoing its correction, frees the serial. If that comes up, a tire's details could let you drop a former serial once the old sheets are in.
-
 ## The owner's rules
 
 **Serials**
@@ -19,6 +15,8 @@ It's written in Stet, whose pages are experimental, and has been tried only in C
 - A tire's **Edit** form corrects its serial, wherever the tire is. Case and spaces are ignored, so retyping the same one changes nothing. The correction and the form's other changes are one step for Undo, and if the form is refused, none is saved.
 - A correction changes no tire's figures, readings, stays, repairs or place, today or in the plan. The same steps are signed off, and the same ones are left to do.
 - A tire's details list its former serials, oldest first. One that it's corrected back to leaves the list. They're kept across reloads and in backups, and go when the tire is deleted.
+- At any time a serial, present or former, stands for one tire at most. The forms refuse another tire's former serial, and the message names that tire.
+- A tire's details can **Drop** any one of its former serials, as one step for Undo that changes nothing else. That serial is then free for any tire.
 - In both kinds of sheet, a row with a former serial counts for that tire, and doesn't change its serial back. A message then names those serials, or the first ten and how many more, until it's dismissed.
 
 **Readings**
@@ -79,7 +77,7 @@ It's written in Stet, whose pages are experimental, and has been tried only in C
 5. After gauging a truck's tires, enter the figures with its **Inspect**, or use **Import readings** in **Files**.
 6. **Tire life** lists each tire's rate in its planned place and when it wears out, and how many to order for each month.
 
-To correct a mistyped serial, open the tire and choose **Edit**.
+To correct a mistyped serial, open the tire and choose **Edit**. If another tire really has the mistyped one, **Drop** it in the corrected tire's details before you enter the other.
 
 The last 100 changes can be undone until you leave the page or another tab saves. The board is kept only in this browser, so save a backup from **Files**. A browser has room for about 90,000 readings, and the page says so if it can't save.
 
@@ -95,7 +93,7 @@ The rules below are proved of the code that changes and judges a board, in the f
 
 - **Each serial number is in exactly one place,** both today and in the plan, and no wheel has two tires. A serial can't be added twice. Adding or deleting a tire leaves the others alone, and no other edit gains or loses one. Planning never changes where a tire really is. (layout, workshop)
 - **Correcting a serial changes no tire's figures, readings, stays, repairs or place,** today or in the plan. The card has the same steps, and each is still done, ready or waiting. That the steps keep their numbers is only tested. (renaming, rotation, workshop)
-- **A serial, present or former, stands for one tire until that tire is deleted.** Any tire can be corrected to any serial, unless another tire has or had it. No tire can be added under a former serial, so a sheet's row that has one updates the corrected tire, even if you meant a new one. That sheets do this, and the order of former serials, are only tested. (workshop)
+- **A serial, present or former, stands for one tire until it's dropped, or that tire is deleted.** Dropping a former serial frees it, and changes nothing else. Any tire can be corrected to a serial, and a spare can be added under it, exactly when it stands for no other tire. So a sheet's row that has a former serial updates the corrected tire, even if you meant a new one. That sheets do this, and the order of former serials, are only tested. (workshop)
 
 **Plans and job cards**
 

@@ -1,7 +1,7 @@
 // Each way in which a person can change the board, for tests that have to hold of them all.
 import json
 import test_tabs { BrowserTab, css }
-import ./driving { go_to, move, tire }
+import ./driving { correct, go_to, move, tire }
 import ./rules/workshop { Workshop }
 
 pub type Edit =
@@ -13,6 +13,7 @@ pub type Edit =
   | add_tire
   | edit_tire
   | correct_serial
+  | drop_former_serial
   | delete_tire
   | add_truck
   | edit_truck
@@ -51,6 +52,10 @@ pub fn begin(tab: BrowserTab, kind: Edit) {
     :correct_serial => {
       for target in [tire("K6C1730"), "Edit"] { tab.click(target) }
       tab.type("Serial number", "K6C1780")
+    }
+    :drop_former_serial => {
+      correct(tab, "K7C2290", "K7C2920")
+      tab.click(tire("K7C2920"))
     }
     :delete_tire => for target in [tire("K6C1730"), "Edit", "Delete tire"] { tab.click(target) }
     :add_truck | :edit_truck => {
@@ -98,6 +103,9 @@ pub fn finish(tab: BrowserTab, kind: Edit) {
     :sign_off_all => tab.click("Sign off all")
     :add_tire | :edit_tire | :correct_serial | :add_truck | :edit_truck | :inspect | :set_rules =>
       tab.click("Save")
+    :drop_former_serial => for button in ["Drop the former serial K7C2290", "Close"] {
+      tab.click(button)
+    }
     :add_reading => for button in ["Add reading", "Close"] { tab.click(button) }
     :delete_reading => for button in ["Delete the reading of Feb 28, 2027", "Close"] {
       tab.click(button)

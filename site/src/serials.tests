@@ -266,3 +266,45 @@ test "either import names just the former serials that it took, up to ten of the
   expect tab.has_text(css("body"), "Taken as former serials") == (count > 0)
   expect count == 0 or tab.is_visible("Taken as former serials: {named.join(", ")}{ending}")
 }
+
+test "once a former serial is dropped, a sheet's row with it adds a new tire" {
+  set_time_limit(120s)
+  tab = open_tab("/")
+  correct(tab, "K7C2290", "K7C2920")
+  choose_file(tab, "Spreadsheet", new_tire_sheet)
+  wait(1m)
+  for target in ["Dismiss", "Undo", tire("K7C2920"), "Drop the former serial K7C2290", "Close"] {
+    tab.click(target)
+  }
+
+  choose_file(tab, "Spreadsheet", new_tire_sheet)
+  expect tab.is_visible("Added 1 tire, and updated 0.")
+  expect not tab.has_text(css("body"), "Taken as former serials")
+  for _ in 0..2 {
+    expect tab.count(css(".place .tire")) == 43 and formerly(tab, "K7C2920").is_empty()
+    expect figures(tab, "K7C2290") == "4025 / 95" and fact(tab, "K7C2290", "Repairs") == "None"
+    expect figures(tab, "K7C2920") == "4003 / 84" and fact(tab, "K7C2920", "Repairs") == "Shoulder"
+    tab.reload()
+  }
+}
+
+test "dropping one former serial keeps the others and a printed card, and is one step for Undo" {
+  set_time_limit(120s)
+  tab = open_tab("/")
+  for (from, to) in [("K7G2603", "X1"), ("X1", "X2"), ("X2", "X3")] { correct(tab, from, to) }
+  move(tab, "X3", 1, 1)
+  go_to(tab, "Job card")
+  tab.click("Print")
+  go_to(tab, "Board")
+  before = saved_board(tab)
+
+  for target in [tire("X3"), "Drop the former serial X1"] { tab.click(target) }
+  expect tab.texts(css(".former")) == ["Formerly K7G2603, X2"]
+  tab.click("Close")
+  go_to(tab, "Job card")
+  expect tab.texts(css(".job-card h2")) == ["Card 1"] and tab.count(role(:alert)) == 0
+
+  go_to(tab, "Board")
+  tab.click("Undo")
+  expect saved_board(tab) == before and formerly(tab, "X3") == ["Formerly K7G2603, X1, X2"]
+}

@@ -85,7 +85,7 @@ test "a correction changes that serial wherever it's written, and nothing else" 
   }
 }
 
-test "a tire answers to each serial that it has had, until it's deleted" (seed: u32) {
+test "a tire answers to each serial that it has had, unless it's dropped or deleted" (seed: u32) {
   var dice = Dice(seed)
   var shop = dice.workshop()
 
@@ -107,10 +107,18 @@ test "a tire answers to each serial that it has had, until it's deleted" (seed: 
 
     index = dice.below(min(4, tires.size))
     serial = tires[index][tires[index].size - 1]
-    match dice.below(8) {
+    match dice.below(10) {
       0 => shop.delete_tire(serial)
       1 => expect make_change(edit shop, :add_tire(typed, a_tire(), :rack)) == (owner is none)
       2 => _ = make_change(edit shop, dice.change(shop))
+      3 | 4 => {
+        before = records(shop)
+        shop.drop_former_serial(typed)
+        expect records(shop) == before
+        for edit serials in tires {
+          if serials.last() != typed { serials.retain(former => former != typed) }
+        }
+      }
       _ if (owner else index) != index => expect shop.correct_serial(serial, typed) fails _
       else => {
         shop.correct_serial(serial, typed)

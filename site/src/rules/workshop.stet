@@ -59,7 +59,7 @@ pub type Workshop {
   }
   // A former serial stands for one tire that's on the board, and is no tire's serial now.
   claim every former, serial in @corrections { @tires.has(serial) and not @tires.has(former) }
-  claim every method except [correct_serial, delete_tire] {
+  claim every method except [correct_serial, drop_former_serial, delete_tire] {
     identical(@corrections, old @corrections)
   }
   // The site's rules stay as they were set, and planning never changes where a tire really is.
@@ -273,7 +273,7 @@ spec fn leaves_other_tires(before: Workshop, after: Workshop, serial: Serial) ->
 
 // The tire's figures are its first reading.
 pub fn Workshop.add_tire(edit self, serial: Serial, tire: Tire, place: Place) {
-  claim if old @tire_known_as(serial) is not none { fails }
+  claim if old @tire_known_as(serial) is not none { fails } else { succeeds or place is :wheel(_) }
   claim if fails {
     identical(self, old self)
   } else {
@@ -342,6 +342,17 @@ pub fn Workshop.correct_serial(edit self, from: Serial, to: Serial) {
     @corrections.get(former)
       == if former == to { none } else if former == from or was == from { some(to) } else { was }
   }
+}
+
+// It then stands for no tire, so any can be given it.
+pub fn Workshop.drop_former_serial(edit self, former: Serial) {
+  claim identical(self, Workshop { ..old self, corrections: @corrections })
+  claim every serial: Serial {
+    is_dropped = serial == former and not @tires.has(serial)
+    @tire_known_as(serial) == if is_dropped { none } else { old @tire_known_as(serial) }
+  }
+
+  @corrections.retain((serial, _) => serial != former)
 }
 
 pub fn Workshop.add_reading(edit self, serial: Serial, date: time.Date, reading: Reading) {

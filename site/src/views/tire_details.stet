@@ -33,6 +33,7 @@ pub view TireDetails(serial: Serial) {
       <Facts serial={serial} tire={tire}/>
       <Actions serial={serial}/>
       if store.shop.planned_place(serial) is :wheel(wheel) { <Spares wheel={wheel}/> }
+      if not former.is_empty() { <FormerSerials serials={former}/> }
       <StayList serial={serial}/>
       <ReadingList key={serial} serial={serial}/>
     </div>
@@ -134,6 +135,29 @@ view Spares(wheel: Wheel) {
           </div>
           <button class="small" aria-label="Swap in {serial}" on.click={swap_in(serial)}>
             "Swap in"
+          </button>
+        </li>
+      }
+    </ul>
+  </section>
+}
+
+view FormerSerials(serials: [Serial]) {
+  <section aria-label="Former serials">
+    <h3>"Former serials"</h3>
+    <p class="muted">
+      "A sheet's row with a former serial counts for this tire. Drop one to free it for another."
+    </p>
+    <ul class="list">
+      for former in serials key former {
+        <li>
+          <div><b>{former}</b></div>
+          <button
+            class="small"
+            aria-label="Drop the former serial {former}"
+            on.click={store.change(shop => shop.drop_former_serial(former))}
+          >
+            "Drop"
           </button>
         </li>
       }
