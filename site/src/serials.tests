@@ -4,7 +4,7 @@ import test_tabs { BrowserTab, css, open_tab, role, wait }
 import ./driving {
   choose_file, correct, days_later, fact, figures, go_to, inspect, listed, move, serial_on, tire,
 }
-import ./edits { saved_board }
+import ./edits { Edit, begin, finish, saved_board }
 import ./rules/samples { a_tire, a_workshop }
 
 with test_tabs
@@ -307,4 +307,45 @@ test "dropping one former serial keeps the others and a printed card, and is one
   go_to(tab, "Board")
   tab.click("Undo")
   expect saved_board(tab) == before and formerly(tab, "X3") == ["Formerly K7G2603, X1, X2"]
+}
+
+// The serial is corrected and dropped, and a new tire on the rack gets it.
+fn give_away(tab: BrowserTab, serial: Str, corrected: Str) {
+  correct(tab, serial, corrected)
+  for target in [tire(corrected), "Drop the former serial {serial}", "Close"] { tab.click(target) }
+  choose_file(tab, "Spreadsheet", new_tire_sheet.replace("K7C2290", serial))
+}
+
+test "whatever is open stays with its tire when another tab gives its serial to a new one" {
+  set_time_limit(5m)
+  kind = each(Edit.inspect, Edit.edit_tire, Edit.move, Edit.delete_tire)
+  (tab, other) = (open_tab("/"), open_tab("/"))
+  begin(tab, kind)
+  give_away(other, "K6C1730", "X1")
+  before = saved_board(other)
+  finish(tab, kind)
+
+  after = saved_board(other)
+  expect after.tires.get("X1") != before.tires["X1"] or after.is_moving("X1")
+  expect after.tires.get("K6C1730") == before.tires["K6C1730"] and not after.is_moving("K6C1730")
+}
+
+test "a tire stays in hand when another tab gives its serial to a new one" {
+  set_time_limit(120s)
+  (tab, other) = (open_tab("/"), open_tab("/"))
+  for target in [tire("K7G2603"), "Move…"] { tab.click(target) }
+  give_away(other, "K7G2603", "X1")
+  tab.click(css("#wheel-1-1 .hint"))
+  expect serial_on(other, 1, 1) == "X1"
+}
+
+test "an open form stays with its tire when another tab undoes a correction" {
+  set_time_limit(120s)
+  (tab, other) = (open_tab("/"), open_tab("/"))
+  kind = each(Edit.inspect, Edit.edit_tire)
+  begin(tab, kind)
+  correct(other, "K6C1730", "X1")
+  other.click("Undo")
+  finish(tab, kind)
+  expect figures(other, "K6C1730") == if kind == :inspect { "3922 / 40" } else { "3910 / 44" }
 }
