@@ -160,10 +160,10 @@ The tests of cards, hints and suggestions draw workshops from rules/drawn.tests,
 - If two tabs edit one tire's repairs, the new repairs from both are kept.
 - An import's message names each former serial once, however many rows have it. It leaves out a row of readings that was skipped.
 - A sheet that lists one tire under two of its serials lists it twice, and is refused. In a sheet of readings, that's only on the same date.
-- If another tab corrects a serial, a form, the details or a tire in hand here stays with that tire. An Edit form whose serial wasn't touched doesn't change it back.
+- If another tab corrects a serial, a form, the details or a tire in hand here stays with that tire, even if the former serial is then dropped and given to another. An Edit form whose serial wasn't touched doesn't change it back.
 
 ## The code
 
-site/src/rules/ has no vars or views. A Tire there has today's figures, which the Workshop keeps in step with that tire's History. store.stet, carrying.stet, screens.stet and files.stet hold the page's state and actions, and site/src/views/ draws it.
+site/src/rules/ has no vars or views. A Tire there has today's figures, which the Workshop keeps in step with that tire's History. store.stet, carrying.stet, screens.stet, following.stet and files.stet hold the page's state and actions, and site/src/views/ draws it.
 
 The page uses Stet's look, data_table, undo, uploads, icons, dialog, toasts, tabs, tooltips and shortcuts, and the dragging from extra/sortable. It leaves sortable's lists and board, since those put rows in order, while a wheel holds one tire and a drop is a swap. It leaves data_table for a tire's readings and stays, which are short lists in one order. It leaves panes, since the rack needs no resizing and goes below the trucks on a phone, and menus and combobox, since its few short lists fit a plain select.

@@ -3,6 +3,7 @@
 import browser
 import extra/sortable/dragging
 import widgets/toasts
+import ./following
 import ./rules/layout { Place }
 import ./rules/tire { Serial }
 import ./store
@@ -11,7 +12,7 @@ import ./wording { place_name, refusal_text }
 var picked: Serial? = none
 
 // Another tab may correct its serial meanwhile.
-pub live held = @picked.map(serial => store.shop.tire_known_as(serial) else serial)
+pub live held = @picked.map(serial => following.serial_now(serial) else serial)
 
 // The place that's under the pointer during a drag.
 pub var target: Place? = none
@@ -40,13 +41,18 @@ pub fn place_id(place: Place) -> HtmlName {
 
 // Picks a tire up without a drag, so that a click or a key can choose its place.
 pub fn pick_up(serial: Serial) {
-  @picked = serial
+  hold(serial)
   Window.focus("cancel-move")
 }
 
 fn lift(serial: Serial) {
-  @picked = serial
+  hold(serial)
   @drag.capture_in(document.body)
+}
+
+fn hold(serial: Serial) {
+  following.start([serial])
+  @picked = serial
 }
 
 fn under_pointer(selector: Str) -> HTMLElement? {

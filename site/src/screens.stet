@@ -2,6 +2,7 @@
 import widgets/dialog
 import widgets/toasts
 import ./carrying
+import ./following
 import ./rules/layout { Place }
 import ./rules/tire { Serial }
 import ./rules/truck { TruckId }
@@ -41,8 +42,8 @@ task close_when_subject_goes {
 
 fn follow_subject(wanted: Overlay, shop: Workshop) -> Overlay? {
   match wanted {
-    :details(serial) => :details(try shop.tire_known_as(serial))
-    :edit_tire(serial) => :edit_tire(try shop.tire_known_as(serial))
+    :details(serial) => :details(try following.serial_now(serial))
+    :edit_tire(serial) => :edit_tire(try following.serial_now(serial))
     :new_tire(place) => if shop.all_places().has(place) { wanted } else { none }
     :edit_truck(id) | :inspection(id) => if shop.trucks.has(id) { wanted } else { none }
     :new_truck | :site_rules | :files => wanted
@@ -58,6 +59,7 @@ pub fn show(next: Screen) {
 pub fn open(next: Overlay) {
   store.check_the_date()
   carrying.let_go()
+  if next is :details(serial) | :edit_tire(serial) { following.start([serial]) }
   @opened = next
 }
 
@@ -95,10 +97,10 @@ pub action delete_tire(serial: Serial) {
     accept: "Delete",
     is_destructive: true,
   ) {
-    close()
-
     // While the question was open, another tab may have corrected the serial.
-    store.change(shop => if shop.tire_known_as(serial) is some(now) { shop.delete_tire(now) })
+    some(:edit_tire(now)) = copy @overlay else return
+    close()
+    store.change(shop => shop.delete_tire(now))
   }
 }
 

@@ -1,5 +1,6 @@
 // The form for a round of readings on one truck.
 import time
+import ../following
 import ../rules/reading { Reading }
 import ../rules/tire { Depth, Diameter, Serial }
 import ../rules/truck { Position, TruckId, Wheel }
@@ -23,11 +24,13 @@ pub view InspectionForm(truck: TruckId) {
   var lines = blank_lines(truck)
   var problem: Text? = none
 
+  task follow_tires { following.start(@lines.map(line => line.serial)) }
+
   fn save() {
     @problem = screens.save_and_close(shop => {
       for line in @lines {
         reading = Reading.typed(line.depth, line.diameter) else continue
-        serial = shop.tire_known_as(line.serial) else fail Refusal.gone
+        serial = following.serial_now(line.serial) else fail Refusal.gone
         shop.add_reading(serial, @date else copy shop.day, reading)
       }
     })
