@@ -1,0 +1,58 @@
+// Planned moves that a new repair, size or rule forbids.
+import test_tabs { BrowserTab, open_tab }
+import ./driving { choose_file, fact, go_to, move, moving_serials, serial_on, tire }
+
+with test_tabs
+
+fn expect_no_work(tab: BrowserTab) {
+  expect moving_serials(tab).is_empty()
+  go_to(tab, "Job card")
+  expect tab.is_visible("No work is planned")
+}
+
+test "a swap that a truck's wrong size calls off leaves both tires where they began" {
+  set_time_limit(120s)
+  tab = open_tab("/")
+  move(tab, "K6C1730", 1, 5)
+  for size in ["56/80R63", "59/80R63"] {
+    tab.click("Edit HT-101")
+    tab.type("Tire size", size)
+    tab.click("Save")
+  }
+
+  expect tab.is_visible("Called off, since the rules now forbid it: moving K6C1730, K6F1904.")
+  expect serial_on(tab, 1, 3) == "K6C1730" and serial_on(tab, 1, 5) == "K6F1904"
+  expect_no_work(tab)
+}
+
+const headings = "Serial,Size,Type,Diameter,Tread,Repairs,Truck,Position"
+const first_repair = "K7A2188,59/80R63,Standard,3984,74,tread,HT-101,2"
+const second_repair = "K7E2415,59/80R63,Standard,4017,91,tread,HT-104,2"
+
+fn with_fronts_swapped() -> BrowserTab {
+  tab = open_tab("/")
+  move(tab, "K7A2188", 4, 2)
+  tab
+}
+
+test "a swap that one sheet's two repairs call off leaves both tires where they are" {
+  set_time_limit(120s)
+  tab = with_fronts_swapped()
+  rows = each([first_repair, second_repair], [second_repair, first_repair])
+  choose_file(tab, "Spreadsheet", "{headings}\n{rows[0]}\n{rows[1]}")
+  expect serial_on(tab, 1, 2) == "K7A2188" and serial_on(tab, 4, 2) == "K7E2415"
+  expect_no_work(tab)
+}
+
+test "a tire makes way for the other half of its swap, until that's called off too" {
+  set_time_limit(120s)
+  tab = with_fronts_swapped()
+  choose_file(tab, "Spreadsheet", "{headings}\n{first_repair}")
+  expect fact(tab, "K7E2415", "Planned for") == "HT-101 position 2"
+  expect fact(tab, "K7A2188", "Planned for") == "the spare rack"
+
+  tab.reload()
+  for target in [tire("K7E2415"), "Edit", "Add a tread repair", "Save"] { tab.click(target) }
+  expect serial_on(tab, 1, 2) == "K7A2188" and serial_on(tab, 4, 2) == "K7E2415"
+  expect_no_work(tab)
+}
