@@ -89,6 +89,17 @@ pub fn Rotation.plan(edit self, serial: Serial, place: Place) {
   @issued = @current
 }
 
+// A tire whose plan has changed stays where it is, or goes to the rack for one that's still to be
+// fitted to its wheel.
+pub spec fn only_calls_off(before: Rotation, after: Rotation) -> Bool {
+  every serial, place in after.planned.places {
+    now = after.current.places[serial]
+    before.planned.places.get(serial) == place
+      or place == now
+      or (place == :rack and after.planned.occupant(now) is not none)
+  }
+}
+
 pub fn Rotation.clear_plan(edit self) {
   @planned = @current
   @issued = @current

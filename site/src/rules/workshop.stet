@@ -11,7 +11,7 @@ import ./layout { Place }
 import ./older_board { WorkshopV1 }
 import ./reading { Reading, can_be_dated }
 import ./renaming { is_refiled, rename_key, renamed }
-import ./rotation { Rotation, is_renamed }
+import ./rotation { Rotation, is_renamed, only_calls_off }
 import ./site_rules { Ban, SiteRules, WearRate }
 import ./stay { Duty }
 import ./tire { Depth, Diameter, ExactDiameter, Microns, Repair, Serial, Tire, TireSize, TireType }
@@ -72,6 +72,10 @@ pub type Workshop {
     sign_off,
     sign_off_all,
   ] { identical(@rotation.current, old @rotation.current) }
+  // Apart from these, an edit can only call moves off, and that takes no tire off for nothing.
+  claim every method except [add_tire, correct_serial, delete_tire, delete_truck, plan_move] {
+    only_calls_off(old @rotation, @rotation)
+  }
   // No tire appears or goes missing along the way.
   claim every method except [add_tire, correct_serial, delete_tire] {
     every serial: Serial { @tires.has(serial) == (old @tires).has(serial) }
@@ -495,6 +499,8 @@ fn call_off_banned_moves(
     is_allowed = ban_at(place, tires[serial], trucks, rules) is none
     is_settled or (old rotation.planned.places.get(serial) == place and is_allowed)
   }
+
+  claim only_calls_off(old rotation, rotation)
 
   // A move that's still allowed is never called off.
   claim every serial, place in old rotation.planned.places {
