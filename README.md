@@ -8,6 +8,10 @@ It's written in Stet, whose pages are experimental, and has been tried only in C
     stet test
     stet prove
 
+## A question for the owner
+
+**Should a called-off tire also stay if you take its replacement away yourself?** Say that a tire's move is called off, and it goes to the rack because another is planned for its wheel. If that other move is called off too, even in a later edit, the tire stays after all. But if you drag the other tire elsewhere, or delete it, the removal stays planned, and the board flags the bare wheel. That's because a drag moves only the tire and the one that it's dropped on, and deleting a tire leaves the others alone. Drag the tire back to keep it there.
+
 ## The owner's rules
 
 **Serials**
@@ -44,6 +48,11 @@ It's written in Stet, whose pages are experimental, and has been tried only in C
 - The gap goes on by exact wear at the diameter's limits. So two tires that both show 1,000 mm can be flagged as 30 mm apart.
 - Everything uses today's diameter. A tire's details also give the last entered one, with its date, and the job card tells fitters to check each new pair.
 - Wear keeps a pair's gap only while both tires have the same rate. If a matched pair in the plan will exceed the tolerance within the notice days, before either tire wears out, its truck warns of that. It counts as due soon. It isn't a fault, and Suggest swaps leaves it alone.
+
+**Called-off moves**
+
+- A new repair, another size or a stricter rule calls off the planned moves that it forbids. Other moves stay planned.
+- A tire whose move is called off stays where it really is. It goes to the rack only if a move that's still allowed takes its wheel.
 
 **Job cards**
 
@@ -100,6 +109,7 @@ The rules below are proved of the code that changes and judges a board, in the f
 - **A job card removes a tire before fitting it elsewhere,** and clears a wheel before fitting another tire to it. That holds for the steps that are left, whatever has been signed off or changed. The first of them can always be done, and none is left exactly when every tire is at its planned place. (job_card, rotation)
 - A fitting can't be signed off by itself while its tire is on a wheel, or its wheel is taken. Sign off all leaves every tire at its planned place. Grouping the steps by truck keeps them all, in order. (rotation, workshop, instructions)
 - **A repaired tire is never suggested for the front when site rules forbid it,** by Suggest swaps or in a wheel's list of spares. However a plan was made, no step that's left on its card fits such a tire to the front. (suggest, workshop)
+- **Calling moves off takes a tire off its wheel only for one that's still to be fitted there.** If that one's move is called off later, the tire stays after all. Calling off changes no other move that's still allowed. Keeping track of such a tire through your own moves, and through corrections, is only tested. (rotation, workshop)
 - **Pairs are judged against the workshop's own tolerance.** Two tires that are planned side by side are mismatched exactly when today's rounded gap is over it, or their types differ and the site forbids that. Hints, lists of spares and Suggest swaps judge pairs in the same way. Only saving Site rules changes the rules. (site_rules, findings, suggest, workshop)
 - A wheel is a fault exactly when the plan leaves it bare, or gives it a tire that's the wrong size, down to that axle's limit, or repaired and on a forbidden front. So a truck can show no fault while it's still running with one. (findings)
 - Suggest swaps comes to an end, and gives no wheel a new fault and no pair a new mismatch. Each wheel that it changes gets a tire that's fit for it and matches its mate. (suggest)
@@ -121,7 +131,7 @@ The rules below are proved of the code that changes and judges a board, in the f
 - **Only editing a tire changes its size, type or repairs.** A sheet's row counts as an edit. A tire's readings change only when one is entered or deleted, or the board's date is turned back. (workshop)
 - Deleting a truck puts the tires that are really on it on the rack, and leaves the others where they really are. It also sends to the rack, in the plan, any tire that was planned for that truck. That part isn't proved. (workshop)
 
-A saved board or a backup is **checked as it's read.** It's refused if a tire has no place, a wheel has two tires, a planned move is forbidden, a tire isn't at one of the places that its card takes it through, a tire's figures or its wheel disagree with its readings and stays, or a former serial is in use or belongs to no tire. A backup is also refused if it's dated after the year 9000. Suggest swaps also checks each move for a ban as it makes it.
+A saved board or a backup is **checked as it's read.** It's refused if a tire has no place, a wheel has two tires, a planned move is forbidden, a tire that's listed as called off isn't planned for the rack, a tire isn't at one of the places that its card takes it through, a tire's figures or its wheel disagree with its readings and stays, or a former serial is in use or belongs to no tire. A backup is also refused if it's dated after the year 9000. Suggest swaps also checks each move for a ban as it makes it.
 
 These are only tested:
 
@@ -142,7 +152,7 @@ The tests of cards, hints and suggestions draw workshops from rules/drawn.tests,
 
 - The example wears from the first visit, even if it's never edited. **Files** has a fresh one.
 - Every truck has six positions, numbered from the left front, and one of fifteen tire sizes. There are three tire types. Lengths are whole millimeters. Only rear tires count as pairs.
-- Dragging a tire to a truck of another size, or a repaired one to a forbidden front, is refused. A tire that's really in such a place can be recorded, and is flagged. A new repair or a stricter rule calls off the planned moves that it forbids.
+- Dragging a tire to a truck of another size, or a repaired one to a forbidden front, is refused. A tire that's really in such a place can be recorded, and is flagged.
 - A mismatched pair or a worn tire can be planned. The job card lists such faults on the trucks that it covers.
 - A tire that's dropped on another swaps with it. The other goes to the rack instead if it's banned from the vacated wheel, or too worn for it.
 - An older board's reading keeps its fractions of a millimeter, so that no gap or date moves. It's shown rounded.

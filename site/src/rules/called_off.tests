@@ -1,7 +1,9 @@
 // What becomes of a plan when some of its moves are forbidden.
 import csv
 import ./drawn { Dice, make_change }
+import ./job_card { Step }
 import ./layout { Place }
+import ./samples { a_tire, a_workshop, on }
 import ./spreadsheet { export_tires, with_imported }
 import ./tire { Serial }
 import ./workshop { Workshop }
@@ -27,9 +29,7 @@ fn change_what_is_allowed(edit dice: Dice, edit shop: Workshop) {
   }
 }
 
-test "a called-off tire stays unless an allowed move takes its wheel, and the rest go on" (
-  seed: u32,
-) {
+test "a called-off tire leaves only for an allowed move, and those all stay" (seed: u32) {
   var dice = Dice(seed)
   var shop = dice.workshop()
   if shop.tires.is_empty() { return }
@@ -53,4 +53,31 @@ test "a called-off tire stays unless an allowed move takes its wheel, and the re
         == (allowed.get(serial) else if is_taken { :rack } else { now })
     }
   }
+}
+
+// A and B were to trade fronts, but A's new repair has it making way for B.
+fn half_a_swap() -> Workshop {
+  var shop = a_workshop([("A", on(1, 1), a_tire()), ("B", on(2, 1), a_tire())])
+  shop.plan_move("A", on(2, 1))
+  shop.update_tire("A", :r57_40, :standard, [:tread])
+  shop
+}
+
+test "a tire that's making way is still known to be after a correction" {
+  var shop = half_a_swap()
+  shop.correct_serial("A", "A2")
+  shop.update_tire("B", :r57_40, :standard, [:tread])
+  expect shop.rotation.card().is_empty()
+}
+
+test "a called-off tire that the planner has since moved, or the fitters removed, isn't put back" {
+  var shop = half_a_swap()
+  if each(true, false) {
+    for place in [Place.scrap, Place.rack] { shop.plan_move("A", place) }
+  } else {
+    expect shop.sign_off(Step { serial: "A", from: on(1, 1), to: :rack })
+  }
+
+  shop.update_tire("B", :r57_40, :standard, [:tread])
+  expect shop.planned_place("A") == :rack and shop.planned_place("B") == on(2, 1)
 }

@@ -13,12 +13,15 @@ pub type Rotation {
   // Where the tires were when the plan last changed. The card starts from here, so its steps keep
   // their numbers while they're being signed off.
   pub readonly issued: Layout,
+  // The tires that were sent to the rack by calling off their moves, and not by the planner.
+  pub readonly called_off: List<Serial> = [],
 }
   claim has_same_tires(@current, @planned) and has_same_tires(@current, @issued)
   // Every tire is really at one of the places that the card takes it through.
   claim every serial, place in @current.places {
     is_on_route(place, @issued.places[serial], @planned.places[serial])
   }
+  claim every serial in @called_off { @planned.places.get(serial) == Place.rack }
 
 pub Rotation is Json
 
@@ -57,6 +60,7 @@ pub fn Rotation.forget(edit self, serial: Serial) {
   @current.forget(serial)
   @planned.forget(serial)
   @issued.forget(serial)
+  @called_off.retain(other => other != serial)
 }
 
 pub spec fn is_renamed(before: Rotation, after: Rotation, from: Serial, to: Serial) -> Bool {
@@ -73,6 +77,7 @@ pub fn Rotation.rename(edit self, from: Serial, to: Serial) {
   @current.rename(from, to)
   @planned.rename(from, to)
   @issued.rename(from, to)
+  @called_off = @called_off.map(serial => renamed(serial, from, to))
 }
 
 pub fn Rotation.strip(edit self, truck: TruckId) {
@@ -87,22 +92,44 @@ pub fn Rotation.plan(edit self, serial: Serial, place: Place) {
 
   @planned.put(serial, place)
   @issued = @current
+  @called_off.retain(other => other != serial)
 }
 
-// A tire whose plan has changed stays where it is, or goes to the rack for one that's still to be
-// fitted to its wheel.
+// Its move was called off, and it goes to the rack for a tire that's to be fitted to its wheel.
+spec fn Rotation.is_making_way(self, serial: Serial) -> Bool {
+  @called_off.has(serial) and @planned.occupant(@current.places[serial]) is not none
+}
+
+// A tire whose plan has changed, or that was making way, now stays where it is or is making way.
 pub spec fn only_calls_off(before: Rotation, after: Rotation) -> Bool {
   every serial, place in after.planned.places {
-    now = after.current.places[serial]
-    before.planned.places.get(serial) == place
-      or place == now
-      or (place == :rack and after.planned.occupant(now) is not none)
+    place == after.current.places[serial]
+      or after.is_making_way(serial)
+      or (before.planned.places.get(serial) == place and not before.is_making_way(serial))
   }
+}
+
+// The tire stays where it is, or goes to the rack if the plan has given its wheel to another.
+pub fn Rotation.call_off(edit self, serial: Serial) {
+  proved require @has(serial) and @planned.places[serial] != @current.places[serial]
+  claim only_calls_off(old self, self)
+
+  (now, wanted) = (@current.places[serial], @planned.places[serial])
+  if @planned.occupant(now) is none {
+    @plan(serial, now)
+  } else {
+    @plan(serial, :rack)
+    @called_off.push(serial)
+  }
+
+  // A tire that was only making way for this one can stay after all.
+  if @current.occupant(wanted) is some(other) and @called_off.has(other) { @plan(other, wanted) }
 }
 
 pub fn Rotation.clear_plan(edit self) {
   @planned = @current
   @issued = @current
+  @called_off.clear()
 }
 
 pub fn Rotation.card(self) -> List<Step> { job_card(@issued, @planned) }

@@ -482,8 +482,7 @@ pub fn Workshop.set_rules(edit self, rules: SiteRules) {
   call_off_banned_moves(edit @rotation, @tires, @trucks, @rules)
 }
 
-// A new repair or a stricter rule can ban a move that's already planned. The tire then stays where
-// it is, or goes to the rack if the plan has given its wheel to another.
+// A new repair or a stricter rule can ban a move that's already planned.
 fn call_off_banned_moves(
   edit rotation: Rotation,
   tires: Map<Serial, Tire>,
@@ -504,13 +503,15 @@ fn call_off_banned_moves(
 
   // A move that's still allowed is never called off.
   claim every serial, place in old rotation.planned.places {
-    if ban_at(place, tires[serial], trucks, rules) is none {
+    if ban_at(place, tires[serial], trucks, rules) is none
+        and not (old rotation).called_off.has(serial) {
       rotation.planned.places.get(serial) == place
     }
   }
 
   for serial, tire in tires {
     invariant identical(rotation.current, old rotation.current)
+    invariant only_calls_off(old rotation, rotation)
     invariant identical(rotation.issued, old rotation.issued)
       or identical(rotation.issued, rotation.current)
     invariant every other, place in rotation.planned.places {
@@ -520,14 +521,15 @@ fn call_off_banned_moves(
     }
 
     invariant every other, place in old rotation.planned.places {
-      if ban_at(place, tires[other], trucks, rules) is none {
-        rotation.planned.places.get(other) == place
+      if ban_at(place, tires[other], trucks, rules) is none
+          and not (old rotation).called_off.has(other) {
+        rotation.planned.places.get(other) == place and not rotation.called_off.has(other)
       }
     }
 
     (now, wanted) = (rotation.current.places[serial], rotation.planned.places[serial])
     if wanted != now and ban_at(wanted, tire, trucks, rules) is not none {
-      rotation.plan(serial, if rotation.planned.occupant(now) is none { now } else { :rack })
+      rotation.call_off(serial)
     }
   }
 }
