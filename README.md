@@ -29,7 +29,7 @@ It's written in Stet, whose pages are experimental, and has been tried only in C
 - A new tire's figures, and those that Edit changes, are a reading dated today. A figure that's left as the form showed it isn't a new entry.
 - **Inspect** takes one date, and figures for the tires that are really on a truck. Blanks are skipped, a typed figure counts even if it equals the estimate, and saving is one step for Undo.
 - A tire's details list its readings, newest first. One can be added there, and any can be deleted but its only one with both figures.
-- In both of those forms, a date that hasn't been changed means the day of saving. The field opens on today, and moves on with the page's date. A date that was typed stays, even if it was today's.
+- In Inspect and in a tire's details, a date that hasn't been changed means the day of saving. The field opens on today, and moves on with the page's date. A date that was typed stays, even if it was today's.
 - Readings of different dates give the same figures, in whatever order and on whatever day they're entered. Adding and then deleting a reading on a new date leaves the figures as they were.
 - A board or a backup from before there were readings opens with the same figures as it had, which count as a reading on its saved day.
 
@@ -165,7 +165,7 @@ The tests of cards, hints and suggestions draw workshops from rules/drawn.tests,
 - A step is its tire and its two places, so renaming a truck or correcting a serial that's in a printed card's steps puts the card out of date. The notes under the steps and the list of faults can change without that. Deleting a truck or a tire can renumber the steps even if it isn't on the card, and that counts as a change.
 - Redo brings a card's number back as Undo does. Planning the same steps again by hand makes a new draft. A card whose warning was dismissed is still named as replaced.
 - If the browser can't save a card's number, the card is printed as a draft, and the page says so. The browser's own print command gives no number.
-- A tab that has missed another's save refuses its next edit or Print, shows the newer board, and asks you to try again.
+- A tab that has missed another's save refuses its next edit or Print, shows the newer board, and asks you to try again. That fails in a tab whose own save didn't fit in a full browser, which is the one bug in REVIEWS.md that's still open.
 - A board that's dated later than the computer's date counts no wear, and says so.
 - If two tabs edit one tire's repairs, the new repairs from both are kept.
 - An import's message names each former serial once, however many rows have it. It leaves out a row of readings that was skipped.
