@@ -8,10 +8,6 @@ It's written in Stet, whose pages are experimental, and has been tried only in C
     stet test
     stet prove
 
-## A question for the owner
-
-**Should a called-off tire also stay if you take its replacement away yourself?** Say that a tire's move is called off, and it goes to the rack because another is planned for its wheel. If that other move is called off too, even in a later edit, the tire stays after all. But if you drag the other tire elsewhere, or delete it, the removal stays planned, and the board flags the bare wheel. That's because a drag moves only the tire and the one that it's dropped on, and deleting a tire leaves the others alone. Drag the tire back to keep it there.
-
 ## The owner's rules
 
 **Serials**
@@ -53,6 +49,7 @@ It's written in Stet, whose pages are experimental, and has been tried only in C
 
 - A new repair, another size or a stricter rule calls off the planned moves that it forbids. Other moves stay planned.
 - A tire whose move is called off stays where it really is. It goes to the rack only if a move that's still allowed takes its wheel.
+- If you drag away or delete the tire that was to take that wheel, the removal stays planned, and the board flags the bare wheel.
 
 **Job cards**
 

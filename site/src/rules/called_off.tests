@@ -81,3 +81,9 @@ test "a called-off tire that the planner has since moved, or the fitters removed
   shop.update_tire("B", :r57_40, :standard, [:tread])
   expect shop.planned_place("A") == :rack and shop.planned_place("B") == on(2, 1)
 }
+
+test "a removal stays planned if the planner moves or deletes the tire's replacement" {
+  var shop = half_a_swap()
+  if each(true, false) { shop.plan_move("B", on(2, 1)) } else { shop.delete_tire("B") }
+  expect shop.rotation.card() == [Step { serial: "A", from: on(1, 1), to: :rack }]
+}
