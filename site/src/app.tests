@@ -1,23 +1,23 @@
 // Tests of the page as a whole.
 import test_tabs { css, open_tab }
-import ./driving { choose_file, correct, go_to, serial_on, tire, wheel }
-import ./edits { saved_board }
+import ./driving { choose_file, correct, go_to, saved_board, serial_on, tire, wheel }
 import ./rules/samples { march }
+import ./rules/sample_sheets { tire_sheet }
 
 with test_tabs
 
 // Each truck has a mismatched left pair and a worn front tire, and there's a new spare for each.
 fn large_sheet(trucks: Int) -> Text {
-  var text = "Serial,Size,Type,Diameter,Tread,Repairs,Truck,Position\n"
+  var rows = ""
   tires = [(3500, 55), (3560, 90), (3400, 30), (3450, 45), (3470, 50), (3470, 50)]
   for truck in 1..=trucks {
-    text.add("NEW{truck},40.00R57,Standard,3570,95,,,\n")
+    rows.add("NEW{truck},40.00R57,Standard,3570,95,,,\n")
     for index, (diameter, tread) in tires {
-      text.add("S{truck}-{index + 1},40.00R57,Standard,{diameter},{tread},,T{truck},{index + 1}\n")
+      rows.add("S{truck}-{index + 1},40.00R57,Standard,{diameter},{tread},,T{truck},{index + 1}\n")
     }
   }
 
-  text
+  tire_sheet(rows)
 }
 
 test "a fleet of a hundred trucks can be planned" {

@@ -1,6 +1,7 @@
 // Planned moves that a new repair, size or rule forbids.
 import test_tabs { BrowserTab, open_tab }
-import ./driving { choose_file, fact, go_to, move, moving_serials, serial_on, tire }
+import ./driving { choose_file, fact, go_to, move, moving_serials, open_editor, serial_on, tire }
+import ./rules/sample_sheets { tire_sheet }
 
 with test_tabs
 
@@ -25,7 +26,6 @@ test "a swap that a truck's wrong size calls off leaves both tires where they be
   expect_no_work(tab)
 }
 
-const headings = "Serial,Size,Type,Diameter,Tread,Repairs,Truck,Position"
 const first_repair = "K7A2188,59/80R63,Standard,3984,74,tread,HT-101,2"
 const second_repair = "K7E2415,59/80R63,Standard,4017,91,tread,HT-104,2"
 
@@ -39,7 +39,7 @@ test "a swap that one sheet's two repairs call off leaves both tires where they 
   set_time_limit(120s)
   tab = with_fronts_swapped()
   rows = each([first_repair, second_repair], [second_repair, first_repair])
-  choose_file(tab, "Spreadsheet", "{headings}\n{rows[0]}\n{rows[1]}")
+  choose_file(tab, "Spreadsheet", tire_sheet(rows.join("\n")))
   expect serial_on(tab, 1, 2) == "K7A2188" and serial_on(tab, 4, 2) == "K7E2415"
   expect_no_work(tab)
 }
@@ -47,12 +47,13 @@ test "a swap that one sheet's two repairs call off leaves both tires where they 
 test "a tire makes way for the other half of its swap, until that's called off too" {
   set_time_limit(120s)
   tab = with_fronts_swapped()
-  choose_file(tab, "Spreadsheet", "{headings}\n{first_repair}")
+  choose_file(tab, "Spreadsheet", tire_sheet(first_repair))
   expect fact(tab, "K7E2415", "Planned for") == "HT-101 position 2"
   expect fact(tab, "K7A2188", "Planned for") == "the spare rack"
 
   tab.reload()
-  for target in [tire("K7E2415"), "Edit", "Add a tread repair", "Save"] { tab.click(target) }
+  open_editor(tab, "K7E2415")
+  for button in ["Add a tread repair", "Save"] { tab.click(button) }
   expect serial_on(tab, 1, 2) == "K7A2188" and serial_on(tab, 4, 2) == "K7E2415"
   expect_no_work(tab)
 }

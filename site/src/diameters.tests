@@ -1,6 +1,8 @@
 // Diameters shrink with wear, wherever the page shows or judges them.
 import test_tabs { BrowserTab, css, open_tab, wait }
-import ./driving { choose_file, days_later, go_to, move, tire }
+import ./driving {
+  choose_file, days_later, export, go_to, move, open_editor, restore_backup, sign_off_all, tire,
+}
 import ./rules/example { example_workshop }
 import ./rules/older_board { older_text }
 import ./rules/samples { march }
@@ -8,7 +10,7 @@ import ./rules/samples { march }
 with test_tabs
 
 fn enter(tab: BrowserTab, serial: Str, field: Str, figure: Int) {
-  for target in [tire(serial), "Edit"] { tab.click(target) }
+  open_editor(tab, serial)
   tab.type(field, "{figure}")
   tab.click("Save")
 }
@@ -66,12 +68,7 @@ test "a board or a backup from before diameters shrank wears from its saved day"
   entered_on = each("2026-12-01", "2026-06-01")
   older = text.replace(`"measured_on":"2026-12-01"`, "\"measured_on\":\"{entered_on}\"")
   tab = open_tab("/")
-  if each(true, false) {
-    tab.store(:unsent, "workshop", older)
-  } else {
-    choose_file(tab, "Backup", older)
-    tab.click("Replace")
-  }
+  if each(true, false) { tab.store(:unsent, "workshop", older) } else { restore_backup(tab, older) }
 
   expect_ninety_days_of_wear(tab, "Dec 1, 2026")
 }
@@ -83,8 +80,7 @@ test "a pair is flagged by its gap, on a day when its tiles are closer" {
   first.type(css("[name=tolerance]"), "6")
   first.click("Save")
   move(first, "R6G5064", 5, 4)
-  go_to(first, "Job card")
-  first.click("Sign off all")
+  sign_off_all(first)
 
   tab = days_later(first, 1)
   expect tab.texts(css(":is(#wheel-5-3, #wheel-5-4) .diameter")) == ["Ø3487", "Ø3481"]
@@ -112,17 +108,11 @@ test "a new depth changes the diameter, unless that was entered on the same day"
 test "an export that comes back unchanged updates nothing, and a new one has today's diameters" {
   set_time_limit(120s)
   first = open_tab("/")
-  for button in ["Files", "Export CSV"] { first.click(button) }
-  sheet = first.downloads()[0].body
+  sheet = export(first)
 
   tab = days_later(first, 90)
   choose_file(tab, "Spreadsheet", sheet)
   expect tab.is_visible("Added 0 tires, and updated 0.")
   expect tab.texts(tire("R6H5102")) == ["R6H5102 Ø3448 36 mm CUT"]
-  for button in ["Files", "Export CSV"] { tab.click(button) }
-  expect tab.downloads()
-      .last()
-      ?.text()
-      .contains("R6H5102,46/90R57,Cut-resistant,3448,36,,HT-201,3,3448,36")
-    == true
+  expect export(tab).contains("R6H5102,46/90R57,Cut-resistant,3448,36,,HT-201,3,3448,36")
 }

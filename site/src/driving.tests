@@ -1,5 +1,7 @@
 // What the page tests share.
+import json
 import test_tabs { BrowserTab, css, open_blank_tab, open_tab, wait }
+import ./rules/workshop { Workshop }
 
 pub fn tire(serial: Str) -> Text { css(".place .tire", showing: serial) }
 
@@ -19,6 +21,32 @@ pub fn move(tab: BrowserTab, serial: Str, truck: Int, number: Int) {
   tab.click(tire(serial))
   tab.click("Move…")
   tab.click(css("#wheel-{truck}-{number} .hint"))
+}
+
+pub fn open_editor(tab: BrowserTab, serial: Str) {
+  tab.click(tire(serial))
+  tab.click("Edit")
+}
+
+// It ends on the board.
+pub fn sign_off_all(tab: BrowserTab) {
+  go_to(tab, "Job card")
+  tab.click("Sign off all")
+  go_to(tab, "Board")
+}
+
+// These two return the file that was downloaded.
+pub fn export(tab: BrowserTab) -> Text { download(tab, "Export CSV") }
+pub fn take_backup(tab: BrowserTab) -> Text { download(tab, "Save a backup") }
+
+fn download(tab: BrowserTab, button: Str) -> Text {
+  for target in ["Files", button, "Close"] { tab.click(target) }
+  tab.downloads().last()?.body.utf8_lossy() else panic("nothing was downloaded")
+}
+
+pub fn restore_backup(tab: BrowserTab, backup: Str) {
+  choose_file(tab, "Backup", backup)
+  tab.click("Replace")
 }
 
 pub fn choose_file(tab: BrowserTab, section: Str, contents: [u8]) {
@@ -70,7 +98,11 @@ pub fn inspect(tab: BrowserTab, truck: Str, date: Str?, depths: [(Str, Int)]) {
 }
 
 pub fn correct(tab: BrowserTab, serial: Str, typed: Str) {
-  for target in [tire(serial), "Edit"] { tab.click(target) }
+  open_editor(tab, serial)
   tab.type("Serial number", typed)
   tab.click("Save")
+}
+
+pub fn saved_board(tab: BrowserTab) -> Workshop {
+  json.decode<Workshop>(tab.stored(:unsent, "workshop") else panic("nothing is saved"))
 }

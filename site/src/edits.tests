@@ -1,8 +1,7 @@
 // Each way in which a person can change the board, for tests that have to hold of them all.
-import json
 import test_tabs { BrowserTab, css }
-import ./driving { correct, go_to, move, tire }
-import ./rules/workshop { Workshop }
+import ./driving { correct, go_to, move, open_editor, tire }
+import ./rules/sample_sheets { tire_sheet }
 
 pub type Edit =
   | move
@@ -28,11 +27,6 @@ pub type Edit =
   | undo
   | redo
 
-const sheet = """
-  Serial,Size,Type,Diameter,Tread,Repairs,Truck,Position
-  K6C1730,59/80R63,Standard,3910,38,,,
-  """
-
 // Plans a move on the example, and then takes every step of the edit but its last.
 pub fn begin(tab: BrowserTab, kind: Edit) {
   move(tab, "K7G2603", 1, 1)
@@ -46,18 +40,22 @@ pub fn begin(tab: BrowserTab, kind: Edit) {
       tab.type("Tread depth (mm)", "70")
     }
     :edit_tire => {
-      for target in [tire("K6C1730"), "Edit", "Add a bead repair"] { tab.click(target) }
+      open_editor(tab, "K6C1730")
+      tab.click("Add a bead repair")
       tab.type("Diameter (mm)", "3910")
     }
     :correct_serial => {
-      for target in [tire("K6C1730"), "Edit"] { tab.click(target) }
+      open_editor(tab, "K6C1730")
       tab.type("Serial number", "K6C1780")
     }
     :drop_former_serial => {
       correct(tab, "K7C2290", "K7C2920")
       tab.click(tire("K7C2920"))
     }
-    :delete_tire => for target in [tire("K6C1730"), "Edit", "Delete tire"] { tab.click(target) }
+    :delete_tire => {
+      open_editor(tab, "K6C1730")
+      tab.click("Delete tire")
+    }
     :add_truck | :edit_truck => {
       tab.click(if kind == :add_truck { "Add truck" } else { "Edit HT-104" })
       tab.type("Name or fleet number", "HT-300")
@@ -82,7 +80,7 @@ pub fn begin(tab: BrowserTab, kind: Edit) {
     }
     :import_sheet => {
       tab.click("Files")
-      tab.add_file("sheet", "text/csv", sheet)
+      tab.add_file("sheet", "text/csv", tire_sheet("K6C1730,59/80R63,Standard,3910,38,,,"))
     }
     :import_readings => {
       tab.click("Files")
@@ -117,8 +115,4 @@ pub fn finish(tab: BrowserTab, kind: Edit) {
     :undo => tab.click("Undo")
     :redo => tab.click("Redo")
   }
-}
-
-pub fn saved_board(tab: BrowserTab) -> Workshop {
-  json.decode<Workshop>(tab.stored(:unsent, "workshop") else panic("nothing is saved"))
 }

@@ -1,9 +1,10 @@
 import test_tabs { css, open_tab, role, wait }
 import ./driving {
-  choose_file, days_later, figures, go_to, inspect, listed, move, moving_serials, serial_on, tire,
+  choose_file, days_later, export, figures, go_to, inspect, listed, move, moving_serials,
+  open_editor, restore_backup, saved_board, serial_on, take_backup, tire,
 }
-import ./edits { saved_board }
 import ./rules/older_board { older_text }
+import ./rules/sample_sheets { tire_sheet }
 import ./rules/samples { a_tire, a_workshop, march, on }
 
 with test_tabs
@@ -11,12 +12,10 @@ with test_tabs
 test "a backup carries the board and its plan to another browser" {
   tab = open_tab("/")
   move(tab, "K7G2603", 1, 1)
-  tab.click("Files")
-  tab.click("Save a backup")
+  backup = take_backup(tab)
 
   other = open_tab("/", browser: "office")
-  choose_file(other, "Backup", tab.downloads()[0].body)
-  other.click("Replace")
+  restore_backup(other, backup)
   expect moving_serials(other) == ["K7G2603", "K7A2041"]
 }
 
@@ -40,8 +39,7 @@ test "a backup whose card would fetch a fitted tire from the rack isn't opened" 
   expect tab.count(css(".truck")) == 6
 
   tab.click("Close")
-  choose_file(tab, "Backup", sound)
-  tab.click("Replace")
+  restore_backup(tab, sound)
   go_to(tab, "Job card")
   expect tab.texts(css(".order"))
     == ["Remove A from position 1, left front", "Fit A to position 3, left rear outer"]
@@ -65,8 +63,7 @@ test "an empty board says what to do on each screen, and the example can come ba
 
 test "a sheet that was exported and then edited is imported as one step" {
   tab = open_tab("/")
-  for button in ["Files", "Export CSV", "Close"] { tab.click(button) }
-  edited = tab.downloads()[0].body.utf8_lossy().replace("Standard,3902,33", "Standard,3940,52")
+  edited = export(tab).replace("Standard,3902,33", "Standard,3940,52")
   choose_file(tab, "Spreadsheet", "{edited}N1,27.00R49,Standard,2700,80,,HT-300,1,,")
   expect tab.is_visible("Added 1 tire, and updated 1.") and tab.is_visible("HT-300")
   expect tab.texts(css("#truck-1 .gauge-right")) == ["10 mm apart"]
@@ -76,7 +73,7 @@ test "a sheet that was exported and then edited is imported as one step" {
 
 test "a sheet with one bad row imports nothing" {
   tab = open_tab("/")
-  good = "Serial,Size,Type,Diameter,Tread,Repairs,Truck,Position\nN1,59/80R63,Standard,4000,80,,,"
+  good = tire_sheet("N1,59/80R63,Standard,4000,80,,,")
   choose_file(tab, "Spreadsheet", "{good}\nN2,59/80R63,Standard,4000,80,,HT-101,1")
   expect tab.is_visible("Nothing was imported. Line 3: that position is taken.")
   expect tab.count(css("#rack .tire")) == 6
@@ -84,11 +81,12 @@ test "a sheet with one bad row imports nothing" {
 
 test "importing an earlier export doesn't clear a tire that has since been measured as worn out" {
   tab = open_tab("/")
-  for target in ["Files", "Export CSV", "Close", tire("K6C1730"), "Edit"] { tab.click(target) }
+  sheet = export(tab)
+  open_editor(tab, "K6C1730")
   tab.type("Diameter (mm)", "3862")
   tab.type("Tread depth (mm)", "14")
   tab.click("Save")
-  edited = tab.downloads()[0].body.utf8_lossy().replace("Standard,3902,33", "Standard,3900,32")
+  edited = sheet.replace("Standard,3902,33", "Standard,3900,32")
   choose_file(tab, "Spreadsheet", edited)
   expect tab.texts(tire("K6C1730")) == ["K6C1730 Ø3862 14 mm STD"]
   expect tab.texts(tire("K6B1517")) == ["K6B1517 Ø3900 32 mm STD"]
@@ -104,18 +102,16 @@ test "a backup that's dated too late to project from isn't opened" {
 
 test "a truck can be added to a backup that has the highest id" {
   tab = open_tab("/")
-  choose_file(tab, "Backup", json.encode(a_workshop([])).replace("[2,", "[{Int.max_value()},"))
-  for button in ["Replace", "Add truck"] { tab.click(button) }
+  restore_backup(tab, json.encode(a_workshop([])).replace("[2,", "[{Int.max_value()},"))
+  tab.click("Add truck")
   tab.type("Name or fleet number", "T3")
   tab.click("Save")
   expect tab.texts(css(".truck h2")) == ["T1", "T2", "T3"]
 }
 
-const headings = "Serial,Size,Type,Diameter,Tread,Repairs,Truck,Position"
-
 test "a row that gives a known serial another type doesn't overwrite that tire" {
   tab = open_tab("/")
-  choose_file(tab, "Spreadsheet", "{headings}\nK7A2041,59/80R63,Heat-resistant,3940,52,,HT-101,1")
+  choose_file(tab, "Spreadsheet", tire_sheet("K7A2041,59/80R63,Heat-resistant,3940,52,,HT-101,1"))
   expect tab.texts(tire("K7A2041")) == ["K7A2041 Ø3952 58 mm STD"]
   expect tab.is_visible(
     "Nothing was imported. Line 2: K7A2041 is Heat-resistant in the sheet, but Standard on the board."
@@ -124,7 +120,7 @@ test "a row that gives a known serial another type doesn't overwrite that tire" 
 
 test "a tire that's listed in another place takes its figures, and is named until that's dismissed" {
   tab = open_tab("/")
-  choose_file(tab, "Spreadsheet", "{headings}\nK7A2041,59/80R63,Standard,3940,52,,HT-101,2")
+  choose_file(tab, "Spreadsheet", tire_sheet("K7A2041,59/80R63,Standard,3940,52,,HT-101,2"))
   expect tab.texts(tire("K7A2041")) == ["K7A2041 Ø3940 52 mm STD"]
     and serial_on(tab, 1, 1) == "K7A2041"
   message = "Listed in another place in the sheet, and not moved: K7A2041."
@@ -220,8 +216,7 @@ test "one bad row refuses all of a sheet's readings" {
 test "an older backup takes readings, which keep its card's number and go into a new backup" {
   set_time_limit(5m)
   tab = days_later(open_tab("/"), 25)
-  choose_file(tab, "Backup", older_text(example_workshop(march(1))))
-  tab.click("Replace")
+  restore_backup(tab, older_text(example_workshop(march(1))))
   expect figures(tab, "K6F1893") == "3921 / 47"
   expect listed(tab, "K6F1893", ".readings div") == ["Mar 1, 2027 Tread 54 mm, diameter 3,935 mm"]
 
@@ -234,10 +229,9 @@ test "an older backup takes readings, which keep its card's number and go into a
   go_to(tab, "Job card")
   expect tab.texts(css(".job-card h2")) == ["Card 1"] and tab.count(role(:alert)) == 0
 
-  for button in ["Files", "Save a backup"] { tab.click(button) }
+  backup = take_backup(tab)
   other = open_tab("/", browser: "office")
-  choose_file(other, "Backup", tab.downloads()[0].body)
-  other.click("Replace")
+  restore_backup(other, backup)
   expect saved_board(other) == saved_board(tab)
   expect other.is_visible("Left pair: out of tolerance in 15 days")
   expect listed(other, "K6F1893", ".stays li, .readings div") == [

@@ -1,8 +1,10 @@
 // A job card's number, and the warning that a printout is out of date.
 import json
 import test_tabs { BrowserTab, css, open_tab, wait }
-import ./driving { choose_file, correct, go_to, move, tire }
-import ./edits { Edit, begin, finish, saved_board }
+import ./driving {
+  choose_file, correct, go_to, move, open_editor, restore_backup, saved_board, take_backup, tire,
+}
+import ./edits { Edit, begin, finish }
 import ./rules/samples { on }
 
 with test_tabs
@@ -47,7 +49,8 @@ test "a card keeps its number until a repair calls it off, and the next one repl
   expect heading(tab) == "Card 1" and print(tab) == "Card 1" and warning(tab) == ""
 
   go_to(tab, "Board")
-  for target in [tire("K7G2603"), "Edit", "Add a tread repair", "Save"] { tab.click(target) }
+  open_editor(tab, "K7G2603")
+  for button in ["Add a tread repair", "Save"] { tab.click(button) }
   for _ in 0..2 {
     for screen in ["Board", "Tire life", "Job card"] {
       go_to(tab, screen)
@@ -66,7 +69,7 @@ test "Undo gives no number out again, and a card that was finished isn't replace
   set_time_limit(120s)
   tab = with_first_card()
   go_to(tab, "Board")
-  for target in [tire("R5M4590"), "Edit"] { tab.click(target) }
+  open_editor(tab, "R5M4590")
   tab.type("Tread depth (mm)", "25")
   tab.click("Save")
   expect heading(tab) == "Card 1" and warning(tab) == ""
@@ -121,11 +124,10 @@ test "a warning that's dismissed stays away in every tab, and the next card stil
 test "opening a backup gives no number out again" {
   set_time_limit(120s)
   tab = with_first_card()
-  for button in ["Files", "Save a backup", "Close"] { tab.click(button) }
+  backup = take_backup(tab)
   plan(tab, "M7G3580", 2, 1)
   expect print(tab) == "Card 2. Replaces card 1"
-  choose_file(tab, "Backup", tab.downloads()[0].body)
-  tab.click("Replace")
+  restore_backup(tab, backup)
   expect warning(tab) == "Card 2 is out of date. Take it back from the fitters."
   expect print(tab) == "Card 3. Replaces card 2"
 }

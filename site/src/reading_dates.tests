@@ -1,7 +1,7 @@
 // The date that a form gives a reading, on a page that has been left open.
 import test_tabs { BrowserTab, css, open_tab, wait }
-import ./driving { figures, listed, open_just_before_midnight, tire }
-import ./edits { Edit, begin, finish, saved_board }
+import ./driving { figures, listed, open_just_before_midnight, saved_board, tire }
+import ./edits { Edit, begin, finish }
 
 with test_tabs
 

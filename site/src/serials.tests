@@ -2,9 +2,11 @@
 import json
 import test_tabs { BrowserTab, css, open_tab, role, wait }
 import ./driving {
-  choose_file, correct, days_later, fact, figures, go_to, inspect, listed, move, serial_on, tire,
+  choose_file, correct, days_later, export, fact, figures, go_to, inspect, listed, move,
+  open_editor, restore_backup, saved_board, serial_on, sign_off_all, take_backup, tire,
 }
-import ./edits { Edit, begin, finish, saved_board }
+import ./edits { Edit, begin, finish }
+import ./rules/sample_sheets { tire_headings, tire_sheet }
 import ./rules/samples { a_tire, a_workshop }
 
 with test_tabs
@@ -69,7 +71,7 @@ test "the same serial changes nothing, and a form is saved or refused as a whole
   correct(tab, "K6F1893", "k6f 1893")
   expect tab.count(css("dialog")) == 0 and tab.is_disabled("Undo")
 
-  for target in [tire("K6F1893"), "Edit"] { tab.click(target) }
+  open_editor(tab, "K6F1893")
   expect tab.value("Serial number") == "K6F1893"
   tab.type("Tread depth (mm)", "50")
   for (typed, message) in [
@@ -102,16 +104,16 @@ test "a sheet of readings that has the former serial counts for the tire" {
 test "an export from before a correction updates the tire, and a new one has the new serial" {
   set_time_limit(120s)
   tab = open_tab("/")
-  for button in ["Files", "Export CSV", "Close"] { tab.click(button) }
+  sheet = export(tab)
   correct(tab, "K7C2290", "K7C2920")
-  edited = tab.downloads()[0].body.utf8_lossy().replace("Standard,4003,84", "Standard,4003,80")
+  edited = sheet.replace("Standard,4003,84", "Standard,4003,80")
   choose_file(tab, "Spreadsheet", edited)
   expect tab.is_visible("Added 0 tires, and updated 1.") and tab.count(css(".place .tire")) == 42
   expect fact(tab, "K7C2920", "Now at") == "the spare rack"
     and fact(tab, "K7C2920", "Repairs") == "Shoulder"
   expect figures(tab, "K7C2920") == "4003 / 80"
-  for button in ["Files", "Export CSV"] { tab.click(button) }
-  rows = tab.downloads()[1].body.utf8_lossy().lines().map(line => Text(line))
+  new_sheet = export(tab)
+  rows = new_sheet.lines().map(line => Text(line))
   expect rows.filter(row => row.starts_with("K7C"))
     == ["K7C2920,59/80R63,Standard,4003,80,shoulder,,rack,4003,80"]
 }
@@ -123,17 +125,17 @@ test "former serials are listed oldest first, are saved, and go with their tire"
   correct(tab, "K6F1898", "K6F1899")
   expect formerly(tab, "K6F1899") == ["Formerly K6F1893, K6F1898"]
   tab.reload()
-  for button in ["Files", "Save a backup", "Close"] { tab.click(button) }
+  backup = take_backup(tab)
   other = open_tab("/", browser: "office")
-  choose_file(other, "Backup", tab.downloads()[0].body)
-  other.click("Replace")
+  restore_backup(other, backup)
   for shown in [tab, other] {
     expect formerly(shown, "K6F1899") == ["Formerly K6F1893, K6F1898"]
   }
 
   correct(tab, "K6F1899", "K6F1893")
   expect formerly(tab, "K6F1893") == ["Formerly K6F1898, K6F1899"]
-  for target in [tire("K6F1893"), "Edit", "Delete tire", "Delete"] { tab.click(target) }
+  open_editor(tab, "K6F1893")
+  for button in ["Delete tire", "Delete"] { tab.click(button) }
   before = saved_board(tab)
   choose_file(tab, "Readings", "Serial,Date,Tread\nK6F1898,2027-03-01,44")
   expect tab.is_visible("Nothing was imported. Line 2: K6F1898 isn't on the board.")
@@ -144,17 +146,11 @@ test "a scrapped tire is corrected, and no other tire can then have its former s
   set_time_limit(120s)
   tab = open_tab("/")
   for target in [tire("R5M4590"), "Scrap"] { tab.click(target) }
-  go_to(tab, "Job card")
-  tab.click("Sign off all")
-  go_to(tab, "Board")
+  sign_off_all(tab)
   correct(tab, "R5M4590", "R5M4598")
   expect tab.texts(css("#scrap .serial")) == ["R5M4598"]
 
-  if each(true, false) {
-    for target in [tire("R6G5064"), "Edit"] { tab.click(target) }
-  } else {
-    tab.click("Add tire")
-  }
+  if each(true, false) { open_editor(tab, "R6G5064") } else { tab.click("Add tire") }
 
   tab.type("Serial number", "r5m 4590")
   tab.type("Diameter (mm)", "3500")
@@ -168,7 +164,8 @@ test "a scrapped tire is corrected, and no other tire can then have its former s
 test "a move that the same form's repair calls off is named by the new serial" {
   tab = open_tab("/")
   move(tab, "K7G2603", 1, 1)
-  for target in [tire("K7G2603"), "Edit", "Add a sidewall repair"] { tab.click(target) }
+  open_editor(tab, "K7G2603")
+  tab.click("Add a sidewall repair")
   tab.type("Serial number", "K7G2630")
   tab.click("Save")
   expect tab.is_visible("Called off, since the rules now forbid it: moving K7G2630.")
@@ -182,7 +179,7 @@ test "an open form stays with a tire that another tab corrects, and doesn't chan
     tab.click("Inspect HT-104")
     tab.type("Tread of K6F1893", "50")
   } else {
-    for target in [tire("K6F1893"), "Edit"] { tab.click(target) }
+    open_editor(tab, "K6F1893")
     tab.type("Tread depth (mm)", "50")
   }
 
@@ -194,7 +191,7 @@ test "an open form stays with a tire that another tab corrects, and doesn't chan
 test "two tabs that correct one tire at once leave it both former serials" {
   set_time_limit(120s)
   (tab, other) = (open_tab("/"), open_tab("/"))
-  for target in [tire("K6F1893"), "Edit"] { tab.click(target) }
+  open_editor(tab, "K6F1893")
   tab.type("Serial number", "K6F1899")
   correct(other, "K6F1893", "K6F1898")
   tab.click("Save")
@@ -213,16 +210,14 @@ test "a tire can be looked at, carried and deleted while another tab corrects it
   tab.click(css("#wheel-1-1 .hint"))
   expect serial_on(other, 1, 1) == "X2"
 
-  for target in [tire("X2"), "Edit", "Delete tire"] { tab.click(target) }
+  open_editor(tab, "X2")
+  tab.click("Delete tire")
   correct(other, "X2", "X3")
   tab.click("Delete")
   expect serial_on(other, 1, 1) == "" and other.count(css(".place .tire")) == 41
 }
 
-const new_tire_sheet = """
-  Serial,Size,Type,Diameter,Tread,Repairs,Truck,Position
-  K7C2290,59/80R63,Standard,4025,95,,,
-  """
+const new_tire_sheet = tire_sheet("K7C2290,59/80R63,Standard,4025,95,,,")
 
 test "a row that's taken under a former serial is named until that's dismissed" {
   set_time_limit(120s)
@@ -247,11 +242,7 @@ test "either import names just the former serials that it took, up to ten of the
   }
 
   (section, headings, rest) = each(
-    (
-      "Spreadsheet",
-      "Serial,Size,Type,Diameter,Tread,Repairs,Truck,Position",
-      "40.00R57,Standard,3500,70,,,",
-    ),
+    ("Spreadsheet", tire_headings, "40.00R57,Standard,3500,70,,,"),
     ("Readings", "Serial,Date,Tread", "2027-03-01,70"),
   )
   (count, ending) = each((0, ""), (1, "."), (10, "."), (11, " and 1 more."))
@@ -313,7 +304,7 @@ test "dropping one former serial keeps the others and a printed card, and is one
 fn give_away(tab: BrowserTab, serial: Str, corrected: Str) {
   correct(tab, serial, corrected)
   for target in [tire(corrected), "Drop the former serial {serial}", "Close"] { tab.click(target) }
-  choose_file(tab, "Spreadsheet", new_tire_sheet.replace("K7C2290", serial))
+  choose_file(tab, "Spreadsheet", tire_sheet("{serial},59/80R63,Standard,4025,95,,,"))
 }
 
 test "whatever is open stays with its tire when another tab gives its serial to a new one" {

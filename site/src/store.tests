@@ -1,7 +1,9 @@
 import json
 import test_tabs { css, open_tab, role, wait }
-import ./driving { move, moving_serials, open_just_before_midnight, serial_on, tire, wheel }
-import ./edits { Edit, begin, finish, saved_board }
+import ./driving {
+  move, moving_serials, open_just_before_midnight, saved_board, serial_on, tire, wheel,
+}
+import ./edits { Edit, begin, finish }
 import ./rules/samples { on, march }
 
 with test_tabs

@@ -7,16 +7,17 @@ import ./samples { a_tire, a_workshop, on }
 import ./spreadsheet { export_tires, with_imported }
 import ./tire { Serial }
 import ./workshop { Workshop }
+import ./sample_sheets { csv_text, exported_rows, tire_sheet }
 
 // An edit that isn't a move, but may forbid some.
 fn change_what_is_allowed(edit dice: Dice, edit shop: Workshop) {
   if dice.one_in(3) {
-    var rows = csv.rows(export_tires(shop), ',')
+    var rows = exported_rows(shop)
     for edit row in rows[1..] {
       if dice.one_in(2) { row[5] = "bead" }
     }
 
-    shop = with_imported(shop, rows.map(row => row.join(",")).join("\n")).shop
+    shop = with_imported(shop, csv_text(rows)).shop
     return
   }
 

@@ -8,6 +8,7 @@ import ./samples { a_reading, march }
 import ./spreadsheet { export_tires, with_imported }
 import ./tire { Serial }
 import ./workshop { Workshop, read_backup }
+import ./sample_sheets { csv_text, exported_rows, tire_sheet }
 
 // `stay` counts the tire's fittings.
 data Night { day: Int, stay: Int, hours: Int, site_rate: Int }
@@ -131,7 +132,7 @@ fn Site.delete_reading(edit self, edit dice: Dice, serial: Serial) {
 
 // Types a new diameter, a new depth or both into some of an export's rows, and imports it.
 fn Site.measure_by_sheet(edit self, edit dice: Dice) {
-  var rows = csv.rows(export_tires(@shop), ',')
+  var rows = exported_rows(@shop)
   for edit row in rows[1..] {
     edit diary = @diaries[row[0]]
     diameter = dice.pick([1000, 3480, 4940]) + dice.below(61)
@@ -147,7 +148,7 @@ fn Site.measure_by_sheet(edit self, edit dice: Dice) {
     }
   }
 
-  @shop = with_imported(@shop, rows.map(row => row.join(",")).join("\n")).shop
+  @shop = with_imported(@shop, csv_text(rows)).shop
 }
 
 fn Site.sign_off(edit self, edit dice: Dice) {
@@ -163,7 +164,7 @@ fn nearest(microns: Int) -> Int {
 }
 
 fn Site.expect_same_figures(self, edit dice: Dice) {
-  for row in csv.rows(export_tires(@shop), ',')[1..] {
+  for row in exported_rows(@shop)[1..] {
     (diary, tire) = (@diaries[row[0]], @shop.tires[row[0]])
     diameter = diary.diameter(@today)
     expect tire.tread == diary.tread(@today) and tire.exact_diameter == diameter

@@ -4,6 +4,7 @@ import ./drawn { Dice }
 import ./samples { a_reading }
 import ./spreadsheet { export_tires, with_imported, with_readings }
 import ./workshop { Workshop }
+import ./sample_sheets { csv_text, exported_rows, tire_sheet }
 
 // `reading` is the figure, if the owner's rule makes it one.
 data Cells { figure: Text, exported: Text, reading: Int? }
@@ -20,9 +21,8 @@ fn fill_in(edit dice: Dice, exported: Int, estimate: Int, other: Int, has_copies
 }
 
 // Returns the sheet, which is dated today, and gives `shop` the readings that it should bring.
-fn filled_in(edit dice: Dice, export: Str, edit shop: Workshop) -> Text {
+fn filled_in(edit dice: Dice, take rows: List<List<Text>>, edit shop: Workshop) -> Text {
   has_copies = not dice.one_in(4)
-  var rows = csv.rows(export, ',')
   rows[0].push("Date")
   for edit row in rows[1..] {
     tire = copy shop.tires[row[0]]
@@ -45,13 +45,13 @@ fn filled_in(edit dice: Dice, export: Str, edit shop: Workshop) -> Text {
     for edit row in rows { row.remove_range(8, 10) }
   }
 
-  rows.map(row => row.join(",")).join("\n")
+  csv_text(rows)
 }
 
 test "in both imports, a figure becomes a reading exactly when it isn't its copy" (seed: u32) {
   var dice = Dice(seed)
   var shop = dice.busy_workshop()
-  export = export_tires(shop)
+  export = exported_rows(shop)
   shop.catch_up(shop.date_in(dice.pick([0, dice.below(90)])))
   dice.gauge(edit shop)
 

@@ -1,10 +1,7 @@
 import ./drawn { Dice, make_change }
 import ./example { example_workshop }
 import ./samples { a_reading, a_tire, a_truck, a_workshop, march, on }
-
-fn sheet(rows: Str) -> Text {
-  "serial,size,type,diameter,tread,repairs,truck,position\n{rows}"
-}
+import ./sample_sheets { csv_text, exported_rows, tire_sheet }
 
 test "an exported fleet reads back into an empty board" {
   shop = example_workshop(march(1))
@@ -19,7 +16,8 @@ test "a serial that a spreadsheet would take for a number reads back" {
 
 test "a known tire takes new measurements, but keeps its place and its repairs" {
   shop = a_workshop([("A", on(1, 3), a_tire(repairs: [:bead, :tread]))])
-  updated = with_imported(shop, sheet("a,40.00r57,standard,3470,66,tread tread,T2,1\n,,,,,,,")).shop
+  sheet = tire_sheet("a,40.00r57,standard,3470,66,tread tread,T2,1\n,,,,,,,")
+  updated = with_imported(shop, each(sheet, sheet.lower_ascii())).shop
   expect updated.tires["A"] == a_tire(diameter: 3470, tread: 66, repairs: [:bead, :tread, :tread])
   expect updated.current_place("A") == on(1, 3)
 }
@@ -27,7 +25,8 @@ test "a known tire takes new measurements, but keeps its place and its repairs" 
 test "a sheet's new repair calls off the tire's move to the front" {
   var shop = a_workshop([("A", :rack, a_tire())])
   shop.plan_move("A", on(1, 1))
-  expect with_imported(shop, sheet("A,40.00R57,Standard,3500,80,Bead,,")).shop.planned_place("A")
+  expect with_imported(shop, tire_sheet("A,40.00R57,Standard,3500,80,Bead,,")).shop
+      .planned_place("A")
     == :rack
 }
 
@@ -46,7 +45,7 @@ test "a bad row is named by its line" {
     ("B,40.00R57,Standard,350,80,,,", "the diameter must be from 1,000 to 5,000 mm"),
     ("B,40.00R57,Standard,3500,80,yes,,", "a repair must be tread, shoulder, sidewall or bead"),
   )
-  text = sheet("A,40.00R57,Standard,3500,80,,T1,1\n{row}")
+  text = tire_sheet("A,40.00R57,Standard,3500,80,,T1,1\n{row}")
   shop = a_workshop([])
   _ = with_imported(shop, text) catch error {
     expect error.message == "Line 3: {reason}."
@@ -65,7 +64,7 @@ test "an export lists a tire where it really is" {
 test "an export that comes back later changes just the figures that were edited in it" (seed: u32) {
   var dice = Dice(seed)
   var shop = dice.busy_workshop()
-  var rows = csv.rows(export_tires(shop), ',')
+  var rows = exported_rows(shop)
   for _ in 0..20 { _ = make_change(edit shop, dice.change(shop)) }
   shop.catch_up(shop.date_in(dice.below(60)))
 
@@ -90,7 +89,7 @@ test "an export that comes back later changes just the figures that were edited 
 
   // A deleted tire's row would add it again.
   rows.retain(row => row[0] == "Serial" or shop.tires.has(row[0]))
-  imported = with_imported(shop, rows.map(row => row.join(",")).join("\n")).shop
+  imported = with_imported(shop, csv_text(rows)).shop
   expect imported.histories == wanted.histories
   for serial, tire in imported.tires {
     expect tire == Tire { ..wanted.tires[serial], repairs: tire.repairs }
@@ -101,17 +100,17 @@ test "a truck's name is the same with a no-break space after it, or its accent t
   var shop = a_workshop([])
   id = shop.add_truck(a_truck(name: "Camión 7"))
   name = each("Camión 7\u{a0}", "Camio\u{301}n 7")
-  imported = with_imported(shop, sheet("A,40.00R57,Standard,3500,80,,{name},1")).shop
+  imported = with_imported(shop, tire_sheet("A,40.00R57,Standard,3500,80,,{name},1")).shop
   expect imported.current_place("A") == on(id, 1)
 }
 
 test "a sheet's diameter is taken as typed, even if it's the same as before and the depth isn't" {
   shop = a_workshop([("A", :rack, a_tire())]).as_of(march(9))
   diameter = each(3500, 3490)
-  imported = with_imported(shop, sheet("A,40.00R57,Standard,{diameter},75,,,")).shop
+  imported = with_imported(shop, tire_sheet("A,40.00R57,Standard,{diameter},75,,,")).shop
   expect imported.tires["A"] == a_tire(diameter: diameter, tread: 75)
   expect imported.histories["A"].readings[march(9)] == a_reading(depth: 75, diameter: diameter)
-  unchanged = with_imported(shop, sheet("A,40.00R57,Standard,3500,80,,,")).shop
+  unchanged = with_imported(shop, tire_sheet("A,40.00R57,Standard,3500,80,,,")).shop
   expect unchanged.tires == shop.tires
   expect unchanged.histories["A"].readings[march(9)] == a_reading(depth: 80, diameter: 3500)
 }
@@ -119,7 +118,7 @@ test "a sheet's diameter is taken as typed, even if it's the same as before and 
 test "a sheet is refused exactly when a row describes another tire than its serial's" (seed: u32) {
   var dice = Dice(seed)
   shop = dice.busy_workshop()
-  var rows = csv.rows(export_tires(shop), ',')
+  var rows = exported_rows(shop)
   if rows.size == 1 { return }
 
   // The serial is mistyped as that of another tire, which the sheet doesn't list.
@@ -131,7 +130,7 @@ test "a sheet is refused exactly when a row describes another tire than its seri
 
   rows[index] = [typed, meant.size.label, meant.kind.label, "3000", "150", "", "", "", "", ""]
   known = shop.tires[typed]
-  _ = with_imported(shop, rows.map(row => row.join(",")).join("\n")) catch error {
+  _ = with_imported(shop, csv_text(rows)) catch error {
     expect known.size != meant.size or known.kind != meant.kind
     expect error.message.starts_with("Line {index + 1}: {typed} ")
     for tire in [known, meant] {
@@ -161,7 +160,7 @@ test "a known tire is named if its row's place isn't where it really is, and is 
     ("T1,7", none),
     ("T1,rack", none),
   )
-  imported = with_imported(shop, sheet("A,40.00R57,Standard,3470,66,,{cells}"))
+  imported = with_imported(shop, tire_sheet("A,40.00R57,Standard,3470,66,,{cells}"))
   expect imported.listed_elsewhere.has("A") == (meant != place)
   expect imported.shop.tires["A"] == a_tire(diameter: 3470, tread: 66)
   expect imported.shop.rotation == shop.rotation and imported.shop.trucks == shop.trucks
@@ -232,13 +231,13 @@ test "the tire sheet isn't taken for a sheet of readings" {
 test "sheets with former serials do just what they would have before the corrections" (seed: u32) {
   var dice = Dice(seed)
   shop = dice.busy_workshop()
-  var rows = csv.rows(export_tires(shop), ','), readings = "Serial,Date,Tread\n"
+  var rows = exported_rows(shop), readings = "Serial,Date,Tread\n"
   for edit row in rows[1..] {
     if dice.one_in(2) { (row[4], row[5]) = ("{dice.below(200)}", "bead") }
     readings.add("{row[0]},{shop.date_in(-dice.below(90))},{dice.below(200)}\n")
   }
 
-  tires = rows.map(row => row.join(",")).join("\n")
+  tires = csv_text(rows)
   var early = copy shop, late = with_readings(with_imported(shop, tires).shop, readings).shop
   for serial in shop.tires.keys() {
     for count in 0..dice.below(3) {
@@ -270,7 +269,7 @@ test "a tire that's listed under two of its serials is listed twice" {
   shop = a_corrected_workshop()
   (first, second) = each(("A", "B"), ("B", "A"))
   rest = "40.00R57,Standard,3500,70,,,"
-  expect with_imported(shop, sheet("{first},{rest}\n{second},{rest}")) fails BadSheet {
+  expect with_imported(shop, tire_sheet("{first},{rest}\n{second},{rest}")) fails BadSheet {
     message: "Line 3: {second} is listed twice, once as {first}.",
   }
 
@@ -283,11 +282,11 @@ test "a tire that's listed under two of its serials is listed twice" {
 
 test "a row with a former serial is checked against its tire's type and place" {
   shop = a_corrected_workshop()
-  expect with_imported(shop, sheet("A,40.00R57,Cut-resistant,3500,80,,,")) fails BadSheet {
+  expect with_imported(shop, tire_sheet("A,40.00R57,Cut-resistant,3500,80,,,")) fails BadSheet {
     message: "Line 2: A (now B) is Cut-resistant in the sheet, but Standard on the board.",
   }
 
-  imported = with_imported(shop, sheet("A,40.00R57,Standard,3500,80,,T1,3"))
+  imported = with_imported(shop, tire_sheet("A,40.00R57,Standard,3500,80,,T1,3"))
   expect imported.shop == shop and imported.listed_elsewhere == ["B"]
   expect imported.former_serials.into_list() == [("A", "B")]
 }

@@ -1,5 +1,5 @@
 import test_tabs { BrowserTab, css, open_tab }
-import ../driving { move, serial_on, tire }
+import ../driving { move, open_editor, serial_on, tire }
 import ../rules/samples { a_reading, a_tire, a_workshop, march, on }
 
 with test_tabs
@@ -9,11 +9,6 @@ fn fill_new_tire(tab: BrowserTab, serial: Str, diameter: Str) {
   tab.type("Serial number", serial)
   tab.type("Diameter (mm)", diameter)
   tab.type("Tread depth (mm)", "70")
-}
-
-fn open_editor(tab: BrowserTab, serial: Str) {
-  tab.click(tire(serial))
-  tab.click("Edit")
 }
 
 test "a tire is entered with its type and repairs" {

@@ -1,5 +1,5 @@
 import test_tabs { BrowserTab, css, open_tab, role, wait }
-import ../driving { days_later, fact, figures, go_to, listed, move, tire }
+import ../driving { days_later, fact, figures, go_to, listed, move, sign_off_all, tire }
 
 with test_tabs
 
@@ -13,12 +13,6 @@ fn add_depth(tab: BrowserTab, serial: Str, depth: Int, date: Str? = none) {
 // The rate of the tire's latest stay.
 fn rate(tab: BrowserTab, serial: Str) -> Text {
   listed(tab, serial, ".stays small:last-child")[0].replace(" mm/1,000 h", "")
-}
-
-fn sign_off_all(tab: BrowserTab) {
-  go_to(tab, "Job card")
-  tab.click("Sign off all")
-  go_to(tab, "Board")
 }
 
 test "a depth that's only 480 hours on, or that shows no loss, leaves the site's rate" {
