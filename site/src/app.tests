@@ -1,8 +1,8 @@
 // Tests of the page as a whole.
 import test_tabs { css, open_tab }
-import ./driving { choose_file, correct, go_to, saved_board, serial_on, tire, wheel }
-import ./rules/samples { march }
+import ./page_tests/driving { choose_file, correct, go_to, saved_board, serial_on, tire, wheel }
 import ./rules/sample_sheets { tire_sheet }
+import ./rules/samples { march }
 
 with test_tabs
 

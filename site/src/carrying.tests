@@ -1,5 +1,5 @@
 import test_tabs { BrowserTab, css, open_tab, wait }
-import ./driving { moving_serials, serial_on, tire, wheel }
+import ./page_tests/driving { moving_serials, serial_on, tire, wheel }
 
 with test_tabs
 

@@ -1,10 +1,10 @@
 import json
 import test_tabs { css, open_tab, role, wait }
-import ./driving {
+import ./page_tests/driving {
   move, moving_serials, open_just_before_midnight, saved_board, serial_on, tire, wheel,
 }
-import ./edits { Edit, begin, finish }
-import ./rules/samples { on, march }
+import ./page_tests/edits { Edit, begin, finish }
+import ./rules/samples { march, on }
 
 with test_tabs
 

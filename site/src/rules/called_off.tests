@@ -1,13 +1,12 @@
 // What becomes of a plan when some of its moves are forbidden.
-import csv
 import ./drawn { Dice, make_change }
 import ./job_card { Step }
 import ./layout { Place }
 import ./samples { a_tire, a_workshop, on }
-import ./spreadsheet { export_tires, with_imported }
+import ./spreadsheet { with_imported }
 import ./tire { Serial }
 import ./workshop { Workshop }
-import ./sample_sheets { csv_text, exported_rows, tire_sheet }
+import ./sample_sheets { csv_text, exported_rows }
 
 // An edit that isn't a move, but may forbid some.
 fn change_what_is_allowed(edit dice: Dice, edit shop: Workshop) {

@@ -1,14 +1,13 @@
 // A plain model of a tire's past, with a line for each night, which is written from the owner's
 // rules and shares no code with the workshop. Days count from March 1, and lengths are in microns.
-import csv
 import json
 import ./drawn { Change, Dice, make_change }
 import ./layout { Place }
-import ./samples { a_reading, march }
-import ./spreadsheet { export_tires, with_imported }
+import ./samples { a_reading }
+import ./spreadsheet { with_imported }
 import ./tire { Serial }
 import ./workshop { Workshop, read_backup }
-import ./sample_sheets { csv_text, exported_rows, tire_sheet }
+import ./sample_sheets { csv_text, exported_rows }
 
 // `stay` counts the tire's fittings.
 data Night { day: Int, stay: Int, hours: Int, site_rate: Int }

@@ -1,10 +1,9 @@
 // Which of a sheet's figures become readings, for drawn exports that come back filled in.
-import csv
 import ./drawn { Dice }
 import ./samples { a_reading }
-import ./spreadsheet { export_tires, with_imported, with_readings }
+import ./spreadsheet { with_imported, with_readings }
 import ./workshop { Workshop }
-import ./sample_sheets { csv_text, exported_rows, tire_sheet }
+import ./sample_sheets { csv_text, exported_rows }
 
 // `reading` is the figure, if the owner's rule makes it one.
 data Cells { figure: Text, exported: Text, reading: Int? }

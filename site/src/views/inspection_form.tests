@@ -1,5 +1,5 @@
 import test_tabs { BrowserTab, css, open_tab }
-import ../driving { days_later, fact, figures, inspect, move, saved_board, tire }
+import ../page_tests/driving { days_later, fact, figures, inspect, move, saved_board, tire }
 import ../rules/samples { a_reading, march }
 
 with test_tabs

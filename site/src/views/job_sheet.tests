@@ -1,5 +1,5 @@
 import test_tabs { BrowserTab, css, open_tab }
-import ../driving { go_to, move, moving_serials, serial_on, tire, wheel }
+import ../page_tests/driving { go_to, move, moving_serials, serial_on, tire, wheel }
 
 with test_tabs
 

@@ -1,6 +1,6 @@
 import json
 import test_tabs { BrowserTab, css, open_tab }
-import ../driving { go_to, move, serial_on, tire }
+import ../page_tests/driving { go_to, move, serial_on, tire }
 import ../rules/samples { a_workshop }
 
 with test_tabs

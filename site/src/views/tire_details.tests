@@ -1,5 +1,5 @@
 import test_tabs { css, open_tab }
-import ../driving { go_to, move, moving_serials, serial_on, tire }
+import ../page_tests/driving { go_to, move, moving_serials, serial_on, tire }
 
 with test_tabs
 

@@ -1,5 +1,5 @@
 import test_tabs { BrowserTab, css, open_tab }
-import ../driving { move, open_editor, serial_on, tire }
+import ../page_tests/driving { open_editor, serial_on, tire }
 import ../rules/samples { a_reading, a_tire, a_workshop, march, on }
 
 with test_tabs
@@ -57,16 +57,6 @@ test "new measurements are judged at once" {
   tab.click("Save")
   expect tab.texts(css("#truck-1 .gauge-right.is-good")) == ["20 mm apart"]
   expect tab.is_visible("Position 6: worn out")
-}
-
-test "recording a repair calls off the tire's move to the front, and says so" {
-  tab = open_tab("/")
-  move(tab, "K7G2603", 1, 1)
-  open_editor(tab, "K7G2603")
-  tab.click("Add a sidewall repair")
-  tab.click("Save")
-  expect tab.is_visible("Called off, since the rules now forbid it: moving K7G2603.")
-  expect serial_on(tab, 1, 1) == ""
 }
 
 test "an open form doesn't erase a repair that another tab records" {

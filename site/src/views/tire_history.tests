@@ -1,5 +1,5 @@
 import test_tabs { BrowserTab, css, open_tab, role, wait }
-import ../driving { days_later, fact, figures, go_to, listed, move, sign_off_all, tire }
+import ../page_tests/driving { days_later, fact, figures, go_to, listed, move, sign_off_all, tire }
 
 with test_tabs
 

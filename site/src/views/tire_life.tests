@@ -1,7 +1,7 @@
 // The dates and counts here come from wearing the example down a day at a time, outside this
 // program.
 import test_tabs { BrowserTab, css, open_tab, wait }
-import ../driving { days_later, go_to, inspect, move }
+import ../page_tests/driving { days_later, go_to, inspect, move }
 
 with test_tabs
 

@@ -1,6 +1,6 @@
 import json
 import test_tabs { css, open_tab }
-import ../driving { moving_serials, serial_on }
+import ../page_tests/driving { moving_serials, serial_on }
 import ../rules/samples { a_truck, march }
 import ../rules/workshop { Workshop }
 

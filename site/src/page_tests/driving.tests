@@ -1,7 +1,7 @@
 // What the page tests share.
 import json
 import test_tabs { BrowserTab, css, open_blank_tab, open_tab, wait }
-import ./rules/workshop { Workshop }
+import ../rules/workshop { Workshop }
 
 pub fn tire(serial: Str) -> Text { css(".place .tire", showing: serial) }
 
@@ -106,3 +106,5 @@ pub fn correct(tab: BrowserTab, serial: Str, typed: Str) {
 pub fn saved_board(tab: BrowserTab) -> Workshop {
   json.decode<Workshop>(tab.stored(:unsent, "workshop") else panic("nothing is saved"))
 }
+
+pub fn formerly(tab: BrowserTab, serial: Str) -> List<Text> { listed(tab, serial, ".former") }

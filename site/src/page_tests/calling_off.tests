@@ -1,7 +1,7 @@
-// Planned moves that a new repair, size or rule forbids.
+// What the page shows when a new repair, size or rule calls off a planned move.
 import test_tabs { BrowserTab, open_tab }
+import ../rules/sample_sheets { tire_sheet }
 import ./driving { choose_file, fact, go_to, move, moving_serials, open_editor, serial_on, tire }
-import ./rules/sample_sheets { tire_sheet }
 
 with test_tabs
 
@@ -56,4 +56,24 @@ test "a tire makes way for the other half of its swap, until that's called off t
   for button in ["Add a tread repair", "Save"] { tab.click(button) }
   expect serial_on(tab, 1, 2) == "K7A2188" and serial_on(tab, 4, 2) == "K7E2415"
   expect_no_work(tab)
+}
+
+test "recording a repair calls off the tire's move to the front, and says so" {
+  tab = open_tab("/")
+  move(tab, "K7G2603", 1, 1)
+  open_editor(tab, "K7G2603")
+  tab.click("Add a sidewall repair")
+  tab.click("Save")
+  expect tab.is_visible("Called off, since the rules now forbid it: moving K7G2603.")
+  expect serial_on(tab, 1, 1) == ""
+}
+
+test "a move that the same form's repair calls off is named by the new serial" {
+  tab = open_tab("/")
+  move(tab, "K7G2603", 1, 1)
+  open_editor(tab, "K7G2603")
+  tab.click("Add a sidewall repair")
+  tab.type("Serial number", "K7G2630")
+  tab.click("Save")
+  expect tab.is_visible("Called off, since the rules now forbid it: moving K7G2630.")
 }

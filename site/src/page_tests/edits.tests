@@ -1,7 +1,7 @@
 // Each way in which a person can change the board, for tests that have to hold of them all.
 import test_tabs { BrowserTab, css }
+import ../rules/sample_sheets { tire_sheet }
 import ./driving { correct, go_to, move, open_editor, tire }
-import ./rules/sample_sheets { tire_sheet }
 
 pub type Edit =
   | move

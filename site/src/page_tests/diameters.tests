@@ -1,11 +1,6 @@
 // Diameters shrink with wear, wherever the page shows or judges them.
 import test_tabs { BrowserTab, css, open_tab, wait }
-import ./driving {
-  choose_file, days_later, export, go_to, move, open_editor, restore_backup, sign_off_all, tire,
-}
-import ./rules/example { example_workshop }
-import ./rules/older_board { older_text }
-import ./rules/samples { march }
+import ./driving { days_later, go_to, move, open_editor, sign_off_all, tire }
 
 with test_tabs
 
@@ -15,7 +10,8 @@ fn enter(tab: BrowserTab, serial: Str, field: Str, figure: Int) {
   tab.click("Save")
 }
 
-fn expect_ninety_days_of_wear(tab: BrowserTab, first_day: Str) {
+// The example was entered on `first_day`.
+pub fn expect_ninety_days_of_wear(tab: BrowserTab, first_day: Str) {
   expect ["R6H5102", "R6H5119", "R7C5520", "R6G5064"].flat_map(serial => tab.texts(tire(serial)))
     == [
       "R6H5102 Ø3448 36 mm CUT",
@@ -56,23 +52,6 @@ test "tiles, details, the form and Tire life show today's diameter" {
     == ["R6H5102 HT-201 3 46/90R57 Cut-resistant 3,448 mm 36 mm Mar 1, 2027 14 0 Sep 1, 2027"]
 }
 
-test "a board or a backup from before diameters shrank wears from its saved day" {
-  set_time_limit(120s)
-  saved_day = march(1).plus_days(-90) else panic("it's on the calendar")
-  text = older_text(example_workshop(saved_day)).replace(`"tread_lost":0,`, "")
-  expect text.contains(
-    `"R6H5102":{"size":"r57_46","kind":"cut_resistant","diameter":3488,"measured_on":"2026-12-01","tread":56000,"repairs":[]}`
-  )
-
-  // Its figures are a reading on the saved day, however long ago the diameter was entered.
-  entered_on = each("2026-12-01", "2026-06-01")
-  older = text.replace(`"measured_on":"2026-12-01"`, "\"measured_on\":\"{entered_on}\"")
-  tab = open_tab("/")
-  if each(true, false) { tab.store(:unsent, "workshop", older) } else { restore_backup(tab, older) }
-
-  expect_ninety_days_of_wear(tab, "Dec 1, 2026")
-}
-
 test "a pair is flagged by its gap, on a day when its tiles are closer" {
   set_time_limit(120s)
   first = days_later(open_tab("/"), 1)
@@ -103,16 +82,4 @@ test "a new depth changes the diameter, unless that was entered on the same day"
   next = days_later(tab, 1)
   enter(next, "R6G5064", "Tread depth (mm)", 44)
   expect next.texts(tire("R6G5064")) == ["R6G5064 Ø3458 44 mm CUT"]
-}
-
-test "an export that comes back unchanged updates nothing, and a new one has today's diameters" {
-  set_time_limit(120s)
-  first = open_tab("/")
-  sheet = export(first)
-
-  tab = days_later(first, 90)
-  choose_file(tab, "Spreadsheet", sheet)
-  expect tab.is_visible("Added 0 tires, and updated 0.")
-  expect tab.texts(tire("R6H5102")) == ["R6H5102 Ø3448 36 mm CUT"]
-  expect export(tab).contains("R6H5102,46/90R57,Cut-resistant,3448,36,,HT-201,3,3448,36")
 }

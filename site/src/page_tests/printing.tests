@@ -1,11 +1,9 @@
 // A job card's number, and the warning that a printout is out of date.
 import json
 import test_tabs { BrowserTab, css, open_tab, wait }
-import ./driving {
-  choose_file, correct, go_to, move, open_editor, restore_backup, saved_board, take_backup, tire,
-}
+import ../rules/samples { on }
+import ./driving { correct, go_to, move, open_editor, restore_backup, saved_board, take_backup }
 import ./edits { Edit, begin, finish }
-import ./rules/samples { on }
 
 with test_tabs
 
