@@ -1,5 +1,5 @@
 import test_tabs { BrowserTab, css, open_tab, wait }
-import ./page_tests/driving { moving_serials, serial_on, tire, wheel }
+import ./page_tests/driving { go_to, move, moving_serials, serial_on, sign_off_all, tire, wheel }
 
 with test_tabs
 
@@ -26,6 +26,22 @@ test "a tire that's dragged to the scrap bay leaves a bare wheel" {
   tab.drag(tire("K6B1517"), css("#scrap"))
   expect tab.texts(css("#scrap .serial")) == ["K6B1517"] and tab.count(tire("K6B1517")) == 1
   expect tab.is_visible("Position 6: no tire")
+}
+
+test "a scrapped tire that's planned for a wheel goes to the rack when it makes way" {
+  set_time_limit(120s)
+  tab = open_tab("/")
+  for target in [tire("K7G2603"), "Scrap"] { tab.click(target) }
+  sign_off_all(tab)
+  move(tab, "K7G2603", 1, 6)
+  go_to(tab, "Job card")
+  expect tab.texts(css(".line", showing: "Fit"))[0].contains("Fetch it from the scrap bay.")
+
+  go_to(tab, "Board")
+  move(tab, "K6B1517", 1, 6)
+  expect tab.is_visible("K7G2603 makes way, and goes to the spare rack.")
+  go_to(tab, "Job card")
+  expect tab.texts(css(".order")) == ["Carry K7G2603 to the spare rack"]
 }
 
 test "a drop that the rules forbid is refused, with the reason" {

@@ -29,6 +29,46 @@ test "a sheet with one bad row imports nothing" {
   expect tab.count(css("#rack .tire")) == 6
 }
 
+test "a row's unknown size or type, or a position with no truck, refuses the sheet" {
+  (row, reason) = each(
+    (
+      "N1,59/80R64,Standard,4000,80,,,",
+      "the size must be one that the board lists, such as 40.00R57",
+    ),
+    ("N1,59/80R63,Rock,4000,80,,,", "the type must be Standard, Cut-resistant or Heat-resistant"),
+    ("N1,59/80R63,Standard,4000,80,,,3", "a truck's name has 1 to 20 characters"),
+  )
+  tab = open_tab("/")
+  choose_file(tab, "Spreadsheet", tire_sheet(row))
+  expect tab.is_visible("Nothing was imported. Line 2: {reason}.")
+  expect tab.stored(:unsent, "workshop") is none
+}
+
+test "neither import takes a file that isn't UTF-8" {
+  tab = open_tab("/")
+  latin_1 = concat([tire_sheet("N1,59/80R63,Standard,4000,80,,Cami"), [u8(0xf3)], "n,3"])
+  choose_file(tab, each("Spreadsheet", "Readings"), latin_1)
+  expect tab.is_visible("Nothing was imported. Save the sheet as CSV in UTF-8 first.")
+  expect tab.stored(:unsent, "workshop") is none
+}
+
+test "a sheet adds a new truck once, with the size of its first tire" {
+  set_time_limit(120s)
+  tab = open_tab("/")
+  rows = "N1,27.00R49,Standard,2700,80,,HT-300,3\nN2,40.00R57,Standard,3500,80,,ht-300,1"
+  choose_file(tab, "Spreadsheet", tire_sheet(rows))
+  expect tab.is_visible("Added 2 tires, and updated 0.") and tab.count(css(".truck")) == 7
+  expect tab.texts(css("#truck-7 header :is(h2, small)")) == ["HT-300", "27.00R49 · 18 h a day"]
+  expect tab.texts(css("#truck-7 .findings li")) == [
+    "Position 1: wrong size for this truck",
+    "Position 2: no tire",
+    "Position 4: no tire",
+    "Position 5: no tire",
+    "Position 6: no tire",
+  ]
+  expect fact(tab, "N1", "Wears out") == "Nov 14, 2027"
+}
+
 test "importing an earlier export doesn't clear a tire that has since been measured as worn out" {
   tab = open_tab("/")
   sheet = export(tab)
@@ -184,6 +224,27 @@ test "a depth that's typed into the tire sheet is a reading, even if it equals t
   expect figures(tab, "K7G2603") == "3985 / 75"
   expect listed(tab, "K7G2603", ".stays small:last-child") == ["Measured rate 30 mm/1,000 h"]
   expect fact(tab, "K7G2603", "Front limit") == "May 2, 2027"
+}
+
+test "a tire sheet that's imported again on a later day is a reading on that day too" {
+  set_time_limit(5m)
+  first = open_tab("/")
+  sheet = with_tread(export(first), "K6F1893", 44)
+  march_26 = days_later(first, 25)
+  choose_file(march_26, "Spreadsheet", sheet)
+  expect figures(march_26, "K6F1893") == "3915 / 44"
+
+  tab = days_later(march_26, 25)
+  expect figures(tab, "K6F1893") == "3895 / 34"
+  choose_file(tab, "Spreadsheet", sheet)
+  expect tab.is_visible("Added 0 tires, and updated 1.") and figures(tab, "K6F1893") == "3915 / 44"
+  expect listed(tab, "K6F1893", ".stays small:last-child, .readings div") == [
+    "Measured rate 10 mm/1,000 h",
+    "Apr 20, 2027 Tread 44 mm",
+    "Mar 26, 2027 Tread 44 mm",
+    "Mar 1, 2027 Tread 54 mm, diameter 3,935 mm",
+  ]
+  expect fact(tab, "K6F1893", "Wears out") == "Sep 12, 2027"
 }
 
 test "figures that have no copies are a reading, even if both equal the estimates" {

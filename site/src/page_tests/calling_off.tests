@@ -1,5 +1,5 @@
 // What the page shows when a new repair, size or rule calls off a planned move.
-import test_tabs { BrowserTab, open_tab }
+import test_tabs { BrowserTab, css, open_tab }
 import ../rules/sample_sheets { tire_sheet }
 import ./driving { choose_file, fact, go_to, move, moving_serials, open_editor, serial_on, tire }
 
@@ -76,4 +76,20 @@ test "a move that the same form's repair calls off is named by the new serial" {
   tab.type("Serial number", "K7G2630")
   tab.click("Save")
   expect tab.is_visible("Called off, since the rules now forbid it: moving K7G2630.")
+}
+
+test "a called-off tire's removal stays planned when its replacement is moved away" {
+  set_time_limit(120s)
+  tab = with_fronts_swapped()
+  open_editor(tab, "K7A2188")
+  for button in ["Add a tread repair", "Save"] { tab.click(button) }
+  move(tab, "K7E2415", 4, 2)
+  go_to(tab, "Job card")
+  expect tab.texts(css(".order")) == ["Remove K7A2188 from position 2, right front"]
+  expect tab.texts(css(".leftovers li")).has("HT-101 · Position 2: no tire")
+
+  go_to(tab, "Board")
+  move(tab, "K7A2188", 1, 2)
+  expect tab.texts(css("#truck-1 .findings li")).has("Position 2: repaired tire on the front")
+  expect_no_work(tab)
 }

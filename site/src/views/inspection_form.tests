@@ -1,5 +1,7 @@
-import test_tabs { BrowserTab, css, open_tab }
-import ../page_tests/driving { days_later, fact, figures, inspect, move, saved_board, tire }
+import test_tabs { BrowserTab, css, open_tab, role }
+import ../page_tests/driving {
+  days_later, fact, figures, inspect, move, open_editor, saved_board, tire,
+}
 import ../rules/samples { a_reading, march }
 
 with test_tabs
@@ -88,4 +90,20 @@ test "two tabs that inspect one truck at once keep each other's figures" {
   second.type("Diameter of K6F1893", "3930")
   for tab in [first, second] { tab.click("Save") }
   expect figures(first, "K6F1893") == "3930 / 50"
+}
+
+test "an inspection is refused while it has a figure for a tire that another tab has deleted" {
+  set_time_limit(120s)
+  (tab, other) = (open_tab("/"), open_tab("/"))
+  tab.click("Inspect HT-104")
+  for (serial, depth) in left_pair { tab.type("Tread of {serial}", "{depth}") }
+  open_editor(other, "K6F1893")
+  for button in ["Delete tire", "Delete"] { other.click(button) }
+  tab.click("Save")
+  expect tab.texts(role(:alert)) == ["That tire or truck has been deleted."]
+  expect figures(tab, "K6F1881") == "3946 / 55"
+
+  tab.type("Tread of K6F1893", "")
+  tab.click("Save")
+  expect figures(tab, "K6F1881") == "3946 / 48"
 }

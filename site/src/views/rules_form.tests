@@ -1,5 +1,5 @@
 import json
-import test_tabs { BrowserTab, css, open_tab }
+import test_tabs { BrowserTab, css, open_tab, role }
 import ../page_tests/driving { go_to, move, serial_on, tire }
 import ../rules/samples { a_workshop }
 
@@ -150,6 +150,18 @@ test "limits that cross, or a blank one, aren't saved" {
   tab.click("Save")
   tab.click("Cancel")
   expect tab.is_disabled("Undo")
+}
+
+test "a front limit can be as low as the scrap limit, and is one step for Undo and Redo" {
+  tab = open_with_rules([("front_limit", 14)])
+  expect tab.texts(role(:alert)) == ["The front limit can't be below the scrap limit."]
+  tab.type(field("front_limit"), "15")
+  tab.click("Save")
+  expect tab.texts(css(".summary li"))[1..3] == ["2 wheel faults", "1 due soon"]
+  tab.press("ctrl+z")
+  expect tab.texts(css(".summary li"))[1..3] == ["3 wheel faults", "2 due soon"]
+  tab.press("ctrl+shift+z")
+  expect tab.texts(css(".summary li"))[1..3] == ["2 wheel faults", "1 due soon"]
 }
 
 test "an open form takes up another tab's rules" {

@@ -1,10 +1,14 @@
 import json
-import test_tabs { css, open_tab }
+import test_tabs { BrowserTab, css, open_tab, role }
 import ../page_tests/driving { moving_serials, serial_on }
 import ../rules/samples { a_truck, march }
 import ../rules/workshop { Workshop }
 
 with test_tabs
+
+fn fields(tab: BrowserTab) -> List<Text> {
+  ["Name or fleet number", "Tire size", "Hours worked a day"].map(label => tab.value(label))
+}
 
 test "a new truck's tires are entered on its wheels, with no work for the fitters" {
   tab = open_tab("/")
@@ -70,4 +74,23 @@ test "whatever the board has become, a yes deletes just the truck that the quest
 
   tab.click("Delete")
   expect tab.texts(css(".truck h2")).join(" ") == names.filter(name => name != "HT-102").join(" ")
+}
+
+test "a new truck starts as the last one's model, and needs a name" {
+  tab = open_tab("/")
+  tab.click("Add truck")
+  expect fields(tab) == ["", "r57_46", "16"]
+  tab.type("Name or fleet number", "   ")
+  tab.click("Save")
+  expect tab.texts(role(:alert)) == ["A truck's name has 1 to 20 characters."]
+  expect tab.stored(:unsent, "workshop") is none
+}
+
+test "the first truck starts as a usual model, and has no tires to inspect" {
+  tab = open_tab("/")
+  for button in ["Start your own", "Replace", "Add truck"] { tab.click(button) }
+  expect fields(tab) == ["", "r57_40", "18"]
+  tab.type("Name or fleet number", "T1")
+  for button in ["Save", "Inspect T1"] { tab.click(button) }
+  expect tab.is_visible("There are no tires on this truck.")
 }
