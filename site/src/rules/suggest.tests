@@ -1,4 +1,3 @@
-import random
 import ./drawn { Dice }
 import ./example { example_workshop }
 import ./findings { Tally, findings_for, tally }
@@ -101,34 +100,6 @@ test "a tire that the planner took off isn't put back" {
   expect shop.planned_place("R6D4847") != shop.current_place("R6D4847")
 }
 
-fn a_random_workshop(seed: u32) -> Workshop {
-  var dice = random.new(seed), shop = a_workshop([])
-  for index in 0..12 + dice.below(8) {
-    tire = a_tire(
-      diameter: 3480 + dice.below(70),
-      tread: dice.below(100),
-      kind: if dice.below(6) == 0 { :cut_resistant } else { :standard },
-      repairs: if dice.below(3) == 0 { [:tread] } else { [] },
-    )
-    place = if index < 12 and dice.below(8) > 0 { on(index / 6 + 1, index % 6 + 1) } else { :rack }
-    shop.add_tire("S{index}", tire, place)
-  }
-
-  shop
-}
-
-test "a suggestion never bares a wheel, makes a truck worse or touches a sound one" (seed: u32) {
-  before = a_random_workshop(seed)
-  var after = copy before
-  suggest(edit after)
-
-  for spot in before.wheels() {
-    (had, has) = (before.rotation.planned.tire_on(spot), after.rotation.planned.tire_on(spot))
-    expect has == had
-      or (has is not none and fault_count(after, spot.truck) < fault_count(before, spot.truck))
-  }
-}
-
 fn fault_count(shop: Workshop, truck: TruckId) -> Int {
   findings_for(shop, truck).count(finding => finding.is_fault())
 }
@@ -189,7 +160,8 @@ fn is_about(trouble: Trouble, spot: Wheel) -> Bool {
 
 test "under any rules and plan, a suggestion changes only what it mends" (seed: u32) {
   var dice = Dice(seed)
-  before = dice.busy_workshop()
+  var before = dice.busy_workshop()
+  if each(true, false) { before.set_rules(SiteRules {}) }
   var after = copy before
   suggest(edit after)
 
@@ -202,6 +174,7 @@ test "under any rules and plan, a suggestion changes only what it mends" (seed: 
   for spot in before.wheels() {
     if planned_on(new_plan, spot) == planned_on(old_plan, spot) { continue }
     expect not left.has(:wheel(spot))
+    expect fault_count(after, spot.truck) < fault_count(before, spot.truck)
     expect found.any(trouble => is_about(trouble, spot) and not left.has(trouble))
   }
 
