@@ -1,6 +1,6 @@
 import ./findings { outlook_on }
 import ./reading { Reading }
-import ./samples { a_reading, march, wheel }
+import ./samples { a_reading, a_tire, a_workshop, march, on, wheel }
 import ./workshop { Workshop, read_backup }
 
 // What the page saved before there were readings, for a board whose tires haven't worn yet.
@@ -69,4 +69,13 @@ test "an older board that breaks a rule still isn't read" {
     (`{"A":"rack"}`, `{"A":{"wheel":{"truck":1,"position":"left_front"}}}`),
   )
   expect read_backup(saved_text.replace(sound, edited)) is none
+}
+
+// The last release before corrections wrote this.
+const before_corrections = `{"stet_version":2,"day":"2027-03-04","rules":{"tolerance":20,"pairs_share_type":true,"bans_repaired_fronts":true,"front_limit":60,"scrap_limit":15,"front_wear":18,"rear_wear":14,"notice_days":21},"trucks":[[1,{"name":"T1","size":"r57_40","daily_hours":20}],[2,{"name":"T2","size":"r57_40","daily_hours":20}]],"tires":{"A":{"size":"r57_40","kind":"standard","tread":79160,"exact_diameter":3498320,"repairs":["bead"]}},"rotation":{"current":{"places":{"A":{"wheel":{"truck":1,"position":"left_outer"}}}},"planned":{"places":{"A":"rack"}},"issued":{"places":{"A":{"wheel":{"truck":1,"position":"left_outer"}}}}},"histories":{"A":{"readings":{"2027-03-01":{"depth":80000,"diameter":3500000}},"stays":[{"wheel":{"truck":1,"position":"left_outer"},"spells":[{"until":"2027-03-04","duty":{"daily_hours":20,"site_rate":14}}]}]}},"deleted_trucks":[]}`
+
+test "a board from before corrections opens as it was" {
+  var shop = a_workshop([("A", on(1, 3), a_tire(repairs: [:bead]))]).as_of(march(4))
+  shop.plan_move("A", :rack)
+  expect read_backup(before_corrections) == shop
 }

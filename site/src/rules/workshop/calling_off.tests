@@ -1,12 +1,25 @@
-// What becomes of a plan when some of its moves are forbidden.
-import ./drawn { Dice, make_change }
-import ./job_card { Step }
-import ./layout { Place }
-import ./samples { a_tire, a_workshop, on }
-import ./spreadsheet { with_imported }
-import ./tire { Serial }
-import ./workshop { Workshop }
-import ./sample_sheets { csv_text, exported_rows }
+// What becomes of a plan when some of its moves are forbidden. What the page shows of that is
+// tested in page_tests/calling_off.tests.
+import ../drawn { Dice, make_change }
+import ../sample_sheets { csv_text, exported_rows }
+import ../samples { a_tire, a_workshop, on }
+import ../spreadsheet { with_imported }
+
+test "a new repair calls off a move to the front" {
+  var shop = a_small_fleet()
+  shop.plan_move("REAR", on(1, 2))
+  shop.update_tire("REAR", :r57_40, :standard, [:tread])
+  expect shop.planned_place("REAR") == on(1, 3)
+  expect shop.plan_move("REAR", on(1, 2)) fails :banned(:repaired_on_front)
+}
+
+test "a stricter rule calls off a move to the front, even if the old wheel is taken" {
+  var shop = a_small_fleet()
+  shop.set_rules(SiteRules { bans_repaired_fronts: false })
+  shop.plan_move("PATCHED", on(1, 1))
+  shop.set_rules(SiteRules {})
+  expect shop.planned_place("PATCHED") == :rack and shop.planned_place("FRONT") == on(2, 3)
+}
 
 // An edit that isn't a move, but may forbid some.
 fn change_what_is_allowed(edit dice: Dice, edit shop: Workshop) {

@@ -1,5 +1,7 @@
-// What the workshop's claims say of a tire's history, and how a change may alter that.
+// The spec functions that the workshop's claims use. They never run as part of an edit.
 part of workshop
+
+// What a tire's history has to agree with.
 
 // These are the history's figures on this day, and nothing in it is dated later.
 spec fn gives(history: History, day: time.Date, tread: Microns, diameter: ExactDiameter) -> Bool {
@@ -22,6 +24,19 @@ spec fn is_first_history(history: History, tire: Tire, place: Place, today: time
   gives(history, today, tire.tread, tire.exact_diameter)
     and (place is not :wheel(wheel) or history.is_on(wheel, today))
     and every stay in history.stays { place == :wheel(stay.wheel) }
+}
+
+// What an edit may change.
+
+spec fn leaves_other_tires(before: Workshop, after: Workshop, serial: Serial) -> Bool {
+  every other: Serial {
+    if other != serial {
+      after.tires.get(other) == before.tires.get(other)
+        and identical(after.histories.get(other), before.histories.get(other))
+        and after.rotation.current.places.get(other) == before.rotation.current.places.get(other)
+        and after.rotation.planned.places.get(other) == before.rotation.planned.places.get(other)
+    }
+  }
 }
 
 // Only this tire's tread and diameter may differ, so no repair has been erased.
@@ -56,6 +71,15 @@ spec fn has_started(before: History, after: History, wheel: Wheel, today: time.D
 spec fn has_same_wheels(before: History, after: History) -> Bool {
   after.stays.size == before.stays.size
     and every index, stay in after.stays { stay.wheel == before.stays[index].wheel }
+}
+
+// How time wears a tire.
+
+spec fn are_side_by_side(one: Place, other: Place) -> Bool {
+  one is :wheel(left)
+    and other is :wheel(right)
+    and left.truck == right.truck
+    and mate(left.position) == right.position
 }
 
 spec fn Workshop.rate_now(self, serial: Serial) -> Int {

@@ -1,11 +1,6 @@
-// Correcting a serial, and the former serials that it leaves.
-import json
-import ./drawn { Dice, make_change }
-import ./job_card { Step }
-import ./rotation { Progress }
-import ./samples { a_tire, a_workshop, march, on }
-import ./tire { Serial }
-import ./workshop { Workshop, read_backup }
+import ../drawn { Dice, make_change }
+import ../rotation { Progress }
+import ../samples { a_tire, a_workshop, on }
 
 fn two_tires() -> Workshop {
   a_workshop([("A", on(1, 1), a_tire()), ("B", :rack, a_tire())])
@@ -126,13 +121,4 @@ test "a tire answers to each serial that it has had, unless it's dropped or dele
       }
     }
   }
-}
-
-// The last release before corrections wrote this.
-const saved_text = `{"stet_version":2,"day":"2027-03-04","rules":{"tolerance":20,"pairs_share_type":true,"bans_repaired_fronts":true,"front_limit":60,"scrap_limit":15,"front_wear":18,"rear_wear":14,"notice_days":21},"trucks":[[1,{"name":"T1","size":"r57_40","daily_hours":20}],[2,{"name":"T2","size":"r57_40","daily_hours":20}]],"tires":{"A":{"size":"r57_40","kind":"standard","tread":79160,"exact_diameter":3498320,"repairs":["bead"]}},"rotation":{"current":{"places":{"A":{"wheel":{"truck":1,"position":"left_outer"}}}},"planned":{"places":{"A":"rack"}},"issued":{"places":{"A":{"wheel":{"truck":1,"position":"left_outer"}}}}},"histories":{"A":{"readings":{"2027-03-01":{"depth":80000,"diameter":3500000}},"stays":[{"wheel":{"truck":1,"position":"left_outer"},"spells":[{"until":"2027-03-04","duty":{"daily_hours":20,"site_rate":14}}]}]}},"deleted_trucks":[]}`
-
-test "a board from before corrections opens as it was" {
-  var shop = a_workshop([("A", on(1, 3), a_tire(repairs: [:bead]))]).as_of(march(4))
-  shop.plan_move("A", :rack)
-  expect read_backup(saved_text) == shop
 }
