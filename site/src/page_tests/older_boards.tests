@@ -1,7 +1,7 @@
 // Boards and backups that earlier releases saved, as the page opens them.
 import test_tabs { css, open_tab, role }
 import ../rules/example { example_workshop }
-import ../rules/older_board { older_text }
+import ../rules/older_boards { older_text }
 import ../rules/samples { march }
 import ./diameters { expect_ninety_days_of_wear }
 import ./driving {

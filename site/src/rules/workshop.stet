@@ -9,17 +9,18 @@ import ./history {
 }
 import ./job_card { Step }
 import ./layout { Place }
-import ./older_board { WorkshopV1 }
 import ./reading { Reading, can_be_dated }
 import ./renaming { is_refiled, rename_key, renamed }
 import ./rotation { Rotation, is_renamed, only_calls_off }
 import ./site_rules { Ban, SiteRules, WearRate }
 import ./stay { Duty }
-import ./tire { Depth, Diameter, ExactDiameter, Microns, Repair, Serial, Tire, TireSize, TireType }
+import ./tire {
+  Depth, Diameter, ExactDiameter, Microns, Repair, Serial, Tire, TireSize, TireType, microns_per_mm,
+}
 import ./truck { Position, Truck, TruckId, TruckName, Wheel, mate }
 
 part workshop/calling_off, workshop/passing_time, workshop/planning, workshop/readings
-part workshop/serials, workshop/signing_off, workshop/specs
+part workshop/saving, workshop/serials, workshop/signing_off, workshop/specs
 
 pub type Workshop {
   pub readonly day: time.Date,  // Every tire's wear is as it was on this day.
@@ -108,55 +109,6 @@ pub type Workshop {
       identical(@histories[serial].readings, (old @histories)[serial].readings)
     }
   }
-
-// A saved workshop that breaks any of these claims isn't loaded.
-pub Workshop is Json {
-  is_saved = true
-  version = 2
-
-  // Its figures count as a reading on its saved day.
-  fn upgrade(take old: WorkshopV1) -> Workshop {
-    var tires = Map<Serial, Tire>(), histories = Map<Serial, Frozen<History>>()
-    for serial, saved in old.tires {
-      invariant every other: Serial {
-        tires.has(other) == (old.tires.has(other) and not _rest.has(other))
-          and histories.has(other) == tires.has(other)
-      }
-
-      invariant every other, tire in tires {
-        tire == old.tires[other].upgraded()
-          and is_first_history(
-            histories[other].value,
-            tire,
-            old.rotation.current.places[other],
-            old.day,
-          )
-      }
-
-      (tire, place) = (saved.upgraded(), old.rotation.current.places[serial])
-      histories[serial] = Frozen.of(first_history(tire, place, old.trucks, old.rules, old.day))
-      tires[serial] = tire
-    }
-
-    Workshop {
-      day: old.day,
-      rules: old.rules,
-      trucks: old.trucks,
-      tires,
-      rotation: old.rotation,
-      histories,
-      deleted_trucks: Map(),
-    }
-  }
-}
-
-// The calendar ends with 9999, and at the slowest wear a tire is projected to last 548 years.
-const last_year = 9000
-
-pub fn read_backup(text: Str) -> Workshop? {
-  shop = try json.try_decode<Workshop>(text)
-  if shop.day.year <= last_year { shop } else { none }
-}
 
 // `gone` is for a tire or a truck that another tab has deleted.
 pub type Refusal =

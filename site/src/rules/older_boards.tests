@@ -1,7 +1,26 @@
+// Boards that earlier releases saved. What the page shows of them is tested in
+// page_tests/older_boards.tests.
+import json { Json }
+import time
 import ./findings { outlook_on }
 import ./reading { Reading }
+import ./rotation { Rotation }
 import ./samples { a_reading, a_tire, a_workshop, march, on, wheel }
-import ./workshop { Workshop, read_backup }
+import ./site_rules { SiteRules }
+import ./tire { Serial, Tire }
+import ./truck { Truck, TruckId }
+import ./workshop { TireV1, Workshop, read_backup }
+
+// Only the workshop can build a WorkshopV1, so this has the same fields.
+data OlderBoard {
+  day: time.Date,
+  rules: SiteRules,
+  trucks: Map<TruckId, Truck>,
+  tires: Map<Serial, TireV1>,
+  rotation: Rotation,
+}
+
+OlderBoard is Json
 
 // What the page saved before there were readings, for a board whose tires haven't worn yet.
 pub fn older_text(shop: Workshop) -> Text {
@@ -17,7 +36,7 @@ pub fn older_text(shop: Workshop) -> Text {
     }
   }
 
-  json.encode(WorkshopV1 {
+  json.encode(OlderBoard {
     day: shop.day,
     rules: shop.rules,
     trucks: shop.trucks,
@@ -26,11 +45,11 @@ pub fn older_text(shop: Workshop) -> Text {
   })
 }
 
-// The last release wrote this, three days after A was entered as 3,500 / 80.
-const saved_text = `{"day":"2027-03-04","rules":{"tolerance":20,"pairs_share_type":true,"bans_repaired_fronts":true,"front_limit":60,"scrap_limit":15,"front_wear":18,"rear_wear":14,"notice_days":21},"trucks":[[1,{"name":"T1","size":"r57_40","daily_hours":20}]],"tires":{"A":{"size":"r57_40","kind":"standard","diameter":3500,"measured_on":"2027-03-01","tread":79160,"tread_lost":840,"repairs":["bead"]}},"rotation":{"current":{"places":{"A":{"wheel":{"truck":1,"position":"left_outer"}}}},"planned":{"places":{"A":"rack"}},"issued":{"places":{"A":{"wheel":{"truck":1,"position":"left_outer"}}}}}}`
+// The last release before readings wrote this, three days after A was entered as 3,500 / 80.
+const before_readings = `{"day":"2027-03-04","rules":{"tolerance":20,"pairs_share_type":true,"bans_repaired_fronts":true,"front_limit":60,"scrap_limit":15,"front_wear":18,"rear_wear":14,"notice_days":21},"trucks":[[1,{"name":"T1","size":"r57_40","daily_hours":20}]],"tires":{"A":{"size":"r57_40","kind":"standard","diameter":3500,"measured_on":"2027-03-01","tread":79160,"tread_lost":840,"repairs":["bead"]}},"rotation":{"current":{"places":{"A":{"wheel":{"truck":1,"position":"left_outer"}}}},"planned":{"places":{"A":"rack"}},"issued":{"places":{"A":{"wheel":{"truck":1,"position":"left_outer"}}}}}}`
 
 test "an older board keeps its figures to the micron, as a reading on its saved day" {
-  shop = read_backup(saved_text) else panic("it wasn't read")
+  shop = read_backup(before_readings) else panic("it wasn't read")
   expect shop.tires["A"] == Tire {
     size: :r57_40,
     kind: :standard,
@@ -46,7 +65,7 @@ test "an older board keeps its figures to the micron, as a reading on its saved 
 }
 
 test "a tire on an older board counts as having always run on its wheel" {
-  var shop = read_backup(saved_text) else panic("it wasn't read")
+  var shop = read_backup(before_readings) else panic("it wasn't read")
 
   // 10.84 mm in 600 hours.
   shop.add_reading("A", shop.date_in(-30), a_reading(depth: 90))
@@ -56,7 +75,7 @@ test "a tire on an older board counts as having always run on its wheel" {
 test "an older diameter that has worn past its limits still opens" {
   (diameter, tread, lost, exact) =
     each((1000, 0, 200_000, 600_000), (5000, 200_000, -200_000, 5_400_000))
-  text = saved_text
+  text = before_readings
     .replace(`"diameter":3500`, "\"diameter\":{diameter}")
     .replace(`"tread":79160,"tread_lost":840`, "\"tread\":{tread},\"tread_lost\":{lost}")
   expect read_backup(text)?.tires["A"].exact_diameter == exact
@@ -68,7 +87,7 @@ test "an older board that breaks a rule still isn't read" {
     (`{"A":"rack"}`, `{}`),
     (`{"A":"rack"}`, `{"A":{"wheel":{"truck":1,"position":"left_front"}}}`),
   )
-  expect read_backup(saved_text.replace(sound, edited)) is none
+  expect read_backup(before_readings.replace(sound, edited)) is none
 }
 
 // The last release before corrections wrote this.
