@@ -103,11 +103,10 @@ fn run_until(
     and gives(shared.value, today, tire.tread, tire.exact_diameter)
   claim has_worn(old tire, tire, time.days_between(since, today), nightly_wear(before, duty))
 
-  var history = copy shared.value
-  history.run_until(today, duty)
-  proof nights_wear_steadily(before, history, since, today, duty)
-  refigure(edit tire, history, today)
-  shared = Frozen.of(history)
+  revise(edit tire, edit shared, today, history => {
+    history.run_until(today, duty)
+    proof nights_wear_steadily(before, history, since, today, duty)
+  })
 }
 
 // For a board that's dated ahead of the clock.
@@ -136,10 +135,7 @@ pub fn Workshop.turn_back_to(edit self, today: time.Date) {
       }
     }
 
-    var history = copy @histories[serial].value
-    history.turn_back_to(today)
-    refigure(edit tire, history, today)
-    @histories[serial] = Frozen.of(history)
+    revise(edit tire, edit @histories[serial], today, it => it.turn_back_to(today))
   }
 
   @day = today

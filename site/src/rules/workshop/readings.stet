@@ -31,6 +31,18 @@ fn first_history(
   history
 }
 
+// Changes a tire's history, and brings its figures into step. Other boards that share the history
+// keep it as it was.
+inline fn revise(
+  edit tire: Tire,
+  edit shared: Frozen<History>,
+  today: time.Date,
+  change: nonblocking fn(edit History),
+) {
+  shared.edit_value(change)
+  refigure(edit tire, shared.value, today)
+}
+
 fn refigure(edit tire: Tire, history: History, today: time.Date) {
   proved require history.ends_by(today)
   claim tire == Tire { ..old tire, tread: tire.tread, exact_diameter: tire.exact_diameter }
@@ -52,10 +64,7 @@ pub fn Workshop.add_reading(edit self, serial: Serial, date: time.Date, reading:
 
   if not @tires.has(serial) { fail Refusal.gone }
   if not can_be_dated(date, @day) { fail Refusal.bad_date }
-  var history = copy @histories[serial].value
-  history.add_reading(date, reading)
-  refigure(edit @tires[serial], history, @day)
-  @histories[serial] = Frozen.of(history)
+  revise(edit @tires[serial], edit @histories[serial], @day, it => it.add_reading(date, reading))
 }
 
 // For the figures that Edit or the tire sheet changes, which may be neither.
@@ -99,9 +108,6 @@ pub fn Workshop.delete_reading(edit self, serial: Serial, date: time.Date) {
   claim only_remeasures(old self, self, serial)
 
   if not @tires.has(serial) { fail Refusal.gone }
-  var history = copy @histories[serial].value
-  if not history.can_delete(date) { fail Refusal.only_full_reading }
-  history.delete_reading(date)
-  refigure(edit @tires[serial], history, @day)
-  @histories[serial] = Frozen.of(history)
+  if not @histories[serial].can_delete(date) { fail Refusal.only_full_reading }
+  revise(edit @tires[serial], edit @histories[serial], @day, it => it.delete_reading(date))
 }

@@ -44,7 +44,5 @@ pub fn Workshop.sign_off_all(edit self) {
 fn start_stay(edit shared: Frozen<History>, wheel: Wheel, duty: Duty, today: time.Date) {
   claim has_started((old shared).value, shared.value, wheel, today)
 
-  var history = copy shared.value
-  history.start_stay(wheel, duty, today, today)
-  shared = Frozen.of(history)
+  shared.edit_value(history => history.start_stay(wheel, duty, today, today))
 }
