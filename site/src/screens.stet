@@ -117,7 +117,8 @@ pub action delete_truck(id: TruckId) {
   ) {
     close()
 
-    // While the question was open, another tab may have given this id to another truck.
+    // Deleting a truck doesn't free its id. But while the question was open, another tab may have
+    // replaced the board, or undone this truck's adding, and so given the id to another.
     store.change(shop => if shop.trucks.get(id)?.name == name { shop.delete_truck(id) })
   }
 }

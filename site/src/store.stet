@@ -4,7 +4,7 @@
 import locale
 import storage
 import time
-import extra/undo { History }
+import extra/undo
 import widgets/toasts
 import ./rules/card_log { CardLog, card_for }
 import ./rules/example { example_workshop }
@@ -12,7 +12,7 @@ import ./rules/workshop { Workshop }
 
 pub var today = local_day()
 var first_day = example_day()
-var history = History<Workshop>.new(max_steps: 100)
+var undo_steps = undo.History<Workshop>.new(max_steps: 100)
 
 live saved = storage.slot(
   "workshop",
@@ -32,8 +32,8 @@ pub live outdated_number = @card_log.value.warning(@named_card)
 pub live is_untouched = @saved.found is none
 pub live is_unreadable = @saved.is_unreadable
 pub live is_dated_ahead = @shop.day > @today
-pub live can_undo = @history.can_undo()
-pub live can_redo = @history.can_redo()
+pub live can_undo = @undo_steps.can_undo()
+pub live can_redo = @undo_steps.can_redo()
 
 fn local_day() -> time.Date { locale.local_date(Clock.now()) else time.date(Clock.now()) }
 
@@ -63,7 +63,7 @@ pub fn replaced_texts() -> List<Text> {
 
 // Undo would erase the other tab's work. That tab may also have been the first to pass midnight.
 fn follow_other_tab() {
-  @history.clear()
+  @undo_steps.clear()
   check_the_date()
 }
 
@@ -85,23 +85,23 @@ pub fn change<E>(make_change: fn(edit Workshop) fails E) -> ignorable Bool fails
   make_change(edit next)
   if next == before { return true }
   if not save(next) { return false }
-  @history.record(before)
+  @undo_steps.record(before)
   true
 }
 
 pub fn undo() {
   var earlier = copy @shop
-  if @history.undo(edit earlier) { _ = save(earlier, is_from_history: true) }
+  if @undo_steps.undo(edit earlier) { _ = save(earlier, is_undo_or_redo: true) }
 }
 
 pub fn redo() {
   var later = copy @shop
-  if @history.redo(edit later) { _ = save(later, is_from_history: true) }
+  if @undo_steps.redo(edit later) { _ = save(later, is_undo_or_redo: true) }
 }
 
 // A tab that was frozen can have missed another's save. It mustn't write over that, nor apply an
 // edit such as Sign off all to a plan that nobody here has seen.
-fn save(next: Workshop, is_from_history: Bool = false) -> Bool {
+fn save(next: Workshop, is_undo_or_redo: Bool = false) -> Bool {
   (shown, before) = (copy @saved.value, copy @named_card)
   is_saved = @saved.change(newest => {
     if newest != shown { return false }
@@ -118,7 +118,7 @@ fn save(next: Workshop, is_from_history: Bool = false) -> Bool {
   @card_log.change(log => {
     // The log can be behind, as when the board couldn't be read.
     log.follow(before)
-    if is_from_history and after.steps != before.steps { log.restore(after) }
+    if is_undo_or_redo and after.steps != before.steps { log.restore(after) }
     log.follow(after)
   })
 
@@ -126,7 +126,7 @@ fn save(next: Workshop, is_from_history: Bool = false) -> Bool {
 }
 
 fn report_missed_save() {
-  @history.clear()
+  @undo_steps.clear()
   toasts.show("Another tab has changed the board. Check it, and try again.", kind: :warning)
 }
 

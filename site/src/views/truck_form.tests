@@ -46,7 +46,8 @@ test "a deleted truck's tires go to the rack" {
   expect tab.count(css(".truck")) == 5 and tab.count(css("#rack .tire")) == 12
 }
 
-test "a yes to deleting a truck doesn't delete the one that another tab has added in its place" {
+// The new truck gets an id of its own, since deleting one doesn't free its id.
+test "a yes to deleting a truck that another tab has deleted leaves that tab's new truck alone" {
   (first, second) = (open_tab("/"), open_tab("/"))
   for tab in [first, second] {
     tab.click("Edit HT-202")
@@ -64,7 +65,8 @@ test "whatever the board has become, a yes deletes just the truck that the quest
   tab = open_tab("/")
   for button in ["Edit HT-102", "Delete truck"] { tab.click(button) }
 
-  // Another tab starts over, and adds these one at a time. HT-102 was the second truck.
+  // Another tab starts over, which frees every id, and adds these one at a time. The second gets
+  // HT-102's id.
   names = each("A HT-102 C", "A B C", "A").words().list()
   var theirs = Workshop(march(1))
   for name in names {
