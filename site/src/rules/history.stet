@@ -11,6 +11,7 @@ import ./stay {
 }
 import ./tire { ExactDiameter, Microns }
 import ./truck { Wheel }
+import ./wear { microns_a_night }
 
 part history_proof
 

@@ -199,7 +199,8 @@ proof fn nights_add_to_the_wear(
     and before.stays[last].until() == date
   require from <= date.day_number() and until <= today.day_number()
 
-  spec nightly = duty.microns_a_night(before.stays[last].measured_rate(before.readings))
+  spec rate = before.stays[last].measured_rate(before.readings) else duty.site_rate
+  spec nightly = microns_a_night(rate, duty.daily_hours)
   claim after.wear(from, until)
     == before.wear(from, until) + max(0, until - date.day_number()) * nightly
 
@@ -231,8 +232,8 @@ pub proof fn nights_wear_steadily(
     and before.stays[last].until() == date
 
   claim after.ends_by(today)
-  spec lost =
-    (end - start) * duty.microns_a_night(before.stays[last].measured_rate(before.readings))
+  spec rate = before.stays[last].measured_rate(before.readings) else duty.site_rate
+  spec lost = (end - start) * microns_a_night(rate, duty.daily_hours)
   claim if before.figures_on(date) is some(was) {
     after.figures_on(today) is some(now)
       and now.tread == max(0, was.tread - lost)

@@ -13,17 +13,18 @@ pub type Rotation {
   // Where the tires were when the plan last changed. The card starts from here, so its steps keep
   // their numbers while they're being signed off.
   pub readonly issued: Layout,
-  // The tires that were sent to the rack by calling off their moves, and not by the planner.
-  pub readonly called_off: List<Serial> = [],
+  // The tires that were sent to the rack by calling off their moves, and not by the planner. A
+  // called-off tire that stays where it is isn't listed.
+  pub readonly called_off_to_rack: List<Serial> = [],
 }
   claim has_same_tires(@current, @planned) and has_same_tires(@current, @issued)
   // Every tire is really at one of the places that the card takes it through.
   claim every serial, place in @current.places {
     is_on_route(place, @issued.places[serial], @planned.places[serial])
   }
-  claim every serial in @called_off { @planned.places.get(serial) == Place.rack }
+  claim every serial in @called_off_to_rack { @planned.places.get(serial) == Place.rack }
 
-pub Rotation is Json
+pub Rotation is Json { called_off_to_rack as "called_off" }
 
 // A tire that goes from one wheel to another waits on the rack in between.
 fn is_on_route(place: Place, start: Place, end: Place) -> Bool {
@@ -60,7 +61,7 @@ pub fn Rotation.forget(edit self, serial: Serial) {
   @current.forget(serial)
   @planned.forget(serial)
   @issued.forget(serial)
-  @called_off.retain(other => other != serial)
+  @called_off_to_rack.retain(other => other != serial)
 }
 
 pub spec fn is_renamed(before: Rotation, after: Rotation, from: Serial, to: Serial) -> Bool {
@@ -77,7 +78,7 @@ pub fn Rotation.rename(edit self, from: Serial, to: Serial) {
   @current.rename(from, to)
   @planned.rename(from, to)
   @issued.rename(from, to)
-  @called_off = @called_off.map(serial => renamed(serial, from, to))
+  @called_off_to_rack = @called_off_to_rack.map(serial => renamed(serial, from, to))
 }
 
 pub fn Rotation.strip(edit self, truck: TruckId) {
@@ -92,12 +93,12 @@ pub fn Rotation.plan(edit self, serial: Serial, place: Place) {
 
   @planned.put(serial, place)
   @issued = @current
-  @called_off.retain(other => other != serial)
+  @called_off_to_rack.retain(other => other != serial)
 }
 
 // Its move was called off, and it goes to the rack for a tire that's to be fitted to its wheel.
 spec fn Rotation.is_making_way(self, serial: Serial) -> Bool {
-  @called_off.has(serial) and @planned.occupant(@current.places[serial]) is not none
+  @called_off_to_rack.has(serial) and @planned.occupant(@current.places[serial]) is not none
 }
 
 // A tire whose plan has changed, or that was making way, now stays where it is or is making way.
@@ -119,17 +120,19 @@ pub fn Rotation.call_off(edit self, serial: Serial) {
     @plan(serial, now)
   } else {
     @plan(serial, :rack)
-    @called_off.push(serial)
+    @called_off_to_rack.push(serial)
   }
 
   // A tire that was only making way for this one can stay after all.
-  if @current.occupant(wanted) is some(other) and @called_off.has(other) { @plan(other, wanted) }
+  if @current.occupant(wanted) is some(other) and @called_off_to_rack.has(other) {
+    @plan(other, wanted)
+  }
 }
 
 pub fn Rotation.clear_plan(edit self) {
   @planned = @current
   @issued = @current
-  @called_off.clear()
+  @called_off_to_rack.clear()
 }
 
 pub fn Rotation.card(self) -> List<Step> { job_card(@issued, @planned) }

@@ -7,6 +7,7 @@ import ./reading {
 }
 import ./site_rules { WearRate }
 import ./truck { DailyHours, Wheel }
+import ./wear { microns_a_night }
 
 part stay_proof
 
@@ -22,12 +23,6 @@ const days_in_calendar = 3_652_425
 // What a night on a wheel asks of a tire.
 pub data Duty { daily_hours: DailyHours, site_rate: WearRate }
 
-pub fn Duty.microns_a_night(self, measured: WearRate?) -> Int {
-  claim 1 <= result <= 24 * 200
-
-  Int(@daily_hours) * (measured else @site_rate)
-}
-
 // Nights that all had one duty. `from` is none if they began before the board knew the tire.
 pub data Spell { from: Date?, until: Date, duty: Duty }
   where from is not some(date) or date.day_number() <= until.day_number()
@@ -40,7 +35,7 @@ fn Spell.wear(self, rate: WearRate?, from: DayNumber, until: DayNumber) -> Int {
   claim 0 <= result <= days_in_calendar * 24 * 200
 
   nights = min(Int(until), @until.day_number()) - max(Int(from), @first_day())
-  max(0, nights) * @duty.microns_a_night(rate)
+  max(0, nights) * microns_a_night(rate else @duty.site_rate, @duty.daily_hours)
 }
 
 // Each night is recorded as it passes, so a new duty can't reach back to earlier ones.

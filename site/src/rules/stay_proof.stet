@@ -25,13 +25,14 @@ proof fn nights_add_wear(
   require has_run(before, after, today, duty)
 
   spec nights = min(until, today.day_number()) - max(from, before.until().day_number())
+  spec nightly = microns_a_night(rate else duty.site_rate, duty.daily_hours)
   claim after.wear_at(rate, from, until)
-    == before.wear_at(rate, from, until) + max(0, nights) * duty.microns_a_night(rate)
+    == before.wear_at(rate, from, until) + max(0, nights) * nightly
 
   spec last = before.spells.size - 1
   if before.spells[last].duty == duty {
     prove after.spells[last].wear(rate, from, until)
-      == before.spells[last].wear(rate, from, until) + max(0, nights) * duty.microns_a_night(rate)
+      == before.spells[last].wear(rate, from, until) + max(0, nights) * nightly
   }
 }
 
@@ -90,9 +91,10 @@ pub proof fn running_adds_wear(
   require has_run(before, after, today, duty) and are_all_by(readings, start)
   require from <= start and until <= today.day_number()
 
+  spec nightly =
+    microns_a_night(before.measured_rate(readings) else duty.site_rate, duty.daily_hours)
   claim after.wear(readings, from, until)
-    == before.wear(readings, from, until)
-      + max(0, until - start) * duty.microns_a_night(before.measured_rate(readings))
+    == before.wear(readings, from, until) + max(0, until - start) * nightly
 
   running_keeps_the_rate(before, after, today, duty, readings)
   nights_add_wear(before, after, today, duty, before.measured_rate(readings), from, until)

@@ -1,12 +1,17 @@
 // How tread will wear away. It goes at a steady rate for each hour worked.
 import ./site_rules { SiteRules, Tolerance, WearRate }
 import ./tire { Depth, Microns, Tire, microns_per_mm }
-import ./truck { Axle, Truck }
+import ./truck { Axle, DailyHours, Truck }
 
-fn microns_a_day(rate: WearRate, truck: Truck) -> Int { Int(rate) * truck.daily_hours }
+// The tread that a day's work takes, which is counted when the date changes.
+pub fn microns_a_night(rate: WearRate, daily_hours: DailyHours) -> Int {
+  claim 1 <= result <= 24 * 200
+
+  Int(daily_hours) * rate
+}
 
 fn tread_after(days: Size, tread: Microns, rate: WearRate, truck: Truck) -> Microns {
-  max(0, tread - days * microns_a_day(rate, truck))
+  max(0, tread - days * microns_a_night(rate, truck.daily_hours))
 }
 
 fn days_to_limit(tread: Microns, limit: Depth, rate: WearRate, truck: Truck) -> Size {
@@ -14,7 +19,7 @@ fn days_to_limit(tread: Microns, limit: Depth, rate: WearRate, truck: Truck) -> 
   claim tread_after(result, tread, rate, truck) <= limit * 1000
   claim result == 0 or tread_after(result - 1, tread, rate, truck) > limit * 1000
 
-  max(0, tread - limit * microns_per_mm).ceil_div(microns_a_day(rate, truck))
+  max(0, tread - limit * microns_per_mm).ceil_div(microns_a_night(rate, truck.daily_hours))
 }
 
 // `days_here` is how long a tire can stay on its axle, and `days_left` how long until it's scrap.
@@ -60,7 +65,8 @@ pub fn days_to_drift(
 
   // The faster tire may be the larger, and then the gap closes before it opens.
   lead = one.exact_diameter - other.exact_diameter
-  gain = 2 * (microns_a_day(other_rate, truck) - microns_a_day(one_rate, truck))
+  hours = truck.daily_hours
+  gain = 2 * (microns_a_night(other_rate, hours) - microns_a_night(one_rate, hours))
   if gain == 0 { return none }
 
   // A gap is rounded before it's judged.

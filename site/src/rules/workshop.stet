@@ -18,6 +18,7 @@ import ./tire {
   Depth, Diameter, ExactDiameter, Microns, Repair, Serial, Tire, TireSize, TireType, microns_per_mm,
 }
 import ./truck { Position, Truck, TruckId, TruckName, Wheel, mate }
+import ./wear { microns_a_night }
 
 part workshop/calling_off, workshop/passing_time, workshop/planning, workshop/readings
 part workshop/saving, workshop/serials, workshop/signing_off, workshop/specs

@@ -1,5 +1,7 @@
 import ./samples { a_tire, a_truck, a_workshop, on }
 
+// The tests of the workshop's parts use these two as well.
+
 fn a_small_fleet() -> Workshop {
   a_workshop([
     ("FRONT", on(1, 1), a_tire()),
@@ -8,6 +10,14 @@ fn a_small_fleet() -> Workshop {
     ("WORN", on(2, 4), a_tire(tread: 60)),
     ("SPARE", :rack, a_tire()),
   ])
+}
+
+// A and B were to trade fronts, but A's new repair has it making way for B.
+fn half_a_swap() -> Workshop {
+  var shop = a_workshop([("A", on(1, 1), a_tire()), ("B", on(2, 1), a_tire())])
+  shop.plan_move("A", on(2, 1))
+  shop.update_tire("A", :r57_40, :standard, [:tread])
+  shop
 }
 
 test "a serial, a wheel and a truck's name can each be taken only once" {

@@ -23,7 +23,7 @@ fn call_off_banned_moves(
   // A move that's still allowed is never called off.
   claim every serial, place in old rotation.planned.places {
     if ban_at(place, tires[serial], trucks, rules) is none
-        and not (old rotation).called_off.has(serial) {
+        and not (old rotation).called_off_to_rack.has(serial) {
       rotation.planned.places.get(serial) == place
     }
   }
@@ -41,8 +41,8 @@ fn call_off_banned_moves(
 
     invariant every other, place in old rotation.planned.places {
       if ban_at(place, tires[other], trucks, rules) is none
-          and not (old rotation).called_off.has(other) {
-        rotation.planned.places.get(other) == place and not rotation.called_off.has(other)
+          and not (old rotation).called_off_to_rack.has(other) {
+        rotation.planned.places.get(other) == place and not rotation.called_off_to_rack.has(other)
       }
     }
 

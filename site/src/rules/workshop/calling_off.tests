@@ -2,7 +2,7 @@
 // tested in page_tests/calling_off.tests.
 import ../drawn { Dice, make_change }
 import ../sample_sheets { csv_text, exported_rows }
-import ../samples { a_tire, a_workshop, on }
+import ../samples { on }
 import ../spreadsheet { with_imported }
 
 test "a new repair calls off a move to the front" {
@@ -66,14 +66,6 @@ test "a called-off tire leaves only for an allowed move, and those all stay" (se
         == (allowed.get(serial) else if is_taken { :rack } else { now })
     }
   }
-}
-
-// A and B were to trade fronts, but A's new repair has it making way for B.
-fn half_a_swap() -> Workshop {
-  var shop = a_workshop([("A", on(1, 1), a_tire()), ("B", on(2, 1), a_tire())])
-  shop.plan_move("A", on(2, 1))
-  shop.update_tire("A", :r57_40, :standard, [:tread])
-  shop
 }
 
 test "a tire that's making way is still known to be after a correction" {

@@ -91,7 +91,7 @@ spec fn nightly_wear(history: History, duty: Duty) -> Int {
   opaque
 
   stay = history.stays.last() else return 0
-  duty.microns_a_night(stay.measured_rate(history.readings))
+  microns_a_night(stay.measured_rate(history.readings) else duty.site_rate, duty.daily_hours)
 }
 
 spec fn has_worn(was: Tire, now: Tire, nights: Int, nightly: Int) -> Bool {
