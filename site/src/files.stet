@@ -4,7 +4,11 @@ import json
 import widgets/dialog
 import widgets/toasts
 import ./rules/example { example_workshop }
-import ./rules/spreadsheet { BadSheet, Imported, export_tires, with_imported, with_readings }
+import ./rules/sheets/cells { BadSheet }
+import ./rules/sheets/export { export_tires }
+import ./rules/sheets/importing { Imported }
+import ./rules/sheets/readings_import { import_readings }
+import ./rules/sheets/tire_import { import_tires }
 import ./rules/tire { Serial }
 import ./rules/workshop { Workshop, read_backup }
 import ./screens
@@ -42,11 +46,11 @@ fn read_sheet(file: File) -> Text? {
   text
 }
 
-pub action import_sheet(file: File) {
+pub action import_tire_sheet(file: File) {
   skip if running
 
   text = await read_sheet(file) else return
-  take_in(shop => with_imported(shop, text), import_summary)
+  take_in(shop => import_tires(shop, text), tires_summary)
 }
 
 // Saves a sheet as one step, and says what came of it.
@@ -93,7 +97,7 @@ fn first_ten(names: [Text]) -> Text {
   names[..shown].join(", ") + more
 }
 
-fn import_summary(before: Workshop, after: Workshop) -> Text {
+fn tires_summary(before: Workshop, after: Workshop) -> Text {
   added = after.tires.size - before.tires.size
   updated = before.tires.count((serial, tire) => {
     after.tires[serial] != tire or after.histories[serial] != before.histories[serial]
@@ -102,11 +106,11 @@ fn import_summary(before: Workshop, after: Workshop) -> Text {
   "Added {added.with_noun("tire", "tires")}, and updated {updated}."
 }
 
-pub action import_readings(file: File) {
+pub action import_readings_sheet(file: File) {
   skip if running
 
   text = await read_sheet(file) else return
-  take_in(shop => with_readings(shop, text), readings_summary)
+  take_in(shop => import_readings(shop, text), readings_summary)
 }
 
 fn readings_summary(before: Workshop, after: Workshop) -> Text {

@@ -3,11 +3,11 @@
 import json
 import ./drawn { Change, Dice, make_change }
 import ./layout { Place }
+import ./sample_sheets { csv_text, exported_rows }
 import ./samples { a_reading }
-import ./spreadsheet { with_imported }
+import ./sheets/tire_import { import_tires }
 import ./tire { Serial }
 import ./workshop { Workshop, read_backup }
-import ./sample_sheets { csv_text, exported_rows }
 
 // `stay` counts the tire's fittings.
 data Night { day: Int, stay: Int, hours: Int, site_rate: Int }
@@ -147,7 +147,7 @@ fn Site.measure_by_sheet(edit self, edit dice: Dice) {
     }
   }
 
-  @shop = with_imported(@shop, csv_text(rows)).shop
+  @shop = import_tires(@shop, csv_text(rows)).shop
 }
 
 fn Site.sign_off(edit self, edit dice: Dice) {

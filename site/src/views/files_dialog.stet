@@ -19,7 +19,7 @@ pub view FilesDialog() {
         <FileButton
           accept=".csv"
           multiple={false}
-          on.files={for file in value { files.import_sheet(file) }}
+          on.files={for file in value { files.import_tire_sheet(file) }}
         >
           "Import CSV"
         </FileButton>
@@ -31,7 +31,7 @@ pub view FilesDialog() {
         <FileButton
           accept=".csv"
           multiple={false}
-          on.files={for file in value { files.import_readings(file) }}
+          on.files={for file in value { files.import_readings_sheet(file) }}
         >
           "Import readings"
         </FileButton>

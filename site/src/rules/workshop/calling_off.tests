@@ -3,7 +3,7 @@
 import ../drawn { Dice, make_change }
 import ../sample_sheets { csv_text, exported_rows }
 import ../samples { on }
-import ../spreadsheet { with_imported }
+import ../sheets/tire_import { import_tires }
 
 test "a new repair calls off a move to the front" {
   var shop = a_small_fleet()
@@ -29,7 +29,7 @@ fn change_what_is_allowed(edit dice: Dice, edit shop: Workshop) {
       if dice.one_in(2) { row[5] = "bead" }
     }
 
-    shop = with_imported(shop, csv_text(rows)).shop
+    shop = import_tires(shop, csv_text(rows)).shop
     return
   }
 
