@@ -75,12 +75,6 @@ test "a truck can be added to a backup that has the highest id" {
   expect tab.texts(css(".truck h2")) == ["T1", "T2", "T3"]
 }
 
-test "only the first ten tires that are listed in another place are named" {
-  (count, ending) = each((10, "S10."), (11, "S10 and 1 more."))
-  serials: List<Serial> = List.filled_by(count, index => "S{index + 1}")
-  expect elsewhere_text(serials).ends_with(": S1, S2, S3, S4, S5, S6, S7, S8, S9, {ending}")
-}
-
 test "a saved board that can't be read is downloaded exactly, before and after an edit" {
   set_time_limit(120s)
   text = each(`{"day":`, "\u{feff} Camión\r\n\t\u{0}", "")

@@ -1,4 +1,4 @@
-// Exporting and importing on the page. What becomes of each row is tested with the rules.
+// Exporting and importing on the page. What becomes of each row is tested in rules/sheets/.
 import csv
 import json
 import test_tabs { css, open_tab, wait }
@@ -115,6 +115,12 @@ test "a tire that's listed in another place takes its figures, and is named unti
   tab.click("Dismiss")
   wait(1s)
   expect not tab.is_visible(message)
+}
+
+test "only the first ten tires that are listed in another place are named" {
+  (count, ending) = each((10, "S10."), (11, "S10 and 1 more."))
+  serials: List<Serial> = List.filled_by(count, index => "S{index + 1}")
+  expect elsewhere_text(serials).ends_with(": S1, S2, S3, S4, S5, S6, S7, S8, S9, {ending}")
 }
 
 const reading_rows: List<Text> = ["K6F1893,2027-03-26,44,", "K6F1893,2027-03-11,51,3925"]

@@ -3,6 +3,7 @@ import uploads { FileButton }
 import widgets/dialog
 import ../files
 import ../screens
+import ../sheets
 import ../store
 
 pub view FilesDialog() {
@@ -15,11 +16,11 @@ pub view FilesDialog() {
         title="Spreadsheet"
         hint="Export one to see the columns. An import adds new tires and their trucks. A tire that's already here takes the sheet's diameter, tread and new repairs, and stays where it is. If its size or type differs, nothing is imported. A figure that still equals its “when exported” column is skipped."
       >
-        <button on.click={files.export_sheet()}>"Export CSV"</button>
+        <button on.click={sheets.export_sheet()}>"Export CSV"</button>
         <FileButton
           accept=".csv"
           multiple={false}
-          on.files={for file in value { files.import_tire_sheet(file) }}
+          on.files={for file in value { sheets.import_tire_sheet(file) }}
         >
           "Import CSV"
         </FileButton>
@@ -31,7 +32,7 @@ pub view FilesDialog() {
         <FileButton
           accept=".csv"
           multiple={false}
-          on.files={for file in value { files.import_readings_sheet(file) }}
+          on.files={for file in value { sheets.import_readings_sheet(file) }}
         >
           "Import readings"
         </FileButton>
