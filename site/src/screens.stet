@@ -3,7 +3,7 @@ import widgets/dialog
 import widgets/toasts
 import ./carrying
 import ./following
-import ./rules/layout { Place }
+import ./rules/layout { Layout, Place }
 import ./rules/tire { Serial }
 import ./rules/truck { TruckId }
 import ./rules/workshop { Refusal, Workshop }
@@ -65,31 +65,40 @@ pub fn open(next: Overlay) {
 
 pub fn close() { @opened = none }
 
-// Makes a form's change and closes the form, or else returns why the change was refused.
-pub fn save_and_close<E>(make_change: fn(edit Workshop) fails Refusal | E) -> Text? fails E {
-  plan = copy store.shop.rotation.planned.places
+// Saves a dialog's change, closes the dialog, and announces any moves that the change called off.
+// If the change is refused, it returns why, and the dialog stays open.
+pub fn submit<E>(make_change: fn(edit Workshop) fails Refusal | E) -> Text? fails E {
+  earlier_plan = copy store.shop.rotation.planned
   is_saved = store.change(make_change) catch Refusal(refusal) { return refusal_text(refusal) }
   if not is_saved { return "Nothing was saved, since the board had changed." }
   close()
+  announce_called_off_moves(earlier_plan)
+  none
+}
 
-  called_off = plan.filter_map((was, place) => {
+// No dialog moves a tire, so one whose plan has changed was called off.
+fn announce_called_off_moves(earlier_plan: Layout) {
+  called_off = earlier_plan.places.filter_map((was, place) => {
     serial = store.shop.tire_known_as(was) else panic("saving a form deletes no tire")
     if store.shop.planned_place(serial) != place { some(serial) } else { none }
   })
 
-  if not called_off.is_empty() {
-    toasts.show(
-      "Called off, since the rules now forbid it: moving {called_off.join(", ")}.",
-      kind: :warning,
-    )
-  }
-
-  none
+  if called_off.is_empty() { return }
+  toasts.show(
+    "Called off, since the rules now forbid it: moving {called_off.join(", ")}.",
+    kind: :warning,
+  )
 }
 
-pub action delete_tire(serial: Serial) {
+// The serial that the Edit form's tire has now. It's none if that form isn't open.
+fn edited_serial() -> Serial? {
+  if @overlay is some(:edit_tire(serial)) { serial } else { none }
+}
+
+pub action delete_edited_tire() {
   skip if running
 
+  serial = edited_serial() else return
   detail = "Its record is erased. To have fitters take it off a truck, scrap it instead."
   if await dialog.confirm(
     "Delete {serial}?",
@@ -97,8 +106,8 @@ pub action delete_tire(serial: Serial) {
     accept: "Delete",
     is_destructive: true,
   ) {
-    // While the question was open, another tab may have corrected the serial.
-    some(:edit_tire(now)) = copy @overlay else return
+    // While the question was open, another tab may have corrected or deleted the tire.
+    now = edited_serial() else return
     close()
     store.change(shop => shop.delete_tire(now))
   }

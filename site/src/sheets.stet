@@ -45,7 +45,7 @@ fn take_in(
   summary: fn(Workshop, Workshop) -> Text,
 ) {
   var outcome = "", warnings = List<Text>()
-  problem = screens.save_and_close(shop => {
+  problem = screens.submit(shop => {
     imported = read_rows(shop)
     (outcome, warnings) = (summary(shop, imported.shop), warnings_for(imported))
     shop = imported.shop

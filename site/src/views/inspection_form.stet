@@ -27,7 +27,7 @@ pub view InspectionForm(truck: TruckId) {
   task follow_tires { following.start(@lines.map(line => line.serial)) }
 
   fn save() {
-    @problem = screens.save_and_close(shop => {
+    @problem = screens.submit(shop => {
       for line in @lines {
         reading = Reading.typed(line.depth, line.diameter) else continue
         serial = following.serial_now(line.serial) else fail Refusal.gone

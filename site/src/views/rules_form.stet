@@ -33,7 +33,7 @@ pub view RulesForm() {
       notice_days: @notice_days,
     }
 
-    @problem = screens.save_and_close(shop => shop.set_rules(rules))
+    @problem = screens.submit(shop => shop.set_rules(rules))
   }
 
   <FormDialog title="Site rules" problem={@problem} on.save={save()}>

@@ -77,7 +77,7 @@ pub view NewTireForm(place: Place) {
     }
 
     tire = Tire(@entry.size, @entry.kind, diameter, depth, @entry.repairs)
-    @problem = screens.save_and_close(shop => shop.add_tire(serial, tire, place))
+    @problem = screens.submit(shop => shop.add_tire(serial, tire, place))
   }
 
   <FormDialog
@@ -104,7 +104,7 @@ pub view EditTireForm(serial: Serial) {
       return
     }
 
-    @problem = screens.save_and_close(shop => {
+    @problem = screens.submit(shop => {
       save_changes(edit shop, serial, @opened, @entry)
       if wanted != @opened_serial { shop.correct_serial(serial, wanted) }
     })
@@ -112,7 +112,7 @@ pub view EditTireForm(serial: Serial) {
 
   <FormDialog title="Edit {serial}" problem={@problem} on.save={save()}>
     view extra() {
-      <button type="button" class="ghost danger" on.click={screens.delete_tire(serial)}>
+      <button type="button" class="ghost danger" on.click={screens.delete_edited_tire()}>
         "Delete tire"
       </button>
     }

@@ -25,7 +25,7 @@ pub view TruckForm(id: TruckId?) {
     }
 
     truck = Truck { name, size: @size, daily_hours: @hours }
-    @problem = screens.save_and_close(shop => {
+    @problem = screens.submit(shop => {
       if id is some(known) { shop.update_truck(known, truck) } else { _ = shop.add_truck(truck) }
     })
   }
