@@ -3,16 +3,21 @@
 import browser
 import extra/sortable/dragging
 import widgets/toasts
-import ./following
+import ./rules/followed_tire { FollowedTire }
 import ./rules/layout { Place }
 import ./rules/tire { Serial }
 import ./store
 import ./wording { place_name, refusal_text }
 
-var picked: Serial? = none
+var picked: FollowedTire? = none
 
-// Another tab may correct its serial meanwhile.
-pub live held = @picked.map(serial => following.serial_now(serial) else serial)
+pub live held = @picked.map(tire => tire.serial_in(store.shop) else tire.first_serial)
+
+task follow_picked {
+  restart on @picked?.seen_in(store.shop)
+
+  @picked = @picked?.seen_in(store.shop)
+}
 
 // The place that's under the pointer during a drag.
 pub var target: Place? = none
@@ -41,18 +46,13 @@ pub fn place_id(place: Place) -> HtmlName {
 
 // Picks a tire up without a drag, so that a click or a key can choose its place.
 pub fn pick_up(serial: Serial) {
-  hold(serial)
+  @picked = FollowedTire(serial, store.shop)
   Window.focus("cancel-move")
 }
 
 fn lift(serial: Serial) {
-  hold(serial)
+  @picked = FollowedTire(serial, store.shop)
   @drag.capture_in(document.body)
-}
-
-fn hold(serial: Serial) {
-  following.start([serial])
-  @picked = serial
 }
 
 fn under_pointer(selector: Str) -> HTMLElement? {

@@ -2,7 +2,7 @@
 import widgets/dialog
 import widgets/toasts
 import ./carrying
-import ./following
+import ./rules/followed_tire { FollowedTire }
 import ./rules/layout { Layout, Place }
 import ./rules/tire { Serial }
 import ./rules/truck { TruckId }
@@ -30,20 +30,29 @@ pub type Overlay =
 pub var screen = Screen.board
 var opened: Overlay? = none
 
-// Another tab may delete the tire or the truck that an overlay is about, or correct its serial.
-pub live overlay = if @opened is some(wanted) { follow_subject(wanted, store.shop) } else { none }
+// The tire whose details or Edit form is open.
+var opened_tire: FollowedTire? = none
 
-// Without this, it would open again by itself if the other tab undid the deletion.
+// Another tab may delete the tire or the truck that an overlay is about, or correct its serial.
+pub live overlay = if @opened is some(wanted) { as_it_is_now(wanted, store.shop) } else { none }
+
+task follow_opened_tire {
+  restart on @opened_tire?.seen_in(store.shop)
+
+  @opened_tire = @opened_tire?.seen_in(store.shop)
+}
+
+// Without this, an overlay would open again by itself if the other tab undid the deletion.
 task close_when_subject_goes {
   run while @opened is not none and @overlay is none
 
   close()
 }
 
-fn follow_subject(wanted: Overlay, shop: Workshop) -> Overlay? {
+fn as_it_is_now(wanted: Overlay, shop: Workshop) -> Overlay? {
   match wanted {
-    :details(serial) => :details(try following.serial_now(serial))
-    :edit_tire(serial) => :edit_tire(try following.serial_now(serial))
+    :details(_) => :details(try (try @opened_tire).serial_in(shop))
+    :edit_tire(_) => :edit_tire(try (try @opened_tire).serial_in(shop))
     :new_tire(place) => if shop.all_places().has(place) { wanted } else { none }
     :edit_truck(id) | :inspection(id) => if shop.trucks.has(id) { wanted } else { none }
     :new_truck | :site_rules | :files => wanted
@@ -59,11 +68,14 @@ pub fn show(next: Screen) {
 pub fn open(next: Overlay) {
   store.check_the_date()
   carrying.let_go()
-  if next is :details(serial) | :edit_tire(serial) { following.start([serial]) }
   @opened = next
+  @opened_tire = match next {
+    :details(serial) | :edit_tire(serial) => FollowedTire(serial, store.shop)
+    else => none
+  }
 }
 
-pub fn close() { @opened = none }
+pub fn close() { (@opened, @opened_tire) = (none, none) }
 
 // Saves a dialog's change, closes the dialog, and announces any moves that the change called off.
 // If the change is refused, it returns why, and the dialog stays open.

@@ -1,20 +1,26 @@
 // The form for a round of readings on one truck.
 import time
-import ../following
+import ../rules/followed_tire { FollowedTire }
 import ../rules/reading { Reading }
-import ../rules/tire { Depth, Diameter, Serial }
+import ../rules/tire { Depth, Diameter }
 import ../rules/truck { Position, TruckId, Wheel }
 import ../rules/workshop { Refusal }
 import ../screens
 import ../store
 import ./form_parts { DateField, FormDialog }
 
-data Line { serial: Serial, position: Position, depth: Depth? = none, diameter: Diameter? = none }
+data Line {
+  tire: FollowedTire,
+  position: Position,
+  depth: Depth? = none,
+  diameter: Diameter? = none,
+}
 
 // These are the tires that are really on it, whatever the plan says.
 fn blank_lines(truck: TruckId) -> List<Line> {
   Position.all.filter_map(position => {
-    Line { serial: try store.shop.rotation.current.tire_on(Wheel { truck, position }), position }
+    serial = try store.shop.rotation.current.tire_on(Wheel { truck, position })
+    Line { tire: FollowedTire(serial, store.shop), position }
   })
 }
 
@@ -24,13 +30,17 @@ pub view InspectionForm(truck: TruckId) {
   var lines = blank_lines(truck)
   var problem: Text? = none
 
-  task follow_tires { following.start(@lines.map(line => line.serial)) }
+  task follow_tires {
+    restart on @lines.map(line => line.tire.seen_in(store.shop))
+
+    for edit line in @lines { line.tire = line.tire.seen_in(store.shop) }
+  }
 
   fn save() {
     @problem = screens.submit(shop => {
       for line in @lines {
         reading = Reading.typed(line.depth, line.diameter) else continue
-        serial = following.serial_now(line.serial) else fail Refusal.gone
+        serial = line.tire.serial_in(shop) else fail Refusal.gone
         shop.add_reading(serial, @date else copy shop.day, reading)
       }
     })
@@ -46,17 +56,18 @@ pub view InspectionForm(truck: TruckId) {
         <span aria-hidden="true">"Tread (mm)"</span>
         <span aria-hidden="true">"Diameter (mm)"</span>
         for index, line in @lines key index {
+          serial = line.tire.first_serial
           <div>
-            <b>{line.serial}</b>
+            <b>{serial}</b>
             <small class="muted">"{line.position.number}, {line.position.label}"</small>
           </div>
           <input
-            aria-label="Tread of {line.serial}"
+            aria-label="Tread of {serial}"
             inputmode="numeric"
             value={edit @lines[index].depth}
           />
           <input
-            aria-label="Diameter of {line.serial}"
+            aria-label="Diameter of {serial}"
             inputmode="numeric"
             value={edit @lines[index].diameter}
           />

@@ -1,10 +1,10 @@
 // Another tab corrects the serial of a tire that this one has open, or in hand.
 import test_tabs { BrowserTab, css, open_tab }
-import ./page_tests/driving {
+import ../rules/sample_sheets { tire_sheet }
+import ./driving {
   choose_file, correct, figures, formerly, open_editor, saved_board, serial_on, tire,
 }
-import ./page_tests/edits { Edit, begin, finish }
-import ./rules/sample_sheets { tire_sheet }
+import ./edits { Edit, begin, finish }
 
 with test_tabs
 
@@ -93,4 +93,15 @@ test "an open form stays with its tire when another tab undoes a correction" {
   other.click("Undo")
   finish(tab, kind)
   expect figures(other, "K6C1730") == if kind == :inspect { "3922 / 40" } else { "3910 / 44" }
+}
+
+test "a tire that's opened after another tab's correction is still followed when that's undone" {
+  set_time_limit(120s)
+  (tab, other) = (open_tab("/"), open_tab("/"))
+  correct(other, "K7G2603", "X1")
+  tab.click(tire("X1"))
+  (button, shown) = each(("Edit", "Edit K7G2603"), ("Move…", "Choose a place for K7G2603."))
+  tab.click(button)
+  other.click("Undo")
+  expect tab.is_visible(shown)
 }
