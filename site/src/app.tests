@@ -1,10 +1,32 @@
 // Tests of the page as a whole.
 import test_tabs { css, open_tab }
-import ./page_tests/driving { choose_file, correct, go_to, saved_board, serial_on, tire, wheel }
+import ./page_tests/driving {
+  choose_file, correct, go_to, moving_serials, saved_board, serial_on, tire, wheel,
+}
 import ./rules/sample_sheets { tire_sheet }
 import ./rules/samples { march }
 
 with test_tabs
+
+test "the README's example runs as shown" {
+  set_time_limit(120s)
+  tab = open_tab("/")
+  expect tab.has_text(css("#truck-1"), "Position 1: has reached the 60 mm front limit")
+  tab.drag(tire("K7G2603"), wheel(1, 1))
+  expect tab.is_visible("K7A2041 makes way, and goes to the spare rack.")
+  expect moving_serials(tab) == ["K7G2603", "K7A2041"]
+
+  go_to(tab, "Job card")
+  expect tab.texts(css(".job-card :is(h2, .order)")) == [
+    "Draft",
+    "Remove K7A2041 from position 1, left front",
+    "Fit K7G2603 to position 1, left front",
+  ]
+  tab.click("Print")
+  expect tab.texts(css(".job-card h2")) == ["Card 1"]
+  for button in ["Sign off all", "Close the card", "Go to the board"] { tab.click(button) }
+  expect serial_on(tab, 1, 1) == "K7G2603" and moving_serials(tab).is_empty()
+}
 
 // Each truck has a mismatched left pair and a worn front tire, and there's a new spare for each.
 fn large_sheet(trucks: Int) -> Text {
