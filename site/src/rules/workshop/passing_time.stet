@@ -70,6 +70,10 @@ pub fn Workshop.catch_up(edit self, today: time.Date) {
 
     if @rotation.current.places[serial] is :wheel(wheel) {
       run_until(edit tire, edit @histories[serial], wheel, duty_on(wheel, @trucks, @rules), today)
+
+      // Without this step, the last invariant takes a long search.
+      spec nightly = nightly_wear((old @histories)[serial].value, duty_on(wheel, @trucks, @rules))
+      prove has_worn((old @tires)[serial], tire, time.days_between(@day, today), nightly)
     } else {
       proof spares_keep_their_figures(@histories[serial].value, @day, today)
     }
