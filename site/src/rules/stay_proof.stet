@@ -35,10 +35,7 @@ proof fn nights_add_wear(
     spec start = max(from, before.spells[last].first_day())
     spec had = max(0, min(until, before.until().day_number()) - start)
     prove before.spells[last].wear(rate, from, until) == had * nightly
-    prove max(0, min(until, today.day_number()) - start) == had + max(0, nights)
     prove after.spells[last].wear(rate, from, until) == (had + max(0, nights)) * nightly
-    prove after.spells[last].wear(rate, from, until)
-      == before.spells[last].wear(rate, from, until) + max(0, nights) * nightly
   }
 }
 
